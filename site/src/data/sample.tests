@@ -1,0 +1,18 @@
+test "an item is read with its packing, its properties and its use" {
+  tubing = larkfield.item("TUB-100") else panic("it's in the catalog")
+  expect tubing.packing == Packing { pieces_per_box: 25, boxes_per_case: 4, sold_by: :case }
+  expect tubing.properties.get(:length) == "230 cm"
+  expect larkfield.use_of(tubing) == 42 + 35 + 28 + 22 + 13
+  expect larkfield.critical_properties_of(:tubing) == [:drop_factor, :latex, :dehp]
+}
+
+test "no two items share a code or a name" {
+  expect Set.of(larkfield.items.map(item => item.code)).size == larkfield.items.size
+  expect Set.of(larkfield.items.map(item => item.name)).size == larkfield.items.size
+}
+
+test "a ward uses only items from the catalog, and at most one of each kind" {
+  for ward in larkfield.wards {
+    expect Set.of(larkfield.supplies_on(ward).map(item => item.kind)).size == ward.uses.size
+  }
+}

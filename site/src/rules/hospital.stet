@@ -1,0 +1,57 @@
+// The catalog's items, and the wards that use them.
+import ./kinds { Kind, Property }
+import ./packing { Packing, Positive }
+
+pub type Usd = Decimal(2)
+
+pub data Item {
+  key code: Text,
+  name: Text,
+  kind: Kind,
+  properties: Map<Property, Text>,  // A property that isn't here hasn't been recorded.
+  packing: Packing,
+  pack_price: Usd,
+  shelf_pieces: Size,
+  supplier_packs: Size,
+  delivery_days: Size,
+}
+
+// All that the hospital can get: what's on its own shelf, and what the supplier has.
+pub fn Item.available_pieces(self) -> Size {
+  @shelf_pieces + @supplier_packs * @packing.pack_size()
+}
+
+// `uses` goes from an item's code to the pieces used a day, or to the number in service if the
+// item is reusable.
+pub data Ward { name: Text, uses: Map<Text, Positive> }
+
+pub fn Ward.use_of(self, item: Item) -> Size { @uses.get(item.code) else 0 }
+
+pub data Hospital { items: List<Item>, wards: List<Ward> }
+
+pub fn Hospital.item(self, code: Str) -> Item? { @items.first_where(item => item.code == code) }
+
+pub fn Hospital.items_of(self, kind: Kind) -> List<Item> {
+  @items.filter(item => item.kind == kind)
+}
+
+pub fn Hospital.supplies_on(self, ward: Ward) -> List<Item> {
+  @items.filter(item => ward.uses.has(item.code))
+}
+
+pub fn Hospital.wards_using(self, item: Item) -> List<Ward> {
+  @wards.filter(ward => ward.uses.has(item.code))
+}
+
+pub fn Hospital.use_of(self, item: Item) -> Size { @wards.sum(ward => ward.use_of(item)) }
+
+// The properties that are recorded for at least one item of this kind.
+pub fn Hospital.properties_of(self, kind: Kind) -> List<Property> {
+  Property.all.filter(
+    property => @items.any(item => item.kind == kind and item.properties.has(property))
+  )
+}
+
+pub fn Hospital.critical_properties_of(self, kind: Kind) -> List<Property> {
+  @properties_of(kind).filter(property => property.is_critical)
+}
