@@ -1,15 +1,22 @@
 // The made-up hospital. Its files are read as the page is built, so a mistake in one stops the
 // build.
 import csv
+import ../rules/fits { Pair, Record }
 import ../rules/hospital { Hospital, Item, Usd, Ward }
 import ../rules/kinds { Kind, Property }
 import ../rules/packing { Packing, Positive, Unit }
 
 const catalog_csv: Str = embed "catalog.csv"
 const wards_csv: Str = embed "wards.csv"
+const fits_csv: Str = embed "fits.csv"
 
 pub const name = "Larkfield General"
-pub const larkfield = Hospital { items: read_items(catalog_csv), wards: read_wards(wards_csv) }
+
+pub const larkfield = Hospital {
+  items: read_items(catalog_csv),
+  wards: read_wards(wards_csv),
+  records: read_records(fits_csv),
+}
 
 data ItemRow {
   code: Text,
@@ -70,4 +77,19 @@ fn read_wards(text: Str) -> List<Ward> {
   }
 
   wards
+}
+
+// `fits` and `does_not_fit` hold codes with spaces between them.
+data FitRow { code: Text, fits: Text, does_not_fit: Text, source: Text }
+FitRow is csv.Csv
+
+fn read_records(text: Str) -> List<Record> {
+  rows = csv.decode<FitRow>(text, ',') catch problem { panic("fits.csv: {problem}") }
+  rows.flat_map(row => row.records(row.fits, true) + row.records(row.does_not_fit, false))
+}
+
+fn FitRow.records(self, codes: Str, does_fit: Bool) -> List<Record> {
+  codes.words()
+    .list()
+    .map(other => Record { pair: Pair { first: @code, second: other }, does_fit, source: @source })
 }

@@ -16,3 +16,23 @@ test "a ward uses only items from the catalog, and at most one of each kind" {
     expect Set.of(larkfield.supplies_on(ward).map(item => item.kind)).size == ward.uses.size
   }
 }
+
+test "each record is of two items that join, and no pair is recorded twice" {
+  for record in larkfield.records {
+    first = larkfield.item(record.pair.first) else panic("it's in the catalog")
+    second = larkfield.item(record.pair.second) else panic("it's in the catalog")
+    expect first.kind.joins(second.kind)
+    expect larkfield.records.count(other => other.pair.is_of(first.code, second.code)) == 1
+  }
+}
+
+test "all that a ward joins together today is on record as fitting" {
+  for ward in larkfield.wards {
+    supplies = larkfield.supplies_on(ward)
+    for item in supplies {
+      for other in supplies.filter(it => it.kind.joins(item.kind)) {
+        expect larkfield.fit(item, other) == :fits
+      }
+    }
+  }
+}

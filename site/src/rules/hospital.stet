@@ -1,4 +1,5 @@
-// The catalog's items, and the wards that use them.
+// The catalog's items, the wards that use them, and the records of which fit together.
+import ./fits { Fit, Record, fit_between }
 import ./kinds { Kind, Property }
 import ./packing { Packing, Positive }
 
@@ -27,7 +28,9 @@ pub data Ward { name: Text, uses: Map<Text, Positive> }
 
 pub fn Ward.use_of(self, item: Item) -> Size { @uses.get(item.code) else 0 }
 
-pub data Hospital { items: List<Item>, wards: List<Ward> }
+pub data Hospital { items: List<Item>, wards: List<Ward>, records: List<Record> }
+
+pub fn Hospital.fit(self, a: Item, b: Item) -> Fit { fit_between(@records, a.code, b.code) }
 
 pub fn Hospital.item(self, code: Str) -> Item? { @items.first_where(item => item.code == code) }
 

@@ -1,0 +1,41 @@
+// What's on record about which items fit together. Nothing is ever worked out from other pairs,
+// from a shared maker or from matching properties.
+
+pub table Fit | label: Str {
+  fits        | "Fits"
+  clashes     | "Doesn't fit"
+  unknown     | "Unknown"
+}
+
+// The codes of two items. Their order doesn't matter.
+pub data Pair { first: Text, second: Text }
+
+pub fn Pair.is_of(self, a: Str, b: Str) -> Bool {
+  (@first == a and @second == b) or (@first == b and @second == a)
+}
+
+pub data Record { pair: Pair, does_fit: Bool, source: Text }
+
+// If a pair has several records, the last one stands.
+pub fn latest_record(records: [Record], a: Str, b: Str) -> read Record? {
+  records.last_where(record => record.pair.is_of(a, b))
+}
+
+pub fn fit_between(records: [Record], a: Str, b: Str) -> Fit {
+  spec pairs = [Pair { first: a, second: b }, Pair { first: b, second: a }]
+  claim (result == :unknown) == every record in records { not pairs.has(record.pair) }
+  claim if result == :fits {
+    any record in records { pairs.has(record.pair) and record.does_fit }
+  }
+
+  claim if result == :clashes {
+    any record in records { pairs.has(record.pair) and not record.does_fit }
+  }
+
+  record = latest_record(records, a, b) else return :unknown
+  if record.does_fit { :fits } else { :clashes }
+}
+
+pub proof fn fit_is_the_same_both_ways(records: [Record], a: Str, b: Str) {
+  claim fit_between(records, a, b) == fit_between(records, b, a)
+}
