@@ -1,0 +1,142 @@
+// Follows a new item through one ward's supplies. A companion that doesn't fit it has to change,
+// and the replacement then has to fit its own companions, and so on.
+import ./hospital { Hospital, Item }
+import ./kinds { Kind }
+import ./matching { may_stand_in, stand_ins }
+
+// At a dead end, the companion doesn't fit, and nothing that could replace it is known to.
+pub type Outcome = stays | unknown | changes_to(Item) | dead_end
+
+// A place where an item that's new to the ward meets one that's there already.
+pub data Joint { incoming: Item, companion: Item, outcome: Outcome }
+
+pub data Tally { dead_ends: Size, unknowns: Size, changes: Size }
+
+// Of two tallies, the lesser is the easier switch to make.
+Tally is Ordered
+
+pub fn tally(joints: [Joint]) -> Tally {
+  Tally {
+    dead_ends: joints.count(joint => joint.outcome is :dead_end),
+    unknowns: joints.count(joint => joint.outcome is :unknown),
+    changes: joints.count(joint => joint.outcome is :changes_to(_)),
+  }
+}
+
+// Returns every joint that `incoming` affects. If it's itself a replacement, `cause` is the kind of
+// the item that it was chosen to fit.
+pub fn follow(
+  hospital: Hospital,
+  supplies: [Item],
+  incoming: Item,
+  cause: Kind? = none,
+) -> List<Joint> {
+  claim every joint in result { is_on_record(hospital, joint) }
+  claim covers_companions(result, supplies, incoming, cause)
+  claim covers_replacements(result, supplies)
+
+  var joints = List<Joint>()
+  for companion in supplies {
+    if incoming.kind.joins(companion.kind) and cause != companion.kind {
+      joints += settle(hospital, supplies, incoming, companion)
+    }
+  }
+
+  joints
+}
+
+// Returns the joint between these two items, and then any that a change of the companion affects.
+fn settle(hospital: Hospital, supplies: [Item], incoming: Item, companion: Item) -> List<Joint> {
+  claim every joint in result { is_on_record(hospital, joint) }
+  claim has_joint(result, incoming, companion)
+  claim covers_replacements(result, supplies)
+
+  outcome: Outcome = match hospital.fit(incoming, companion) {
+    :fits => :stays
+    :unknown => :unknown
+    :clashes => match best_replacement(hospital, supplies, incoming, companion) {
+      some(replacement) => :changes_to(replacement)
+      none => :dead_end
+    }
+  }
+
+  joint = Joint { incoming, companion, outcome }
+  :changes_to(replacement) = outcome else return [joint]
+  [joint] + follow(hospital, supplies, replacement, cause: incoming.kind)
+}
+
+// Of the replacements that are known to fit, picks the one that causes the least further trouble,
+// and of those, the one in the best supply.
+fn best_replacement(
+  hospital: Hospital,
+  supplies: [Item],
+  incoming: Item,
+  companion: Item,
+) -> Item? {
+  claim if result is some(item) { can_replace(hospital, item, incoming, companion) }
+  claim if result is none {
+    every item in hospital.items { not can_replace(hospital, item, incoming, companion) }
+  }
+
+  fitting =
+    replacements_for(hospital, companion).filter(item => hospital.fit(incoming, item) == :fits)
+  fitting.min_by(
+    item => (
+      tally(follow(hospital, supplies, item, cause: incoming.kind)),
+      -item.available_pieces(),
+    )
+  )
+}
+
+// The items that would do a companion's job, whether or not they fit.
+pub fn replacements_for(hospital: Hospital, companion: Item) -> List<Item> {
+  stand_ins(hospital, companion, hospital.critical_properties_of(companion.kind))
+}
+
+// A joint says just what the records do, and so says "unknown" wherever they're silent.
+pub spec fn is_on_record(hospital: Hospital, joint: Joint) -> Bool {
+  fit = hospital.fit(joint.incoming, joint.companion)
+  match joint.outcome {
+    :stays => fit == :fits
+    :unknown => fit == :unknown
+    :changes_to(item) =>
+      fit == :clashes and can_replace(hospital, item, joint.incoming, joint.companion)
+    :dead_end => fit == :clashes and every item in hospital.items {
+      not can_replace(hospital, item, joint.incoming, joint.companion)
+    }
+  }
+}
+
+spec fn can_replace(hospital: Hospital, item: Item, incoming: Item, companion: Item) -> Bool {
+  hospital.fit(incoming, item) == :fits
+    and may_stand_in(item, companion, hospital.critical_properties_of(companion.kind))
+}
+
+// No supply that joins the incoming item is skipped.
+pub spec fn covers_companions(
+  joints: [Joint],
+  supplies: [Item],
+  incoming: Item,
+  cause: Kind?,
+) -> Bool {
+  every companion in supplies {
+    if incoming.kind.joins(companion.kind) and cause != companion.kind {
+      has_joint(joints, incoming, companion)
+    }
+  }
+}
+
+// The same goes for every replacement, however far down the chain it is.
+pub spec fn covers_replacements(joints: [Joint], supplies: [Item]) -> Bool {
+  every joint in joints {
+    if joint.outcome is :changes_to(item) {
+      covers_companions(joints, supplies, item, joint.incoming.kind)
+    }
+  }
+}
+
+spec fn has_joint(joints: [Joint], incoming: Item, companion: Item) -> Bool {
+  any joint in joints {
+    joint.incoming.code == incoming.code and joint.companion.code == companion.code
+  }
+}
