@@ -1,8 +1,8 @@
 // Builds the small hospitals that the tests of the rules use.
 import ./fits { Pair, Record }
-import ./hospital { Item }
+import ./hospital { Item, Ward }
 import ./kinds { Kind, Property }
-import ./packing { Packing }
+import ./packing { Packing, Positive }
 
 pub fn fit(first: Str, second: Str) -> Record {
   Record { pair: Pair { first, second }, does_fit: true, source: "Test" }
@@ -23,4 +23,8 @@ pub fn item(code: Str, kind: Kind, take properties: List<(Property, Text)> = [])
     supplier_packs: 100,
     delivery_days: 2,
   }
+}
+
+pub fn ward(name: Str, take uses: List<(Text, Positive)>) -> Ward {
+  Ward { name, uses: Map.of_pairs(uses) }
 }

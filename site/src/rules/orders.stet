@@ -1,0 +1,77 @@
+// Works out what a switch needs ordered, and how long the supply of it would last.
+import ./hospital { Hospital, Item, Usd }
+
+pub type CoverDays = Int where 1 <= it <= 365, "Order for 1 to 365 days."
+
+// One ward's use of an item passes to another.
+pub data Move { from: Item, to: Item, amount: Size }
+
+// `demand` is in pieces a day, or for a reusable item, it's how many have to be put in service.
+pub type OrderLine {
+  pub readonly item: Item,
+  pub readonly demand: Size,
+  pub readonly pieces_needed: Size,
+  pub readonly packs: Size,
+}
+  // The shelf and the order meet the need, and they wouldn't with one pack fewer.
+  claim @item.shelf_pieces + @packs * @item.packing.pack_size() >= @pieces_needed
+  claim @packs == 0
+    or @item.shelf_pieces + (@packs - 1) * @item.packing.pack_size() < @pieces_needed
+
+pub fn OrderLine.new(item: Item, demand: Size, cover_days: CoverDays) -> OrderLine {
+  claim result.pieces_needed == if item.kind.is_reusable { demand } else { demand * cover_days }
+
+  pieces_needed = if item.kind.is_reusable { demand } else { demand * cover_days }
+  packs = item.packing.packs_for(max(0, pieces_needed - item.shelf_pieces))
+  OrderLine { item, demand, pieces_needed, packs }
+}
+
+pub fn OrderLine.pieces_ordered(self) -> Size { @packs * @item.packing.pack_size() }
+
+pub fn OrderLine.cost(self) -> Usd { @item.pack_price * @packs }
+
+pub fn OrderLine.is_short(self) -> Bool { @packs > @item.supplier_packs }
+
+// Returns the whole days that all the available stock lasts, or none if it never runs out. Too few
+// of a reusable item count as no days, since some beds would go without from the start.
+pub fn OrderLine.days_of_supply(self) -> Size? {
+  spec stock = @item.shelf_pieces + @item.supplier_packs * @item.packing.pack_size()
+  claim if @item.kind.is_reusable {
+    result == if stock < @demand { some(0) } else { none }
+  }
+
+  claim if not @item.kind.is_reusable and @demand > 0 {
+    result is some(days) and days * @demand <= stock < (days + 1) * @demand
+  }
+
+  available = @item.available_pieces()
+  if available < @demand { return 0 }
+  if @item.kind.is_reusable or @demand == 0 { return none }
+  available / @demand
+}
+
+// Returns a line for each item that the moves bring in.
+pub fn order_for(hospital: Hospital, moves: [Move], cover_days: CoverDays) -> List<OrderLine> {
+  incoming = Map.of(moves, move => (move.to.code, move.to)).values()
+  incoming.map(item => OrderLine(item, demand_for(hospital, moves, item), cover_days))
+}
+
+fn demand_for(hospital: Hospital, moves: [Move], item: Item) -> Size {
+  gained = moves.filter(move => move.to.code == item.code).sum(move => move.amount)
+  if item.kind.is_reusable { return gained }
+
+  // The wards that use it already go on drawing from the same stock.
+  lost = moves.filter(move => move.from.code == item.code).sum(move => move.amount)
+  hospital.use_of(item) - lost + gained
+}
+
+// A switch lasts only as long as the scarcest item that it brings in.
+pub fn days_of_supply(order: [OrderLine]) -> Size? {
+  claim every line in order {
+    if line.days_of_supply() is some(days) { result is some(least) and least <= days }
+  }
+
+  claim result is none or any line in order { line.days_of_supply() == result }
+
+  order.filter_map(line => line.days_of_supply()).min()
+}
