@@ -1,0 +1,60 @@
+// Ranks the stand-ins for a missing item.
+import ./hospital { Hospital, Item }
+import ./kinds { Property }
+import ./matching { may_stand_in, stand_ins }
+import ./orders { CoverDays }
+import ./plans { Plan, is_thorough, plan_switch }
+
+pub table Priority | label: Str {
+  fewest_changes   | "Fewest changes"
+  longest_supply   | "Longest supply"
+}
+
+pub data Request {
+  missing: Item,
+  required: List<Property>,
+  cover_days: CoverDays,
+  priority: Priority,
+}
+
+pub fn shortlist(hospital: Hospital, request: Request) -> List<Plan> {
+  // A candidate that differs on a required property is never shortlisted.
+  claim every plan in result {
+    every property in request.required {
+      plan.item.properties.get(property) is some(value)
+        and request.missing.properties.get(property) == value
+    }
+  }
+
+  claim every plan in result { may_stand_in(plan.item, request.missing, request.required) }
+  claim every item in hospital.items {
+    if may_stand_in(item, request.missing, request.required) {
+      any plan in result { plan.item.code == item.code }
+    }
+  }
+
+  claim every plan in result { is_thorough(plan, hospital, request.missing) }
+  claim every i in 1..result.size {
+    rank(result[i - 1], request.priority) <= rank(result[i], request.priority)
+  }
+
+  // A gap in the records never lifts a candidate above one that's known to work.
+  claim every i in 1..result.size {
+    if result[i].standing() == :confirmed { result[i - 1].standing() == :confirmed }
+  }
+
+  items = stand_ins(hospital, request.missing, request.required)
+  unranked = items.map(item => plan_switch(hospital, request.missing, item, request.cover_days))
+  unranked.sorted_by(plan => rank(plan, request.priority))
+}
+
+fn rank(plan: Plan, priority: Priority) -> (Int, Int, Int) {
+  // If unknown fits cost nothing, the candidate with the fewest records would look the easiest.
+  tally = plan.tally()
+  knock_ons = tally.changes + tally.unknowns + tally.dead_ends
+  days: Int = plan.days_of_supply() else Int.max_value()
+  match priority {
+    :fewest_changes => (Int(plan.standing()), knock_ons, -days)
+    :longest_supply => (Int(plan.standing()), -days, knock_ons)
+  }
+}

@@ -1,0 +1,85 @@
+import random
+import ../data/sample { larkfield }
+import ./fits { Pair, Record }
+import ./plans { WardPlan }
+
+fn request_for(code: Str) -> Request {
+  missing = larkfield.item(code) else panic("it's in the catalog")
+  Request {
+    missing,
+    required: larkfield.critical_properties_of(missing.kind),
+    cover_days: 30,
+    priority: :fewest_changes,
+  }
+}
+
+fn summary(plan: Plan) -> Text {
+  tally = plan.tally()
+  "{plan.item.code} {tally.changes}/{tally.unknowns}/{tally.dead_ends} {plan.days_of_supply() else -1}d"
+}
+
+test "tubing is ranked by standing, then by changes, then by days of supply" {
+  expect shortlist(larkfield, request_for("TUB-100")).map(summary) == [
+    "TUB-110 2/0/0 34d",  // 60 + 32 × 150 pieces, at 140 a day
+    "TUB-300 2/0/0 18d",  // 2,400 of its caps, at 130 a day
+    "TUB-200 5/0/0 65d",
+    "TUB-400 0/2/0 45d",
+    "TUB-500 0/0/1 85d",
+  ]
+}
+
+test "putting supply first doesn't lift a candidate that has open questions" {
+  ranked = shortlist(larkfield, Request { ..request_for("TUB-100"), priority: :longest_supply })
+  expect ranked.map(plan => plan.item.code)
+    == ["TUB-200", "TUB-110", "TUB-300", "TUB-400", "TUB-500"]
+}
+
+test "a plan names the companion that runs out first" {
+  ranked = shortlist(larkfield, request_for("TUB-100"))
+  expect ranked[0].bottleneck() is none
+  expect ranked[1].bottleneck()?.code == "CAP-30"
+}
+
+// Makes up a fit, a clash or nothing for each pair of infusion items.
+fn random_records(seed: u64) -> List<Record> {
+  var rng = random.new(seed), records = List<Record>()
+  items = larkfield.items.filter(item => item.kind.family == :infusion)
+  for i, a in items {
+    for b in items[..i] {
+      if not a.kind.joins(b.kind) or rng.below(8) == 0 { continue }
+      records.push(Record {
+        pair: Pair { first: a.code, second: b.code },
+        does_fit: rng.below(3) > 0,
+        source: "",
+      })
+    }
+  }
+
+  records
+}
+
+// Carries out a ward's plan, and returns the items that are new to it, and all that it then has.
+fn carried_out(plan: Plan, on_ward: WardPlan) -> (List<Item>, List<Item>) {
+  var incoming: List<Item> = [plan.item]
+  for joint in on_ward.joints {
+    if joint.outcome is :changes_to(item) { incoming.push(item) }
+  }
+
+  kept =
+    larkfield.supplies_on(on_ward.ward).filter(item => incoming.all(it => it.kind != item.kind))
+  (incoming, incoming + kept)
+}
+
+test "a plan is confirmed just when everything fits once it's carried out" (seed: u64) {
+  hospital = Hospital { ..larkfield, records: random_records(seed) }
+  code = ["TUB-100", "HLD-10", "CLP-20", "CAP-10"][Int(seed % 4)]
+  for plan in shortlist(hospital, request_for(code)) {
+    all_fit = plan.wards.all(on_ward => {
+      (incoming, supplies) = carried_out(plan, on_ward)
+      expect supplies.size == on_ward.ward.uses.size
+      incoming.all(a => supplies.all(b => not a.kind.joins(b.kind) or hospital.fit(a, b) == :fits))
+    })
+
+    expect (plan.standing() == :confirmed) == all_fit
+  }
+}
