@@ -1,0 +1,37 @@
+// The state of the buyer's desk. The views read it, and change it through the functions here.
+import router
+import storage
+import ./data/sample
+import ./rules/kinds { Property }
+import ./rules/shortlist { Priority, Request }
+import ./saved { Choices, Saved }
+
+live store = storage.slot("storeroom", Saved {})
+
+pub live hospital = sample.larkfield
+
+// The missing item is in the address, so that Back works and each tab can have its own.
+pub live missing = @hospital.item(router.query("item") else "") else @hospital.items[0]
+pub live wards = @hospital.wards_using(@missing)
+pub live properties = @hospital.properties_of(@missing.kind)
+
+live choices = @store.value.choices.get(@missing.code) else Choices {}
+
+pub live request = Request {
+  missing: @missing,
+  required: @choices.required else @hospital.critical_properties_of(@missing.kind),
+  cover_days: @store.value.cover_days,
+  priority: @store.value.priority,
+}
+
+// If no ward uses the item, there's nothing to check against, and every candidate would pass.
+pub live plans = if @wards.is_empty() { [] } else { shortlist.shortlist(@hospital, @request) }
+
+pub fn set_required(property: Property, is_required: Bool) {
+  code = @missing.code
+  required =
+    @properties.filter(it => if it == property { is_required } else { @request.required.has(it) })
+  @store.change(it => it.choices_for(code).required = required)
+}
+
+pub fn set_priority(priority: Priority) { @store.change(it => it.priority = priority) }

@@ -1,0 +1,78 @@
+import test_tabs { BrowserTab, css, open_tab }
+
+with test_tabs
+
+fn names(tab: BrowserTab) -> List<Text> { tab.texts(css(".candidate .name")) }
+
+test "the first screen ranks the stand-ins for the tubing that has run out" {
+  tab = open_tab("/")
+  expect tab.texts(css(".about")) == ["IV tubing · TUB-100 · 140 a day on 5 wards"]
+  expect names(tab) == [
+    "Aldery Flowline Slim",
+    "Pellam Steadydrip",
+    "Corvane Clearway",
+    "Norwick Infusa",
+    "Ostrel Monoline",
+  ]
+  expect tab.texts(css(".candidate .tag")) == [
+    "2 knock-on changes", "2 knock-on changes", "5 knock-on changes", "2 unknown fits",
+    "1 dead end",
+  ]
+  expect tab.texts(css(".supply p")) == [
+    "34 days of supply",
+    "18 days of supply, limited by the port cap",
+    "65 days of supply",
+    "45 days of supply",
+    "85 days of supply",
+  ]
+  expect tab.texts(css(".differences"))[..3]
+    == ["Length: 180 cm", "Length: 250 cm · Ports: 3", "Same on every property"]
+  expect tab.texts(css(".ruled-out small"))
+    == ["Drop factor: 60 drops/mL", "DEHP: Present", "Latex: Not recorded"]
+
+  // Only one bar falls short of 30 days, and it's 18 / 85 of the longest.
+  expect tab.attribute(css(".short .bar"), "style") == "width: 21%;"
+}
+
+test "marking a property rules candidates out, and unmarking one lets them in" {
+  tab = open_tab("/")
+  tab.click("Length: 230 cm")
+  expect names(tab) == ["Corvane Clearway", "Norwick Infusa", "Ostrel Monoline"]
+  tab.click("DEHP: None")
+  tab.reload()
+  expect names(tab)[..2] == ["Brack Everyday Set", "Corvane Clearway"]
+  expect tab.texts(css(".differences"))[0] == "DEHP: Present"
+}
+
+test "each item keeps its own marks, and Back returns to the last item" {
+  tab = open_tab("/")
+  tab.click("Latex: None")
+  tab.click("ECG electrode")
+  expect tab.is_checked("Latex: None")
+  tab.back()
+  expect not tab.is_checked("Latex: None")
+}
+
+test "the shortlist can put the longest supply first" {
+  tab = open_tab("/")
+  tab.click("Longest supply")
+  expect names(tab)[..3] == ["Corvane Clearway", "Aldery Flowline Slim", "Pellam Steadydrip"]
+}
+
+test "an item is picked by typing words from its name and kind" {
+  tab = open_tab("/")
+  tab.type("Missing item", "zzz")
+  expect tab.is_visible("Nothing in the catalog matches that.")
+  tab.type("Missing item", "holder brack")
+  tab.press("enter")
+  expect tab.texts(css(".about")) == ["Line holder · HLD-20 · 28 in service on 2 wards"]
+  expect tab.value("Missing item") == ""
+}
+
+test "the page says so if nothing qualifies, or if nothing is needed" {
+  tab = open_tab("/?item=EXT-20")
+  expect tab.is_visible("Nothing in the catalog qualifies. The reasons are below.")
+  tab.visit("/?item=TUB-200")
+  expect tab.is_visible("No ward uses Corvane Clearway, so it needs no stand-in.")
+  expect names(tab) == []
+}

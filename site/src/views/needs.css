@@ -1,0 +1,22 @@
+.needs { display: flex; flex-wrap: wrap; gap: 1rem 2rem; padding: 1rem 1.25rem }
+fieldset { display: block; min-width: 0; margin: 0; padding: 0; border: 0 }
+legend { margin-bottom: 0.5rem; padding: 0 }
+.properties { flex: 1 1 24rem }
+.chips { display: flex; flex-wrap: wrap; gap: 0.4rem }
+
+.property {
+  display: flex;
+  gap: 0.55rem;
+  align-items: center;
+  padding: 0.45rem 0.75rem 0.45rem 0.6rem;
+  border: 1px solid var(--border);
+  border-radius: var(--radius);
+  font-weight: 600;
+  line-height: 1.25;
+  cursor: pointer;
+}
+
+.property:hover { border-color: var(--ring) }
+.property:has(:checked) { border-color: var(--ring); background: var(--selected) }
+.property input { margin: 0 }
+.property small { display: block; font-size: 0.75rem; font-weight: 400 }
