@@ -74,6 +74,22 @@ pub fn Plan.standing(self) -> Standing {
   :confirmed
 }
 
+// Wards on which a switch plays out in the same way.
+pub data Setup { joints: List<Joint>, ward_names: List<Text> }
+
+pub fn Plan.setups(self) -> List<Setup> {
+  var setups = List<Setup>()
+  for on_ward in @wards {
+    if edit setups.first_where(it => it.joints == on_ward.joints) is some(setup) {
+      setup.ward_names.push(on_ward.ward.name)
+    } else {
+      setups.push(Setup { joints: on_ward.joints, ward_names: [on_ward.ward.name] })
+    }
+  }
+
+  setups
+}
+
 // A change to make or a question to answer, with all the wards that it comes up on.
 pub data Finding { joint: Joint, ward_names: List<Text> }
 

@@ -24,7 +24,14 @@ h3 { margin-top: 0.6rem }
 }
 
 .facts { display: grid; flex: 1; gap: 0.35rem; min-width: 0; font-size: 0.8125rem }
-.name { font-size: 1rem; font-weight: 700 }
+.name { position: static; padding: 0; background: none; font-size: 1rem; font-weight: 700; text-align: start }
+
+/* The name's button covers the whole card. */
+.name::after { content: ""; position: absolute; z-index: 1; inset: 0; cursor: pointer }
+.candidate:hover { border-color: var(--ring) }
+.candidate.open { border-color: var(--ring); box-shadow: 0 0 0 1px var(--ring) }
+.open .place { background: var(--primary); color: var(--primary-foreground) }
+
 .differences { margin-top: -0.3rem }
 
 .track { position: relative; height: 0.45rem; margin-block: 0.25rem 0.7rem; border-radius: 1rem; background: var(--secondary) }

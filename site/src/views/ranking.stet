@@ -6,7 +6,7 @@ import ../rules/shortlist { Priority }
 import ../wording
 import ./tags { TallyTags }
 
-pub view Ranking() {
+pub view Ranking(open_code: Str, on.open: Text) {
   <div class="ranking">
     <div class="top">
       <h2>"Shortlist"</h2>
@@ -29,19 +29,26 @@ pub view Ranking() {
       if desk.plans.get(place - 1)?.standing() != plan.standing() {
         <h3 class="eyebrow">{plan.standing().label}</h3>
       }
-      <Candidate place={place + 1} plan={plan}/>
+      <Candidate
+        place={place + 1}
+        plan={plan}
+        is_open={plan.item.code == open_code}
+        on.open={on.open(plan.item.code)}
+      />
     }
     <RuledOut/>
   </div>
 }
 
-view Candidate(place: Int, plan: Plan) {
+view Candidate(place: Int, plan: Plan, is_open: Bool, on.open) {
   differences = matching.differences(desk.missing, plan.item, desk.properties)
 
-  <article class="candidate">
+  <article class="candidate" class.open={is_open}>
     <span class="place">"{place}"</span>
     <div class="facts">
-      <strong class="name">{plan.item.name}</strong>
+      <button class="name plain" aria-current={if is_open { "true" }} on.click={on.open()}>
+        {plan.item.name}
+      </button>
       <p class="differences muted">
         if differences.is_empty() {
           "Same on every property"

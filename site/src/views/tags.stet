@@ -1,8 +1,17 @@
 // Small colored labels. Each has a sign and words too, so that nothing rests on color alone.
 import icons { Icon }
-import ../rules/knock_on { Tally }
+import ../rules/knock_on { Outcome, Tally }
 
 pub type Tone = fits | changes | unknown | blocked
+
+pub fn tone_of(outcome: Outcome) -> Tone {
+  match outcome {
+    :stays => :fits
+    :changes_to(_) => :changes
+    :unknown => :unknown
+    :dead_end => :blocked
+  }
+}
 
 pub view Sign(tone: Tone) {
   match tone {

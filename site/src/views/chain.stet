@@ -1,0 +1,65 @@
+// Draws how a stand-in's effects spread through the supplies on some wards.
+import ../desk
+import ../rules/hospital { Item }
+import ../rules/knock_on { Joint }
+import ../rules/matching
+import ../rules/plans { Setup }
+import ../wording
+import ./pictogram { Pictogram }
+import ./tags { Sign, tone_of }
+
+pub view Chain(item: Item, setup: Setup) {
+  <div class="chain">
+    <div class="root">
+      <Pictogram kind={item.kind}/>
+      <h4>{setup.ward_names.join(", ")}</h4>
+    </div>
+    if setup.joints.is_empty() {
+      <p class="alone muted">"Nothing here joins to it."</p>
+    }
+    <Branches item={item} joints={setup.joints}/>
+  </div>
+}
+
+view Branches(item: Item, joints: [Joint]) {
+  own = joints.filter(joint => joint.incoming.code == item.code)
+
+  if own.is_empty() { return }
+  <ul class="branches">
+    for joint in own key joint.companion.code {
+      <li class="tone-{tone_of(joint.outcome).name}">
+        <Companion joint={joint}/>
+        if joint.outcome is :changes_to(replacement) {
+          <Branches item={replacement} joints={joints}/>
+        }
+      </li>
+    }
+  </ul>
+}
+
+view Companion(joint: Joint) {
+  companion = joint.companion
+
+  <div class="companion">
+    <span class="sign"><Sign tone={tone_of(joint.outcome)}/></span>
+    <Pictogram kind={companion.kind}/>
+    <div class="words">
+      match joint.outcome {
+        :stays => <p>"{companion.name} " <em>"fits"</em></p>
+        :unknown => <p>"{companion.name} " <em>"fit unknown"</em></p>
+        :dead_end => {
+          <p>"{companion.name} " <em>"doesn't fit"</em></p>
+          <small>"No replacement is known to fit."</small>
+        }
+        :changes_to(replacement) => <Change from={companion} to={replacement}/>
+      }
+    </div>
+  </div>
+}
+
+view Change(from: Item, to: Item) {
+  differences = matching.differences(from, to, desk.hospital.properties_of(from.kind))
+
+  <p><del>{from.name}</del> <span class="sr-only">" changes to "</span> <b>{to.name}</b></p>
+  if not differences.is_empty() { <small>{wording.values(to, differences)}</small> }
+}

@@ -1,0 +1,9 @@
+.detail {
+  display: grid;
+  grid-template-columns: minmax(0, 1fr);
+  gap: 0.9rem;
+  padding: clamp(0.9rem, 2vw, 1.4rem);
+}
+
+h2 { outline: none; scroll-margin-top: 3.5rem }
+.chains { container-type: inline-size }
