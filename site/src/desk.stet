@@ -3,12 +3,14 @@ import router
 import storage
 import ./data/sample
 import ./rules/kinds { Property }
+import ./rules/orders { CoverDays }
+import ./rules/packing { Unit }
 import ./rules/shortlist { Priority, Request }
-import ./saved { Choices, Saved }
+import ./saved { Choices, Counted, Saved, ShelfCount }
 
 live store = storage.slot("storeroom", Saved {})
 
-pub live hospital = sample.larkfield
+pub live hospital = @store.value.applied_to(sample.larkfield)
 
 // The missing item is in the address, so that Back works and each tab can have its own.
 pub live missing = @hospital.item(router.query("item") else "") else @hospital.items[0]
@@ -27,6 +29,11 @@ pub live request = Request {
 // If no ward uses the item, there's nothing to check against, and every candidate would pass.
 pub live plans = if @wards.is_empty() { [] } else { shortlist.shortlist(@hospital, @request) }
 
+live packed = @missing.packing.to_count(@missing.shelf_pieces)
+
+pub live shelf_count = @store.value.counts.get(@missing.code)
+  else ShelfCount { cases: @packed.cases, boxes: @packed.boxes, pieces: @packed.pieces }
+
 pub fn set_required(property: Property, is_required: Bool) {
   code = @missing.code
   required =
@@ -35,3 +42,10 @@ pub fn set_required(property: Property, is_required: Bool) {
 }
 
 pub fn set_priority(priority: Priority) { @store.change(it => it.priority = priority) }
+
+pub fn set_cover_days(days: CoverDays) { @store.change(it => it.cover_days = days) }
+
+pub fn set_shelf_count(unit: Unit, amount: Counted) {
+  (code, count) = (@missing.code, @shelf_count)
+  @store.change(it => it.counts.get_or_insert(code, count).amount(unit) = amount)
+}

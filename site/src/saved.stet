@@ -1,15 +1,33 @@
 // What the buyer has entered, as it's kept in the browser.
 import json { Json }
+import ./rules/hospital { Hospital }
 import ./rules/kinds { Property }
 import ./rules/orders { CoverDays }
+import ./rules/packing { Count, Unit }
 import ./rules/shortlist { Priority }
 
 // The choices for one missing item. Each is none until the buyer departs from the usual one.
 pub data Choices { required: List<Property>? = none }
 
+// The limit keeps a slip of the keyboard from overflowing the conversion to pieces.
+pub type Counted = Int where 0 <= it <= 999_999, "Count from 0 to 999,999."
+
+// A count is kept as it was typed, so 300 loose pieces don't turn into boxes under the buyer's
+// hands.
+pub data ShelfCount { cases: Counted, boxes: Counted, pieces: Counted }
+
+pub fn ShelfCount.amount(self, unit: Unit) -> edit Counted {
+  match unit {
+    :case => @cases
+    :box => @boxes
+    :piece => @pieces
+  }
+}
+
 // The maps are keyed by an item's code.
 pub data Saved {
   choices: Map<Text, Choices> = Map(),
+  counts: Map<Text, ShelfCount> = Map(),
   cover_days: CoverDays = 30,
   priority: Priority = :fewest_changes,
 }
@@ -18,4 +36,15 @@ Saved is Json
 
 pub fn Saved.choices_for(edit self, code: Str) -> edit Choices {
   @choices.get_or_insert(code, Choices {})
+}
+
+// Returns the hospital as the buyer knows it.
+pub fn Saved.applied_to(self, take hospital: Hospital) -> Hospital {
+  for edit item in hospital.items {
+    count = @counts.get(item.code) else continue
+    item.shelf_pieces =
+      item.packing.to_pieces(Count { cases: count.cases, boxes: count.boxes, pieces: count.pieces })
+  }
+
+  hospital
 }

@@ -1,5 +1,5 @@
 // Phrases that several parts of the page share.
-import ./rules/hospital { Item }
+import ./rules/hospital { Hospital, Item, Usd }
 import ./rules/kinds { Property }
 import ./rules/plans { Plan }
 
@@ -19,4 +19,24 @@ pub fn usage(item: Item, amount: Int) -> Text {
 
 pub fn supply(plan: Plan) -> Text {
   if plan.days_of_supply() is some(count) { days(count) } else { "Lasting" }
+}
+
+pub fn money(amount: Usd) -> Text {
+  "${(amount.units / 100).with_commas()}.{(amount.units % 100).zero_pad(2)}"
+}
+
+// The ways in which an order could leave the wards short.
+pub fn cautions(hospital: Hospital, missing: Item, plan: Plan) -> List<Text> {
+  var found = plan.order.filter(line => line.is_short()).map(line => {
+    wanted = line.item.packing.sold_by.describe(line.packs)
+    "The supplier has only {line.item.supplier_packs} of the {wanted} of {line.item.name}."
+  })
+
+  if hospital.days_on_shelf(missing) is some(left) and left < plan.delivery_days() {
+    found.push(
+      "Delivery takes {days(plan.delivery_days())}, but {missing.name} lasts only {days(left)}."
+    )
+  }
+
+  found
 }

@@ -48,6 +48,12 @@ pub fn Hospital.wards_using(self, item: Item) -> List<Ward> {
 
 pub fn Hospital.use_of(self, item: Item) -> Size { @wards.sum(ward => ward.use_of(item)) }
 
+// The whole days that the shelf will last, or none if the item isn't being used up.
+pub fn Hospital.days_on_shelf(self, item: Item) -> Size? {
+  daily = @use_of(item)
+  if item.kind.is_reusable or daily == 0 { none } else { item.shelf_pieces / daily }
+}
+
 // The properties that are recorded for at least one item of this kind.
 pub fn Hospital.properties_of(self, kind: Kind) -> List<Property> {
   Property.all.filter(

@@ -69,3 +69,7 @@ pub fn Count.describe(self) -> Text {
   if parts.is_empty() { return Unit.piece.describe(0) }
   parts.map(((unit, amount)) => unit.describe(amount)).join(" + ")
 }
+
+pub fn Packing.describe(self) -> Text {
+  "1 case = {Unit.box.describe(@boxes_per_case)} of {@pieces_per_box}"
+}

@@ -7,3 +7,6 @@
 
 h2 { outline: none; scroll-margin-top: 3.5rem }
 .chains { container-type: inline-size }
+.order-title { display: flex; gap: 1rem; align-items: baseline; justify-content: space-between }
+.total { font-size: 1.15rem }
+.alert { max-width: none; padding-block: 0.5rem }

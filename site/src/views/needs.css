@@ -20,3 +20,8 @@ legend { margin-bottom: 0.5rem; padding: 0 }
 .property:has(:checked) { border-color: var(--ring); background: var(--selected) }
 .property input { margin: 0 }
 .property small { display: block; font-size: 0.75rem; font-weight: 400 }
+
+.amounts { display: flex; flex-wrap: wrap; gap: 0.4rem 0.7rem }
+.amount { display: flex; gap: 0.35rem; align-items: center; font-weight: 400 }
+.amount input { width: 3.6rem; padding-inline: 0.5rem; text-align: end }
+.left { margin-top: 0.35rem; font-size: 0.8125rem }

@@ -1,9 +1,11 @@
 // The controls for what the buyer needs of a stand-in.
 import ../desk
+import ../rules/packing { Unit }
+import ../saved { Counted }
 import ../wording
 
 pub view Needs() {
-  <div class="needs card"><RequiredProperties/></div>
+  <div class="needs card"><RequiredProperties/><Shelf/><Cover/></div>
 }
 
 view RequiredProperties() {
@@ -22,5 +24,49 @@ view RequiredProperties() {
         </label>
       }
     </div>
+  </fieldset>
+}
+
+view Shelf() {
+  item = desk.missing
+
+  <fieldset>
+    <legend class="eyebrow">"Left on the shelf"</legend>
+    <div class="amounts">
+      for unit in Unit.all.reversed() {
+        // The amount is optional so that an emptied field counts as zero.
+        amount: Counted? = desk.shelf_count.amount(unit)
+        <label class="amount">
+          <input
+            inputmode="numeric"
+            value={amount}
+            on.change={desk.set_shelf_count(unit, value else 0)}
+          />
+          {unit.plural}
+        </label>
+      }
+    </div>
+    <p class="left">
+      <b>
+        {Unit.piece.describe(item.shelf_pieces)}
+        if desk.hospital.days_on_shelf(item) is some(days) { ", or {wording.days(days)}" }
+      </b>
+      <span class="muted">" · {item.packing.describe()}"</span>
+    </p>
+  </fieldset>
+}
+
+view Cover() {
+  <fieldset>
+    <legend class="eyebrow">"Order for"</legend>
+    <label class="amount">
+      <input
+        inputmode="numeric"
+        value={desk.request.cover_days}
+        on.change={desk.set_cover_days(value)}
+      />
+      "days"
+    </label>
+    <p class="left muted">"From 1 to 365"</p>
   </fieldset>
 }
