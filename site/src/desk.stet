@@ -2,6 +2,7 @@
 import router
 import storage
 import ./data/sample
+import ./rules/fits { Pair, Record }
 import ./rules/kinds { Property }
 import ./rules/orders { CoverDays }
 import ./rules/packing { Unit }
@@ -49,3 +50,11 @@ pub fn set_shelf_count(unit: Unit, amount: Counted) {
   (code, count) = (@missing.code, @shelf_count)
   @store.change(it => it.counts.get_or_insert(code, count).amount(unit) = amount)
 }
+
+pub fn has_check(pair: Pair) -> Bool {
+  @store.value.checks.any(record => record.pair.is_of(pair.first, pair.second))
+}
+
+pub fn add_check(record: Record) { @store.change(it => it.add_check(record)) }
+
+pub fn remove_check(pair: Pair) { @store.change(it => it.remove_check(pair)) }

@@ -1,5 +1,6 @@
 // What the buyer has entered, as it's kept in the browser.
 import json { Json }
+import ./rules/fits { Pair, Record }
 import ./rules/hospital { Hospital }
 import ./rules/kinds { Property }
 import ./rules/orders { CoverDays }
@@ -28,6 +29,7 @@ pub fn ShelfCount.amount(self, unit: Unit) -> edit Counted {
 pub data Saved {
   choices: Map<Text, Choices> = Map(),
   counts: Map<Text, ShelfCount> = Map(),
+  checks: List<Record> = [],
   cover_days: CoverDays = 30,
   priority: Priority = :fewest_changes,
 }
@@ -38,8 +40,18 @@ pub fn Saved.choices_for(edit self, code: Str) -> edit Choices {
   @choices.get_or_insert(code, Choices {})
 }
 
-// Returns the hospital as the buyer knows it.
+pub fn Saved.remove_check(edit self, pair: Pair) {
+  @checks.retain(record => not record.pair.is_of(pair.first, pair.second))
+}
+
+pub fn Saved.add_check(edit self, record: Record) {
+  @remove_check(record.pair)
+  @checks.push(record)
+}
+
+// Returns the hospital as the buyer knows it. Bench checks go last, so they overrule the catalog.
 pub fn Saved.applied_to(self, take hospital: Hospital) -> Hospital {
+  hospital.records += @checks
   for edit item in hospital.items {
     count = @counts.get(item.code) else continue
     item.shelf_pieces =

@@ -1,10 +1,12 @@
 // Draws how a stand-in's effects spread through the supplies on some wards.
+import icons { Icon }
 import ../desk
 import ../rules/hospital { Item }
 import ../rules/knock_on { Joint }
 import ../rules/matching
 import ../rules/plans { Setup }
 import ../wording
+import ./fit_dialog
 import ./pictogram { Pictogram }
 import ./tags { Sign, tone_of }
 
@@ -47,14 +49,34 @@ view Companion(joint: Joint) {
       match joint.outcome {
         :stays => <p>"{companion.name} " <em>"fits"</em></p>
         :unknown => <p>"{companion.name} " <em>"fit unknown"</em></p>
-        :dead_end => {
-          <p>"{companion.name} " <em>"doesn't fit"</em></p>
-          <small>"No replacement is known to fit."</small>
-        }
+        :dead_end => <DeadEnd joint={joint}/>
         :changes_to(replacement) => <Change from={companion} to={replacement}/>
       }
     </div>
+    <RecordButton joint={joint}/>
   </div>
+}
+
+view RecordButton(joint: Joint) {
+  is_unknown = joint.outcome is :unknown
+
+  <button
+    class={if is_unknown { "small" } else { "small ghost icon muted" }}
+    aria-label="Record for {joint.incoming.name} with {joint.companion.name}"
+    data-tip={if is_unknown { "Record a bench check" } else { "See the record" }}
+    on.click={fit_dialog.open(joint.incoming, joint.companion)}
+  >
+    if is_unknown { "Record" } else { <Icon name={icons.file_text}/> }
+  </button>
+}
+
+view DeadEnd(joint: Joint) {
+  <p>"{joint.companion.name} " <em>"doesn't fit"</em></p>
+  <small>"No replacement is known to fit."</small>
+  for item in knock_on.replacements_for(desk.hospital, joint.companion) {
+    if desk.hospital.fit(joint.incoming, item) != :unknown { continue }
+    <button class="link" on.click={fit_dialog.open(joint.incoming, item)}>"Try {item.name}"</button>
+  }
 }
 
 view Change(from: Item, to: Item) {

@@ -1,5 +1,6 @@
 // Small colored labels. Each has a sign and words too, so that nothing rests on color alone.
 import icons { Icon }
+import ../rules/fits { Fit }
 import ../rules/knock_on { Outcome, Tally }
 
 pub type Tone = fits | changes | unknown | blocked
@@ -11,6 +12,12 @@ pub fn tone_of(outcome: Outcome) -> Tone {
     :unknown => :unknown
     :dead_end => :blocked
   }
+}
+
+pub table tone_of_fit(fit: Fit) -> Tone {
+  :fits    => :fits
+  :clashes => :blocked
+  :unknown => :unknown
 }
 
 pub view Sign(tone: Tone) {

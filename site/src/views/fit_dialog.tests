@@ -1,0 +1,81 @@
+import test_tabs { BrowserTab, css, open_tab }
+
+with test_tabs
+
+pub fn record_check(tab: BrowserTab, button: Str, does_fit: Bool) {
+  tab.click(button)
+  tab.click(
+    if does_fit { "I tried them, and they fit" } else { "I tried them, and they don't fit" }
+  )
+  tab.type("Checked by", "Ines")
+  tab.click("Save check")
+}
+
+fn open_infusa() -> BrowserTab {
+  tab = open_tab("/")
+  tab.click("Norwick Infusa")
+  tab
+}
+
+fn fit_button(chain: Int, branch: Int) -> Text {
+  css(".chain:nth-child({chain}) > ul > li:nth-child({branch}) > .companion > button")
+}
+
+fn open_card(tab: BrowserTab) -> List<Text> { tab.texts(css(".open :is(.place, .name, .tag)")) }
+
+test "a candidate rises only once its last unknown fit has been checked" {
+  tab = open_infusa()
+  record_check(tab, fit_button(2, 1), true)
+  expect open_card(tab) == ["4", "Norwick Infusa", "1 unknown fit"]
+  record_check(tab, fit_button(1, 2), true)
+  expect open_card(tab) == ["1", "Norwick Infusa", "No knock-on changes"]
+  tab.reload()
+  expect open_card(tab) == ["1", "Norwick Infusa", "No knock-on changes"]
+}
+
+test "a second check replaces the first, and removing it leaves the fit unknown" {
+  tab = open_infusa()
+  record_check(tab, fit_button(1, 2), true)
+  record_check(tab, fit_button(1, 2), false)
+  expect open_card(tab)[2..] == ["1 knock-on change", "1 unknown fit"]
+  tab.click(fit_button(1, 2))
+  expect tab.has_text(css(".source"), "Source: Bench check by Ines, ")
+  tab.click("Remove check")
+  expect tab.texts(css("dialog :is(.tag, .source)")) == ["Unknown", "Nobody has recorded it."]
+  tab.click("Close")
+  expect open_card(tab)[2..] == ["2 unknown fits"]
+}
+
+test "a half-filled check isn't saved, and its answer isn't carried to the next pair" {
+  tab = open_infusa()
+  tab.click(fit_button(1, 2))
+  tab.click("I tried them, and they fit")
+  tab.type("Checked by", "  ")
+  tab.press("enter")
+  tab.press("escape")
+  tab.click(fit_button(2, 1))
+  tab.type("Checked by", "Ines")
+  tab.press("enter")
+  expect tab.is_disabled("Save check")
+  tab.click("Close")
+  expect open_card(tab)[2..] == ["2 unknown fits"]
+}
+
+test "a dead end offers the replacements that nobody has tried" {
+  tab = open_tab("/")
+  tab.click("Ostrel Monoline")
+  record_check(tab, fit_button(1, 2), false)
+  expect open_card(tab)[2..] == ["2 dead ends"]
+  record_check(tab, "Try Corvane Scrub Cap", true)
+  expect open_card(tab)[2..] == ["1 knock-on change", "1 dead end"]
+}
+
+test "checks that are under way in two tabs are both kept" {
+  (first, second) = (open_infusa(), open_infusa())
+  first.click(fit_button(1, 2))
+  first.click("I tried them, and they fit")
+  first.type("Checked by", "Omar")
+  record_check(second, fit_button(2, 1), true)
+  first.click("Save check")
+  for tab in [first, second] { expect open_card(tab)[2..] == ["No knock-on changes"] }
+}
