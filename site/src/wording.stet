@@ -21,6 +21,10 @@ pub fn supply(plan: Plan) -> Text {
   if plan.days_of_supply() is some(count) { days(count) } else { "Lasting" }
 }
 
+pub fn limit(plan: Plan) -> Text {
+  plan.bottleneck().map(item => ", limited by the {item.kind.noun}") else ""
+}
+
 pub fn money(amount: Usd) -> Text {
   "${(amount.units / 100).with_commas()}.{(amount.units % 100).zero_pad(2)}"
 }

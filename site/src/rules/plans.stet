@@ -1,4 +1,5 @@
 // All that would follow from switching the whole hospital to one stand-in.
+import ./fits { Pair }
 import ./hospital { Hospital, Item, Usd, Ward }
 import ./knock_on { Joint, Tally, covers_companions, covers_replacements, is_on_record }
 import ./orders { CoverDays, Move, OrderLine }
@@ -114,6 +115,14 @@ pub fn Plan.findings(self) -> List<Finding> {
   }
 
   findings.values()
+}
+
+// Whether the plan keeps or changes a companion because of the fit between these two items.
+pub fn Plan.rests_on(self, pair: Pair) -> Bool {
+  @wards.any(on_ward => on_ward.joints.any(joint => {
+    pair.is_of(joint.incoming.code, joint.companion.code)
+      or (joint.outcome is :changes_to(item) and pair.is_of(joint.incoming.code, item.code))
+  }))
 }
 
 pub fn Plan.tally(self) -> Tally { knock_on.tally(@findings().map(finding => finding.joint)) }

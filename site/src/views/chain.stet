@@ -5,10 +5,11 @@ import ../rules/hospital { Item }
 import ../rules/knock_on { Joint }
 import ../rules/matching
 import ../rules/plans { Setup }
+import ../tone { tone_of }
 import ../wording
 import ./fit_dialog
 import ./pictogram { Pictogram }
-import ./tags { Sign, tone_of }
+import ./tags { Sign }
 
 pub view Chain(item: Item, setup: Setup) {
   <div class="chain">

@@ -6,8 +6,9 @@ import widgets/toasts
 import ../desk
 import ../rules/fits { Pair, Record }
 import ../rules/hospital { Item }
+import ../tone { tone_of_fit }
 import ./pictogram { Pictogram }
-import ./tags { Tag, tone_of_fit }
+import ./tags { Tag }
 
 var shown: (Item, Item)? = none
 

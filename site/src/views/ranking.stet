@@ -72,7 +72,7 @@ view SupplyBar(plan: Plan) {
     <p>
       <b>{wording.supply(plan)}</b>
       if plan.days_of_supply() is none { " supply, as it's reusable" } else { " of supply" }
-      if plan.bottleneck() is some(item) { ", limited by the {item.kind.noun}" }
+      {wording.limit(plan)}
     </p>
     <div class="track" aria-hidden="true">
       <div class="bar" style.width="{days * 100 / scale}%"></div>

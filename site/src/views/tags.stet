@@ -1,24 +1,7 @@
 // Small colored labels. Each has a sign and words too, so that nothing rests on color alone.
 import icons { Icon }
-import ../rules/fits { Fit }
-import ../rules/knock_on { Outcome, Tally }
-
-pub type Tone = fits | changes | unknown | blocked
-
-pub fn tone_of(outcome: Outcome) -> Tone {
-  match outcome {
-    :stays => :fits
-    :changes_to(_) => :changes
-    :unknown => :unknown
-    :dead_end => :blocked
-  }
-}
-
-pub table tone_of_fit(fit: Fit) -> Tone {
-  :fits    => :fits
-  :clashes => :blocked
-  :unknown => :unknown
-}
+import ../rules/knock_on { Tally }
+import ../tone { Tone }
 
 pub view Sign(tone: Tone) {
   match tone {

@@ -1,0 +1,141 @@
+// Writes the comparison for clinical staff. The page and the plain text are both made from it.
+import ./rules/fits { Record }
+import ./rules/hospital { Hospital }
+import ./rules/kinds { Property }
+import ./rules/matching
+import ./rules/packing { Unit }
+import ./rules/plans { Finding, Plan }
+import ./rules/shortlist { Request }
+import ./tone { Tone, tone_of, tone_of_standing }
+import ./wording
+
+pub data Line { text: Text, tone: Tone? = none }
+pub data Cell { lines: List<Line> }
+
+// A topic has one cell for each option.
+pub data Topic { label: Text, hint: Text = "", cells: List<Cell> }
+
+pub data Draft { title: Text, situation: Text, options: List<Text>, topics: List<Topic> }
+
+// `checks` are the buyer's own records, which the readers are told about wherever a plan uses one.
+pub fn Draft.new(hospital: Hospital, request: Request, plans: [Plan], checks: [Record]) -> Draft {
+  properties = hospital.properties_of(request.missing.kind)
+  Draft {
+    title: "A stand-in for {request.missing.name}",
+    situation: situation(hospital, request),
+    options: plans.map(plan => "{plan.item.name} ({plan.item.code})"),
+    topics: properties.map(property => property_topic(request, plans, property))
+      + fit_topics(hospital, plans, checks)
+      + supply_topics(hospital, request, plans),
+  }
+}
+
+fn situation(hospital: Hospital, request: Request) -> Text {
+  item = request.missing
+  wards = hospital.wards_using(item).map(ward => ward.name).join(", ")
+  shelf = Unit.piece.describe(item.shelf_pieces)
+  lasts = hospital.days_on_shelf(item).map(days => ", enough for {wording.days(days)}") else ""
+  "We need to replace {item.name} ({item.kind.noun}, {item.code}). "
+    + "The wards use {wording.usage(item, hospital.use_of(item))}: {wards}. "
+    + "The storeroom has {shelf} left{lasts}."
+}
+
+fn topic(label: Str, plans: [Plan], lines_for: fn(Plan) -> List<Line>) -> Topic {
+  cells = plans.map(plan => {
+    lines = lines_for(plan)
+    Cell { lines: if lines.is_empty() { [Line { text: "None" }] } else { lines } }
+  })
+
+  Topic { label, cells }
+}
+
+fn property_topic(request: Request, plans: [Plan], property: Property) -> Topic {
+  values = topic(property.label, plans, plan => {
+    text = wording.value(plan.item, property)
+    if not plan.item.properties.has(property) { return [Line { text, tone: :unknown }] }
+    is_same = matching.differences(request.missing, plan.item, [property]).is_empty()
+    if is_same { [Line { text }] } else { [Line { text: "{text} (differs)", tone: :changes }] }
+  })
+
+  lead = if request.required.has(property) { "Must match" } else { "Now" }
+  Topic { ..values, hint: "{lead}: {wording.value(request.missing, property)}" }
+}
+
+fn fit_topics(hospital: Hospital, plans: [Plan], checks: [Record]) -> List<Topic> {
+  [
+    topic("Fit on the wards", plans, plan => {
+      [Line { text: plan.standing().label, tone: tone_of_standing(plan.standing()) }]
+    }),
+    topic("Known changes", plans, plan => findings(hospital, plan, :changes)),
+    topic("Unknown fits", plans, plan => findings(hospital, plan, :unknown)),
+    topic("Dead ends", plans, plan => findings(hospital, plan, :blocked)),
+    topic("Bench checks used", plans, plan => checks_used(hospital, plan, checks)),
+  ]
+}
+
+fn findings(hospital: Hospital, plan: Plan, tone: Tone) -> List<Line> {
+  found = plan.findings().filter(finding => tone_of(finding.joint.outcome) == tone)
+  found.map(finding => Line { text: describe(hospital, finding), tone })
+}
+
+fn describe(hospital: Hospital, finding: Finding) -> Text {
+  (companion, incoming) = (finding.joint.companion, finding.joint.incoming)
+  what = match finding.joint.outcome {
+    :stays | :unknown => "{companion.name} with {incoming.name}"
+    :dead_end => "{companion.name} doesn't fit {incoming.name}"
+    :changes_to(item) => {
+      differences = matching.differences(companion, item, hospital.properties_of(item.kind))
+      aside = if differences.is_empty() { "" } else { " ({wording.values(item, differences)})" }
+      "{companion.name} → {item.name}{aside}"
+    }
+  }
+
+  "{what}, in {finding.ward_names.join(", ")}"
+}
+
+fn checks_used(hospital: Hospital, plan: Plan, checks: [Record]) -> List<Line> {
+  checks.filter(record => plan.rests_on(record.pair)).filter_map(record => {
+    (first, second) = (try hospital.item(record.pair.first), try hospital.item(record.pair.second))
+    verb = if record.does_fit { "fits" } else { "doesn't fit" }
+    Line { text: "{first.name} {verb} {second.name}. {record.source}" }
+  })
+}
+
+fn supply_topics(hospital: Hospital, request: Request, plans: [Plan]) -> List<Topic> {
+  [
+    topic("Supply", plans, plan => [Line { text: wording.supply(plan) + wording.limit(plan) }]),
+    topic("Order for {wording.days(request.cover_days)}", plans, order_lines),
+    topic("Cost", plans, plan => {
+      caveat = if plan.standing() == :confirmed { "" } else { ", and may grow" }
+      [Line { text: wording.money(plan.cost()) + caveat }]
+    }),
+    topic("Cautions", plans, plan => {
+      wording.cautions(hospital, request.missing, plan).map(text => Line { text })
+    }),
+  ]
+}
+
+fn order_lines(plan: Plan) -> List<Line> {
+  plan.order.filter(line => line.packs > 0).map(line => {
+    Line { text: "{line.item.packing.sold_by.describe(line.packs)} of {line.item.name}" }
+  })
+}
+
+// The draft as it would be pasted into a message. `note` is the buyer's own.
+pub fn Draft.plain_text(self, note: Str) -> Text {
+  var paragraphs: List<Text> = ["DRAFT FOR CLINICAL APPROVAL\n{@title}", @situation]
+  if not note.is_blank() { paragraphs.push("From the buyer: {note.trim()}") }
+  for column, option in @options {
+    lines = @topics.map(it => it.plain_text(column))
+    paragraphs.push("Option {column + 1}: {option}\n{lines.join("\n")}")
+  }
+
+  choices = @options.map(option => "[ ] Approve {option}").join("\n")
+  paragraphs.push("Decision\n{choices}\n[ ] Approve none of these\nName and role:\nDate:")
+  paragraphs.join("\n\n")
+}
+
+fn Topic.plain_text(self, column: Int) -> Text {
+  hint = if @hint.is_empty() { "" } else { " [{@hint}]" }
+  "- {@label}: {@cells[column].lines.map(line => line.text).join("\n    ")}{hint}"
+}

@@ -1,0 +1,67 @@
+import ./data/sample { larkfield }
+import ./rules/examples { clash, fit }
+
+fn text_for(code: Str, take checks: List<Record> = []) -> Text {
+  hospital = Hospital { ..larkfield, records: larkfield.records + checks }
+  request = Request {
+    missing: larkfield.items[0],
+    required: [:drop_factor],
+    cover_days: 30,
+    priority: :fewest_changes,
+  }
+
+  chosen = shortlist.shortlist(hospital, request).filter(plan => plan.item.code == code)
+  Draft(hospital, request, chosen, checks).plain_text(" By Friday, please. ")
+}
+
+test "a draft sets out an option in full" {
+  paragraphs = text_for("TUB-300").split_text("\n\n").list()
+  expect paragraphs[1].contains(
+    "140 a day: Intensive care, Emergency, Surgery, Oncology, Maternity."
+  )
+  expect paragraphs[1].ends_with("735 pieces left, enough for 5 days.")
+  expect paragraphs[2] == "From the buyer: By Friday, please."
+  expect paragraphs[3] == """
+    Option 1: Pellam Steadydrip (TUB-300)
+    - Drop factor: 20 drops/mL [Must match: 20 drops/mL]
+    - Latex: None [Now: None]
+    - DEHP: None [Now: None]
+    - Length: 250 cm (differs) [Now: 230 cm]
+    - Filter: 15 µm [Now: 15 µm]
+    - Ports: 3 (differs) [Now: 2]
+    - Fit on the wards: Every fit is on record
+    - Known changes: Aldery Snap Holder → Pellam Multigrip (Slots: 4), in Intensive care, Emergency
+        Aldery Seal Cap → Pellam Port Cap, in Surgery, Oncology, Maternity
+    - Unknown fits: None
+    - Dead ends: None
+    - Bench checks used: None
+    - Supply: 18 days, limited by the port cap
+    - Order for 30 days: 105 boxes of Pellam Steadydrip
+        9 boxes of Pellam Multigrip
+        39 boxes of Pellam Port Cap
+    - Cost: $10,941.00
+    - Cautions: The supplier has only 24 of the 39 boxes of Pellam Port Cap.
+        Delivery takes 7 days, but Aldery Flowline 20 lasts only 5 days.
+    """
+}
+
+test "a draft names each unknown fit, dead end and unrecorded property" {
+  lines = text_for("TUB-400").lines().map(line => "{line}")
+  expect lines.has(
+    "- Unknown fits: Aldery Swab Cap with Norwick Infusa, in Intensive care, Emergency"
+  )
+  expect lines.has("    Brack Twin Cradle with Norwick Infusa, in Surgery, Oncology")
+  expect lines.has("- Cost: $9,720.00, and may grow")
+  expect text_for("TUB-500")
+    .contains("- Dead ends: Norwick Amber Extension doesn't fit Ostrel Monoline, in Oncology\n")
+  expect text_for("TUB-700").contains("- Latex: Not recorded [Now: None]")
+}
+
+test "a draft credits just the bench checks that the option rests on" {
+  checks = [clash("CAP-15", "TUB-500"), fit("TUB-500", "CAP-25"), fit("TUB-400", "HLD-20")].list()
+  expect text_for("TUB-500", checks: checks).contains("""
+    - Bench checks used: Aldery Swab Cap doesn't fit Ostrel Monoline. Test
+        Ostrel Monoline fits Corvane Scrub Cap. Test
+    - Supply
+    """)
+}
