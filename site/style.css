@@ -21,6 +21,7 @@ h2 { font-family: var(--font-heading); font-size: 1.4rem }
 h3 { font-family: var(--font-sans); font-size: 1rem }
 
 .eyebrow {
+  max-width: none;
   color: var(--muted-foreground);
   font: 600 0.75rem/1.3 var(--font-sans);
   letter-spacing: 0.05em;
@@ -34,3 +35,8 @@ h3 { font-family: var(--font-sans); font-size: 1rem }
 .tone-changes { --tone: var(--warning); --tone-soft: var(--warning-soft) }
 .tone-unknown { --tone: light-dark(#6544b8, #c3b1f7); --tone-soft: light-dark(#f1edfd, #2b2443) }
 .tone-blocked { --tone: var(--destructive); --tone-soft: var(--destructive-soft) }
+
+@media print {
+  .shell > header { display: none }
+  main.flow { padding: 0 }
+}

@@ -4,22 +4,44 @@ import site
 import widgets/toasts { ToastList }
 import widgets/tooltips { Tooltips }
 import ./data/sample
+import ./screens { Screen }
+import ./views/comparison { Comparison }
 import ./views/finder { Finder }
 import ./views/fit_dialog { FitDialog }
 
 const config = site.Config { base: "./" }
 
 view Page() {
-  <div class="shell">
+  <div id="top" class="shell">
     <header>
       <span class="brand">
         <Icon name={icons.arrow_left_right}/>"Substitutes for the Storeroom"
       </span>
+      <Navigation/>
       <small class="muted wide-only end">"{sample.name} and its catalog are made up"</small>
     </header>
-    <main class="flow"><Finder/></main>
+    <main class="flow">
+      match screens.current {
+        :finder => <Finder/>
+        :comparison => <Comparison/>
+      }
+    </main>
     <FitDialog/>
     <ToastList/>
     <Tooltips/>
   </div>
+}
+
+view Navigation() {
+  <nav>
+    for screen in Screen.all {
+      <a href={screens.address_of(screen)} aria-current={if screen == screens.current { "page" }}>
+        match screen {
+          :finder => <Icon name={icons.search}/>
+          :comparison => <Icon name={icons.clipboard_check}/>
+        }
+        {screen.label}
+      </a>
+    }
+  </nav>
 }

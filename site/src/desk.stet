@@ -2,12 +2,15 @@
 import router
 import storage
 import ./data/sample
+import ./draft { Draft }
 import ./rules/fits { Pair, Record }
 import ./rules/kinds { Property }
 import ./rules/orders { CoverDays }
 import ./rules/packing { Unit }
 import ./rules/shortlist { Priority, Request }
 import ./saved { Choices, Counted, Saved, ShelfCount }
+
+const usually_compared = 3
 
 live store = storage.slot("storeroom", Saved {})
 
@@ -29,6 +32,14 @@ pub live request = Request {
 
 // If no ward uses the item, there's nothing to check against, and every candidate would pass.
 pub live plans = if @wards.is_empty() { [] } else { shortlist.shortlist(@hospital, @request) }
+
+pub live compared_codes =
+  @choices.compared else @plans.first_items(usually_compared).map(plan => plan.item.code)
+
+// These are drawn from the shortlist, so a ticked candidate drops out once it's ruled out.
+pub live compared = @plans.filter(plan => @compared_codes.has(plan.item.code))
+pub live memo = Draft(@hospital, @request, @compared, @store.value.checks)
+pub live note = @choices.note
 
 live packed = @missing.packing.to_count(@missing.shelf_pieces)
 
@@ -58,3 +69,15 @@ pub fn has_check(pair: Pair) -> Bool {
 pub fn add_check(record: Record) { @store.change(it => it.add_check(record)) }
 
 pub fn remove_check(pair: Pair) { @store.change(it => it.remove_check(pair)) }
+
+pub fn set_compared(candidate: Str, is_compared: Bool) {
+  var codes = @compared_codes.filter(it => it != candidate)
+  if is_compared { codes.push(candidate) }
+  code = @missing.code
+  @store.change(it => it.choices_for(code).compared = codes)
+}
+
+pub fn set_note(text: Str) {
+  code = @missing.code
+  @store.change(it => it.choices_for(code).note = text)
+}

@@ -1,4 +1,5 @@
 // Writes the comparison for clinical staff. The page and the plain text are both made from it.
+import fields
 import ./rules/fits { Record }
 import ./rules/hospital { Hospital }
 import ./rules/kinds { Property }
@@ -14,6 +15,7 @@ pub data Cell { lines: List<Line> }
 
 // A topic has one cell for each option.
 pub data Topic { label: Text, hint: Text = "", cells: List<Cell> }
+pub Topic is fields.Fields
 
 pub data Draft { title: Text, situation: Text, options: List<Text>, topics: List<Topic> }
 

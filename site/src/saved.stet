@@ -7,8 +7,8 @@ import ./rules/orders { CoverDays }
 import ./rules/packing { Count, Unit }
 import ./rules/shortlist { Priority }
 
-// The choices for one missing item. Each is none until the buyer departs from the usual one.
-pub data Choices { required: List<Property>? = none }
+// The choices for one missing item. A list is none until the buyer departs from the usual one.
+pub data Choices { required: List<Property>? = none, compared: List<Text>? = none, note: Text = "" }
 
 // The limit keeps a slip of the keyboard from overflowing the conversion to pieces.
 pub type Counted = Int where 0 <= it <= 999_999, "Count from 0 to 999,999."

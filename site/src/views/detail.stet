@@ -1,17 +1,28 @@
 // All that would follow from choosing one stand-in.
 import ../desk
 import ../rules/plans { Plan }
+import ../screens
 import ../wording
 import ./chain { Chain }
 import ./order_table { OrderTable }
 
 pub view Detail(plan: Plan) {
+  // Someone who starts the draft from here expects to find this candidate in it.
+  fn include() {
+    if not desk.compared_codes.has(plan.item.code) { desk.set_compared(plan.item.code, true) }
+  }
+
   <article class="detail card" aria-labelledby="detail-title">
-    <div>
-      <p class="eyebrow">"What changes on the wards with"</p>
-      <h2 id="detail-title" tabindex="-1">
-        "{plan.item.name} " <span class="code">{plan.item.code}</span>
-      </h2>
+    <div class="top">
+      <div>
+        <p class="eyebrow">"What changes on the wards with"</p>
+        <h2 id="detail-title" tabindex="-1">
+          "{plan.item.name} " <span class="code">{plan.item.code}</span>
+        </h2>
+      </div>
+      <a class="button primary" href={screens.address_of(:comparison)} on.click={include()}>
+        "Draft the comparison"
+      </a>
     </div>
     <div class="chains">
       for setup in plan.setups() key setup.ward_names[0] { <Chain item={plan.item} setup={setup}/> }

@@ -1,0 +1,71 @@
+// The screen on which the buyer chooses what goes in the draft, and prints or copies it.
+import icons { Icon }
+import widgets/toasts
+import ../desk
+import ../screens
+import ./memo { Memo }
+
+pub view Comparison() {
+  if desk.plans.is_empty() {
+    <div class="empty">
+      <p>
+        "There's nothing on the shortlist for {desk.missing.name}, so there's nothing to compare."
+      </p>
+      <a href={screens.address_of(:finder)}>"Back to the finder"</a>
+    </div>
+    return
+  }
+  <div class="comparison">
+    <Controls/>
+    if desk.compared.is_empty() {
+      <p class="empty">"Tick at least one stand-in to draft a comparison."</p>
+    } else {
+      <Memo draft={desk.memo} note={desk.note}/>
+    }
+  </div>
+}
+
+view Controls() {
+  <div class="controls stack">
+    <fieldset>
+      <legend>"Stand-ins to compare"</legend>
+      for plan in desk.plans key plan.item.code {
+        <label>
+          <input
+            type="checkbox"
+            checked={desk.compared_codes.has(plan.item.code)}
+            on.change={desk.set_compared(plan.item.code, checked)}
+          />
+          {plan.item.name}
+        </label>
+      }
+    </fieldset>
+    <label>
+      "Note to clinical staff"
+      <textarea
+        rows="3"
+        key={desk.missing.code}
+        value={desk.note}
+        on.input={desk.set_note(value)}
+      ></textarea>
+    </label>
+    <div class="row">
+      <button class="primary" disabled={desk.compared.is_empty()} on.click={Window.print()}>
+        <Icon name={icons.printer}/>"Print"
+      </button>
+      <button disabled={desk.compared.is_empty()} on.click={copy_draft()}>
+        <Icon name={icons.clipboard}/>"Copy as text"
+      </button>
+    </div>
+  </div>
+}
+
+action copy_draft() {
+  skip if running
+
+  if await Clipboard.write(desk.memo.plain_text(desk.note)) {
+    toasts.show("The draft is copied.", kind: :success)
+  } else {
+    toasts.show("This browser wouldn't copy it. Print it instead.", kind: :error)
+  }
+}
