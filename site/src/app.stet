@@ -8,6 +8,7 @@ import ./screens { Screen }
 import ./views/comparison { Comparison }
 import ./views/finder { Finder }
 import ./views/fit_dialog { FitDialog }
+import ./views/records { Records }
 
 const config = site.Config { base: "./" }
 
@@ -24,6 +25,7 @@ view Page() {
       match screens.current {
         :finder => <Finder/>
         :comparison => <Comparison/>
+        :records => <Records/>
       }
     </main>
     <FitDialog/>
@@ -39,6 +41,7 @@ view Navigation() {
         match screen {
           :finder => <Icon name={icons.search}/>
           :comparison => <Icon name={icons.clipboard_check}/>
+          :records => <Icon name={icons.puzzle}/>
         }
         {screen.label}
       </a>

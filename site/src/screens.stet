@@ -5,6 +5,7 @@ import ./desk
 pub table Screen | label: Str {
   finder         | "Finder"
   comparison     | "Comparison"
+  records        | "Fit records"
 }
 
 pub live current = Screen.from_name(router.query("view") else "") else Screen.finder

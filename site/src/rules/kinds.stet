@@ -26,7 +26,7 @@ pub table Kind | label: Str        | noun: Str         | family: Family | is_reu
   cable        | "Trunk cable"     | "trunk cable"     | :monitoring    | true
 }
 
-table attaches_to(kind: Kind) -> Kind? {
+pub table attaches_to(kind: Kind) -> Kind? {
   :holder or :cap or :extension               => :tubing
   :clamp                                      => :holder
   :canister or :hose                          => :liner

@@ -1,15 +1,7 @@
 import test_tabs { BrowserTab, css, open_tab }
+import ./steps { record_check }
 
 with test_tabs
-
-pub fn record_check(tab: BrowserTab, button: Str, does_fit: Bool) {
-  tab.click(button)
-  tab.click(
-    if does_fit { "I tried them, and they fit" } else { "I tried them, and they don't fit" }
-  )
-  tab.type("Checked by", "Ines")
-  tab.click("Save check")
-}
 
 fn open_infusa() -> BrowserTab {
   tab = open_tab("/")
