@@ -29,6 +29,9 @@ h3 { font-family: var(--font-sans); font-size: 1rem }
 }
 
 .code { color: var(--muted-foreground); font: 0.75rem ui-monospace, monospace; white-space: nowrap }
+.strong { font-weight: 700 }
+.two-lines { display: inline-grid; padding-block: 0.2rem; line-height: 1.35 }
+.two-lines small { color: var(--muted-foreground); font-weight: 400 }
 
 /* Each verdict has one color everywhere. Unknown is violet, so it doesn't read as good or bad. */
 .tone-fits { --tone: var(--success); --tone-soft: var(--success-soft) }

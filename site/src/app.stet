@@ -1,10 +1,12 @@
 // A finder of stand-ins for a hospital supply that has run out.
 import icons { Icon }
 import site
+import widgets/dialog { ConfirmDialog }
 import widgets/toasts { ToastList }
 import widgets/tooltips { Tooltips }
 import ./data/sample
 import ./screens { Screen }
+import ./views/catalog { Catalog }
 import ./views/comparison { Comparison }
 import ./views/finder { Finder }
 import ./views/fit_dialog { FitDialog }
@@ -26,9 +28,11 @@ view Page() {
         :finder => <Finder/>
         :comparison => <Comparison/>
         :records => <Records/>
+        :catalog => <Catalog/>
       }
     </main>
     <FitDialog/>
+    <ConfirmDialog/>
     <ToastList/>
     <Tooltips/>
   </div>
@@ -42,6 +46,7 @@ view Navigation() {
           :finder => <Icon name={icons.search}/>
           :comparison => <Icon name={icons.clipboard_check}/>
           :records => <Icon name={icons.puzzle}/>
+          :catalog => <Icon name={icons.boxes}/>
         }
         {screen.label}
       </a>

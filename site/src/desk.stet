@@ -81,3 +81,5 @@ pub fn set_note(text: Str) {
   code = @missing.code
   @store.change(it => it.choices_for(code).note = text)
 }
+
+pub fn start_over() { @store.set(Saved {}) }

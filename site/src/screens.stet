@@ -6,6 +6,7 @@ pub table Screen | label: Str {
   finder         | "Finder"
   comparison     | "Comparison"
   records        | "Fit records"
+  catalog        | "Catalog"
 }
 
 pub live current = Screen.from_name(router.query("view") else "") else Screen.finder

@@ -44,7 +44,7 @@ test "the open candidate gives way to the first if it's ruled out" {
 fn order_row(tab: BrowserTab, number: Int) -> List<Text> {
   List.filled_by(
     5,
-    column => tab.texts(css("tr:nth-child({number}) td:nth-child({column + 1}) .figure > *"))
+    column => tab.texts(css("tr:nth-child({number}) td:nth-child({column + 1}) .two-lines > *"))
       .join("; "),
   )
 }

@@ -30,8 +30,8 @@ pub view OrderTable(order: [OrderLine]) {
 
   <data_table.Table table={@table} label="Order" class="order">
     view cell(row, field) {
-      <span class="figure">
-        <span class.main={field is "name" | "order"}>{@table.cell_text(row, field)}</span>
+      <span class="two-lines">
+        <span class.strong={field is "name" | "order"}>{@table.cell_text(row, field)}</span>
         match field {
           "name" => <small>{row.notes.name}</small>
           "needed" => <small>{row.notes.needed}</small>
