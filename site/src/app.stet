@@ -21,7 +21,7 @@ view Page() {
         <Icon name={icons.arrow_left_right}/>"Substitutes for the Storeroom"
       </span>
       <Navigation/>
-      <small class="muted wide-only end">"{sample.name} and its catalog are made up"</small>
+      <small class="muted wide-only end">{sample.name}</small>
     </header>
     <main class="flow">
       match screens.current {
@@ -30,6 +30,9 @@ view Page() {
         :records => <Records/>
         :catalog => <Catalog/>
       }
+      <small class="muted">
+        "{sample.name} and its catalog are made up. This isn't clinical advice."
+      </small>
     </main>
     <FitDialog/>
     <ConfirmDialog/>

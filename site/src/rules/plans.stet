@@ -6,7 +6,7 @@ import ./orders { CoverDays, Move, OrderLine }
 
 // These are in order, from the best to the worst.
 pub table Standing | label: Str {
-  confirmed        | "Every fit is on record"
+  confirmed        | "Every fit is confirmed"
   unconfirmed      | "Some fits are unknown"
   blocked          | "A companion has no known replacement"
 }

@@ -14,10 +14,11 @@ h1 { margin-block: 0.5rem 0.75rem }
 
 .options { margin-bottom: 1.75rem }
 .options :global(th) { color: var(--foreground); font-weight: 700; white-space: normal }
-.options :global(td) { height: auto; padding-block: 0.5rem; vertical-align: top }
+.options :global(td) { vertical-align: top }
 .options :global(tr) { break-inside: avoid }
 
 @media (min-width: 40rem) {
+  .options :global(td) { height: auto; padding-block: 0.5rem }
   .options :global(table) { table-layout: fixed }
   .options :global(th:first-child) { width: 19% }
 }

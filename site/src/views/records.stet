@@ -21,6 +21,7 @@ pub view Records() {
     <h1>"Fit records"</h1>
     <p>
       "A pair is unknown until someone records it. Choose one to see its source, or to add a bench check."
+      <span class="narrow-only">" Each grid scrolls sideways."</span>
     </p>
   </hgroup>
   <tabs.Tabs

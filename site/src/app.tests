@@ -1,0 +1,43 @@
+import test_tabs { css, open_tab }
+import ./data/sample { larkfield }
+
+with test_tabs
+
+test "the finder and the draft can be drawn for every item in use" {
+  set_time_limit(5m)
+  tab = open_tab("/")
+  for item in larkfield.items.filter(it => larkfield.use_of(it) > 0) {
+    tab.visit("/?item={item.code}")
+    expect tab.texts(css("h1")) == [item.name]
+    shortlisted = tab.count(css(".candidate .supply"))
+    expect shortlisted + tab.count(css(".ruled-out li")) == larkfield.items_of(item.kind).size - 1
+    tab.click("Comparison")
+    expect tab.count(css("th:not(:first-child)")) == min(shortlisted, 3)
+  }
+}
+
+test "a bad address and damaged saved data fall back to the first screen" {
+  tab = open_tab("/?item=nothing&view=nowhere")
+  tab.store(:local, "storeroom", `{"cover_days":7}`)
+  expect tab.is_visible("Order for 7 days, in whole packs")
+  tab.store(:local, "storeroom", `{"cover_days":0}`)
+  tab.reload()
+  expect tab.texts(css("h1, .total")) == ["Aldery Flowline 20", "$9,192.25"]
+}
+
+test "every screen fits a phone and a tablet" {
+  set_time_limit(120s)
+  tab = open_tab("/")
+  for width in [360, 800] {
+    tab.resize(width, 800)
+    for screen in Screen.all {
+      tab.click(screen.label)
+      expect not tab.overflows_horizontally(css("html"))
+    }
+  }
+}
+
+test "clicking and typing at random breaks nothing" {
+  set_time_limit(120s)
+  open_tab("/").run_random_steps(80)
+}
