@@ -30,7 +30,15 @@ pub fn Ward.use_of(self, item: Item) -> Size { @uses.get(item.code) else 0 }
 
 pub data Hospital { items: List<Item>, wards: List<Ward>, records: List<Record> }
 
-pub fn Hospital.fit(self, a: Item, b: Item) -> Fit { fit_between(@records, a.code, b.code) }
+pub fn Hospital.fit(self, a: Item, b: Item) -> Fit {
+  // The claims about plans all go through this function, so it mustn't add guesses of its own.
+  claim (result == :unknown) == every record in @records { not record.pair.is_of(a.code, b.code) }
+  claim result == :unknown or any record in @records {
+    record.pair.is_of(a.code, b.code) and record.does_fit == (result == :fits)
+  }
+
+  fit_between(@records, a.code, b.code)
+}
 
 pub fn Hospital.item(self, code: Str) -> Item? { @items.first_where(item => item.code == code) }
 
@@ -62,5 +70,10 @@ pub fn Hospital.properties_of(self, kind: Kind) -> List<Property> {
 }
 
 pub fn Hospital.critical_properties_of(self, kind: Kind) -> List<Property> {
+  claim every property in Property.all {
+    is_recorded = any item in @items { item.kind == kind and item.properties.has(property) }
+    result.has(property) == (property.is_critical and is_recorded)
+  }
+
   @properties_of(kind).filter(property => property.is_critical)
 }

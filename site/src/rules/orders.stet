@@ -19,6 +19,7 @@ pub type OrderLine {
     or @item.shelf_pieces + (@packs - 1) * @item.packing.pack_size() < @pieces_needed
 
 pub fn OrderLine.new(item: Item, demand: Size, cover_days: CoverDays) -> OrderLine {
+  claim identical(result.item, item) and result.demand == demand
   claim result.pieces_needed == if item.kind.is_reusable { demand } else { demand * cover_days }
 
   pieces_needed = if item.kind.is_reusable { demand } else { demand * cover_days }
