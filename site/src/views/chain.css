@@ -1,4 +1,9 @@
-.chain { --wire: 2px solid var(--input); --reach: 1.9rem; padding-block: 0.7rem; border-top: 1px solid var(--border) }
+.chain {
+  --wire: 2px solid var(--input);
+  --reach: 1.9rem;
+  padding-block: 0.7rem;
+  border-top: 1px solid var(--border);
+}
 
 .root {
   display: flex;
@@ -16,7 +21,14 @@
 /* Where there's little room, each branch hangs below its parent. */
 .branches { margin: 0 0 0 1.1rem; padding: 0; list-style: none }
 .branches > li { position: relative; margin: 0; padding: 0.35rem 0 0 var(--reach) }
-.branches > li::before { content: ""; position: absolute; inset: 0 auto 0 0; border-left: var(--wire) }
+
+.branches > li::before {
+  content: "";
+  position: absolute;
+  inset: 0 auto 0 0;
+  border-left: var(--wire);
+}
+
 .branches > li:last-child::before { height: 1.5rem }
 
 .companion {
@@ -75,7 +87,15 @@
   .chain > .branches, .chain > .branches > li > .branches {
     position: relative;
 
-    &::before { content: ""; position: absolute; top: calc(50% - 1px); right: 100%; width: 1.1rem; border-top: var(--wire) }
+    &::before {
+      content: "";
+      position: absolute;
+      top: calc(50% - 1px);
+      right: 100%;
+      width: 1.1rem;
+      border-top: var(--wire);
+    }
+
     & > li { padding-block: 0.175rem }
     & > li:first-child::before { top: calc(50% - 1px) }
     & > li:last-child::before { bottom: calc(50% - 1px); height: auto }

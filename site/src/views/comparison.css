@@ -1,5 +1,10 @@
 @media screen {
-  .comparison { display: grid; grid-template-columns: minmax(0, 1fr); gap: 1.5rem; align-items: start }
+  .comparison {
+    display: grid;
+    grid-template-columns: minmax(0, 1fr);
+    gap: 1.5rem;
+    align-items: start;
+  }
 }
 
 @media screen and (min-width: 68rem) {

@@ -10,4 +10,11 @@ h2 { outline: none; scroll-margin-top: 3.5rem }
 .order-title { display: flex; gap: 1rem; align-items: baseline; justify-content: space-between }
 .total { font-size: 1.15rem }
 .alert { max-width: none; padding-block: 0.5rem }
-.top { display: flex; flex-wrap: wrap; gap: 0.5rem 1rem; align-items: center; justify-content: space-between }
+
+.top {
+  display: flex;
+  flex-wrap: wrap;
+  gap: 0.5rem 1rem;
+  align-items: center;
+  justify-content: space-between;
+}

@@ -9,5 +9,13 @@
   background: var(--muted);
 }
 
-.pair > div { display: grid; gap: 0.35rem; align-self: start; justify-items: center; font-weight: 600; text-align: center }
+.pair > div {
+  display: grid;
+  gap: 0.35rem;
+  align-self: start;
+  justify-items: center;
+  font-weight: 600;
+  text-align: center;
+}
+
 .source { margin-top: 0.5rem; text-align: center }

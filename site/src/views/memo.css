@@ -10,7 +10,13 @@
 
 h1 { margin-block: 0.5rem 0.75rem }
 .situation, .note { max-width: 48rem; margin-bottom: 1rem }
-.note { padding-inline-start: 0.8rem; border-inline-start: 3px solid var(--ring); overflow-wrap: anywhere; white-space: pre-wrap }
+
+.note {
+  padding-inline-start: 0.8rem;
+  border-inline-start: 3px solid var(--ring);
+  overflow-wrap: anywhere;
+  white-space: pre-wrap;
+}
 
 .options { margin-bottom: 1.75rem }
 .options :global(th) { color: var(--foreground); font-weight: 700; white-space: normal }

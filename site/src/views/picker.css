@@ -1,4 +1,11 @@
-.picker { display: flex; flex-wrap: wrap; gap: 1rem 2rem; align-items: center; justify-content: space-between }
+.picker {
+  display: flex;
+  flex-wrap: wrap;
+  gap: 1rem 2rem;
+  align-items: center;
+  justify-content: space-between;
+}
+
 .missing { display: flex; gap: 1rem; align-items: center }
 .missing h1 { margin-block: 0.1rem 0.2rem }
 
@@ -16,7 +23,13 @@
 .option { --pictogram-size: 1.4rem; display: flex; flex: 1; gap: 0.6rem; align-items: center }
 .option .code { margin-inline-start: auto }
 
-.shortages { display: flex; flex-wrap: wrap; gap: 0.4rem; align-items: center; font-size: 0.8125rem }
+.shortages {
+  display: flex;
+  flex-wrap: wrap;
+  gap: 0.4rem;
+  align-items: center;
+  font-size: 0.8125rem;
+}
 
 .shortages a {
   padding: 0.2rem 0.65rem;
@@ -28,4 +41,9 @@
 }
 
 .shortages a:hover { border-color: var(--ring) }
-.shortages a[aria-current] { border-color: var(--ring); background: var(--selected); color: var(--primary-text) }
+
+.shortages a[aria-current] {
+  border-color: var(--ring);
+  background: var(--selected);
+  color: var(--primary-text);
+}

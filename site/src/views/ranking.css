@@ -1,5 +1,13 @@
 .ranking { display: grid; gap: 0.5rem }
-.top { display: flex; flex-wrap: wrap; gap: 0.5rem; align-items: center; justify-content: space-between }
+
+.top {
+  display: flex;
+  flex-wrap: wrap;
+  gap: 0.5rem;
+  align-items: center;
+  justify-content: space-between;
+}
+
 h3 { margin-top: 0.6rem }
 
 .candidate {
@@ -24,7 +32,15 @@ h3 { margin-top: 0.6rem }
 }
 
 .facts { display: grid; flex: 1; gap: 0.35rem; min-width: 0; font-size: 0.8125rem }
-.name { position: static; padding: 0; background: none; font-size: 1rem; font-weight: 700; text-align: start }
+
+.name {
+  position: static;
+  padding: 0;
+  background: none;
+  font-size: 1rem;
+  font-weight: 700;
+  text-align: start;
+}
 
 /* The name's button covers the whole card. */
 .name::after { content: ""; position: absolute; z-index: 1; inset: 0; cursor: pointer }
@@ -34,11 +50,25 @@ h3 { margin-top: 0.6rem }
 
 .differences { margin-top: -0.3rem }
 
-.track { position: relative; height: 0.45rem; margin-block: 0.25rem 0.7rem; border-radius: 1rem; background: var(--secondary) }
+.track {
+  position: relative;
+  height: 0.45rem;
+  margin-block: 0.25rem 0.7rem;
+  border-radius: 1rem;
+  background: var(--secondary);
+}
+
 .bar { height: 100%; border-radius: inherit; background: var(--chart-1); transition: width 0.25s }
 .short .bar { background: var(--warning-mark) }
 .tick { position: absolute; inset-block: -0.15rem; border-left: 2px solid var(--foreground) }
-.tick span { position: absolute; top: 100%; translate: -55%; color: var(--muted-foreground); font-size: 0.6875rem }
+
+.tick span {
+  position: absolute;
+  top: 100%;
+  translate: -55%;
+  color: var(--muted-foreground);
+  font-size: 0.6875rem;
+}
 
 .ruled-out { margin: 0; padding: 0; list-style: none }
 

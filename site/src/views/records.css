@@ -1,7 +1,15 @@
 .grids { display: flex; flex-wrap: wrap; gap: 1.25rem }
 .fit-grid { flex-grow: 1; min-width: 0; padding: 1rem 1.1rem }
 .fit-grid :global(th:not(:first-child)) { width: 7rem }
-.fit-grid h2 { --pictogram-size: 1.75rem; display: flex; gap: 0.4rem; align-items: center; font-size: 1.2rem }
+
+.fit-grid h2 {
+  --pictogram-size: 1.75rem;
+  display: flex;
+  gap: 0.4rem;
+  align-items: center;
+  font-size: 1.2rem;
+}
+
 .fit-grid h2 :global(svg) { color: var(--primary-text) }
 .fit-grid :global(:is(th, td)) { height: auto; padding: 0.2rem; border: 0; white-space: normal }
 .fit-grid :global(th) { padding-block: 0.5rem }
