@@ -35,3 +35,10 @@ test "the wards' needs are added up before rounding, with those that use the ite
   expect order.map(line => "{line.item.code} {line.demand} {line.packs}")
     == ["cap 6 2", "holder 4 1"]
 }
+
+test "a ward that gives an item up no longer counts toward its demand" {
+  wards = [examples.ward("A", [("cap", 2)]), examples.ward("B", [("old cap", 5)])].list()
+  moves = [Move { from: old_cap, to: cap, amount: 5 }, Move { from: cap, to: old_cap, amount: 2 }]
+  order = order_for(Hospital { items: [], wards, records: [] }, moves, 7)
+  expect order.map(line => line.demand) == [5, 2]
+}

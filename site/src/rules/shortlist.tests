@@ -34,6 +34,12 @@ test "putting supply first doesn't lift a candidate that has open questions" {
     == ["TUB-200", "TUB-110", "TUB-300", "TUB-400", "TUB-500"]
 }
 
+test "having no records doesn't make a candidate look easier" {
+  records = larkfield.records.filter(record => record.pair.first != "TUB-200")
+  ranked = shortlist(Hospital { ..larkfield, records }, request_for("TUB-100"))
+  expect ranked[2..4].map(summary) == ["TUB-400 0/2/0 45d", "TUB-200 0/7/0 65d"]
+}
+
 test "a plan names the companion that runs out first" {
   ranked = shortlist(larkfield, request_for("TUB-100"))
   expect ranked[0].bottleneck() is none

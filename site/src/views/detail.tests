@@ -26,7 +26,9 @@ test "wards with the same supplies share a drawing, and a change hangs off its c
 
 test "an unrecorded fit is drawn as unknown, and a dead end as one" {
   tab = open_tab("/")
+  expect not tab.has_text(css(".detail"), "This order may grow")
   tab.click("Norwick Infusa")
+  expect tab.has_text(css(".detail"), "This order may grow")
   expect chain(tab, 2) == ["Surgery", "Brack Twin Cradle fit unknown", "Aldery Seal Cap fits"]
   expect tab.count(css(".chain li.tone-unknown")) == 3
   tab.click("Ostrel Monoline")

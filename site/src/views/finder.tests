@@ -32,6 +32,19 @@ test "the first screen ranks the stand-ins for the tubing that has run out" {
 
   // Only one bar falls short of 30 days, and it's 18 / 85 of the longest.
   expect tab.attribute(css(".short .bar"), "style") == "width: 21%;"
+  expect tab.attribute(css(".short .tick"), "style") == "left: 35%;"
+}
+
+test "each group of the shortlist is under its own heading" {
+  expect open_tab("/").texts(css(".ranking h3, h3 + .candidate .place")) == [
+    "Every fit is confirmed",
+    "1",
+    "Some fits are unknown",
+    "4",
+    "A companion has no known replacement",
+    "5",
+    "Ruled out",
+  ]
 }
 
 test "marking a property rules candidates out, and unmarking one lets them in" {
