@@ -1,6 +1,6 @@
 // What the buyer has entered, as it's kept in the browser.
 import json { Json }
-import ./rules/fits { Pair, Record }
+import ./rules/fits { Fit, Pair, Record, fit_between }
 import ./rules/hospital { Hospital }
 import ./rules/kinds { Property }
 import ./rules/orders { CoverDays }
@@ -41,16 +41,44 @@ pub fn Saved.choices_for(edit self, code: Str) -> edit Choices {
 }
 
 pub fn Saved.remove_check(edit self, pair: Pair) {
+  claim every a: Text {
+    every b: Text {
+      fit_between(@checks, a, b)
+        == if pair.is_of(a, b) { :unknown } else { fit_between(old @checks, a, b) }
+    }
+  }
+
   @checks.retain(record => not record.pair.is_of(pair.first, pair.second))
 }
 
 pub fn Saved.add_check(edit self, record: Record) {
+  spec found = if record.does_fit { Fit.fits } else { Fit.clashes }
+  claim every a: Text {
+    every b: Text {
+      fit_between(@checks, a, b)
+        == if record.pair.is_of(a, b) { found } else { fit_between(old @checks, a, b) }
+    }
+  }
+
   @remove_check(record.pair)
   @checks.push(record)
 }
 
 // Returns the hospital as the buyer knows it. Bench checks go last, so they overrule the catalog.
 pub fn Saved.applied_to(self, take hospital: Hospital) -> Hospital {
+  // Whatever a data sheet says, a pair that was tried on the bench is as it was found there.
+  claim every a: Text {
+    every b: Text {
+      on_the_bench = fit_between(@checks, a, b)
+      fit_between(result.records, a, b)
+        == if on_the_bench == :unknown {
+          fit_between(old hospital.records, a, b)
+        } else {
+          on_the_bench
+        }
+    }
+  }
+
   hospital.records += @checks
   for edit item in hospital.items {
     count = @counts.get(item.code) else continue

@@ -11,13 +11,27 @@ pub table Fit | label: Str {
 pub data Pair { first: Text, second: Text }
 
 pub fn Pair.is_of(self, a: Str, b: Str) -> Bool {
+  claim result == [Pair { first: a, second: b }, Pair { first: b, second: a }].has(self)
+
   (@first == a and @second == b) or (@first == b and @second == a)
 }
 
 pub data Record { pair: Pair, does_fit: Bool, source: Text }
 
+// The record at this position is of these two items, and no later one is.
+pub spec fn is_last_word(records: [Record], at: Int, a: Str, b: Str) -> Bool {
+  0 <= at < records.size
+    and records[at].pair.is_of(a, b)
+    and every later in at + 1..records.size { not records[later].pair.is_of(a, b) }
+}
+
 // If a pair has several records, the last one stands.
 pub fn latest_record(records: [Record], a: Str, b: Str) -> read Record? {
+  claim (result is none) == every record in records { not record.pair.is_of(a, b) }
+  claim every at, record in records {
+    if is_last_word(records, at, a, b) { result == record }
+  }
+
   records.last_where(record => record.pair.is_of(a, b))
 }
 

@@ -1,5 +1,5 @@
 // The catalog's items, the wards that use them, and the records of which fit together.
-import ./fits { Fit, Record, fit_between }
+import ./fits { Fit, Record, fit_between, is_last_word }
 import ./kinds { Kind, Property }
 import ./packing { Packing, Positive }
 
@@ -35,6 +35,12 @@ pub fn Hospital.fit(self, a: Item, b: Item) -> Fit {
   claim (result == :unknown) == every record in @records { not record.pair.is_of(a.code, b.code) }
   claim result == :unknown or any record in @records {
     record.pair.is_of(a.code, b.code) and record.does_fit == (result == :fits)
+  }
+
+  claim every at, record in @records {
+    if is_last_word(@records, at, a.code, b.code) {
+      result == if record.does_fit { :fits } else { :clashes }
+    }
   }
 
   fit_between(@records, a.code, b.code)
