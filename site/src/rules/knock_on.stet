@@ -34,6 +34,8 @@ pub fn follow(
   claim every joint in result { is_on_record(hospital, joint) }
   claim covers_companions(result, supplies, incoming, cause)
   claim covers_replacements(result, supplies)
+  claim every joint in result { is_on_ward(joint, supplies) }
+  claim all_follow_from(result, incoming, cause)
 
   var joints = List<Joint>()
   for companion in supplies {
@@ -47,9 +49,17 @@ pub fn follow(
 
 // Returns the joint between these two items, and then any that a change of the companion affects.
 fn settle(hospital: Hospital, supplies: [Item], incoming: Item, companion: Item) -> List<Joint> {
+  proved require incoming.kind.joins(companion.kind)
+  proved require any item in supplies { identical(item, companion) }
+
   claim every joint in result { is_on_record(hospital, joint) }
   claim has_joint(result, incoming, companion)
   claim covers_replacements(result, supplies)
+  claim every joint in result { is_on_ward(joint, supplies) }
+  claim every at, joint in result {
+    (identical(joint.incoming, incoming) and joint.companion.kind == companion.kind)
+      or has_cause(result, at)
+  }
 
   outcome: Outcome = match hospital.fit(incoming, companion) {
     :fits => :stays
@@ -139,4 +149,29 @@ spec fn has_joint(joints: [Joint], incoming: Item, companion: Item) -> Bool {
   any joint in joints {
     joint.incoming.code == incoming.code and joint.companion.code == companion.code
   }
+}
+
+// The companion is one that the ward uses, and it does touch the incoming item.
+pub spec fn is_on_ward(joint: Joint, supplies: [Item]) -> Bool {
+  joint.incoming.kind.joins(joint.companion.kind)
+    and any item in supplies { identical(item, joint.companion) }
+}
+
+// Each joint is one of the incoming item's own, or comes of an earlier change. The drawing hangs a
+// joint off its cause, and so would leave out one that had none.
+pub spec fn all_follow_from(joints: [Joint], incoming: Item, cause: Kind?) -> Bool {
+  every at, joint in joints {
+    (identical(joint.incoming, incoming) and cause != joint.companion.kind) or has_cause(joints, at)
+  }
+}
+
+spec fn has_cause(joints: [Joint], at: Int) -> Bool {
+  at < joints.size and any earlier in 0..at { leads_to(joints[earlier], joints[at]) }
+}
+
+// A change leads on to the replacement's other companions, and never back to what caused it.
+spec fn leads_to(change: Joint, joint: Joint) -> Bool {
+  change.outcome is :changes_to(item)
+    and identical(item, joint.incoming)
+    and joint.companion.kind != change.incoming.kind
 }

@@ -1,7 +1,9 @@
 // All that would follow from switching the whole hospital to one stand-in.
 import ./fits { Pair }
 import ./hospital { Hospital, Item, Usd, Ward }
-import ./knock_on { Joint, Tally, covers_companions, covers_replacements, is_on_record }
+import ./knock_on {
+  Joint, Tally, all_follow_from, covers_companions, covers_replacements, is_on_record, is_on_ward,
+}
 import ./orders { CoverDays, Move, OrderLine }
 
 // These are in order, from the best to the worst.
@@ -18,6 +20,7 @@ pub data Plan { item: Item, wards: List<WardPlan>, order: List<OrderLine> }
 pub fn plan_switch(hospital: Hospital, missing: Item, item: Item, cover_days: CoverDays) -> Plan {
   claim identical(result.item, item)
   claim is_thorough(result, hospital, missing)
+  claim has_nothing_extra(result, hospital, missing)
 
   wards = hospital.wards_using(missing).map(ward => WardPlan {
     ward,
@@ -41,6 +44,17 @@ pub spec fn is_thorough(plan: Plan, hospital: Hospital, missing: Item) -> Bool {
     covers_companions(on_ward.joints, supplies, plan.item, none)
       and covers_replacements(on_ward.joints, supplies)
       and every joint in on_ward.joints { is_on_record(hospital, joint) }
+  }
+}
+
+// The plan touches only the wards that use the missing item, and there only what the switch
+// reaches.
+pub spec fn has_nothing_extra(plan: Plan, hospital: Hospital, missing: Item) -> Bool {
+  users = hospital.wards.filter(ward => ward.uses.has(missing.code))
+  identical(plan.wards.map(on_ward => on_ward.ward), users) and every on_ward in plan.wards {
+    supplies = hospital.items.filter(item => on_ward.ward.uses.has(item.code))
+    all_follow_from(on_ward.joints, plan.item, none)
+      and every joint in on_ward.joints { is_on_ward(joint, supplies) }
   }
 }
 

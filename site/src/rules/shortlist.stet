@@ -3,7 +3,7 @@ import ./hospital { Hospital, Item }
 import ./kinds { Property }
 import ./matching { may_stand_in, stand_ins }
 import ./orders { CoverDays }
-import ./plans { Plan, is_thorough, plan_switch }
+import ./plans { Plan, has_nothing_extra, is_thorough, plan_switch }
 
 pub table Priority | label: Str {
   fewest_changes   | "Fewest changes"
@@ -34,6 +34,7 @@ pub fn shortlist(hospital: Hospital, request: Request) -> List<Plan> {
   }
 
   claim every plan in result { is_thorough(plan, hospital, request.missing) }
+  claim every plan in result { has_nothing_extra(plan, hospital, request.missing) }
   claim every i in 1..result.size {
     rank(result[i - 1], request.priority) <= rank(result[i], request.priority)
   }
