@@ -3,6 +3,7 @@
 import ./hospital { Hospital, Item }
 import ./kinds { Kind }
 import ./matching { may_stand_in, stand_ins }
+import ./paths { lies_beyond }
 
 // At a dead end, the companion doesn't fit, and nothing that could replace it is known to.
 pub type Outcome = stays | unknown | changes_to(Item) | dead_end
@@ -36,9 +37,25 @@ pub fn follow(
   claim covers_replacements(result, supplies)
   claim every joint in result { is_on_ward(joint, supplies) }
   claim all_follow_from(result, incoming, cause)
+  claim if has_one_of_each_kind(supplies) { meets_each_kind_once(result, incoming.kind) }
+
+  // Each joint is down the path through one of the companions, which is why no two coincide.
+  claim every joint in result {
+    any next in supplies {
+      cause != next.kind and lies_beyond(incoming.kind, next.kind, joint.companion.kind)
+    }
+  }
 
   var joints = List<Joint>()
-  for companion in supplies {
+  for at, companion in supplies {
+    invariant every joint in joints {
+      any next in supplies[..at] {
+        cause != next.kind and lies_beyond(incoming.kind, next.kind, joint.companion.kind)
+      }
+    }
+
+    invariant if has_one_of_each_kind(supplies) { meets_each_kind_once(joints, incoming.kind) }
+
     if incoming.kind.joins(companion.kind) and cause != companion.kind {
       joints += settle(hospital, supplies, incoming, companion)
     }
@@ -61,6 +78,11 @@ fn settle(hospital: Hospital, supplies: [Item], incoming: Item, companion: Item)
       or has_cause(result, at)
   }
 
+  claim if has_one_of_each_kind(supplies) { meets_each_kind_once(result, incoming.kind) }
+  claim every joint in result {
+    lies_beyond(incoming.kind, companion.kind, joint.companion.kind)
+  }
+
   outcome: Outcome = match hospital.fit(incoming, companion) {
     :fits => :stays
     :unknown => :unknown
@@ -72,7 +94,12 @@ fn settle(hospital: Hospital, supplies: [Item], incoming: Item, companion: Item)
 
   joint = Joint { incoming, companion, outcome }
   :changes_to(replacement) = outcome else return [joint]
-  [joint] + follow(hospital, supplies, replacement, cause: incoming.kind)
+  further = follow(hospital, supplies, replacement, cause: incoming.kind)
+  prove every next in further {
+    lies_beyond(incoming.kind, companion.kind, next.companion.kind)
+  }
+
+  [joint] + further
 }
 
 // Of the replacements that are known to fit, picks the one that causes the least further trouble,
@@ -174,4 +201,18 @@ spec fn leads_to(change: Joint, joint: Joint) -> Bool {
   change.outcome is :changes_to(item)
     and identical(item, joint.incoming)
     and joint.companion.kind != change.incoming.kind
+}
+
+pub spec fn has_one_of_each_kind(supplies: [Item]) -> Bool {
+  every later, item in supplies {
+    every earlier in 0..later { supplies[earlier].kind != item.kind }
+  }
+}
+
+// No companion is settled twice, and the chain never comes back to the kind that it started from.
+pub spec fn meets_each_kind_once(joints: [Joint], start: Kind) -> Bool {
+  every later, joint in joints {
+    joint.companion.kind != start
+      and every earlier in 0..later { joints[earlier].companion.kind != joint.companion.kind }
+  }
 }

@@ -2,7 +2,8 @@
 import ./fits { Pair }
 import ./hospital { Hospital, Item, Usd, Ward }
 import ./knock_on {
-  Joint, Tally, all_follow_from, covers_companions, covers_replacements, is_on_record, is_on_ward,
+  Joint, Tally, all_follow_from, covers_companions, covers_replacements, has_one_of_each_kind,
+  is_on_record, is_on_ward, meets_each_kind_once,
 }
 import ./orders { CoverDays, Move, OrderLine }
 
@@ -54,6 +55,8 @@ pub spec fn has_nothing_extra(plan: Plan, hospital: Hospital, missing: Item) -> 
   identical(plan.wards.map(on_ward => on_ward.ward), users) and every on_ward in plan.wards {
     supplies = hospital.items.filter(item => on_ward.ward.uses.has(item.code))
     all_follow_from(on_ward.joints, plan.item, none)
+      and (not has_one_of_each_kind(supplies)
+        or meets_each_kind_once(on_ward.joints, plan.item.kind))
       and every joint in on_ward.joints { is_on_ward(joint, supplies) }
   }
 }
