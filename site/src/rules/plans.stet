@@ -76,10 +76,25 @@ fn WardPlan.moves(self, missing: Item, item: Item) -> List<Move> {
   moves
 }
 
+pub spec fn Plan.has_dead_end(self) -> Bool {
+  any on_ward in @wards {
+    any joint in on_ward.joints { joint.outcome is :dead_end }
+  }
+}
+
+pub spec fn Plan.has_unknown_fit(self) -> Bool {
+  any on_ward in @wards {
+    any joint in on_ward.joints { joint.outcome is :unknown }
+  }
+}
+
 pub fn Plan.standing(self) -> Standing {
   claim (result == :confirmed) == every on_ward in @wards {
     every joint in on_ward.joints { joint.outcome is :stays | :changes_to(_) }
   }
+
+  claim (result == :blocked) == @has_dead_end()
+  claim (result == :unconfirmed) == (@has_unknown_fit() and not @has_dead_end())
 
   if @wards.any(on_ward => on_ward.joints.any(joint => joint.outcome is :dead_end)) {
     return :blocked
@@ -96,6 +111,21 @@ pub fn Plan.standing(self) -> Standing {
 pub data Setup { joints: List<Joint>, ward_names: List<Text> }
 
 pub fn Plan.setups(self) -> List<Setup> {
+  // Every ward is drawn, with its own joints and no other ward's.
+  claim every on_ward in @wards {
+    any setup in result {
+      setup.ward_names.has(on_ward.ward.name) and setup.joints == on_ward.joints
+    }
+  }
+
+  claim every setup in result {
+    not setup.ward_names.is_empty() and every name in setup.ward_names {
+      any on_ward in @wards { on_ward.ward.name == name and setup.joints == on_ward.joints }
+    }
+  }
+
+  claim result.sum(setup => setup.ward_names.size) == @wards.size
+
   var setups = List<Setup>()
   for on_ward in @wards {
     if edit setups.first_where(it => it.joints == on_ward.joints) is some(setup) {
@@ -111,27 +141,84 @@ pub fn Plan.setups(self) -> List<Setup> {
 // A change to make or a question to answer, with all the wards that it comes up on.
 pub data Finding { joint: Joint, ward_names: List<Text> }
 
+// Two joints make one finding if they're the same change, or the same question about the same pair.
+pub spec fn are_alike(a: Joint, b: Joint) -> Bool {
+  a.companion.code == b.companion.code and match a.outcome {
+    :stays => false
+    :unknown => b.outcome is :unknown and a.incoming.code == b.incoming.code
+    :dead_end => b.outcome is :dead_end and a.incoming.code == b.incoming.code
+    :changes_to(one) => b.outcome is :changes_to(other) and one.code == other.code
+  }
+}
+
+pub spec fn Finding.is_true_of(self, wards: [WardPlan]) -> Bool {
+  not @ward_names.is_empty() and every name in @ward_names {
+    any on_ward in wards {
+      on_ward.ward.name == name and any joint in on_ward.joints { are_alike(@joint, joint) }
+    }
+  }
+}
+
+// What a finding is filed under. Each case has the companion's code, and then the other item's.
+type Matter = change(Text, Text) | unknown(Text, Text) | dead_end(Text, Text)
+
+fn matter_of(joint: Joint) -> Matter? {
+  match joint.outcome {
+    :stays => none
+    :changes_to(replacement) => :change(joint.companion.code, replacement.code)
+    :unknown => :unknown(joint.companion.code, joint.incoming.code)
+    :dead_end => :dead_end(joint.companion.code, joint.incoming.code)
+  }
+}
+
 // Lists each change, unknown fit and dead end once, however many wards share it.
 pub fn Plan.findings(self) -> List<Finding> {
-  var findings = Map<(Text, Text), Finding>()
-  for on_ward in @wards {
-    for joint in on_ward.joints {
-      other_code = match joint.outcome {
-        :stays => continue
-        :changes_to(replacement) => replacement.code
-        :unknown | :dead_end => joint.incoming.code
+  // None is left out, and nor is any ward that has it.
+  claim every on_ward in @wards {
+    every joint in on_ward.joints {
+      joint.outcome is :stays or any finding in result {
+        are_alike(finding.joint, joint) and finding.ward_names.has(on_ward.ward.name)
       }
+    }
+  }
 
-      edit finding = findings.get_or_insert((joint.companion.code, other_code), Finding {
-        joint,
-        ward_names: [],
-      })
+  // None is made up, or put down to a ward that doesn't have it.
+  claim every finding in result { finding.is_true_of(@wards) }
+  claim every later, finding in result {
+    every earlier in 0..later { not are_alike(result[earlier].joint, finding.joint) }
+  }
 
+  var findings = Map<Matter, Finding>()
+  for done, on_ward in @wards {
+    invariant all_come_from(findings, @wards)
+    invariant every past in @wards[..done] { are_filed(past.joints, past.ward.name, findings) }
+
+    for at, joint in on_ward.joints {
+      invariant all_come_from(findings, @wards)
+      invariant every past in @wards[..done] { are_filed(past.joints, past.ward.name, findings) }
+      invariant are_filed(on_ward.joints[..at], on_ward.ward.name, findings)
+
+      matter = matter_of(joint) else continue
+      edit finding = findings.get_or_insert(matter, Finding { joint, ward_names: [] })
       finding.ward_names.push(on_ward.ward.name)
     }
   }
 
   findings.values()
+}
+
+spec fn are_filed(joints: [Joint], ward_name: Text, findings: Map<Matter, Finding>) -> Bool {
+  every joint in joints {
+    if matter_of(joint) is some(matter) {
+      findings.get(matter) is some(finding) and finding.ward_names.has(ward_name)
+    }
+  }
+}
+
+spec fn all_come_from(findings: Map<Matter, Finding>, wards: [WardPlan]) -> Bool {
+  every matter, finding in findings {
+    matter_of(finding.joint) == matter and finding.is_true_of(wards)
+  }
 }
 
 // Whether the plan keeps or changes a companion because of the fit between these two items.
@@ -142,7 +229,24 @@ pub fn Plan.rests_on(self, pair: Pair) -> Bool {
   }))
 }
 
-pub fn Plan.tally(self) -> Tally { knock_on.tally(@findings().map(finding => finding.joint)) }
+pub fn Plan.tally(self) -> Tally {
+  claim result.unknowns == @findings().count(finding => finding.joint.outcome is :unknown)
+  claim result.dead_ends == @findings().count(finding => finding.joint.outcome is :dead_end)
+  claim result.changes == @findings().count(finding => finding.joint.outcome is :changes_to(_))
+
+  // A card is never silent about an unknown fit or a dead end on any ward.
+  claim (result.unknowns > 0) == @has_unknown_fit()
+  claim (result.dead_ends > 0) == @has_dead_end()
+
+  prove every finding in @findings() {
+    any on_ward in @wards {
+      on_ward.ward.name == finding.ward_names[0]
+        and any joint in on_ward.joints { are_alike(finding.joint, joint) }
+    }
+  }
+
+  knock_on.tally(@findings().map(finding => finding.joint))
+}
 
 pub fn Plan.days_of_supply(self) -> Size? { orders.days_of_supply(@order) }
 
