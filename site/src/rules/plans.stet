@@ -233,6 +233,7 @@ pub fn Plan.tally(self) -> Tally {
   claim result.unknowns == @findings().count(finding => finding.joint.outcome is :unknown)
   claim result.dead_ends == @findings().count(finding => finding.joint.outcome is :dead_end)
   claim result.changes == @findings().count(finding => finding.joint.outcome is :changes_to(_))
+  claim result.changes + result.unknowns + result.dead_ends == @findings().size
 
   // A card is never silent about an unknown fit or a dead end on any ward.
   claim (result.unknowns > 0) == @has_unknown_fit()
@@ -248,7 +249,14 @@ pub fn Plan.tally(self) -> Tally {
   knock_on.tally(@findings().map(finding => finding.joint))
 }
 
-pub fn Plan.days_of_supply(self) -> Size? { orders.days_of_supply(@order) }
+pub fn Plan.days_of_supply(self) -> Size? {
+  claim result is none or any line in @order { line.days_of_supply() == result }
+  claim every line in @order {
+    if line.days_of_supply() is some(days) { result is some(least) and least <= days }
+  }
+
+  orders.days_of_supply(@order)
+}
 
 // The companion that runs out before the stand-in does, if there is one.
 pub fn Plan.bottleneck(self) -> Item? {

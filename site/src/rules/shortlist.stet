@@ -35,8 +35,8 @@ pub fn shortlist(hospital: Hospital, request: Request) -> List<Plan> {
 
   claim every plan in result { is_thorough(plan, hospital, request.missing) }
   claim every plan in result { has_nothing_extra(plan, hospital, request.missing) }
-  claim every i in 1..result.size {
-    rank(result[i - 1], request.priority) <= rank(result[i], request.priority)
+  claim every later, plan in result {
+    every earlier in 0..later { may_rank_above(result[earlier], plan, request.priority) }
   }
 
   // A gap in the records never lifts a candidate above one that's known to work.
@@ -47,6 +47,34 @@ pub fn shortlist(hospital: Hospital, request: Request) -> List<Plan> {
   items = stand_ins(hospital, request.missing, request.required)
   unranked = items.map(item => plan_switch(hospital, request.missing, item, request.cover_days))
   unranked.sorted_by(plan => rank(plan, request.priority))
+}
+
+// The order that the buyer is promised. This must never call `rank`, since it's the check on it.
+pub spec fn may_rank_above(a: Plan, b: Plan, priority: Priority) -> Bool {
+  if group_of(a) != group_of(b) { return group_of(a) < group_of(b) }
+  has_no_more_changes = a.findings().size <= b.findings().size
+  match priority {
+    :fewest_changes => if a.findings().size != b.findings().size {
+      has_no_more_changes
+    } else {
+      lasts_as_long(a, b)
+    }
+    :longest_supply => if a.days_of_supply() != b.days_of_supply() {
+      lasts_as_long(a, b)
+    } else {
+      has_no_more_changes
+    }
+  }
+}
+
+spec fn group_of(plan: Plan) -> Int {
+  if plan.has_dead_end() { 3 } else if plan.has_unknown_fit() { 2 } else { 1 }
+}
+
+// A supply with no number of days never runs out.
+spec fn lasts_as_long(a: Plan, b: Plan) -> Bool {
+  days = a.days_of_supply() else return true
+  b.days_of_supply() is some(other_days) and days >= other_days
 }
 
 fn rank(plan: Plan, priority: Priority) -> (Int, Int, Int) {

@@ -1,5 +1,6 @@
 import random
 import ../data/sample { larkfield }
+import ./examples
 import ./fits { Pair, Record }
 import ./plans { WardPlan }
 
@@ -38,6 +39,32 @@ test "having no records doesn't make a candidate look easier" {
   records = larkfield.records.filter(record => record.pair.first != "TUB-200")
   ranked = shortlist(Hospital { ..larkfield, records }, request_for("TUB-100"))
   expect ranked[2..4].map(summary) == ["TUB-400 0/2/0 45d", "TUB-200 0/7/0 65d"]
+}
+
+// Ranks four holders for a ward with 50 in service. There are only 10 of each "scarce" one, and
+// each "awkward" one needs a new clamp.
+fn holders_by(priority: Priority) -> List<Text> {
+  missing = examples.item("holder", :holder)
+  var hospital = Hospital {
+    items: [missing, examples.item("clamp", :clamp), examples.item("clamp 2", :clamp)],
+    wards: [examples.ward("A", [("holder", 50), ("clamp", 50)])],
+    records: [],
+  }
+
+  for code in ["scarce, awkward", "scarce", "awkward", "easy"] {
+    supplier_packs = if code.contains("scarce") { 1 } else { 5 }
+    hospital.items.push(Item { ..missing, code, supplier_packs })
+    hospital.records += [examples.fit(code, "clamp"), examples.fit(code, "clamp 2")]
+    if code.contains("awkward") { hospital.records.push(examples.clash(code, "clamp")) }
+  }
+
+  request = Request { missing, required: [], cover_days: 30, priority }
+  shortlist(hospital, request).map(plan => plan.item.code)
+}
+
+test "a lasting supply is the longest, and each priority breaks the other's ties" {
+  expect holders_by(:fewest_changes) == ["easy", "scarce", "awkward", "scarce, awkward"]
+  expect holders_by(:longest_supply) == ["easy", "awkward", "scarce", "scarce, awkward"]
 }
 
 test "a plan names the companion that runs out first" {
