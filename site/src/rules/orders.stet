@@ -1,4 +1,5 @@
 // Works out what a switch needs ordered, and how long the supply of it would last.
+import ./demand { use_on }
 import ./hospital { Hospital, Item, Usd }
 
 pub type CoverDays = Int where 1 <= it <= 365, "Order for 1 to 365 days."
@@ -53,11 +54,48 @@ pub fn OrderLine.days_of_supply(self) -> Size? {
 
 // Returns a line for each item that the moves bring in.
 pub fn order_for(hospital: Hospital, moves: [Move], cover_days: CoverDays) -> List<OrderLine> {
+  claim every move in moves { has_line_for(result, move.to) }
+  claim every line in result {
+    any move in moves { identical(line.item, move.to) }
+  }
+
+  claim lists_each_item_once(result)
+  claim every line in result {
+    today = hospital.wards.sum(ward => use_on(ward, line.item))
+    (gained, lost) = (moved_to(moves, line.item), moved_from(moves, line.item))
+    if line.item.kind.is_reusable {
+      line.demand == gained and line.pieces_needed == gained
+    } else {
+      line.demand == today + gained - lost and line.pieces_needed == line.demand * cover_days
+    }
+  }
+
   incoming = Map.of(moves, move => (move.to.code, move.to)).values()
   incoming.map(item => OrderLine(item, demand_for(hospital, moves, item), cover_days))
 }
 
+pub spec fn has_line_for(order: [OrderLine], item: Item) -> Bool {
+  any line in order { line.item.code == item.code }
+}
+
+pub spec fn lists_each_item_once(order: [OrderLine]) -> Bool {
+  every later, line in order {
+    every earlier in 0..later { order[earlier].item.code != line.item.code }
+  }
+}
+
+pub spec fn moved_to(moves: [Move], item: Item) -> Int {
+  moves.sum(move => if move.to.code == item.code { move.amount } else { 0 })
+}
+
+pub spec fn moved_from(moves: [Move], item: Item) -> Int {
+  moves.sum(move => if move.from.code == item.code { move.amount } else { 0 })
+}
+
 fn demand_for(hospital: Hospital, moves: [Move], item: Item) -> Size {
+  spec kept = hospital.wards.sum(ward => use_on(ward, item)) - moved_from(moves, item)
+  claim result == moved_to(moves, item) + if item.kind.is_reusable { 0 } else { kept }
+
   gained = moves.filter(move => move.to.code == item.code).sum(move => move.amount)
   if item.kind.is_reusable { return gained }
 

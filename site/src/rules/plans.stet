@@ -1,11 +1,12 @@
 // All that would follow from switching the whole hospital to one stand-in.
+import ./demand { brings_in, given_up, orders_the_right_amounts, orders_the_right_items, taken_up }
 import ./fits { Pair }
 import ./hospital { Hospital, Item, Usd, Ward }
 import ./knock_on {
   Joint, Tally, all_follow_from, covers_companions, covers_replacements, has_one_of_each_kind,
   is_on_record, is_on_ward, meets_each_kind_once,
 }
-import ./orders { CoverDays, Move, OrderLine }
+import ./orders { CoverDays, Move, OrderLine, moved_from, moved_to }
 
 // These are in order, from the best to the worst.
 pub table Standing | label: Str {
@@ -22,13 +23,15 @@ pub fn plan_switch(hospital: Hospital, missing: Item, item: Item, cover_days: Co
   claim identical(result.item, item)
   claim is_thorough(result, hospital, missing)
   claim has_nothing_extra(result, hospital, missing)
+  claim orders_the_right_items(result)
+  claim orders_the_right_amounts(result, hospital, missing, cover_days)
 
   wards = hospital.wards_using(missing).map(ward => WardPlan {
     ward,
     joints: knock_on.follow(hospital, hospital.supplies_on(ward), item),
   })
 
-  moves = wards.flat_map(on_ward => on_ward.moves(missing, item))
+  moves = moves_on(wards, missing, item)
   Plan { item, wards, order: orders.order_for(hospital, moves, cover_days) }
 }
 
@@ -61,7 +64,37 @@ pub spec fn has_nothing_extra(plan: Plan, hospital: Hospital, missing: Item) -> 
   }
 }
 
+fn moves_on(wards: [WardPlan], missing: Item, item: Item) -> List<Move> {
+  claim every on_ward in wards { has_moves_for(result, on_ward, item) }
+  claim every move in result {
+    any on_ward in wards { brings_in(on_ward, item, move.to) }
+  }
+
+  claim every other: Item {
+    moved_to(result, other) == wards.sum(on_ward => taken_up(on_ward, missing, item, other))
+      and moved_from(result, other) == wards.sum(on_ward => given_up(on_ward, missing, other))
+  }
+
+  wards.flat_map(on_ward => on_ward.moves(missing, item))
+}
+
+spec fn has_moves_for(moves: [Move], on_ward: WardPlan, item: Item) -> Bool {
+  (any move in moves { move.to.code == item.code }) and every joint in on_ward.joints {
+    if joint.outcome is :changes_to(replacement) {
+      any move in moves { move.to.code == replacement.code }
+    }
+  }
+}
+
 fn WardPlan.moves(self, missing: Item, item: Item) -> List<Move> {
+  claim has_moves_for(result, self, item)
+  claim every move in result { brings_in(self, item, move.to) }
+  claim every other: Item {
+    moved_to(result, other) == taken_up(self, missing, item, other)
+  }
+
+  claim every other: Item { moved_from(result, other) == given_up(self, missing, other) }
+
   var moves: List<Move> = [Move { from: missing, to: item, amount: @ward.use_of(missing) }]
   for joint in @joints {
     if joint.outcome is :changes_to(replacement) {

@@ -1,4 +1,5 @@
 // Ranks the stand-ins for a missing item.
+import ./demand { orders_the_right_amounts, orders_the_right_items }
 import ./hospital { Hospital, Item }
 import ./kinds { Property }
 import ./matching { may_stand_in, stand_ins }
@@ -35,6 +36,11 @@ pub fn shortlist(hospital: Hospital, request: Request) -> List<Plan> {
 
   claim every plan in result { is_thorough(plan, hospital, request.missing) }
   claim every plan in result { has_nothing_extra(plan, hospital, request.missing) }
+  claim every plan in result { orders_the_right_items(plan) }
+  claim every plan in result {
+    orders_the_right_amounts(plan, hospital, request.missing, request.cover_days)
+  }
+
   claim every later, plan in result {
     every earlier in 0..later { may_rank_above(result[earlier], plan, request.priority) }
   }

@@ -1,0 +1,64 @@
+// What a plan's order has to hold, worked out from its wards alone. This file has no code. It's the
+// check on the moves and the order lines, so it must never call the functions that make those.
+import ./hospital { Hospital, Item, Ward }
+import ./orders { CoverDays, has_line_for, lists_each_item_once }
+import ./plans { Plan, WardPlan }
+
+// The order has one line for each item that the plan brings to a ward, and no other line.
+pub spec fn orders_the_right_items(plan: Plan) -> Bool {
+  has_them_all = every on_ward in plan.wards {
+    has_line_for(plan.order, plan.item) and every joint in on_ward.joints {
+      if joint.outcome is :changes_to(item) { has_line_for(plan.order, item) }
+    }
+  }
+
+  has_them_all and lists_each_item_once(plan.order) and every line in plan.order {
+    any on_ward in plan.wards { brings_in(on_ward, plan.item, line.item) }
+  }
+}
+
+pub spec fn brings_in(on_ward: WardPlan, stand_in: Item, item: Item) -> Bool {
+  identical(item, stand_in) or any joint in on_ward.joints {
+    joint.outcome is :changes_to(replacement) and identical(item, replacement)
+  }
+}
+
+// A reusable item is needed once for each one that it replaces. Any other is needed for the days
+// asked for, at the rate at which the whole hospital will use it after the switch.
+pub spec fn orders_the_right_amounts(
+  plan: Plan,
+  hospital: Hospital,
+  missing: Item,
+  cover_days: CoverDays,
+) -> Bool {
+  every line in plan.order {
+    today = hospital.wards.sum(ward => use_on(ward, line.item))
+    gained = plan.wards.sum(on_ward => taken_up(on_ward, missing, plan.item, line.item))
+    lost = plan.wards.sum(on_ward => given_up(on_ward, missing, line.item))
+    if line.item.kind.is_reusable {
+      line.demand == gained and line.pieces_needed == gained
+    } else {
+      line.demand == today + gained - lost and line.pieces_needed == line.demand * cover_days
+    }
+  }
+}
+
+// A ward uses as much of a new item as it did of the one that's replaced.
+pub spec fn taken_up(on_ward: WardPlan, missing: Item, stand_in: Item, item: Item) -> Int {
+  as_stand_in = if item.code == stand_in.code { use_on(on_ward.ward, missing) } else { 0 }
+  as_stand_in + on_ward.joints.sum(joint => match joint.outcome {
+    :changes_to(replacement) if replacement.code == item.code =>
+      use_on(on_ward.ward, joint.companion)
+    else => 0
+  })
+}
+
+pub spec fn given_up(on_ward: WardPlan, missing: Item, item: Item) -> Int {
+  as_missing = if item.code == missing.code { use_on(on_ward.ward, item) } else { 0 }
+  as_missing + on_ward.joints.sum(joint => match joint.outcome {
+    :changes_to(_) if joint.companion.code == item.code => use_on(on_ward.ward, item)
+    else => 0
+  })
+}
+
+pub spec fn use_on(ward: Ward, item: Item) -> Int { ward.uses.get(item.code) else 0 }
