@@ -21,6 +21,12 @@ pub data Draft { title: Text, situation: Text, options: List<Text>, topics: List
 
 // `checks` are the buyer's own records, which the readers are told about wherever a plan uses one.
 pub fn Draft.new(hospital: Hospital, request: Request, plans: [Plan], checks: [Record]) -> Draft {
+  claim result.options.size == plans.size
+  claim every column, plan in plans {
+    result.options[column] == "{plan.item.name} ({plan.item.code})"
+      and reports_every_finding(result.topics, column, plan)
+  }
+
   properties = hospital.properties_of(request.missing.kind)
   Draft {
     title: "A stand-in for {request.missing.name}",
@@ -29,6 +35,41 @@ pub fn Draft.new(hospital: Hospital, request: Request, plans: [Plan], checks: [R
     topics: properties.map(property => property_topic(request, plans, property))
       + fit_topics(hospital, plans, checks)
       + supply_topics(hospital, request, plans),
+  }
+}
+
+// The plan's own column names each of its findings, under the right heading.
+pub spec fn reports_every_finding(topics: [Topic], column: Int, plan: Plan) -> Bool {
+  every finding in plan.findings() {
+    match finding.joint.outcome {
+      :stays => true
+      :changes_to(_) => is_reported(topics, "Known changes", column, finding)
+      :unknown => is_reported(topics, "Unknown fits", column, finding)
+      :dead_end => is_reported(topics, "Dead ends", column, finding)
+    }
+  }
+}
+
+spec fn is_reported(topics: [Topic], label: Str, column: Int, finding: Finding) -> Bool {
+  any row in topics {
+    row.label == label and row.cells.get(column) is some(cell) and has_line_on(cell.lines, finding)
+  }
+}
+
+spec fn has_line_on(lines: [Line], finding: Finding) -> Bool {
+  any line in lines { tells_of(line.text, finding) }
+}
+
+// The text names both items, and every ward that the finding comes up on.
+spec fn tells_of(text: Str, finding: Finding) -> Bool {
+  opaque
+
+  (companion, incoming) = (finding.joint.companion.name, finding.joint.incoming.name)
+  wards = ", in {finding.ward_names.join(", ")}"
+  match finding.joint.outcome {
+    :stays | :unknown => text == "{companion} with {incoming}{wards}"
+    :dead_end => text == "{companion} doesn't fit {incoming}{wards}"
+    :changes_to(item) => text.starts_with("{companion} → {item.name}") and text.ends_with(wards)
   }
 }
 
@@ -43,6 +84,11 @@ fn situation(hospital: Hospital, request: Request) -> Text {
 }
 
 fn topic(label: Str, plans: [Plan], lines_for: fn(Plan) -> List<Line>) -> Topic {
+  claim result.label == label and result.cells.size == plans.size
+  claim every column, plan in plans {
+    lines_for(plan).is_empty() or result.cells[column].lines == lines_for(plan)
+  }
+
   cells = plans.map(plan => {
     lines = lines_for(plan)
     Cell { lines: if lines.is_empty() { [Line { text: "None" }] } else { lines } }
@@ -64,6 +110,8 @@ fn property_topic(request: Request, plans: [Plan], property: Property) -> Topic 
 }
 
 fn fit_topics(hospital: Hospital, plans: [Plan], checks: [Record]) -> List<Topic> {
+  claim every column, plan in plans { reports_every_finding(result, column, plan) }
+
   [
     topic("Fit on the wards", plans, plan => {
       [Line { text: plan.standing().label, tone: tone_of_standing(plan.standing()) }]
@@ -76,11 +124,17 @@ fn fit_topics(hospital: Hospital, plans: [Plan], checks: [Record]) -> List<Topic
 }
 
 fn findings(hospital: Hospital, plan: Plan, tone: Tone) -> List<Line> {
+  claim every finding in plan.findings() {
+    if tone_of(finding.joint.outcome) == tone { has_line_on(result, finding) }
+  }
+
   found = plan.findings().filter(finding => tone_of(finding.joint.outcome) == tone)
   found.map(finding => Line { text: describe(hospital, finding), tone })
 }
 
 fn describe(hospital: Hospital, finding: Finding) -> Text {
+  claim tells_of(result, finding)
+
   (companion, incoming) = (finding.joint.companion, finding.joint.incoming)
   what = match finding.joint.outcome {
     :stays | :unknown => "{companion.name} with {incoming.name}"
