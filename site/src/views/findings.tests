@@ -1,0 +1,159 @@
+// No claim says what a view draws. So these tests enter bench checks at random, and compare the
+// card, the drawing and the draft with each plan's joints, without going through its findings.
+import json
+import random
+import test_tabs { BrowserTab, css, open_tab }
+import ../data/sample { larkfield }
+import ../rules/examples
+import ../rules/fits { Record }
+import ../rules/knock_on { Joint }
+import ../rules/plans { Plan }
+import ../rules/shortlist { Request }
+import ../saved { Choices, Saved }
+
+with test_tabs
+
+// Opens the page with checks on a third of the infusion pairs, and every candidate in the draft.
+fn open_with_checks(code: Str, seed: u64) -> (BrowserTab, List<Plan>) {
+  var rng = random.new(seed), saved = Saved {}
+  items = larkfield.items.filter(item => item.kind.family == :infusion)
+  for i, a in items {
+    for b in items[..i] {
+      if not a.kind.joins(b.kind) or rng.below(3) > 0 { continue }
+      saved.add_check(Record { ..examples.fit(a.code, b.code), does_fit: rng.below(2) == 0 })
+    }
+  }
+
+  missing = larkfield.item(code) else panic("it's in the catalog")
+  request = Request { missing, required: [], cover_days: 30, priority: :fewest_changes }
+  plans = shortlist.shortlist(saved.applied_to(larkfield), request)
+  saved.choices[code] = Choices { required: [], compared: plans.map(plan => plan.item.code) }
+  tab = open_tab("/?item={code}")
+  tab.store(:local, "storeroom", json.encode(saved))
+  (tab, plans)
+}
+
+// Goes from the words for each joint that has some to the wards that it's on.
+fn wards_by(plan: Plan, words_for: fn(Joint) -> Text?) -> Map<Text, List<Text>> {
+  var found = Map<Text, List<Text>>()
+  for on_ward in plan.wards {
+    for words in on_ward.joints.filter_map(words_for) {
+      found.get_or_insert(words, []).push(on_ward.ward.name)
+    }
+  }
+
+  found
+}
+
+fn changes(plan: Plan) -> Map<Text, List<Text>> {
+  wards_by(plan, joint => {
+    :changes_to(item) = joint.outcome else return none
+    "{joint.companion.name} → {item.name}"
+  })
+}
+
+fn unknown_fits(plan: Plan) -> Map<Text, List<Text>> {
+  wards_by(plan, joint => {
+    if joint.outcome is not :unknown { return none }
+    "{joint.companion.name} with {joint.incoming.name}"
+  })
+}
+
+fn dead_ends(plan: Plan) -> Map<Text, List<Text>> {
+  wards_by(plan, joint => {
+    if joint.outcome is not :dead_end { return none }
+    "{joint.companion.name} doesn't fit {joint.incoming.name}"
+  })
+}
+
+fn check_card(tab: BrowserTab, plan: Plan) {
+  tags = [
+    changes(plan).size.with_noun("knock-on change", "knock-on changes"),
+    unknown_fits(plan).size.with_noun("unknown fit", "unknown fits"),
+    dead_ends(plan).size.with_noun("dead end", "dead ends"),
+  ].filter(tag => not tag.starts_with("0 "))
+  expect tab.texts(css(".open .tag"))
+    == if tags.is_empty() { ["No knock-on changes"] } else { tags }
+}
+
+fn check_drawing(tab: BrowserTab, plan: Plan) {
+  headings = tab.texts(css(".chain h4"))
+  expect headings.sum(heading => heading.split(',').list().size) == plan.wards.size
+  for on_ward in plan.wards {
+    at = headings.find_where(it => it.contains(on_ward.ward.name)) else panic("a ward isn't drawn")
+    chain = ".chain:nth-child({at + 1})"
+    expect tab.texts(css("{chain} .words p")) == on_ward.joints.map(joint => match joint.outcome {
+      :stays => "{joint.companion.name} fits"
+      :unknown => "{joint.companion.name} fit unknown"
+      :dead_end => "{joint.companion.name} doesn't fit"
+      :changes_to(item) => "{joint.companion.name} changes to {item.name}"
+    })
+
+    expect tab.count(css("{chain} li.tone-unknown"))
+      == on_ward.joints.count(joint => joint.outcome is :unknown)
+  }
+}
+
+// The lines of one cell of the draft, which has three options to a table.
+fn cell(tab: BrowserTab, label: Str, option: Int) -> List<Text> {
+  row = tab.texts(css(".topic b")).find(label) else panic("a topic is missing")
+  table = ".memo > div:nth-of-type({option / 3 + 1})"
+  tab.texts(css("{table} tr:nth-child({row + 1}) td:nth-child({option % 3 + 2}) li"))
+}
+
+// A change's line may also say how the replacement differs, which other tests cover.
+fn without_aside(line: Str) -> Text {
+  (before, some(rest)) = line.cut_text(" (") else return line
+  before + (rest.cut(')').1 else "")
+}
+
+fn check_draft(tab: BrowserTab, plan: Plan, option: Int) {
+  copied = tab.copied() else ""
+  paragraph = copied.split_text("\n\n").list()[option + 2]
+  expect paragraph.starts_with("Option {option + 1}: {plan.item.name}")
+  for (label, found) in [
+    ("Known changes", changes(plan)),
+    ("Unknown fits", unknown_fits(plan)),
+    ("Dead ends", dead_ends(plan)),
+  ] {
+    lines = cell(tab, label, option)
+    expected = found.map((words, wards) => "{words}, in {wards.join(", ")}")
+    expect lines.map(line => without_aside(line))
+      == if found.is_empty() { ["None"] } else { expected }
+    expect paragraph.contains("- {label}: {lines.join("\n    ")}\n- ")
+  }
+
+  expect cell(tab, "Fit on the wards", option)
+    == [standing(dead_ends(plan).size, unknown_fits(plan).size)]
+}
+
+table standing(dead_end_count: Int, unknown_count: Int) -> Str {
+  0 | 0 => "Every fit is confirmed"
+  0 | _ => "Some fits are unknown"
+  _ | _ => "A companion has no known replacement"
+}
+
+test "the card, the drawing and the draft show every joint that matters, on every ward" {
+  set_time_limit(5m)
+  var seen = List<Plan>()
+  for seed, code in ["TUB-100", "TUB-100", "HLD-10", "CLP-20", "CAP-10", "EXT-10"] {
+    (tab, plans) = open_with_checks(code, u64(seed))
+    for plan in plans {
+      tab.click(plan.item.name)
+      check_card(tab, plan)
+      check_drawing(tab, plan)
+    }
+
+    tab.click("Comparison")
+    tab.click("Copy as text")
+    for option, plan in plans { check_draft(tab, plan, option) }
+    tab.close()
+    seen += plans
+  }
+
+  // The seeds have to reach the places where an unknown fit is easiest to lose.
+  expect seen.any(plan => unknown_fits(plan).size > 0 and dead_ends(plan).size > 0)
+  expect seen.any(plan => plan.wards.any(on_ward => on_ward.joints.any(joint => {
+    joint.outcome is :unknown and joint.incoming.code != plan.item.code
+  })))
+}
