@@ -11,6 +11,10 @@ test "no two items share a code or a name" {
   expect Set.of(larkfield.items.map(item => item.name)).size == larkfield.items.size
 }
 
+test "no two wards share a name, since that's all that a finding or a drawing shows of one" {
+  expect Set.of(larkfield.wards.map(ward => ward.name)).size == larkfield.wards.size
+}
+
 test "a ward uses only items from the catalog, and at most one of each kind" {
   for ward in larkfield.wards {
     expect Set.of(larkfield.supplies_on(ward).map(item => item.kind)).size == ward.uses.size
