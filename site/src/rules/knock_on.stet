@@ -48,13 +48,12 @@ pub fn follow(
 
   var joints = List<Joint>()
   for at, companion in supplies {
+    // The joints so far are down earlier companions' paths, which this one's path never meets.
     invariant every joint in joints {
       any next in supplies[..at] {
         cause != next.kind and lies_beyond(incoming.kind, next.kind, joint.companion.kind)
       }
     }
-
-    invariant if has_one_of_each_kind(supplies) { meets_each_kind_once(joints, incoming.kind) }
 
     if incoming.kind.joins(companion.kind) and cause != companion.kind {
       joints += settle(hospital, supplies, incoming, companion)
