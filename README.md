@@ -26,29 +26,59 @@ server. What you enter stays in your browser.
 
 ## The rules, and what's proved
 
-These are proved for any catalog, wards and records, of the functions in site/src/rules. The
-proofs cover calls that return.
+These are proved for any catalog, wards and records, of the functions in site/src/rules, saved.stet
+and draft.stet. The proofs cover calls that return.
 
 - **An unrecorded fit is unknown, and never assumed.** A pair is unknown exactly when it has no
   record. A plan says that a companion fits, or has to change, only if a record says so, and it
   proposes only a replacement that's recorded to fit.
+- **A pair's last record stands, and a bench check overrules the catalog.** Adding or removing a
+  check changes the fit of no other pair.
 - **No companion is skipped.** On every ward that uses the missing item, each supply that joins the
-  stand-in is checked, and so is each further one that joins a replacement. Which kinds join is a
-  table that the proofs take as given.
+  stand-in is checked, and so is each further one that joins a replacement.
+- **Nothing else is touched.** A plan has just those wards. Each companion in it is one that the
+  ward uses, and that joins the stand-in or a replacement there. If a ward uses at most one item of
+  each kind, none of its companions comes up twice.
 - **A candidate that differs on a required property is never shortlisted,** and nor is one for which
   that property isn't recorded. Every other item of the kind is, unless there's none to be had.
 - **A companion's replacement matches it on the critical properties,** such as latex and bore.
-- **A candidate with an unknown fit or a dead end never outranks one with neither.** A dead end is
-  a companion that doesn't fit, and has no suitable replacement that's known to.
+- **The shortlist is in the promised order.** Confirmed candidates come first, then those with an
+  unknown fit but no dead end, and then those with a dead end. Each group goes by changes and then
+  days of supply, or the other way round if you choose. A dead end is a companion that doesn't fit,
+  and has no suitable replacement that's known to.
+- **A plan's summaries hide nothing.** Its findings list each change, unknown fit and dead end once,
+  with just the wards that have it. The counts for its card are counts of those findings. Each ward
+  is in one group to be drawn, which has that ward's own chain.
+- **The draft has a line for each finding,** in that option's column and under the right heading,
+  which names both items and all the wards.
 - **Pieces, boxes and cases convert exactly,** in both directions.
+- **An order has one line for each item that's brought to a ward, and no others.** A reusable item
+  is needed once for each one that it replaces. Any other is needed for the days asked for, at
+  today's use, plus what wards take up, less what they give up.
 - **Each line of an order is the fewest whole packs** that meet its need, with what's on the shelf.
-  Days of supply are rounded down, and are those of the order's scarcest item. Adding up the wards'
-  needs into those lines is only tested.
+  Days of supply are rounded down, and are those of the order's scarcest item.
 
-These are only tested: the ranking by changes and days, the counts of changes, the choice among
-several replacements, which of two records stands, costs, cautions, the draft, saving, and all that
-the page draws. A test also carries out plans under random records, and checks that a plan is
-confirmed just when everything new on the wards then fits.
+### Where the proofs stop
+
+- They end at the values that the views are given. Drawing the card, the chain and the sheet, and
+  turning the draft into plain text, are only tested. So is passing your choices to the rules.
+- They take as given which kinds join, which are reusable and which properties are critical. Tests
+  hold those tables to their present values.
+- They tell items apart by their codes, and a finding's wards by their names. Tests of the made-up
+  data check that none is shared, and that no ward uses two items of a kind.
+- That numbers stay in range is checked at run time, as are the limits on what you type or have saved.
+
+### Only tested
+
+- The choice among several replacements, the pieces ordered, costs, and whether the supplier has
+  enough. rules/model.tests compares those, and whole orders, with a plain model under random stock,
+  wards and records.
+- That a plan is confirmed just when everything new on the wards fits once it's carried out, under
+  random records.
+- That the card, the drawing, the sheet and the copied text show a plan's changes, unknown fits and
+  dead ends, and no others. views/findings.tests reads them back under six sets of bench checks.
+- By examples: the cautions, the draft's other rows and the bench checks that it names, recounting a
+  shelf, saving, and the rest of what the page draws.
 
 ## Where the brief was silent
 
@@ -69,7 +99,8 @@ confirmed just when everything new on the wards then fits.
 
 ## The code
 
-- site/src/rules has the rules, with no vars or views.
+- site/src/rules has the rules, with no vars or views. There, demand.stet and paths.stet are only
+  for the proofs.
 - site/src/data has the catalog, the wards' use and the fit records, as CSV files that are read at
   build time. A ward may use only one item of each kind, which a test checks.
 - site/src/desk.stet has the state, draft.stet writes the comparison, and views/ draws the page.
