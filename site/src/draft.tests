@@ -65,3 +65,10 @@ test "a draft credits just the bench checks that the option rests on" {
     - Supply
     """)
 }
+
+test "a draft names the bench check that rules out a companion's last replacement" {
+  expect text_for("TUB-200", checks: [clash("TUB-200", "CAP-25")]).contains("""
+    - Dead ends: Aldery Swab Cap doesn't fit Corvane Clearway, in Intensive care, Emergency
+    - Bench checks used: Corvane Clearway doesn't fit Corvane Scrub Cap. Test
+    """)
+}
