@@ -1,8 +1,14 @@
+import random
 import ./data/sample { larkfield }
 import ./rules/examples { clash, fit }
+import ./rules/plans { plan_switch }
+
+fn larkfield_with(checks: List<Record>) -> Hospital {
+  Hospital { ..larkfield, records: larkfield.records + checks }
+}
 
 fn text_for(code: Str, take checks: List<Record> = []) -> Text {
-  hospital = Hospital { ..larkfield, records: larkfield.records + checks }
+  hospital = larkfield_with(checks)
   request = Request {
     missing: larkfield.items[0],
     required: [:drop_factor],
@@ -71,4 +77,32 @@ test "a draft names the bench check that rules out a companion's last replacemen
     - Dead ends: Aldery Swab Cap doesn't fit Corvane Clearway, in Intensive care, Emergency
     - Bench checks used: Corvane Clearway doesn't fit Corvane Scrub Cap. Test
     """)
+}
+
+// Picks an item that's in use, and makes up checks on a third of the pairs in its family. Each
+// check has its own source.
+fn random_case(seed: u64) -> (Request, List<Record>) {
+  var rng = random.new(seed), checks = List<Record>()
+  in_use = larkfield.items.filter(item => larkfield.use_of(item) > 0)
+  missing = in_use[rng.below(in_use.size)]
+  items = larkfield.items.filter(item => item.kind.family == missing.kind.family)
+  for i, a in items {
+    for b in items[..i] {
+      if not a.kind.joins(b.kind) or rng.below(3) > 0 { continue }
+      source = "Check {checks.size}."
+      checks.push(Record { ..fit(a.code, b.code), does_fit: rng.below(2) == 0, source })
+    }
+  }
+
+  (Request { missing, required: [], cover_days: 30, priority: :fewest_changes }, checks)
+}
+
+test "an option would be just the same without the checks that its draft leaves out" (seed: u64) {
+  (request, checks) = random_case(seed)
+  hospital = larkfield_with(checks)
+  for plan in shortlist.shortlist(hospital, request) {
+    text = Draft(hospital, request, [plan], checks).plain_text("")
+    named = checks.filter(check => text.contains(check.source))
+    expect plan_switch(larkfield_with(named), request.missing, plan.item, 30) == plan
+  }
 }
