@@ -89,8 +89,8 @@ and draft.stet. The proofs cover calls that return.
   chosen, in that order, and then the best stocked. Each ward is planned by itself.
 - Critical properties start out ticked. You can untick them for the stand-in, and the draft then
   marks any difference.
-- A bench check overrules a data sheet until it's removed. The draft names the checks on the
-  companions and replacements in each option.
+- A bench check overrules a data sheet until it's removed. The draft names every check that went
+  into an option, including those on replacements that were passed over.
 - Days of supply count the shelf and the supplier's stock, shared with the wards that already use
   the item. What's left of the missing item doesn't reduce the order. It only decides whether
   there's a caution about delivery.

@@ -150,7 +150,9 @@ fn describe(hospital: Hospital, finding: Finding) -> Text {
 }
 
 fn checks_used(hospital: Hospital, plan: Plan, checks: [Record]) -> List<Line> {
-  checks.filter(record => plan.rests_on(record.pair)).filter_map(record => {
+  pairs = plan.pairs_behind(hospital)
+  used = checks.filter(record => pairs.any(pair => record.pair.is_of(pair.first, pair.second)))
+  used.filter_map(record => {
     (first, second) = (try hospital.item(record.pair.first), try hospital.item(record.pair.second))
     verb = if record.does_fit { "fits" } else { "doesn't fit" }
     Line { text: "{first.name} {verb} {second.name}. {record.source}" }

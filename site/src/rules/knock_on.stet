@@ -1,5 +1,6 @@
 // Follows a new item through one ward's supplies. A companion that doesn't fit it has to change,
 // and the replacement then has to fit its own companions, and so on.
+import ./fits { Pair }
 import ./hospital { Hospital, Item }
 import ./kinds { Kind }
 import ./matching { may_stand_in, stand_ins }
@@ -127,6 +128,25 @@ fn best_replacement(
 // The items that would do a companion's job, whether or not they fit.
 pub fn replacements_for(hospital: Hospital, companion: Item) -> List<Item> {
   stand_ins(hospital, companion, hospital.critical_properties_of(companion.kind))
+}
+
+// The pairs whose fit went into these joints. Where a companion doesn't fit, that takes in the
+// replacements that were passed over, since their records decided the matter too.
+pub fn pairs_behind(hospital: Hospital, supplies: [Item], joints: [Joint]) -> List<Pair> {
+  var pairs = List<Pair>()
+  for joint in joints {
+    incoming = joint.incoming
+    pairs.push(Pair { first: incoming.code, second: joint.companion.code })
+    if joint.outcome is :stays | :unknown { continue }
+    for item in replacements_for(hospital, joint.companion) {
+      pairs.push(Pair { first: incoming.code, second: item.code })
+      if hospital.fit(incoming, item) != :fits { continue }
+      further = follow(hospital, supplies, item, cause: incoming.kind)
+      pairs += pairs_behind(hospital, supplies, further)
+    }
+  }
+
+  pairs
 }
 
 // A joint says just what the records do, and so says "unknown" wherever they're silent.

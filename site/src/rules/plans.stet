@@ -254,12 +254,11 @@ spec fn all_come_from(findings: Map<Matter, Finding>, wards: [WardPlan]) -> Bool
   }
 }
 
-// Whether the plan keeps or changes a companion because of the fit between these two items.
-pub fn Plan.rests_on(self, pair: Pair) -> Bool {
-  @wards.any(on_ward => on_ward.joints.any(joint => {
-    pair.is_of(joint.incoming.code, joint.companion.code)
-      or (joint.outcome is :changes_to(item) and pair.is_of(joint.incoming.code, item.code))
-  }))
+// The pairs whose fit went into the plan. One may be listed several times.
+pub fn Plan.pairs_behind(self, hospital: Hospital) -> List<Pair> {
+  @wards.flat_map(on_ward => {
+    knock_on.pairs_behind(hospital, hospital.supplies_on(on_ward.ward), on_ward.joints)
+  })
 }
 
 pub fn Plan.tally(self) -> Tally {
