@@ -89,3 +89,14 @@ test "the page says so if nothing qualifies, or if nothing is needed" {
   expect tab.is_visible("No ward uses Corvane Clearway, so it needs no stand-in.")
   expect names(tab) == []
 }
+
+test "finding a few more of a scarce liner doesn't move other wards onto it" {
+  tab = open_tab("/?item=LIN-100")
+  tab.type("cases", "9")
+  tab.press("tab")
+
+  // Its 480 pieces outnumber the gel liner's 455, but three wards already use 42 of them a day.
+  tab.visit("/?item=CAN-20")
+  expect tab.texts(css(".words b")) == ["Brack Softliner Gel", "Brack Ring Bracket"]
+  expect tab.texts(css(".open .supply b")) == ["65 days"]
+}
