@@ -116,3 +116,31 @@ test "a plan is confirmed just when everything fits once it's carried out" (seed
     expect (plan.standing() == :confirmed) == all_fit
   }
 }
+
+// A ward's cap has to change, and each of four others fits. Another ward may use any of those.
+test "of replacements that are as easy as each other, none would have lasted longer" (seed: u64) {
+  var rng = random.new(seed), caps = List<Item>()
+  (missing, tube) = (examples.item("old tube", :tubing), examples.item("tube", :tubing))
+  var hospital = Hospital {
+    items: [missing, tube, examples.item("old cap", :cap)],
+    wards: [examples.ward("A", [("old tube", 1), ("old cap", 1 + rng.below(40))])],
+    records: [examples.clash("tube", "old cap")],
+  }
+
+  for code in ["cap 1", "cap 2", "cap 3", "cap 4"] {
+    (shelf_pieces, supplier_packs) = (1 + rng.below(400), rng.below(40))
+    caps.push(Item { ..examples.item(code, :cap), shelf_pieces, supplier_packs })
+    hospital.records.push(examples.fit("tube", code))
+    if rng.below(2) == 0 {
+      hospital.wards.push(examples.ward(code, [(code, 1 + rng.below(40))]))
+    }
+  }
+
+  days_with_each = caps.filter_map(cap => {
+    with_one = Hospital { ..hospital, items: hospital.items + [cap] }
+    plan_switch(with_one, missing, tube, 30).days_of_supply()
+  })
+
+  hospital.items += caps
+  expect plan_switch(hospital, missing, tube, 30).days_of_supply() == days_with_each.max()
+}
