@@ -86,7 +86,9 @@ and draft.stet. The proofs cover calls that return.
   ranked by knock-on changes and then days of supply, or the other way round if you choose. An
   unknown fit or a dead end weighs as one change, and a change that several wards share counts once.
 - Of several replacements, the one with the fewest further dead ends, unknowns and changes is
-  chosen, in that order, and then the best stocked. Each ward is planned by itself.
+  chosen, in that order. Next comes the one that would last longest if it took over all of the
+  companion's use on top of its own, and then the one with the most pieces. Each ward is planned by
+  itself.
 - Critical properties start out ticked. You can untick them for the stand-in, and the draft then
   marks any difference.
 - A bench check overrules a data sheet until it's removed. The draft names every check that went

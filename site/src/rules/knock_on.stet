@@ -103,7 +103,7 @@ fn settle(hospital: Hospital, supplies: [Item], incoming: Item, companion: Item)
 }
 
 // Of the replacements that are known to fit, picks the one that causes the least further trouble,
-// and of those, the one in the best supply.
+// then the one that would last longest, and then the one with the most pieces.
 fn best_replacement(
   hospital: Hospital,
   supplies: [Item],
@@ -120,9 +120,17 @@ fn best_replacement(
   fitting.min_by(
     item => (
       tally(follow(hospital, supplies, item, cause: incoming.kind)),
+      -days_in_place_of(hospital, item, companion),
       -item.available_pieces(),
     )
   )
+}
+
+// How long the item would last if it took over all of the companion's use, on top of its own.
+fn days_in_place_of(hospital: Hospital, item: Item, companion: Item) -> Int {
+  daily = hospital.use_of(item) + hospital.use_of(companion)
+  if item.kind.is_reusable or daily == 0 { return Int.max_value() }
+  item.available_pieces() / daily
 }
 
 // The items that would do a companion's job, whether or not they fit.

@@ -69,6 +69,10 @@ fn pack_of(item: Item) -> Int {
 
 fn stock_of(item: Item) -> Int { item.shelf_pieces + item.supplier_packs * pack_of(item) }
 
+fn daily_use(wards: [Ward], item: Item) -> Int {
+  wards.sum(ward => Int(ward.uses.get(item.code) else 0))
+}
+
 // What becomes of one ward. `trouble` counts its dead ends, unknown fits and changes.
 data Ending { trouble: (Int, Int, Int) = (0, 0, 0), new_items: List<Item> = [] }
 
@@ -109,7 +113,13 @@ fn change(
   })
 
   endings = suitable.map(item => bring_in(hospital, ward, item, settled))
-  ranked = endings.sorted_by(ending => (ending.trouble, -stock_of(ending.new_items[0])))
+  ranked = endings.sorted_by(ending => {
+    item = ending.new_items[0]
+    daily = daily_use(hospital.wards, item) + daily_use(hospital.wards, companion)
+    days = if item.kind.is_reusable { 0 } else { stock_of(item) / daily }
+    (ending.trouble, -days, -stock_of(item))
+  })
+
   best = ranked.first() else return Ending { trouble: (1, 0, 0) }
   Ending { ..best, trouble: (best.trouble.0, best.trouble.1, best.trouble.2 + 1) }
 }
@@ -154,7 +164,7 @@ fn check_order(hospital: Hospital, request: Request, plan: Plan) {
   var cents = 0, lasts = List<Int>()
   for line in plan.order {
     item = line.item
-    daily = wards.sum(ward => Int(ward.uses.get(item.code) else 0))
+    daily = daily_use(wards, item)
     needed = if item.kind.is_reusable { taken_up[item.code] } else { daily * request.cover_days }
     var packs = 0
     while item.shelf_pieces + packs * pack_of(item) < needed { packs += 1 }
