@@ -106,3 +106,7 @@ test "an option would be just the same without the checks that its draft leaves 
     expect plan_switch(larkfield_with(named), request.missing, plan.item, 30) == plan
   }
 }
+
+test "a draft doesn't promise a supply that rests on an unknown fit" {
+  expect text_for("TUB-400").contains("- Supply: 45 days, and may shrink\n")
+}
