@@ -1,7 +1,7 @@
 import random
 import ./data/sample { larkfield }
 import ./rules/examples { clash, fit }
-import ./rules/plans { plan_switch }
+import ./rules/plans { Plan, plan_switch }
 
 fn larkfield_with(checks: List<Record>) -> Hospital {
   Hospital { ..larkfield, records: larkfield.records + checks }
@@ -109,4 +109,29 @@ test "an option would be just the same without the checks that its draft leaves 
 
 test "a draft doesn't promise a supply that rests on an unknown fit" {
   expect text_for("TUB-400").contains("- Supply: 45 days, and may shrink\n")
+}
+
+// Settles each unknown fit and dead end by having the companion change, if anything can replace it.
+fn answers_to(plan: Plan) -> List<Record> {
+  var records = List<Record>()
+  for joint in plan.wards.flat_map(on_ward => on_ward.joints) {
+    if joint.outcome is :stays | :changes_to(_) { continue }
+    for item in larkfield.items_of(joint.companion.kind) {
+      does_fit = item.code != joint.companion.code
+      records.push(Record { ..fit(joint.incoming.code, item.code), does_fit })
+    }
+  }
+
+  records
+}
+
+test "a figure that an open question could change is never given as final" (seed: u64) {
+  (request, checks) = random_case(seed)
+  hospital = larkfield_with(checks)
+  for plan in shortlist.shortlist(hospital, request) {
+    text = Draft(hospital, request, [plan], checks).plain_text("")
+    settled = plan_switch(larkfield_with(checks + answers_to(plan)), request.missing, plan.item, 30)
+    expect settled.days_of_supply() == plan.days_of_supply() or text.contains("and may shrink")
+    expect settled.cost() == plan.cost() or text.contains("and may grow")
+  }
 }
