@@ -98,6 +98,8 @@ and draft.stet. The proofs cover calls that return.
   there's a caution about delivery.
 - Reusable items are bought once, one for each in service. Too few of them make the supply 0 days.
 - An order shows the whole need, with a caution if the supplier has less.
+- An option's order and supply count only its known changes. While it has an unknown fit or a dead
+  end, the draft says that its cost may grow and its supply may shrink.
 
 ## The code
 

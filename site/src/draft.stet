@@ -161,7 +161,10 @@ fn checks_used(hospital: Hospital, plan: Plan, checks: [Record]) -> List<Line> {
 
 fn supply_topics(hospital: Hospital, request: Request, plans: [Plan]) -> List<Topic> {
   [
-    topic("Supply", plans, plan => [Line { text: wording.supply(plan) + wording.limit(plan) }]),
+    topic("Supply", plans, plan => {
+      caveat = if plan.standing() == :confirmed { "" } else { ", and may shrink" }
+      [Line { text: wording.supply(plan) + wording.limit(plan) + caveat }]
+    }),
     topic("Order for {wording.days(request.cover_days)}", plans, order_lines),
     topic("Cost", plans, plan => {
       caveat = if plan.standing() == :confirmed { "" } else { ", and may grow" }

@@ -28,7 +28,8 @@ test "options keep the shortlist's order, and a fourth starts a second table" {
   tab = open_tab("/?view=comparison")
   for name in ["Ostrel Monoline", "Norwick Infusa", "Pellam Steadydrip"] { tab.click(name) }
   expect tab.count(css("table")) == 2
-  expect topic_row(tab, 12) == ["34 days", "65 days", "45 days", "85 days"]
+  expect topic_row(tab, 12)
+    == ["34 days", "65 days", "45 days, and may shrink", "85 days, and may shrink"]
 }
 
 test "a ticked candidate leaves the draft once it's ruled out" {
