@@ -100,3 +100,11 @@ test "finding a few more of a scarce liner doesn't move other wards onto it" {
   expect tab.texts(css(".words b")) == ["Brack Softliner Gel", "Brack Ring Bracket"]
   expect tab.texts(css(".open .supply b")) == ["65 days"]
 }
+
+test "a tab that was asleep doesn't untick what another has marked as a must" {
+  tab = open_tab("/")
+  marks = `{"choices":{"TUB-100":{"required":["drop_factor","latex","dehp","filter"]}}}`
+  tab.store(:local, "storeroom", marks, is_heard: false)
+  tab.click("Length: 230 cm")
+  expect names(tab) == ["Corvane Clearway", "Norwick Infusa"]
+}
