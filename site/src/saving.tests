@@ -1,0 +1,59 @@
+// Tries each kind of thing that the buyer enters against each way in which it could be lost.
+import test_tabs { BrowserTab, css, open_tab }
+import ./views/steps { record_check }
+
+with test_tabs
+
+table Entry | screen: Str {
+  mark      | "Finder"
+  recount   | "Finder"
+  days      | "Finder"
+  priority  | "Finder"
+  option    | "Comparison"
+  note      | "Comparison"
+  check     | "Fit records"
+}
+
+// There are two different entries of each kind, and `which` is 0 or 1.
+fn enter(tab: BrowserTab, entry: Entry, which: Int = 0) {
+  tab.click(entry.screen)
+  match entry {
+    :mark => tab.click(["Filter: 15 µm", "Length: 230 cm"][which])
+    :recount => tab.type(["cases", "boxes"][which], "3")
+    :days => tab.type("days", ["7", "14"][which])
+    :priority => tab.click(["Longest supply", "Fewest changes"][which])
+    :option => tab.click(["Norwick Infusa", "Corvane Clearway"][which])
+    :note => tab.type("Note to clinical staff", ["By Friday.", "By Monday."][which])
+    :check => {
+      holder = ["Aldery Snap Holder", "Brack Twin Cradle"][which]
+      record_check(tab, "Ostrel Monoline with {holder}: Fits", false)
+    }
+  }
+
+  if entry is :recount | :days { tab.press("tab") }
+}
+
+fn saved_text(tab: BrowserTab) -> Text {
+  tab.stored(:local, "storeroom") else panic("nothing was saved")
+}
+
+fn one_of_each() -> Text {
+  tab = open_tab("/", browser: "one of each")
+  for entry in Entry.all { enter(tab, entry) }
+  saved_text(tab)
+}
+
+test "an entry does the same in a tab that has missed another's saves as in one that hasn't" {
+  set_time_limit(120s)
+  others = one_of_each()
+  for entry in Entry.all {
+    [asleep, awake] = [false, true].map(is_heard => {
+      tab = open_tab("/", browser: "{entry.name} {is_heard}")
+      tab.store(:local, "storeroom", others, is_heard: is_heard)
+      enter(tab, entry, which: 1)
+      saved_text(tab)
+    }) else panic("there are two")
+
+    expect asleep == awake and awake != others
+  }
+}
