@@ -12,6 +12,7 @@ import ./saved { Choices, Counted, Saved, ShelfCount }
 
 const usually_compared = 3
 
+// A change starts from the value that `change` gives it, which may be newer than this tab's.
 live store = storage.slot("storeroom", Saved {})
 
 pub live hospital = @store.value.applied_to(sample.larkfield)
@@ -47,10 +48,13 @@ pub live shelf_count = @store.value.counts.get(@missing.code)
   else ShelfCount { cases: @packed.cases, boxes: @packed.boxes, pieces: @packed.pieces }
 
 pub fn set_required(property: Property, is_required: Bool) {
-  code = @missing.code
-  required =
-    @properties.filter(it => if it == property { is_required } else { @request.required.has(it) })
-  @store.change(it => it.choices_for(code).required = required)
+  (code, shown) = (@missing.code, @request.required)
+  @store.change(it => {
+    before = it.choices_for(code).required else shown
+    required =
+      Property.all.filter(other => if other == property { is_required } else { before.has(other) })
+    it.choices_for(code).required = required
+  })
 }
 
 pub fn set_priority(priority: Priority) { @store.change(it => it.priority = priority) }
@@ -71,10 +75,13 @@ pub fn add_check(record: Record) { @store.change(it => it.add_check(record)) }
 pub fn remove_check(pair: Pair) { @store.change(it => it.remove_check(pair)) }
 
 pub fn set_compared(candidate: Str, is_compared: Bool) {
-  var codes = @compared_codes.filter(it => it != candidate)
-  if is_compared { codes.push(candidate) }
-  code = @missing.code
-  @store.change(it => it.choices_for(code).compared = codes)
+  (code, shown) = (@missing.code, @compared_codes)
+  @store.change(it => {
+    before = it.choices_for(code).compared else shown
+    var codes = before.filter(other => other != candidate)
+    if is_compared { codes.push(candidate) }
+    it.choices_for(code).compared = codes
+  })
 }
 
 pub fn set_note(text: Str) {
