@@ -71,3 +71,13 @@ test "checks that are under way in two tabs are both kept" {
   first.click("Save check")
   for tab in [first, second] { expect open_card(tab)[2..] == ["No knock-on changes"] }
 }
+
+test "a check that couldn't be saved isn't said to be on record" {
+  tab = open_infusa()
+  tab.set_storage_full(true)
+  record_check(tab, fit_button(1, 2), false)
+  expect not tab.is_visible("The bench check is on record.")
+  tab.set_storage_full(false)
+  record_check(tab, fit_button(1, 2), false)
+  expect tab.is_visible("The bench check is on record.")
+}
