@@ -1,5 +1,5 @@
 // Tries each kind of thing that the buyer enters against each way in which it could be lost.
-import test_tabs { BrowserTab, css, open_tab }
+import test_tabs { BrowserTab, css, open_tab, role }
 import ./views/steps { record_check }
 
 with test_tabs
@@ -56,4 +56,21 @@ test "an entry does the same in a tab that has missed another's saves as in one 
 
     expect asleep == awake and awake != others
   }
+}
+
+test "every entry that can't be saved says so, and none is announced as a success" {
+  set_time_limit(120s)
+  tab = open_tab("/")
+  tab.set_storage_full(true)
+  for entry in Entry.all {
+    enter(tab, entry)
+    expect tab.count(role(:alert), showing: "couldn't be saved") > 0
+    expect tab.count(css("[data-kind=success]")) == 0
+    if tab.is_visible("Dismiss") { tab.click("Dismiss") }
+  }
+
+  tab.set_storage_full(false)
+  enter(tab, :check, which: 1)
+  expect tab.count(role(:alert), showing: "couldn't be saved") == 0
+  expect tab.count(css("[data-kind=success]")) == 1
 }
