@@ -11,6 +11,7 @@ import ./views/comparison { Comparison }
 import ./views/finder { Finder }
 import ./views/fit_dialog { FitDialog }
 import ./views/records { Records }
+import ./desk
 
 const config = site.Config { base: "./" }
 
@@ -24,6 +25,7 @@ view Page() {
       <small class="muted wide-only end">{sample.name}</small>
     </header>
     <main class="flow">
+      <StorageWarnings/>
       match screens.current {
         :finder => <Finder/>
         :comparison => <Comparison/>
@@ -55,4 +57,12 @@ view Navigation() {
       </a>
     }
   </nav>
+}
+
+view StorageWarnings() {
+  if desk.is_unsaved {
+    <p class="alert danger" role="alert">
+      "What you've entered couldn't be saved, and will be lost if you close or reload this tab."
+    </p>
+  }
 }

@@ -15,6 +15,8 @@ const usually_compared = 3
 // A change starts from the value that `change` gives it, which may be newer than this tab's.
 live store = storage.slot("storeroom", Saved {})
 
+pub live is_unsaved = @store.has_failed
+
 pub live hospital = @store.value.applied_to(sample.larkfield)
 
 // The missing item is in the address, so that Back works and each tab can have its own.

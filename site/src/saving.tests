@@ -73,4 +73,6 @@ test "every entry that can't be saved says so, and none is announced as a succes
   enter(tab, :check, which: 1)
   expect tab.count(role(:alert), showing: "couldn't be saved") == 0
   expect tab.count(css("[data-kind=success]")) == 1
+  tab.reload()
+  expect tab.count(css(".fit small")) == 2
 }

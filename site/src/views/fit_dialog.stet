@@ -50,7 +50,12 @@ view CheckForm(pair: Pair) {
     source = "Bench check by {@name}, {locale.moment_date(Clock.now())}"
     desk.add_check(Record { pair, does_fit, source })
     @last_checker = @name
-    toasts.show("The bench check is on record.", kind: :success)
+    if desk.is_unsaved {
+      toasts.show("The bench check will be lost when this tab closes.", kind: :error)
+    } else {
+      toasts.show("The bench check is on record.", kind: :success)
+    }
+
     close()
   }
 
