@@ -76,3 +76,20 @@ test "every entry that can't be saved says so, and none is announced as a succes
   tab.reload()
   expect tab.count(css(".fit small")) == 2
 }
+
+test "however what's saved is damaged, every screen warns of it until the next save" {
+  set_time_limit(120s)
+  saved = one_of_each()
+  swaps = [("filter", "color"), (`"cases":3`, `"cases":-3`), (":7", ":0"), ("false", `"no"`)]
+  tab = open_tab("/")
+  for damaged in swaps.map(((good, bad)) => saved.replace(good, bad)) + [saved.first_bytes(90)] {
+    tab.store(:local, "storeroom", damaged)
+    for screen in ["Catalog", "Fit records", "Comparison", "Finder"] {
+      tab.click(screen)
+      expect tab.count(role(:alert), showing: "can't be read") == 1
+    }
+  }
+
+  enter(tab, :mark)
+  expect tab.count(role(:alert)) == 0
+}
