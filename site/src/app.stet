@@ -60,6 +60,12 @@ view Navigation() {
 }
 
 view StorageWarnings() {
+  if desk.is_unreadable {
+    <p class="alert danger" role="alert">
+      "What this browser saved can't be read, so your bench checks, shelf counts, notes and "
+      "choices are missing. Enter them again before you rely on this page."
+    </p>
+  }
   if desk.is_unsaved {
     <p class="alert danger" role="alert">
       "What you've entered couldn't be saved, and will be lost if you close or reload this tab."

@@ -16,6 +16,7 @@ const usually_compared = 3
 live store = storage.slot("storeroom", Saved {})
 
 pub live is_unsaved = @store.has_failed
+pub live is_unreadable = @store.is_unreadable
 
 pub live hospital = @store.value.applied_to(sample.larkfield)
 
