@@ -69,3 +69,12 @@ test "a draft that's started from a candidate includes it" {
   tab.click("Draft the comparison")
   expect options(tab)[3..] == ["Ostrel Monoline (TUB-500)"]
 }
+
+// A test can't kill the browser. So this takes away what a kill can, which is a save in :local.
+test "a note outlasts a browser that's killed" {
+  tab = open_tab("/?view=comparison")
+  tab.type("Note to clinical staff", "By Friday, please.")
+  tab.store(:local, "storeroom", none, is_heard: false)
+  tab.reload()
+  expect tab.value("Note to clinical staff") == "By Friday, please."
+}
