@@ -93,3 +93,13 @@ test "however what's saved is damaged, every screen warns of it until the next s
   enter(tab, :mark)
   expect tab.count(role(:alert)) == 0
 }
+
+// Of the browser's areas, only :unsent outlasts a kill.
+test "every kind of entry goes at once where a crash can't lose it" {
+  tab = open_tab("/")
+  for entry in Entry.all {
+    before = tab.stored(:unsent, "storeroom")
+    enter(tab, entry)
+    expect tab.stored(:unsent, "storeroom") != before
+  }
+}
