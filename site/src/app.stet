@@ -63,7 +63,7 @@ view StorageWarnings() {
   if desk.is_unreadable {
     <p class="alert danger" role="alert">
       "What this browser saved can't be read, so your bench checks, shelf counts, notes and "
-      "choices are missing. Enter them again before you rely on this page."
+      "choices may be missing. Enter them again before you rely on this page."
     </p>
   }
   if desk.is_unsaved {

@@ -12,11 +12,14 @@ import ./saved { Choices, Counted, Saved, ShelfCount }
 
 const usually_compared = 3
 
+// Earlier releases saved here, and what they left stands until the first save in `store`.
+live earlier = storage.slot("storeroom", Saved {})
+
 // A change starts from the value that `change` gives it, which may be newer than this tab's.
-live store = storage.slot("storeroom", Saved {})
+live store = storage.slot("storeroom", @earlier.value, area: :unsent)  // This outlasts a crash.
 
 pub live is_unsaved = @store.has_failed
-pub live is_unreadable = @store.is_unreadable
+pub live is_unreadable = @store.is_unreadable or (@store.found is none and @earlier.is_unreadable)
 
 pub live hospital = @store.value.applied_to(sample.larkfield)
 
@@ -92,4 +95,7 @@ pub fn set_note(text: Str) {
   @store.change(it => it.choices_for(code).note = text)
 }
 
-pub fn start_over() { @store.set(Saved {}) }
+pub fn start_over() {
+  @earlier.set(Saved {})
+  @store.set(Saved {})
+}

@@ -1,5 +1,5 @@
 // Tries each kind of thing that the buyer enters against each way in which it could be lost.
-import test_tabs { BrowserTab, css, open_tab, role }
+import test_tabs { BrowserTab, css, open_blank_tab, open_tab, role }
 import ./views/steps { record_check }
 
 with test_tabs
@@ -34,7 +34,7 @@ fn enter(tab: BrowserTab, entry: Entry, which: Int = 0) {
 }
 
 fn saved_text(tab: BrowserTab) -> Text {
-  tab.stored(:local, "storeroom") else panic("nothing was saved")
+  tab.stored(:unsent, "storeroom") else panic("nothing was saved")
 }
 
 fn one_of_each() -> Text {
@@ -49,7 +49,7 @@ test "an entry does the same in a tab that has missed another's saves as in one 
   for entry in Entry.all {
     [asleep, awake] = [false, true].map(is_heard => {
       tab = open_tab("/", browser: "{entry.name} {is_heard}")
-      tab.store(:local, "storeroom", others, is_heard: is_heard)
+      tab.store(:unsent, "storeroom", others, is_heard: is_heard)
       enter(tab, entry, which: 1)
       saved_text(tab)
     }) else panic("there are two")
@@ -83,7 +83,7 @@ test "however what's saved is damaged, every screen warns of it until the next s
   swaps = [("filter", "color"), (`"cases":3`, `"cases":-3`), (":7", ":0"), ("false", `"no"`)]
   tab = open_tab("/")
   for damaged in swaps.map(((good, bad)) => saved.replace(good, bad)) + [saved.first_bytes(90)] {
-    tab.store(:local, "storeroom", damaged)
+    tab.store(:unsent, "storeroom", damaged)
     for screen in ["Catalog", "Fit records", "Comparison", "Finder"] {
       tab.click(screen)
       expect tab.count(role(:alert), showing: "can't be read") == 1
@@ -102,4 +102,27 @@ test "every kind of entry goes at once where a crash can't lose it" {
     enter(tab, entry)
     expect tab.stored(:unsent, "storeroom") != before
   }
+}
+
+test "what an earlier release saved is carried over, and erased by starting over" {
+  set_time_limit(120s)
+  earlier = one_of_each()
+  tab = open_blank_tab()
+  tab.store(:local, "storeroom", earlier)
+  tab.visit("/")
+  expect tab.is_checked("Filter: 15 µm")
+  enter(tab, :days, which: 1)
+  expect saved_text(tab) == earlier.replace(`"cover_days":7`, `"cover_days":14`)
+  for target in ["Catalog", "Start over", "Erase", "Finder"] { tab.click(target) }
+  tab.reload()
+  expect not tab.is_checked("Filter: 15 µm")
+  expect tab.stored(:local, "storeroom") == saved_text(tab)
+}
+
+test "damage to what an earlier release saved is warned of too" {
+  tab = open_tab("/")
+  tab.store(:local, "storeroom", `{"cover_days":0}`)
+  expect tab.count(role(:alert), showing: "can't be read") == 1
+  enter(tab, :mark)
+  expect tab.count(role(:alert)) == 0
 }

@@ -104,7 +104,7 @@ test "finding a few more of a scarce liner doesn't move other wards onto it" {
 test "a tab that was asleep doesn't untick what another has marked as a must" {
   tab = open_tab("/")
   marks = `{"choices":{"TUB-100":{"required":["drop_factor","latex","dehp","filter"]}}}`
-  tab.store(:local, "storeroom", marks, is_heard: false)
+  tab.store(:unsent, "storeroom", marks, is_heard: false)
   tab.click("Length: 230 cm")
   expect names(tab) == ["Corvane Clearway", "Norwick Infusa"]
 }

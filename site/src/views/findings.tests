@@ -29,7 +29,7 @@ fn open_with_checks(code: Str, seed: u64) -> (BrowserTab, List<Plan>) {
   plans = shortlist.shortlist(saved.applied_to(larkfield), request)
   saved.choices[code] = Choices { required: [], compared: plans.map(plan => plan.item.code) }
   tab = open_tab("/?item={code}")
-  tab.store(:local, "storeroom", json.encode(saved))
+  tab.store(:unsent, "storeroom", json.encode(saved))
   (tab, plans)
 }
 

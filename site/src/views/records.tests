@@ -27,8 +27,8 @@ test "a failed bench check doesn't quietly turn back into a fit when what's save
   tab = open_tab("/?view=records")
   record_check(tab, "Corvane Clearway with Corvane Scrub Cap: Fits", false)
   expect not tab.has_text(css("main"), "can't be read")
-  saved = tab.stored(:local, "storeroom") else panic("nothing was saved")
-  tab.store(:local, "storeroom", saved.replace("fewest_changes", "cheapest"))
+  saved = tab.stored(:unsent, "storeroom") else panic("nothing was saved")
+  tab.store(:unsent, "storeroom", saved.replace("fewest_changes", "cheapest"))
   tab.reload()
   expect tab.has_text(css("main"), "can't be read")
 }
