@@ -1,4 +1,4 @@
-import test_tabs { BrowserTab, css, open_tab }
+import test_tabs { BrowserTab, css, open_tab, wait }
 
 with test_tabs
 
@@ -77,4 +77,11 @@ test "a note outlasts a browser that's killed" {
   tab.store(:local, "storeroom", none, is_heard: false)
   tab.reload()
   expect tab.value("Note to clinical staff") == "By Friday, please."
+}
+
+test "a draft that's left open overnight has the new day's date" {
+  tab = open_tab("/?view=comparison")
+  yesterday = tab.texts(css(".eyebrow"))
+  wait(25h)
+  expect tab.texts(css(".eyebrow")) != yesterday
 }
