@@ -85,3 +85,13 @@ test "a draft that's left open overnight has the new day's date" {
   wait(25h)
   expect tab.texts(css(".eyebrow")) != yesterday
 }
+
+test "however long a draft has been open, it reads as one that's just been opened" {
+  tab = open_tab("/?view=comparison")
+  for time in [5h, 11h, 11h, 72h] {
+    wait(time)
+    fresh = open_tab("/?view=comparison")
+    expect tab.texts(css(".memo")) == fresh.texts(css(".memo"))
+    fresh.close()
+  }
+}
