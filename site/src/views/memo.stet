@@ -11,6 +11,13 @@ const options_per_table = 3
 pub view Memo(draft: Draft, note: Str) {
   var today = locale.moment_date(Clock.now())
 
+  task keep_the_date {
+    loop {
+      await sleep(1m)
+      @today = locale.moment_date(Clock.now())
+    }
+  }
+
   <article class="memo">
     <p class="eyebrow">"Draft for clinical approval · {sample.name} storeroom · {@today}"</p>
     <h1>{draft.title}</h1>
