@@ -1,7 +1,7 @@
 // What the buyer has entered, as it's kept in the browser.
 import json { Json }
 import ./rules/fits { Fit, Pair, Record, fit_between }
-import ./rules/hospital { Hospital }
+import ./rules/hospital { Hospital, Item }
 import ./rules/kinds { Property }
 import ./rules/orders { CoverDays }
 import ./rules/packing { Count, Unit }
@@ -77,6 +77,22 @@ pub fn Saved.applied_to(self, take hospital: Hospital) -> Hospital {
           on_the_bench
         }
     }
+  }
+
+  // A recount sets that item's shelf to just what was counted, and changes nothing else.
+  claim identical(result.wards, old hospital.wards) and result.items.size == old hospital.items.size
+  claim every at, item in old hospital.items {
+    identical(result.items[at], Item { ..item, shelf_pieces: result.items[at].shelf_pieces })
+  }
+
+  claim every at, item in old hospital.items {
+    result.items[at].shelf_pieces
+      == if @counts.get(item.code) is some(count) {
+        boxes = count.cases * item.packing.boxes_per_case + count.boxes
+        boxes * item.packing.pieces_per_box + count.pieces
+      } else {
+        item.shelf_pieces
+      }
   }
 
   hospital.records += @checks

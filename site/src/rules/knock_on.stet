@@ -3,7 +3,7 @@
 import ./fits { Pair }
 import ./hospital { Hospital, Item }
 import ./kinds { Kind }
-import ./matching { may_stand_in, stand_ins }
+import ./matching { is_in_catalog, may_stand_in, stand_ins }
 import ./paths { lies_beyond }
 
 // At a dead end, the companion doesn't fit, and nothing that could replace it is known to.
@@ -111,6 +111,7 @@ fn best_replacement(
   companion: Item,
 ) -> Item? {
   claim if result is some(item) { can_replace(hospital, item, incoming, companion) }
+  claim if result is some(item) { is_in_catalog(hospital, item) }
   claim if result is none {
     every item in hospital.items { not can_replace(hospital, item, incoming, companion) }
   }
@@ -163,8 +164,9 @@ pub spec fn is_on_record(hospital: Hospital, joint: Joint) -> Bool {
   match joint.outcome {
     :stays => fit == :fits
     :unknown => fit == :unknown
-    :changes_to(item) =>
-      fit == :clashes and can_replace(hospital, item, joint.incoming, joint.companion)
+    :changes_to(item) => fit == :clashes
+      and is_in_catalog(hospital, item)
+      and can_replace(hospital, item, joint.incoming, joint.companion)
     :dead_end => fit == :clashes and every item in hospital.items {
       not can_replace(hospital, item, joint.incoming, joint.companion)
     }

@@ -6,6 +6,9 @@ import ./kinds { Property }
 // item counts, since it may differ.
 pub fn differences(a: Item, b: Item, properties: [Property]) -> List<Property> {
   claim result.is_empty() == agree(a, b, properties)
+  claim every property: Property {
+    result.has(property) == (properties.has(property) and not agree(a, b, [property]))
+  }
 
   properties.filter(
     property => not a.properties.has(property)
@@ -26,6 +29,11 @@ pub spec fn may_stand_in(candidate: Item, original: Item, required: [Property]) 
     and (candidate.shelf_pieces > 0 or candidate.supplier_packs > 0)
 }
 
+// The item has the catalog's own properties, packing, price and stock.
+pub spec fn is_in_catalog(hospital: Hospital, item: Item) -> Bool {
+  any listed in hospital.items { identical(listed, item) }
+}
+
 // The other items of the same kind.
 pub fn candidates(hospital: Hospital, original: Item) -> List<Item> {
   hospital.items.filter(item => item.kind == original.kind and item.code != original.code)
@@ -42,6 +50,7 @@ pub fn objection_to(candidate: Item, original: Item, required: [Property]) -> Ob
 
 pub fn stand_ins(hospital: Hospital, original: Item, required: [Property]) -> List<Item> {
   claim every item in result { may_stand_in(item, original, required) }
+  claim every item in result { is_in_catalog(hospital, item) }
   claim every item in hospital.items {
     if may_stand_in(item, original, required) {
       any found in result { found.code == item.code }

@@ -2,7 +2,7 @@
 import ./demand { orders_the_right_amounts, orders_the_right_items }
 import ./hospital { Hospital, Item }
 import ./kinds { Property }
-import ./matching { may_stand_in, stand_ins }
+import ./matching { is_in_catalog, may_stand_in, stand_ins }
 import ./orders { CoverDays }
 import ./plans { Plan, has_nothing_extra, is_thorough, plan_switch }
 
@@ -28,6 +28,7 @@ pub fn shortlist(hospital: Hospital, request: Request) -> List<Plan> {
   }
 
   claim every plan in result { may_stand_in(plan.item, request.missing, request.required) }
+  claim every plan in result { is_in_catalog(hospital, plan.item) }
   claim every item in hospital.items {
     if may_stand_in(item, request.missing, request.required) {
       any plan in result { plan.item.code == item.code }
