@@ -16,6 +16,7 @@
 main.flow { max-width: 88rem; padding-top: 1.5rem; padding-inline: var(--gutter) }
 
 :where(main) :where(p, h1, h2, h3, h4) { margin: 0 }
+main > .alert { max-width: none; margin-bottom: 1.25rem }
 h1 { font-size: clamp(1.6rem, 4vw, 2.15rem); line-height: 1.1 }
 h2 { font-family: var(--font-heading); font-size: 1.4rem }
 h3 { font-family: var(--font-sans); font-size: 1rem }
