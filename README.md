@@ -12,6 +12,25 @@ server. What you enter stays in your browser.
     stet test --thorough --scripts   # some tests need Chromium
     stet release                     # writes the site to site/dist
 
+## Open questions for the owner
+
+The spec doesn't settle these. The first three can mislead, so decide them before a release.
+
+1. **Should your marks on an item hold when it's replaced as a companion?** Only its critical
+   properties do. So tubing with no filter can be proposed to suit a new holder, even if you marked
+   the filter when that tubing was missing. The draft does show the difference.
+2. **Should a plan warn of a failed check between two items that both stay?** It looks only at what's
+   new. So it can say "Every fit is confirmed" for a ward whose holder doesn't fit its clamp.
+3. **Are holders replaced one for one, or slot for slot?** Today 52 holders with three slots become
+   52 with two, where 78 would hold as many lines.
+4. **Should replacements be chosen for the whole plan?** Each is chosen by itself, for its own ward.
+   So Brack Screw Clamp, in place of Aldery Dovetail Clamp, shows two changes where one holder would
+   suit every ward. Fewer changes also win over a longer supply there, even under "Longest supply",
+   and a tie ignores the stock of whatever changes further down the chain.
+5. **Should the draft list the untried replacements at a dead end?** Only the finder does.
+6. **Should removing or overwriting a bench check have an Undo?** It's gone at once, with its name
+   and date.
+
 ## Using it
 
 1. In **Finder**, pick the missing item and tick the properties that must match. You can recount
@@ -42,6 +61,8 @@ and draft.stet. The proofs cover calls that return.
 - **A candidate that differs on a required property is never shortlisted,** and nor is one for which
   that property isn't recorded. Every other item of the kind is, unless there's none to be had.
 - **A companion's replacement matches it on the critical properties,** such as latex and bore.
+- **Each candidate and replacement is the catalog's own,** with its packing, price and stock. Of the
+  properties that are compared, its differences are just those that don't match or aren't recorded.
 - **The shortlist is in the promised order.** Confirmed candidates come first, then those with an
   unknown fit but no dead end, and then those with a dead end. Each group goes by changes and then
   days of supply, or the other way round if you choose. A dead end is a companion that doesn't fit,
@@ -51,7 +72,8 @@ and draft.stet. The proofs cover calls that return.
   is in one group to be drawn, which has that ward's own chain.
 - **The draft has a line for each finding,** in that option's column and under the right heading,
   which names both items and all the wards.
-- **Pieces, boxes and cases convert exactly,** in both directions.
+- **Pieces, boxes and cases convert exactly,** in both directions. A recount sets that item's shelf
+  to just what was counted, and changes nothing else about the items or the wards.
 - **An order has one line for each item that's brought to a ward, and no others.** A reusable item
   is needed once for each one that it replaces. Any other is needed for the days asked for, at
   today's use, plus what wards take up, less what they give up.
@@ -77,8 +99,12 @@ and draft.stet. The proofs cover calls that return.
   random records.
 - That the card, the drawing, the sheet and the copied text show a plan's changes, unknown fits and
   dead ends, and no others. views/findings.tests reads them back under six sets of bench checks.
-- By examples: the cautions, the draft's other rows and the bench checks that it names, recounting a
-  shelf, saving, and the rest of what the page draws.
+- That an option would be the same without the bench checks that its draft leaves out, and that a
+  supply or cost isn't given as final while the option's unknown fits or dead ends could change it,
+  under random checks.
+- Saving. saving.tests tries each kind of entry with a tab that's out of date, full storage and
+  damaged data, and checks that it's put where a crash can't lose it.
+- By examples: the cautions, the draft's other rows, and the rest of what the page draws.
 
 ## Where the brief was silent
 
@@ -100,6 +126,8 @@ and draft.stet. The proofs cover calls that return.
 - An order shows the whole need, with a caution if the supplier has less.
 - An option's order and supply count only its known changes. While it has an unknown fit or a dead
   end, the draft says that its cost may grow and its supply may shrink.
+- A number is saved when you leave its field, and anything else at once. Every screen has a warning
+  while entries can't be saved, or what was saved can't be read.
 
 ## The code
 
