@@ -5,13 +5,13 @@ import widgets/dialog { ConfirmDialog }
 import widgets/toasts { ToastList }
 import widgets/tooltips { Tooltips }
 import ./data/sample
+import ./desk
 import ./screens { Screen }
 import ./views/catalog { Catalog }
 import ./views/comparison { Comparison }
 import ./views/finder { Finder }
 import ./views/fit_dialog { FitDialog }
 import ./views/records { Records }
-import ./desk
 
 const config = site.Config { base: "./" }
 

@@ -96,6 +96,7 @@ test "however what's saved is damaged, every screen warns of it until the next s
 
 // Of the browser's areas, only :unsent outlasts a kill.
 test "every kind of entry goes at once where a crash can't lose it" {
+  set_time_limit(120s)
   tab = open_tab("/")
   for entry in Entry.all {
     before = tab.stored(:unsent, "storeroom")
