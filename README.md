@@ -12,25 +12,6 @@ server. What you enter stays in your browser.
     stet test --thorough --scripts   # some tests need Chromium
     stet release                     # writes the site to site/dist
 
-## Open questions for the owner
-
-The spec doesn't settle these. The first three can mislead, so decide them before a release.
-
-1. **Should your marks on an item hold when it's replaced as a companion?** Only its critical
-   properties do. So tubing with no filter can be proposed to suit a new holder, even if you marked
-   the filter when that tubing was missing. The draft does show the difference.
-2. **Should a plan warn of a failed check between two items that both stay?** It looks only at what's
-   new. So it can say "Every fit is confirmed" for a ward whose holder doesn't fit its clamp.
-3. **Are holders replaced one for one, or slot for slot?** Today 52 holders with three slots become
-   52 with two, where 78 would hold as many lines.
-4. **Should replacements be chosen for the whole plan?** Each is chosen by itself, for its own ward.
-   So Brack Screw Clamp, in place of Aldery Dovetail Clamp, shows two changes where one holder would
-   suit every ward. Fewer changes also win over a longer supply there, even under "Longest supply",
-   and a tie ignores the stock of whatever changes further down the chain.
-5. **Should the draft list the untried replacements at a dead end?** Only the finder does.
-6. **Should removing or overwriting a bench check have an Undo?** It's gone at once, with its name
-   and date.
-
 ## Using it
 
 1. In **Finder**, pick the missing item and tick the properties that must match. You can recount
@@ -111,14 +92,29 @@ and draft.stet. The proofs cover calls that return.
 - The shortlist has three groups: confirmed, some fits unknown, and dead ends. Within each, it's
   ranked by knock-on changes and then days of supply, or the other way round if you choose. An
   unknown fit or a dead end weighs as one change, and a change that several wards share counts once.
+- A companion's replacement has to match it on its critical properties, even unticked ones, and on
+  every other property that's ticked for that companion. An unrecorded value doesn't match. Wherever
+  the companion changes or is a dead end, the finder and the draft name its ticks that aren't
+  critical, as in "Must match: Filter".
 - Of several replacements, the one with the fewest further dead ends, unknowns and changes is
   chosen, in that order. Next comes the one that would last longest if it took over all of the
-  companion's use on top of its own, and then the one with the most pieces. Each ward is planned by
-  itself.
+  companion's use on top of its own, and then the one with the most pieces. Each replacement is
+  chosen by itself, for its own ward, even where another would suit every ward, and in the same way
+  under "Longest supply".
+- At a dead end, the finder offers each suitable replacement whose fit is unknown. The draft lists
+  those pairs once each, under "Worth a bench check".
+- There's a caution for each pair that's recorded not to fit, where a ward in the plan uses both
+  items and the plan replaces neither there. Only kinds that join the missing item's count, directly
+  or through others. The card flags it, and the draft names the check. It changes no group, rank,
+  supply or order, so the first group is labeled "Every new fit is confirmed".
+- Holders are replaced one for one, since each serves one pole. There's a caution for each pair of
+  old and new holders where the new one has fewer slots, with the totals over the wards that make
+  that change. Unrecorded slots give none.
 - Critical properties start out ticked. You can untick them for the stand-in, and the draft then
   marks any difference.
 - A bench check overrules a data sheet until it's removed. The draft names every check that went
-  into an option, including those on replacements that were passed over.
+  into an option, including those on replacements that were passed over. Removing or overwriting a
+  check has no Undo.
 - Days of supply count the shelf and the supplier's stock, shared with the wards that already use
   the item. What's left of the missing item doesn't reduce the order. It only decides whether
   there's a caution about delivery.
