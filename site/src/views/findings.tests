@@ -10,6 +10,7 @@ import ../rules/knock_on { Joint }
 import ../rules/plans { Plan }
 import ../rules/shortlist { Request }
 import ../saved { Choices, Saved }
+import ./steps { cell }
 
 with test_tabs
 
@@ -92,13 +93,6 @@ fn check_drawing(tab: BrowserTab, plan: Plan) {
     expect tab.count(css("{chain} li.tone-unknown"))
       == on_ward.joints.count(joint => joint.outcome is :unknown)
   }
-}
-
-// The lines of one cell of the draft, which has three options to a table.
-fn cell(tab: BrowserTab, label: Str, option: Int) -> List<Text> {
-  row = tab.texts(css(".topic b")).find(label) else panic("a topic is missing")
-  table = ".memo > div:nth-of-type({option / 3 + 1})"
-  tab.texts(css("{table} tr:nth-child({row + 1}) td:nth-child({option % 3 + 2}) li"))
 }
 
 // A change's line may also say how the replacement differs, which other tests cover.

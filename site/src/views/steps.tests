@@ -1,5 +1,5 @@
 // Steps that several page tests share.
-import test_tabs { BrowserTab }
+import test_tabs { BrowserTab, css }
 
 pub fn record_check(tab: BrowserTab, button: Str, does_fit: Bool) {
   tab.click(button)
@@ -8,4 +8,17 @@ pub fn record_check(tab: BrowserTab, button: Str, does_fit: Bool) {
   )
   tab.type("Checked by", "Ines")
   tab.click("Save check")
+}
+
+// The open candidate's place, name, tags and supply, and then what it orders and the total cost.
+pub fn open_plan(tab: BrowserTab) -> Text {
+  card = tab.texts(css(".open :is(.place, .name, .tag, .supply b)"))
+  (card + tab.texts(css("td:nth-child(4) .strong")) + tab.texts(css(".total"))).join(" | ")
+}
+
+// The lines of one cell of the draft, which has three options to a table.
+pub fn cell(tab: BrowserTab, label: Str, option: Int) -> List<Text> {
+  row = tab.texts(css(".topic b")).find(label) else panic("a topic is missing")
+  table = ".memo > div:nth-of-type({option / 3 + 1})"
+  tab.texts(css("{table} tr:nth-child({row + 1}) td:nth-child({option % 3 + 2}) li"))
 }
