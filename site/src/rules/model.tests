@@ -2,10 +2,11 @@
 // model is written from README.md, and mustn't call the rules that it checks.
 import random
 import ../data/sample { larkfield }
+import ../saved { Saved }
 import ./examples
 import ./fits { Record }
 import ./hospital { Hospital, Item, Ward }
-import ./kinds { Family, Kind }
+import ./kinds { Family, Kind, Property }
 import ./plans { Plan }
 import ./shortlist { Request }
 import ./knock_on
@@ -39,6 +40,22 @@ fn random_hospital(seed: u64) -> Hospital {
   }
 
   Hospital { items, wards, records }
+}
+
+// Makes up the ticks for most items. Any property may be ticked, and a critical one may not be.
+fn random_ticks(hospital: Hospital, seed: u64) -> Saved {
+  var rng = random.new(~seed), saved = Saved {}
+  for item in hospital.items {
+    if rng.below(3) == 0 { continue }
+    var ticked = List<Property>()
+    for property in hospital.properties_of(item.kind) {
+      if rng.below(2) == 0 { ticked.push(property) }
+    }
+
+    saved.choices_for(item.code).required = ticked
+  }
+
+  saved
 }
 
 // A request for each item that the first ward uses.
@@ -183,5 +200,21 @@ test "an order is what the wards would use once the switch was made" (seed: u64)
   hospital = random_hospital(seed)
   for request in requests_in(hospital) {
     for plan in shortlist.shortlist(hospital, request) { check_order(hospital, request, plan) }
+  }
+}
+
+test "no replacement differs on anything that's ticked for the item that it replaces" (seed: u64) {
+  catalog = random_hospital(seed)
+  saved = random_ticks(catalog, seed)
+  hospital = saved.applied_to(catalog)
+  for plan in requests_in(hospital).flat_map(request => shortlist.shortlist(hospital, request)) {
+    for joint in plan.wards.flat_map(on_ward => on_ward.joints) {
+      :changes_to(item) = joint.outcome else continue
+      ticked = saved.choices.get(joint.companion.code)?.required else continue
+      for property in ticked {
+        expect item.properties.has(property)
+        expect item.properties.get(property) == joint.companion.properties.get(property)
+      }
+    }
   }
 }
