@@ -95,7 +95,14 @@ pub fn Saved.applied_to(self, take hospital: Hospital) -> Hospital {
       }
   }
 
+  // Each item has just the marks that were saved for it, whichever item is missing.
+  claim every item: Item {
+    result.marks_on(item) == (@choices.get(item.code)?.required else [])
+  }
+
   hospital.records += @checks
+  hospital.marks = Map()
+  for code, choices in @choices { hospital.marks[code] = choices.required else [] }
   for edit item in hospital.items {
     count = @counts.get(item.code) else continue
     item.shelf_pieces =

@@ -28,7 +28,14 @@ pub data Ward { name: Text, uses: Map<Text, Positive> }
 
 pub fn Ward.use_of(self, item: Item) -> Size { @uses.get(item.code) else 0 }
 
-pub data Hospital { items: List<Item>, wards: List<Ward>, records: List<Record> }
+pub data Hospital {
+  items: List<Item>,
+  wards: List<Ward>,
+  records: List<Record>,
+  marks: Map<Text, List<Property>> = Map(),  // The buyer's own must-match ticks, by an item's code.
+}
+
+pub fn Hospital.marks_on(self, item: Item) -> List<Property> { @marks.get(item.code) else [] }
 
 pub fn Hospital.fit(self, a: Item, b: Item) -> Fit {
   // The claims about plans all go through this function, so it mustn't add guesses of its own.

@@ -3,7 +3,7 @@
 import ./fits { Pair }
 import ./hospital { Hospital, Item }
 import ./kinds { Kind }
-import ./matching { is_in_catalog, may_stand_in, stand_ins }
+import ./matching { agree, is_in_catalog, may_stand_in, stand_ins }
 import ./paths { lies_beyond }
 
 // At a dead end, the companion doesn't fit, and nothing that could replace it is known to.
@@ -134,9 +134,11 @@ fn days_in_place_of(hospital: Hospital, item: Item, companion: Item) -> Int {
   item.available_pieces() / daily
 }
 
-// The items that would do a companion's job, whether or not they fit.
+// The items that would do a companion's job, whether or not they fit. The buyer's marks add to the
+// critical properties, and can't take one away.
 pub fn replacements_for(hospital: Hospital, companion: Item) -> List<Item> {
-  stand_ins(hospital, companion, hospital.critical_properties_of(companion.kind))
+  required = hospital.critical_properties_of(companion.kind) + hospital.marks_on(companion)
+  stand_ins(hospital, companion, required)
 }
 
 // The pairs whose fit went into these joints. Where a companion doesn't fit, that takes in the
@@ -176,6 +178,7 @@ pub spec fn is_on_record(hospital: Hospital, joint: Joint) -> Bool {
 spec fn can_replace(hospital: Hospital, item: Item, incoming: Item, companion: Item) -> Bool {
   hospital.fit(incoming, item) == :fits
     and may_stand_in(item, companion, hospital.critical_properties_of(companion.kind))
+    and agree(companion, item, hospital.marks_on(companion))
 }
 
 // No supply that joins the incoming item is skipped.

@@ -1,5 +1,6 @@
 import ./examples { clash, fit }
 import ./fits { Record }
+import ./kinds { Property }
 
 const tube = examples.item("tube", :tubing)
 
@@ -19,8 +20,8 @@ const spares = [
   examples.item("plain cap", :cap, [(:disinfectant, "None")]),
 ]
 
-fn story(take records: List<Record>) -> List<Text> {
-  hospital = Hospital { items: on_ward.list() + spares.list(), wards: [], records }
+fn story(take records: List<Record>, take marks: Map<Text, List<Property>> = Map()) -> List<Text> {
+  hospital = Hospital { items: on_ward.list() + spares.list(), wards: [], records, marks }
   follow(hospital, on_ward, tube).map(joint => match joint.outcome {
     :stays => "{joint.companion.code} stays"
     :unknown => "{joint.companion.code} unknown"
@@ -56,4 +57,13 @@ test "a replacement that's untried, sold out or clinically different is no way o
     clash("tube", "holder"), fit("tube", "sold-out holder"), clash("tube", "cap"),
     fit("tube", "plain cap"),
   ]) == ["holder dead end", "cap dead end"]
+}
+
+test "a mark holds further down a chain, and an unrecorded value doesn't meet it" {
+  records = [
+    clash("tube", "holder"), fit("tube", "holder 2"), clash("holder 2", "clamp"),
+    fit("holder 2", "clamp 2"),
+  ].list()
+  expect story(records, marks: Map.of_pairs([("clamp", [:material])]))[1] == "clamp dead end"
+  expect story(records, marks: Map.of_pairs([("clamp 2", [:material])]))[1] == "clamp to clamp 2"
 }

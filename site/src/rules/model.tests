@@ -58,6 +58,11 @@ fn random_ticks(hospital: Hospital, seed: u64) -> Saved {
   saved
 }
 
+fn random_marked_hospital(seed: u64) -> Hospital {
+  catalog = random_hospital(seed)
+  random_ticks(catalog, seed).applied_to(catalog)
+}
+
 // A request for each item that the first ward uses.
 fn requests_in(hospital: Hospital) -> List<Request> {
   hospital.items.filter(item => hospital.wards[0].uses.has(item.code)).map(missing => {
@@ -122,8 +127,9 @@ fn change(
 ) -> Ending {
   of_its_kind = hospital.items.filter(item => item.kind == companion.kind)
   critical = of_its_kind.flat_map(item => item.properties.keys()).filter(it => it.is_critical)
+  required = critical + (hospital.marks.get(companion.code) else [])
   suitable = of_its_kind.filter(item => {
-    stock_of(item) > 0 and do_fit(hospital, incoming, item) == true and critical.all(property => {
+    stock_of(item) > 0 and do_fit(hospital, incoming, item) == true and required.all(property => {
       item.properties.has(property)
         and item.properties.get(property) == companion.properties.get(property)
     })
@@ -142,7 +148,7 @@ fn change(
 }
 
 test "each ward gets the replacements that a plain search finds best" (seed: u64) {
-  hospital = random_hospital(seed)
+  hospital = random_marked_hospital(seed)
   for request in requests_in(hospital) {
     for plan in shortlist.shortlist(hospital, request) {
       for on_ward in plan.wards {
@@ -197,7 +203,7 @@ fn check_order(hospital: Hospital, request: Request, plan: Plan) {
 }
 
 test "an order is what the wards would use once the switch was made" (seed: u64) {
-  hospital = random_hospital(seed)
+  hospital = random_marked_hospital(seed)
   for request in requests_in(hospital) {
     for plan in shortlist.shortlist(hospital, request) { check_order(hospital, request, plan) }
   }

@@ -2,7 +2,7 @@
 import ./demand { orders_the_right_amounts, orders_the_right_items }
 import ./hospital { Hospital, Item }
 import ./kinds { Property }
-import ./matching { is_in_catalog, may_stand_in, stand_ins }
+import ./matching { agree, is_in_catalog, may_stand_in, stand_ins }
 import ./orders { CoverDays }
 import ./plans { Plan, has_nothing_extra, is_thorough, plan_switch }
 
@@ -26,6 +26,9 @@ pub fn shortlist(hospital: Hospital, request: Request) -> List<Plan> {
         and request.missing.properties.get(property) == value
     }
   }
+
+  // Nor is a replacement proposed that differs on a mark of the companion that it replaces.
+  claim every plan in result { keeps_every_mark(plan, hospital) }
 
   claim every plan in result { may_stand_in(plan.item, request.missing, request.required) }
   claim every plan in result { is_in_catalog(hospital, plan.item) }
@@ -54,6 +57,17 @@ pub fn shortlist(hospital: Hospital, request: Request) -> List<Plan> {
   items = stand_ins(hospital, request.missing, request.required)
   unranked = items.map(item => plan_switch(hospital, request.missing, item, request.cover_days))
   unranked.sorted_by(plan => rank(plan, request.priority))
+}
+
+pub spec fn keeps_every_mark(plan: Plan, hospital: Hospital) -> Bool {
+  every on_ward in plan.wards {
+    every joint in on_ward.joints {
+      if joint.outcome is :changes_to(item)
+          and hospital.marks.get(joint.companion.code) is some(marks) {
+        agree(joint.companion, item, marks)
+      }
+    }
+  }
 }
 
 // The order that the buyer is promised. This must never call `rank`, since it's the check on it.

@@ -25,3 +25,40 @@ test "tubing that's replaced to suit a holder keeps the filter that was ticked f
   tab.click("Corvane Wide-Jaw Holder")
   expect replacements(tab) == ["Surgery", "Ostrel Monoline", "Oncology", "Norwick Infusa"]
 }
+
+fn open_with_plastic_holders() -> BrowserTab {
+  tab = open_tab("/?item=HLD-10")
+  tab.click("Material: Plastic")
+  tab.visit("/?item=TUB-100")
+  tab
+}
+
+test "a tick on a holder decides which holder replaces it" {
+  tab = open_with_plastic_holders()
+  expect replacements(tab)[..3]
+    == ["Intensive care, Emergency", "Brack Twin Cradle", "Brack Screw Clamp"]
+  expect open_plan(tab)
+    == "1 | Aldery Flowline Slim | 2 knock-on changes | 34 days"
+      + " | 28 cases | 4 boxes | 37 pieces | $9,056.25"
+}
+
+test "a tick can make a dead end, but only for the item that has it" {
+  tab = open_with_plastic_holders()
+  tab.click("Corvane Clearway")
+  expect open_plan(tab).starts_with("5 | Corvane Clearway | 3 knock-on changes | 1 dead end")
+  expect tab.texts(css(".chain:first-child :is(h4, .tone-blocked p, .link)"))
+    == ["Intensive care, Emergency", "Aldery Snap Holder doesn't fit", "Try Pellam Multigrip"]
+  expect replacements(tab)[2..8] == [
+    "Surgery", "Corvane Wide-Jaw Holder", "Corvane Plain Cap",
+    "Oncology", "Corvane Wide-Jaw Holder", "Corvane Plain Cap",
+  ]
+}
+
+test "unticking a critical property doesn't let a companion's replacement differ on it" {
+  tab = open_tab("/?item=EXT-20")
+  tab.click("Light shield: Amber")
+  tab.visit("/?item=TUB-100")
+  tab.click("Ostrel Monoline")
+  expect tab.texts(css(".chain:nth-child(3) :is(h4, .tone-blocked p, .link)"))
+    == ["Oncology", "Norwick Amber Extension doesn't fit"]
+}
