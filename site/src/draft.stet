@@ -24,7 +24,7 @@ pub fn Draft.new(hospital: Hospital, request: Request, plans: [Plan], checks: [R
   claim result.options.size == plans.size
   claim every column, plan in plans {
     result.options[column] == "{plan.item.name} ({plan.item.code})"
-      and reports_every_finding(result.topics, column, plan)
+      and reports_every_finding(hospital, result.topics, column, plan)
   }
 
   properties = hospital.properties_of(request.missing.kind)
@@ -39,37 +39,53 @@ pub fn Draft.new(hospital: Hospital, request: Request, plans: [Plan], checks: [R
 }
 
 // The plan's own column names each of its findings, under the right heading.
-pub spec fn reports_every_finding(topics: [Topic], column: Int, plan: Plan) -> Bool {
+pub spec fn reports_every_finding(
+  hospital: Hospital,
+  topics: [Topic],
+  column: Int,
+  plan: Plan,
+) -> Bool {
   every finding in plan.findings() {
     match finding.joint.outcome {
       :stays => true
-      :changes_to(_) => is_reported(topics, "Known changes", column, finding)
-      :unknown => is_reported(topics, "Unknown fits", column, finding)
-      :dead_end => is_reported(topics, "Dead ends", column, finding)
+      :changes_to(_) => is_reported(hospital, topics, "Known changes", column, finding)
+      :unknown => is_reported(hospital, topics, "Unknown fits", column, finding)
+      :dead_end => is_reported(hospital, topics, "Dead ends", column, finding)
     }
   }
 }
 
-spec fn is_reported(topics: [Topic], label: Str, column: Int, finding: Finding) -> Bool {
+spec fn is_reported(
+  hospital: Hospital,
+  topics: [Topic],
+  label: Str,
+  column: Int,
+  finding: Finding,
+) -> Bool {
   any row in topics {
-    row.label == label and row.cells.get(column) is some(cell) and has_line_on(cell.lines, finding)
+    row.label == label
+      and row.cells.get(column) is some(cell)
+      and has_line_on(hospital, cell.lines, finding)
   }
 }
 
-spec fn has_line_on(lines: [Line], finding: Finding) -> Bool {
-  any line in lines { tells_of(line.text, finding) }
+spec fn has_line_on(hospital: Hospital, lines: [Line], finding: Finding) -> Bool {
+  any line in lines { tells_of(hospital, line.text, finding) }
 }
 
-// The text names both items, and every ward that the finding comes up on.
-spec fn tells_of(text: Str, finding: Finding) -> Bool {
+// The text names both items, every ward that the finding comes up on, and any marks that a
+// replacement had to meet.
+spec fn tells_of(hospital: Hospital, text: Str, finding: Finding) -> Bool {
   opaque
 
   (companion, incoming) = (finding.joint.companion.name, finding.joint.incoming.name)
   wards = ", in {finding.ward_names.join(", ")}"
+  marks = marks_after(hospital, finding)
   match finding.joint.outcome {
     :stays | :unknown => text == "{companion} with {incoming}{wards}"
-    :dead_end => text == "{companion} doesn't fit {incoming}{wards}"
-    :changes_to(item) => text.starts_with("{companion} → {item.name}") and text.ends_with(wards)
+    :dead_end => text == "{companion} doesn't fit {incoming}{wards}{marks}"
+    :changes_to(item) =>
+      text.starts_with("{companion} → {item.name}") and text.ends_with("{wards}{marks}")
   }
 }
 
@@ -110,7 +126,7 @@ fn property_topic(request: Request, plans: [Plan], property: Property) -> Topic 
 }
 
 fn fit_topics(hospital: Hospital, plans: [Plan], checks: [Record]) -> List<Topic> {
-  claim every column, plan in plans { reports_every_finding(result, column, plan) }
+  claim every column, plan in plans { reports_every_finding(hospital, result, column, plan) }
 
   [
     topic("Fit on the wards", plans, plan => {
@@ -125,7 +141,7 @@ fn fit_topics(hospital: Hospital, plans: [Plan], checks: [Record]) -> List<Topic
 
 fn findings(hospital: Hospital, plan: Plan, tone: Tone) -> List<Line> {
   claim every finding in plan.findings() {
-    if tone_of(finding.joint.outcome) == tone { has_line_on(result, finding) }
+    if tone_of(finding.joint.outcome) == tone { has_line_on(hospital, result, finding) }
   }
 
   found = plan.findings().filter(finding => tone_of(finding.joint.outcome) == tone)
@@ -133,7 +149,7 @@ fn findings(hospital: Hospital, plan: Plan, tone: Tone) -> List<Line> {
 }
 
 fn describe(hospital: Hospital, finding: Finding) -> Text {
-  claim tells_of(result, finding)
+  claim tells_of(hospital, result, finding)
 
   (companion, incoming) = (finding.joint.companion, finding.joint.incoming)
   what = match finding.joint.outcome {
@@ -146,7 +162,17 @@ fn describe(hospital: Hospital, finding: Finding) -> Text {
     }
   }
 
-  "{what}, in {finding.ward_names.join(", ")}"
+  marks = if finding.joint.outcome is :stays | :unknown {
+    ""
+  } else {
+    marks_after(hospital, finding)
+  }
+
+  "{what}, in {finding.ward_names.join(", ")}{marks}"
+}
+
+fn marks_after(hospital: Hospital, finding: Finding) -> Text {
+  wording.marks(hospital, finding.joint.companion).map(text => ". {text}") else ""
 }
 
 fn checks_used(hospital: Hospital, plan: Plan, checks: [Record]) -> List<Line> {

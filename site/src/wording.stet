@@ -11,6 +11,14 @@ pub fn values(item: Item, properties: [Property]) -> Text {
   properties.map(property => "{property.label}: {value(item, property)}").join(" · ")
 }
 
+// A companion's marks are out of sight while another item is missing, so they have to be named.
+// The critical properties go without saying.
+pub fn marks(hospital: Hospital, companion: Item) -> Text? {
+  marked = hospital.marks_on(companion).filter(property => not property.is_critical)
+  if marked.is_empty() { return none }
+  "Must match: {marked.map(property => property.label).join(", ")}"
+}
+
 pub fn days(count: Int) -> Text { count.with_noun("day", "days") }
 
 pub fn usage(item: Item, amount: Int) -> Text {

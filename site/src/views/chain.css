@@ -77,6 +77,7 @@
 .words { flex: 1; color: var(--foreground); line-height: 1.3 }
 .words em { color: var(--tone); font-style: normal; font-weight: 600; white-space: nowrap }
 .words del, .words small { display: block; color: var(--muted-foreground); font-size: 0.78rem }
+.words .marks { font-weight: 600 }
 .words .link { display: block; font-size: 0.8125rem }
 
 /* With more room, the first two steps run from left to right. */

@@ -74,6 +74,7 @@ view RecordButton(joint: Joint) {
 view DeadEnd(joint: Joint) {
   <p>"{joint.companion.name} " <em>"doesn't fit"</em></p>
   <small>"No replacement is known to fit."</small>
+  <Marks companion={joint.companion}/>
   for item in knock_on.replacements_for(desk.hospital, joint.companion) {
     if desk.hospital.fit(joint.incoming, item) != :unknown { continue }
     <button class="link" on.click={fit_dialog.open(joint.incoming, item)}>"Try {item.name}"</button>
@@ -85,4 +86,9 @@ view Change(from: Item, to: Item) {
 
   <p><del>{from.name}</del> <span class="sr-only">" changes to "</span> <b>{to.name}</b></p>
   if not differences.is_empty() { <small>{wording.values(to, differences)}</small> }
+  <Marks companion={from}/>
+}
+
+view Marks(companion: Item) {
+  if wording.marks(desk.hospital, companion) is some(text) { <small class="marks">{text}</small> }
 }

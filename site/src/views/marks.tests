@@ -1,6 +1,6 @@
 // What the buyer has ticked for an item holds when it's a companion of the one that's missing.
 import test_tabs { BrowserTab, css, open_tab }
-import ./steps { open_plan, record_check }
+import ./steps { drafted, open_plan, record_check }
 
 with test_tabs
 
@@ -18,12 +18,16 @@ test "tubing that's replaced to suit a holder keeps the filter that was ticked f
   expect open_plan(tab).ends_with(
     "Corvane Wide-Jaw Holder | 1 knock-on change | 126 days | 4 boxes | 9 cases | $4,013.00"
   )
+  expect tab.texts(css(".marks")) == ["Must match: Filter", "Must match: Filter"]
+  expect drafted(tab, "Known changes")
+    == ["Aldery Flowline 20 → Norwick Infusa (Ports: 1), in Surgery, Oncology. Must match: Filter"]
 
   tab.visit("/?item=TUB-100")
   tab.click("Filter: 15 µm")
   tab.visit("/?item=HLD-20")
   tab.click("Corvane Wide-Jaw Holder")
   expect replacements(tab) == ["Surgery", "Ostrel Monoline", "Oncology", "Norwick Infusa"]
+  expect tab.count(css(".marks")) == 0
 }
 
 fn open_with_plastic_holders() -> BrowserTab {
@@ -52,6 +56,37 @@ test "a tick can make a dead end, but only for the item that has it" {
     "Surgery", "Corvane Wide-Jaw Holder", "Corvane Plain Cap",
     "Oncology", "Corvane Wide-Jaw Holder", "Corvane Plain Cap",
   ]
+  expect tab.texts(css(".marks")) == ["Must match: Material"]
+  expect drafted(tab, "Dead ends") == [
+    "Aldery Snap Holder doesn't fit Corvane Clearway, in Intensive care, Emergency. "
+      + "Must match: Material",
+  ]
+}
+
+test "a companion's ticks aren't named where it stays, or where its fit is unknown" {
+  tab = open_tab("/?item=HLD-20")
+  tab.click("Slots: 2")
+  tab.visit("/?item=TUB-100")
+  expect tab.count(css(".marks")) == 0
+  tab.click("Norwick Infusa")
+  expect tab.count(css(".marks")) == 0
+  expect drafted(tab, "Unknown fits")[1]
+    == "Brack Twin Cradle with Norwick Infusa, in Surgery, Oncology"
+}
+
+test "a dead end names every tick, and offers only what meets them all" {
+  tab = open_tab("/")
+  for label in ["Ports: 2", "Filter: 15 µm", "Fit records"] { tab.click(label) }
+  record_check(tab, "Aldery Flowline 20 with Ostrel Extension 40: Unknown", false)
+  record_check(tab, "Corvane Clearway with Ostrel Extension 40: Fits", false)
+  tab.visit("/?item=EXT-10")
+  expect tab.texts(css(".chain:first-child :is(h4, .tone-blocked p, .marks, .link)")) == [
+    "Intensive care, Emergency",
+    "Aldery Flowline 20 doesn't fit",
+    "Must match: Filter, Ports",
+    "Try Aldery Flowline Slim",
+  ]
+  expect drafted(tab, "Dead ends")[0].ends_with("Emergency. Must match: Filter, Ports")
 }
 
 test "unticking a critical property doesn't let a companion's replacement differ on it" {

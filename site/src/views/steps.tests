@@ -22,3 +22,19 @@ pub fn cell(tab: BrowserTab, label: Str, option: Int) -> List<Text> {
   table = ".memo > div:nth-of-type({option / 3 + 1})"
   tab.texts(css("{table} tr:nth-child({row + 1}) td:nth-child({option % 3 + 2}) li"))
 }
+
+// Drafts the open candidate, and returns its lines under this label. The copied text has to have
+// the same ones.
+pub fn drafted(tab: BrowserTab, label: Str) -> List<Text> {
+  name = tab.texts(css(".open .name"))[0]
+  tab.click("Draft the comparison")
+  tab.click("Copy as text")
+  headings = tab.texts(css("th:not(:first-child)"))
+  option = headings.find_where(it => it.starts_with("{name} (")) else panic("it isn't in the draft")
+  lines = cell(tab, label, option)
+  paragraph = (tab.copied() else "").split_text("\n\n").list()[option + 2]
+  expect "{paragraph}\n- ".contains("- {label}: {lines.join("\n    ")}\n- ")
+  tab.click("Finder")
+  tab.click(name)
+  lines
+}
