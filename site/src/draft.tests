@@ -1,7 +1,8 @@
 import random
 import ./data/sample { larkfield }
 import ./rules/examples { clash, fit }
-import ./rules/plans { Plan, plan_switch }
+import ./rules/hospital { Item }
+import ./rules/plans { Plan, WardPlan, plan_switch }
 
 fn larkfield_with(checks: List<Record>) -> Hospital {
   Hospital { ..larkfield, records: larkfield.records + checks }
@@ -133,5 +134,51 @@ test "a figure that an open question could change is never given as final" (seed
     settled = plan_switch(larkfield_with(checks + answers_to(plan)), request.missing, plan.item, 30)
     expect settled.days_of_supply() == plan.days_of_supply() or text.contains("and may shrink")
     expect settled.cost() == plan.cost() or text.contains("and may grow")
+  }
+}
+
+fn row(draft: Draft, label: Str) -> List<Text> {
+  found = draft.topics.first_where(it => it.label == label) else panic("a topic is missing")
+  found.cells[0].lines.map(line => line.text)
+}
+
+// Carries out a ward's plan, and returns all that the ward then has, in the catalog's order.
+fn supplies_after(plan: Plan, on_ward: WardPlan) -> List<Item> {
+  var by_kind = Map.of(larkfield.supplies_on(on_ward.ward), item => (item.kind, item))
+  by_kind[plan.item.kind] = plan.item
+  for joint in on_ward.joints {
+    if joint.outcome is :changes_to(item) { by_kind[item.kind] = item }
+  }
+
+  by_kind.values()
+}
+
+test "a draft owns up to every misfit that its plan leaves in the chain, and no other" (seed: u64) {
+  // The second lot of checks is often in another family, which the plan has nothing to do with.
+  (request, own_checks) = random_case(seed)
+  checks = own_checks + random_case(~seed).1
+  hospital = larkfield_with(checks)
+  for plan in shortlist.shortlist(hospital, request) {
+    draft = Draft(hospital, request, [plan], checks)
+    var staying = Map<Text, List<Text>>()
+    for on_ward in plan.wards {
+      ward = on_ward.ward
+      chain = supplies_after(plan, on_ward).filter(it => it.kind.family == plan.item.kind.family)
+      for at, b in chain {
+        for a in chain[..at].filter(it => hospital.fit(it, b) == :clashes) {
+          if ward.uses.has(a.code) and ward.uses.has(b.code) {
+            staying.get_or_insert("{a.name} doesn't fit {b.name}", []).push(ward.name)
+          } else {
+            expect row(draft, "Dead ends").any(line => {
+              line.contains(a.name) and line.contains(b.name) and line.contains(ward.name)
+            })
+          }
+        }
+      }
+    }
+
+    expected = staying.map((pair, wards) => "{pair}, and both stay, in {wards.join(", ")}.")
+    expect row(draft, "Cautions").filter(line => line.contains("both stay")).sorted()
+      == expected.sorted()
   }
 }
