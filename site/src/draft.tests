@@ -36,7 +36,7 @@ test "a draft sets out an option in full" {
     - Length: 250 cm (differs) [Now: 230 cm]
     - Filter: 15 µm [Now: 15 µm]
     - Ports: 3 (differs) [Now: 2]
-    - Fit on the wards: Every fit is confirmed
+    - Fit on the wards: Every new fit is confirmed
     - Known changes: Aldery Snap Holder → Pellam Multigrip (Slots: 4), in Intensive care, Emergency
         Aldery Seal Cap → Pellam Port Cap, in Surgery, Oncology, Maternity
     - Unknown fits: None

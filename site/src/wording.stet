@@ -37,7 +37,7 @@ pub fn money(amount: Usd) -> Text {
   "${(amount.units / 100).with_commas()}.{(amount.units % 100).zero_pad(2)}"
 }
 
-// The ways in which an order could leave the wards short.
+// The ways in which a switch could leave the wards short, or with supplies that don't fit.
 pub fn cautions(hospital: Hospital, missing: Item, plan: Plan) -> List<Text> {
   var found = plan.order.filter(line => line.is_short()).map(line => {
     wanted = line.item.packing.sold_by.describe(line.packs)
@@ -48,6 +48,11 @@ pub fn cautions(hospital: Hospital, missing: Item, plan: Plan) -> List<Text> {
     found.push(
       "Delivery takes {days(plan.delivery_days())}, but {missing.name} lasts only {days(left)}."
     )
+  }
+
+  for clash in plan.clashes {
+    wards = clash.ward_names.join(", ")
+    found.push("{clash.first.name} doesn't fit {clash.second.name}, and both stay, in {wards}.")
   }
 
   found

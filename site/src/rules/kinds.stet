@@ -43,6 +43,17 @@ claim every kind: Kind {
   if attaches_to(kind) is some(other) { Int(other) < Int(kind) }
 }
 
+// A family is just the kinds that join each other, directly or through other kinds.
+claim every a: Kind {
+  every b: Kind { (a.family == b.family) == (base_of(a) == base_of(b)) }
+}
+
+spec fn base_of(kind: Kind) -> Kind {
+  decreases Int(kind)
+
+  if attaches_to(kind) is some(other) { base_of(other) } else { kind }
+}
+
 // Whether items of these two kinds touch in use, and so have to fit each other.
 pub fn Kind.joins(self, other: Kind) -> Bool {
   attaches_to(self) == other or attaches_to(other) == self

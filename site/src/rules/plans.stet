@@ -1,4 +1,5 @@
 // All that would follow from switching the whole hospital to one stand-in.
+import ./clashes { Clash, clashes_left, lists_every_clash }
 import ./demand { brings_in, given_up, orders_the_right_amounts, orders_the_right_items, taken_up }
 import ./fits { Pair }
 import ./hospital { Hospital, Item, Usd, Ward }
@@ -10,19 +11,21 @@ import ./orders { CoverDays, Move, OrderLine, moved_from, moved_to }
 
 // These are in order, from the best to the worst.
 pub table Standing | label: Str {
-  confirmed        | "Every fit is confirmed"
+  confirmed        | "Every new fit is confirmed"
   unconfirmed      | "Some fits are unknown"
   blocked          | "A companion has no known replacement"
 }
 
 pub data WardPlan { ward: Ward, joints: List<Joint> }
 
-pub data Plan { item: Item, wards: List<WardPlan>, order: List<OrderLine> }
+// The switch didn't cause its clashes, so they count toward neither its standing nor its rank.
+pub data Plan { item: Item, wards: List<WardPlan>, order: List<OrderLine>, clashes: List<Clash> }
 
 pub fn plan_switch(hospital: Hospital, missing: Item, item: Item, cover_days: CoverDays) -> Plan {
   claim identical(result.item, item)
   claim is_thorough(result, hospital, missing)
   claim has_nothing_extra(result, hospital, missing)
+  claim has_the_right_clashes(result, hospital, missing)
   claim orders_the_right_items(result)
   claim orders_the_right_amounts(result, hospital, missing, cover_days)
 
@@ -32,7 +35,13 @@ pub fn plan_switch(hospital: Hospital, missing: Item, item: Item, cover_days: Co
   })
 
   moves = moves_on(wards, missing, item)
-  Plan { item, wards, order: orders.order_for(hospital, moves, cover_days) }
+  order = orders.order_for(hospital, moves, cover_days)
+  Plan { item, wards, order, clashes: clashes_left(hospital, missing, wards) }
+}
+
+pub spec fn has_the_right_clashes(plan: Plan, hospital: Hospital, missing: Item) -> Bool {
+  lists_every_clash(plan.clashes, hospital, missing, plan.wards)
+    and every clash in plan.clashes { clash.is_true_of(hospital, missing, plan.wards) }
 }
 
 // Every ward that uses the missing item has been checked in full, and only against the records.
@@ -256,7 +265,8 @@ spec fn all_come_from(findings: Map<Matter, Finding>, wards: [WardPlan]) -> Bool
 
 // The pairs whose fit went into the plan. One may be listed several times.
 pub fn Plan.pairs_behind(self, hospital: Hospital) -> List<Pair> {
-  @wards.flat_map(on_ward => {
+  staying = @clashes.map(clash => Pair { first: clash.first.code, second: clash.second.code })
+  staying + @wards.flat_map(on_ward => {
     knock_on.pairs_behind(hospital, hospital.supplies_on(on_ward.ward), on_ward.joints)
   })
 }

@@ -1,6 +1,6 @@
 // What a switch would leave wrong on the wards.
 import test_tabs { BrowserTab, css, open_tab }
-import ./steps { drafted, record_check }
+import ./steps { drafted, open_plan, record_check }
 
 with test_tabs
 
@@ -24,4 +24,34 @@ fn open_with_failed_check() -> BrowserTab {
 test "a plan warns of a failed check between two items that both stay" {
   tab = open_with_failed_check()
   expect cautions(tab) == [both_stay]
+}
+
+test "the card flags a misfit that stays, but keeps its group, rank, supply and order" {
+  tab = open_with_failed_check()
+  expect tab.texts(css(".ranking h3"))[0] == "Every new fit is confirmed"
+  expect open_plan(tab)
+    == "1 | Aldery Flowline Slim | 2 knock-on changes | 1 misfit stays | 34 days"
+      + " | 28 cases | 5 boxes | 37 pieces | $9,192.25"
+  expect drafted(tab, "Fit on the wards") == ["Every new fit is confirmed"]
+}
+
+test "an item whose new fit is unknown stays too, and the draft names the failed check" {
+  tab = open_with_failed_check()
+  tab.click("Norwick Infusa")
+  expect cautions(tab) == [both_stay]
+  [used] = drafted(tab, "Bench checks used") else panic("there's one check")
+  expect used.starts_with("Brack Twin Cradle doesn't fit Brack Screw Clamp. Bench check by Ines")
+}
+
+test "there's no warning where one of the pair is replaced, or the pair is in another chain" {
+  tab = open_with_failed_check()
+  tab.click("Corvane Clearway")
+  expect cautions(tab) == []
+  tab.click("Suction liner")
+  for name in ["Brack Softliner Gel", "Corvane Vacpouch 1000", "Tessaly Drawbag"] {
+    tab.click(name)
+    expect tab.has_text(css(".chains"), "Surgery")
+    expect not cautions(tab).any(line => line.contains("both stay"))
+    expect not open_plan(tab).contains("misfit")
+  }
 }

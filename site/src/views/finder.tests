@@ -37,7 +37,7 @@ test "the first screen ranks the stand-ins for the tubing that has run out" {
 
 test "each group of the shortlist is under its own heading" {
   expect open_tab("/").texts(css(".ranking h3, h3 + .candidate .place")) == [
-    "Every fit is confirmed",
+    "Every new fit is confirmed",
     "1",
     "Some fits are unknown",
     "4",

@@ -68,13 +68,17 @@ fn dead_ends(plan: Plan) -> Map<Text, List<Text>> {
 }
 
 fn check_card(tab: BrowserTab, plan: Plan) {
-  tags = [
+  var tags = [
     changes(plan).size.with_noun("knock-on change", "knock-on changes"),
     unknown_fits(plan).size.with_noun("unknown fit", "unknown fits"),
     dead_ends(plan).size.with_noun("dead end", "dead ends"),
   ].filter(tag => not tag.starts_with("0 "))
-  expect tab.texts(css(".open .tag"))
-    == if tags.is_empty() { ["No knock-on changes"] } else { tags }
+  if tags.is_empty() { tags.push("No knock-on changes") }
+  if plan.clashes.size > 0 {
+    tags.push(plan.clashes.size.with_noun("misfit stays", "misfits stay"))
+  }
+
+  expect tab.texts(css(".open .tag")) == tags
 }
 
 fn check_drawing(tab: BrowserTab, plan: Plan) {
@@ -122,7 +126,7 @@ fn check_draft(tab: BrowserTab, plan: Plan, option: Int) {
 }
 
 table standing(dead_end_count: Int, unknown_count: Int) -> Str {
-  0 | 0 => "Every fit is confirmed"
+  0 | 0 => "Every new fit is confirmed"
   0 | _ => "Some fits are unknown"
   _ | _ => "A companion has no known replacement"
 }

@@ -56,7 +56,7 @@ view Candidate(place: Int, plan: Plan, is_open: Bool, on.open) {
           {wording.values(plan.item, differences)}
         }
       </p>
-      <TallyTags tally={plan.tally()}/>
+      <TallyTags tally={plan.tally()} clash_count={plan.clashes.size}/>
       <SupplyBar plan={plan}/>
     </div>
   </article>

@@ -16,7 +16,7 @@ pub view Tag(tone: Tone, children: view()) {
   <span class="tag tone-{tone.name}"><Sign tone={tone}/>children()</span>
 }
 
-pub view TallyTags(tally: Tally) {
+pub view TallyTags(tally: Tally, clash_count: Size) {
   <span class="tags">
     if tally.changes + tally.unknowns + tally.dead_ends == 0 {
       <Tag tone={:fits}>"No knock-on changes"</Tag>
@@ -29,6 +29,9 @@ pub view TallyTags(tally: Tally) {
     }
     if tally.dead_ends > 0 {
       <Tag tone={:blocked}>{tally.dead_ends.with_noun("dead end", "dead ends")}</Tag>
+    }
+    if clash_count > 0 {
+      <Tag tone={:blocked}>{clash_count.with_noun("misfit stays", "misfits stay")}</Tag>
     }
   </span>
 }

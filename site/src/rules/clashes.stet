@@ -1,0 +1,74 @@
+// Finds the supplies that don't fit each other, and that a switch would leave as they are.
+import ./hospital { Hospital, Item }
+import ./plans { WardPlan }
+
+// The two items are in the catalog's order.
+pub data Clash { first: Item, second: Item, ward_names: List<Text> }
+
+pub fn clashes_left(hospital: Hospital, missing: Item, wards: [WardPlan]) -> List<Clash> {
+  claim lists_every_clash(result, hospital, missing, wards)
+  claim every clash in result { clash.is_true_of(hospital, missing, wards) }
+
+  var clashes = List<Clash>()
+  for at, first in hospital.items {
+    if first.kind.family != missing.kind.family { continue }
+    for second in hospital.items[at + 1..] {
+      if second.kind.family != missing.kind.family { continue }
+      with_both = wards.filter(on_ward => keeps(on_ward, missing, first) and keeps(on_ward, missing, second))
+      if with_both.is_empty() or hospital.fit(first, second) != :clashes { continue }
+      clashes.push(Clash { first, second, ward_names: with_both.map(on_ward => on_ward.ward.name) })
+    }
+  }
+
+  clashes
+}
+
+fn keeps(on_ward: WardPlan, missing: Item, item: Item) -> Bool {
+  on_ward.ward.uses.has(item.code) and item.code != missing.code and not on_ward.joints.any(joint => {
+    joint.companion.code == item.code and joint.outcome is :changes_to(_)
+  })
+}
+
+// The item is in the missing one's chain, and is still on the ward after the switch. So is one whose
+// fit is unknown, or that's a dead end.
+spec fn stays_in_chain(item: Item, missing: Item, on_ward: WardPlan) -> Bool {
+  item.kind.family == missing.kind.family
+    and on_ward.ward.uses.has(item.code)
+    and item.code != missing.code
+    and every joint in on_ward.joints {
+      if joint.companion.code == item.code { joint.outcome is :stays | :unknown | :dead_end }
+    }
+}
+
+pub spec fn lists_every_clash(
+  clashes: [Clash],
+  hospital: Hospital,
+  missing: Item,
+  wards: [WardPlan],
+) -> Bool {
+  every at, first in hospital.items {
+    every second in hospital.items[at + 1..] {
+      hospital.fit(first, second) != :clashes or every on_ward in wards {
+        if stays_in_chain(first, missing, on_ward) and stays_in_chain(second, missing, on_ward) {
+          any clash in clashes {
+            clash.first.code == first.code
+              and clash.second.code == second.code
+              and clash.ward_names.has(on_ward.ward.name)
+          }
+        }
+      }
+    }
+  }
+}
+
+pub spec fn Clash.is_true_of(self, hospital: Hospital, missing: Item, wards: [WardPlan]) -> Bool {
+  hospital.fit(@first, @second) == :clashes
+    and not @ward_names.is_empty()
+    and every name in @ward_names {
+      any on_ward in wards {
+        on_ward.ward.name == name
+          and stays_in_chain(@first, missing, on_ward)
+          and stays_in_chain(@second, missing, on_ward)
+      }
+    }
+}
