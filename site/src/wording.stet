@@ -2,6 +2,7 @@
 import ./rules/hospital { Hospital, Item, Usd }
 import ./rules/kinds { Property }
 import ./rules/plans { Plan }
+import ./rules/slots { slot_losses }
 
 pub fn value(item: Item, property: Property) -> Text {
   item.properties.get(property) else "Not recorded"
@@ -53,6 +54,11 @@ pub fn cautions(hospital: Hospital, missing: Item, plan: Plan) -> List<Text> {
   for clash in plan.clashes {
     wards = clash.ward_names.join(", ")
     found.push("{clash.first.name} doesn't fit {clash.second.name}, and both stay, in {wards}.")
+  }
+
+  for loss in slot_losses(plan, missing) {
+    slots = "{loss.new_slots.with_noun("slot", "slots")} in place of {loss.old_slots.with_commas()}"
+    found.push("{loss.new_holder.name} gives {slots}, in {loss.ward_names.join(", ")}.")
   }
 
   found

@@ -40,3 +40,10 @@ test "all that a ward joins together today is on record as fitting" {
     }
   }
 }
+
+test "only holders have slots, and each count is a number that can be added up" {
+  for item in larkfield.items {
+    slots = item.properties.get(:slots) else continue
+    expect item.kind == :holder and slots.to_int() is some(1..=99)
+  }
+}

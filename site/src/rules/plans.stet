@@ -95,7 +95,7 @@ spec fn has_moves_for(moves: [Move], on_ward: WardPlan, item: Item) -> Bool {
   }
 }
 
-fn WardPlan.moves(self, missing: Item, item: Item) -> List<Move> {
+pub fn WardPlan.moves(self, missing: Item, item: Item) -> List<Move> {
   claim has_moves_for(result, self, item)
   claim every move in result { brings_in(self, item, move.to) }
   claim every other: Item {

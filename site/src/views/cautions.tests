@@ -55,3 +55,24 @@ test "there's no warning where one of the pair is replaced, or the pair is in an
     expect not open_plan(tab).contains("misfit")
   }
 }
+
+test "a stand-in with fewer slots is still ordered one for one, with a caution" {
+  tab = open_tab("/?item=HLD-10")
+  tab.click("Brack Twin Cradle")
+  expect open_plan(tab).ends_with("| 4 boxes | 47 pieces | $852.75")
+  expect cautions(tab) == [
+    "Brack Twin Cradle gives 104 slots in place of 156, in Intensive care, Emergency, Pediatrics.",
+  ]
+  for name in ["Pellam Multigrip", "Corvane Wide-Jaw Holder"] {
+    tab.click(name)
+    expect cautions(tab) == []
+  }
+}
+
+test "a replacement with fewer slots has the caution too" {
+  tab = open_tab("/?item=HLD-10")
+  tab.click("Material: Plastic")
+  tab.visit("/?item=TUB-100")
+  expect cautions(tab)
+    == ["Brack Twin Cradle gives 84 slots in place of 126, in Intensive care, Emergency."]
+}
