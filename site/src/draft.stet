@@ -3,6 +3,7 @@ import fields
 import ./rules/fits { Record }
 import ./rules/hospital { Hospital }
 import ./rules/kinds { Property }
+import ./rules/knock_on
 import ./rules/matching
 import ./rules/packing { Unit }
 import ./rules/plans { Finding, Plan }
@@ -135,6 +136,7 @@ fn fit_topics(hospital: Hospital, plans: [Plan], checks: [Record]) -> List<Topic
     topic("Known changes", plans, plan => findings(hospital, plan, :changes)),
     topic("Unknown fits", plans, plan => findings(hospital, plan, :unknown)),
     topic("Dead ends", plans, plan => findings(hospital, plan, :blocked)),
+    topic("Worth a bench check", plans, plan => pairs_to_try(hospital, plan)),
     topic("Bench checks used", plans, plan => checks_used(hospital, plan, checks)),
   ]
 }
@@ -173,6 +175,19 @@ fn describe(hospital: Hospital, finding: Finding) -> Text {
 
 fn marks_after(hospital: Hospital, finding: Finding) -> Text {
   wording.marks(hospital, finding.joint.companion).map(text => ". {text}") else ""
+}
+
+// Dead ends at two different companions can offer the same pair.
+fn pairs_to_try(hospital: Hospital, plan: Plan) -> List<Line> {
+  var lines = List<Line>()
+  for finding in plan.findings() {
+    for item in knock_on.worth_trying(hospital, finding.joint) {
+      line = Line { text: "{item.name} with {finding.joint.incoming.name}", tone: :unknown }
+      if not lines.has(line) { lines.push(line) }
+    }
+  }
+
+  lines
 }
 
 fn checks_used(hospital: Hospital, plan: Plan, checks: [Record]) -> List<Line> {

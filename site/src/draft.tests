@@ -41,6 +41,7 @@ test "a draft sets out an option in full" {
         Aldery Seal Cap → Pellam Port Cap, in Surgery, Oncology, Maternity
     - Unknown fits: None
     - Dead ends: None
+    - Worth a bench check: None
     - Bench checks used: None
     - Supply: 18 days, limited by the port cap
     - Order for 30 days: 105 boxes of Pellam Steadydrip
@@ -76,7 +77,25 @@ test "a draft credits just the bench checks that the option rests on" {
 test "a draft names the bench check that rules out a companion's last replacement" {
   expect text_for("TUB-200", checks: [clash("TUB-200", "CAP-25")]).contains("""
     - Dead ends: Aldery Swab Cap doesn't fit Corvane Clearway, in Intensive care, Emergency
+    - Worth a bench check: None
     - Bench checks used: Corvane Clearway doesn't fit Corvane Scrub Cap. Test
+    """)
+}
+
+test "a pair to try is listed once, though three wards have its dead end" {
+  expect text_for("TUB-300", checks: [clash("TUB-300", "CAP-30")]).contains("""
+    - Dead ends: Aldery Seal Cap doesn't fit Pellam Steadydrip, in Surgery, Oncology, Maternity
+    - Worth a bench check: Corvane Plain Cap with Pellam Steadydrip
+    - Bench checks used
+    """)
+}
+
+test "a pair to try is listed once, though it's a way out of several dead ends" {
+  expect text_for("TUB-200", checks: [clash("TUB-200", "HLD-30")]).contains("""
+        Brack Twin Cradle doesn't fit Corvane Clearway, in Surgery, Oncology
+        Corvane Wide-Jaw Holder doesn't fit Corvane Clearway, in Maternity
+    - Worth a bench check: Pellam Multigrip with Corvane Clearway
+    - Bench checks used
     """)
 }
 

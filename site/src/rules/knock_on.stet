@@ -136,9 +136,23 @@ fn days_in_place_of(hospital: Hospital, item: Item, companion: Item) -> Int {
 
 // The items that would do a companion's job, whether or not they fit. The buyer's marks add to the
 // critical properties, and can't take one away.
-pub fn replacements_for(hospital: Hospital, companion: Item) -> List<Item> {
+fn replacements_for(hospital: Hospital, companion: Item) -> List<Item> {
   required = hospital.critical_properties_of(companion.kind) + hospital.marks_on(companion)
   stand_ins(hospital, companion, required)
+}
+
+// The replacements that could get past a dead end, if a bench check found that they fit.
+pub fn worth_trying(hospital: Hospital, joint: Joint) -> List<Item> {
+  claim every item in result { is_untried_way_out(hospital, item, joint) }
+  claim every item in hospital.items {
+    if is_untried_way_out(hospital, item, joint) {
+      any found in result { found.code == item.code }
+    }
+  }
+
+  if joint.outcome is not :dead_end { return [] }
+  suitable = replacements_for(hospital, joint.companion)
+  suitable.filter(item => hospital.fit(joint.incoming, item) == :unknown)
 }
 
 // The pairs whose fit went into these joints. Where a companion doesn't fit, that takes in the
@@ -176,8 +190,17 @@ pub spec fn is_on_record(hospital: Hospital, joint: Joint) -> Bool {
 }
 
 spec fn can_replace(hospital: Hospital, item: Item, incoming: Item, companion: Item) -> Bool {
-  hospital.fit(incoming, item) == :fits
-    and may_stand_in(item, companion, hospital.critical_properties_of(companion.kind))
+  hospital.fit(incoming, item) == :fits and is_suitable(hospital, item, companion)
+}
+
+pub spec fn is_untried_way_out(hospital: Hospital, item: Item, joint: Joint) -> Bool {
+  joint.outcome is :dead_end
+    and hospital.fit(joint.incoming, item) == :unknown
+    and is_suitable(hospital, item, joint.companion)
+}
+
+spec fn is_suitable(hospital: Hospital, item: Item, companion: Item) -> Bool {
+  may_stand_in(item, companion, hospital.critical_properties_of(companion.kind))
     and agree(companion, item, hospital.marks_on(companion))
 }
 

@@ -75,8 +75,7 @@ view DeadEnd(joint: Joint) {
   <p>"{joint.companion.name} " <em>"doesn't fit"</em></p>
   <small>"No replacement is known to fit."</small>
   <Marks companion={joint.companion}/>
-  for item in knock_on.replacements_for(desk.hospital, joint.companion) {
-    if desk.hospital.fit(joint.incoming, item) != :unknown { continue }
+  for item in knock_on.worth_trying(desk.hospital, joint) {
     <button class="link" on.click={fit_dialog.open(joint.incoming, item)}>"Try {item.name}"</button>
   }
 }

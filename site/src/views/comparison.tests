@@ -17,10 +17,10 @@ test "the draft starts with the top three, side by side" {
     "Corvane Clearway (TUB-200)",
   ]
   expect topic_row(tab, 4) == ["180 cm (differs)", "250 cm (differs)", "230 cm"]
-  expect topic_row(tab, 12) == ["34 days", "18 days, limited by the port cap", "65 days"]
+  expect topic_row(tab, 13) == ["34 days", "18 days, limited by the port cap", "65 days"]
 
   // The last is 44 × $196.80 + 9 × $92 + 37 × $11.25 + 32 × $43.50 + 4 × $125.
-  expect topic_row(tab, 14) == ["$9,192.25", "$10,941.00", "$11,795.45"]
+  expect topic_row(tab, 15) == ["$9,192.25", "$10,941.00", "$11,795.45"]
   expect tab.count(css(".boxes li")) == 4
 }
 
@@ -28,7 +28,7 @@ test "options keep the shortlist's order, and a fourth starts a second table" {
   tab = open_tab("/?view=comparison")
   for name in ["Ostrel Monoline", "Norwick Infusa", "Pellam Steadydrip"] { tab.click(name) }
   expect tab.count(css("table")) == 2
-  expect topic_row(tab, 12)
+  expect topic_row(tab, 13)
     == ["34 days", "65 days", "45 days, and may shrink", "85 days, and may shrink"]
 }
 

@@ -67,6 +67,21 @@ fn dead_ends(plan: Plan) -> Map<Text, List<Text>> {
   })
 }
 
+// The pairs that the drawing offers to try, once each.
+fn offered_pairs(tab: BrowserTab, plan: Plan) -> List<Text> {
+  var pairs = List<Text>()
+  for at, setup in plan.setups() {
+    for label in tab.texts(css(".chain:nth-child({at + 1}) .link")) {
+      item = larkfield.items.first_where(it => label == "Try {it.name}") else panic("no such item")
+      joint = setup.joints.first_where(it => it.companion.kind == item.kind) else panic("no joint")
+      pair = "{item.name} with {joint.incoming.name}"
+      if not pairs.has(pair) { pairs.push(pair) }
+    }
+  }
+
+  pairs
+}
+
 fn check_card(tab: BrowserTab, plan: Plan) {
   var tags = [
     changes(plan).size.with_noun("knock-on change", "knock-on changes"),
@@ -133,21 +148,31 @@ table standing(dead_end_count: Int, unknown_count: Int) -> Str {
 
 test "the card, the drawing and the draft show every joint that matters, on every ward" {
   set_time_limit(5m)
-  var seen = List<Plan>()
+  var seen = List<Plan>(), most_offers = 0
   for seed, code in ["TUB-100", "TUB-100", "HLD-10", "CLP-20", "CAP-10", "EXT-10"] {
     (tab, plans) = open_with_checks(code, u64(seed))
+    var offers = List<List<Text>>()
     for plan in plans {
       tab.click(plan.item.name)
       check_card(tab, plan)
       check_drawing(tab, plan)
+      offers.push(offered_pairs(tab, plan))
     }
 
     tab.click("Comparison")
     tab.click("Copy as text")
-    for option, plan in plans { check_draft(tab, plan, option) }
+    for option, plan in plans {
+      check_draft(tab, plan, option)
+      expect cell(tab, "Worth a bench check", option)
+        == if offers[option].is_empty() { ["None"] } else { offers[option] }
+      most_offers = max(most_offers, offers[option].size)
+    }
+
     tab.close()
     seen += plans
   }
+
+  expect most_offers > 1
 
   // The seeds have to reach the places where an unknown fit is easiest to lose.
   expect seen.any(plan => unknown_fits(plan).size > 0 and dead_ends(plan).size > 0)

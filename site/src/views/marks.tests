@@ -61,6 +61,7 @@ test "a tick can make a dead end, but only for the item that has it" {
     "Aldery Snap Holder doesn't fit Corvane Clearway, in Intensive care, Emergency. "
       + "Must match: Material",
   ]
+  expect drafted(tab, "Worth a bench check") == ["Pellam Multigrip with Corvane Clearway"]
 }
 
 test "a companion's ticks aren't named where it stays, or where its fit is unknown" {
@@ -87,6 +88,7 @@ test "a dead end names every tick, and offers only what meets them all" {
     "Try Aldery Flowline Slim",
   ]
   expect drafted(tab, "Dead ends")[0].ends_with("Emergency. Must match: Filter, Ports")
+  expect drafted(tab, "Worth a bench check") == ["Aldery Flowline Slim with Ostrel Extension 40"]
 }
 
 test "unticking a critical property doesn't let a companion's replacement differ on it" {
@@ -96,4 +98,5 @@ test "unticking a critical property doesn't let a companion's replacement differ
   tab.click("Ostrel Monoline")
   expect tab.texts(css(".chain:nth-child(3) :is(h4, .tone-blocked p, .link)"))
     == ["Oncology", "Norwick Amber Extension doesn't fit"]
+  expect drafted(tab, "Worth a bench check") == ["None"]
 }
