@@ -14,7 +14,8 @@ pub fn clashes_left(hospital: Hospital, missing: Item, wards: [WardPlan]) -> Lis
     if first.kind.family != missing.kind.family { continue }
     for second in hospital.items[at + 1..] {
       if second.kind.family != missing.kind.family { continue }
-      with_both = wards.filter(on_ward => keeps(on_ward, missing, first) and keeps(on_ward, missing, second))
+      with_both =
+        wards.filter(on_ward => keeps(on_ward, missing, first) and keeps(on_ward, missing, second))
       if with_both.is_empty() or hospital.fit(first, second) != :clashes { continue }
       clashes.push(Clash { first, second, ward_names: with_both.map(on_ward => on_ward.ward.name) })
     }
@@ -24,13 +25,15 @@ pub fn clashes_left(hospital: Hospital, missing: Item, wards: [WardPlan]) -> Lis
 }
 
 fn keeps(on_ward: WardPlan, missing: Item, item: Item) -> Bool {
-  on_ward.ward.uses.has(item.code) and item.code != missing.code and not on_ward.joints.any(joint => {
-    joint.companion.code == item.code and joint.outcome is :changes_to(_)
-  })
+  on_ward.ward.uses.has(item.code)
+    and item.code != missing.code
+    and not on_ward.joints.any(joint => {
+      joint.companion.code == item.code and joint.outcome is :changes_to(_)
+    })
 }
 
-// The item is in the missing one's chain, and is still on the ward after the switch. So is one whose
-// fit is unknown, or that's a dead end.
+// The item is in the missing one's chain, and is still on the ward after the switch. So is one
+// whose fit is unknown, or that's a dead end.
 spec fn stays_in_chain(item: Item, missing: Item, on_ward: WardPlan) -> Bool {
   item.kind.family == missing.kind.family
     and on_ward.ward.uses.has(item.code)

@@ -1,4 +1,5 @@
 // All that would follow from switching the whole hospital to one stand-in.
+import ./aftermath { settles_every_ward }
 import ./clashes { Clash, clashes_left, lists_every_clash }
 import ./demand { brings_in, given_up, orders_the_right_amounts, orders_the_right_items, taken_up }
 import ./fits { Pair }
@@ -25,6 +26,7 @@ pub fn plan_switch(hospital: Hospital, missing: Item, item: Item, cover_days: Co
   claim identical(result.item, item)
   claim is_thorough(result, hospital, missing)
   claim has_nothing_extra(result, hospital, missing)
+  claim settles_every_ward(result, hospital)
   claim has_the_right_clashes(result, hospital, missing)
   claim orders_the_right_items(result)
   claim orders_the_right_amounts(result, hospital, missing, cover_days)
