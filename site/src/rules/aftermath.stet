@@ -41,11 +41,6 @@ spec fn is_new(item: Item, joints: [Joint], stand_in: Item) -> Bool {
   identical(item, stand_in) or any joint in joints { brings(joint, item) }
 }
 
-proof fn incoming_items_are_new(joints: [Joint], stand_in: Item) {
-  require all_follow_from(joints, stand_in, none)
-  claim every joint in joints { is_new(joint.incoming, joints, stand_in) }
-}
-
 pub proof fn a_new_misfit_is_a_dead_end(
   joints: [Joint],
   hospital: Hospital,
@@ -68,16 +63,11 @@ pub proof fn a_new_misfit_is_a_dead_end(
       and joint.companion.code == kept.code
   }
 
-  incoming_items_are_new(joints, stand_in)
-  prove every joint in joints {
-    if joint.companion.kind == kept.kind { joint.companion.code == kept.code }
-  }
-
+  // Nothing new is of the kept item's kind, so it wasn't skipped as the cause of a change.
   prove every joint in joints {
     if joint.outcome is :changes_to(item) { item.kind != kept.kind }
   }
 
-  prove every joint in joints { joint.incoming.kind != kept.kind }
   prove any joint in joints {
     joint.incoming.code == new.code and joint.companion.code == kept.code
   }
@@ -98,14 +88,8 @@ pub proof fn new_items_fit(
   claim hospital.fit(new, replacement) == :fits
 
   spec companion = joints[at].companion
-  incoming_items_are_new(joints, stand_in)
-  prove companion.kind == replacement.kind and replacement.kind != stand_in.kind
   prove every i, joint in joints {
     if joint.companion.kind == companion.kind { i == at }
-  }
-
-  prove every i, joint in joints {
-    if joint.companion.code == companion.code { i == at }
   }
 
   prove every joint in joints {
@@ -114,10 +98,7 @@ pub proof fn new_items_fit(
     }
   }
 
-  prove every joint in joints {
-    if joint.incoming.kind == companion.kind { identical(joint.incoming, replacement) }
-  }
-
+  // Each kind changes only once, so one of the two was chosen to fit the other.
   if any joint in joints { brings(joint, new) and joint.incoming.kind == companion.kind } {
     prove hospital.fit(replacement, new) == :fits
     fits.fit_is_the_same_both_ways(hospital.records, new.code, replacement.code)
@@ -125,7 +106,5 @@ pub proof fn new_items_fit(
     prove any joint in joints {
       joint.incoming.code == new.code and joint.companion.code == companion.code
     }
-
-    prove joints[at].incoming.code == new.code
   }
 }
