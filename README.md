@@ -41,7 +41,13 @@ and draft.stet. The proofs cover calls that return.
   each kind, none of its companions comes up twice.
 - **A candidate that differs on a required property is never shortlisted,** and nor is one for which
   that property isn't recorded. Every other item of the kind is, unless there's none to be had.
-- **A companion's replacement matches it on the critical properties,** such as latex and bore.
+- **A companion's replacement matches it on the critical properties,** such as latex and bore, **and
+  on every tick that's saved for that companion,** however far down the chain it is. The items to
+  try at a dead end are just those that match in that way, can be had, and have no record of the fit.
+- **A plan leaves no misfit unlisted.** Take two joined supplies of the missing item's chain that
+  are on one of its wards after the switch, and are recorded not to fit. If both were there before,
+  the plan lists the pair as staying, with just the wards that keep both. If one is new, it's a dead
+  end, and they're never both new. Those last two are for a ward with at most one item of each kind.
 - **Each candidate and replacement is the catalog's own,** with its packing, price and stock. Of the
   properties that are compared, its differences are just those that don't match or aren't recorded.
 - **The shortlist is in the promised order.** Confirmed candidates come first, then those with an
@@ -52,7 +58,7 @@ and draft.stet. The proofs cover calls that return.
   with just the wards that have it. The counts for its card are counts of those findings. Each ward
   is in one group to be drawn, which has that ward's own chain.
 - **The draft has a line for each finding,** in that option's column and under the right heading,
-  which names both items and all the wards.
+  which names both items and all the wards. The "Must match" that may end it is only tested.
 - **Pieces, boxes and cases convert exactly,** in both directions. A recount sets that item's shelf
   to just what was counted, and changes nothing else about the items or the wards.
 - **An order has one line for each item that's brought to a ward, and no others.** A reusable item
@@ -80,12 +86,15 @@ and draft.stet. The proofs cover calls that return.
   random records.
 - That the card, the drawing, the sheet and the copied text show a plan's changes, unknown fits and
   dead ends, and no others. views/findings.tests reads them back under six sets of bench checks.
+- That the draft has one caution for each misfit that stays, with its items in the catalog's order,
+  and that "Worth a bench check" has just the pairs that the finder offers, under random checks.
 - That an option would be the same without the bench checks that its draft leaves out, and that a
   supply or cost isn't given as final while the option's unknown fits or dead ends could change it,
   under random checks.
 - Saving. saving.tests tries each kind of entry with a tab that's out of date, full storage and
   damaged data, and checks that it's put where a crash can't lose it.
-- By examples: the cautions, the draft's other rows, and the rest of what the page draws.
+- By examples: lost slots and the other cautions, the draft's other rows, and the rest of what the
+  page draws.
 
 ## Where the brief was silent
 
@@ -105,8 +114,8 @@ and draft.stet. The proofs cover calls that return.
   those pairs once each, under "Worth a bench check".
 - There's a caution for each pair that's recorded not to fit, where a ward in the plan uses both
   items and the plan replaces neither there. Only kinds that join the missing item's count, directly
-  or through others. The card flags it, and the draft names the check. It changes no group, rank,
-  supply or order, so the first group is labeled "Every new fit is confirmed".
+  or through others. The card flags it, as "1 misfit stays", and the draft names the check. It
+  changes no group, rank, supply or order, so the first group is "Every new fit is confirmed".
 - Holders are replaced one for one, since each serves one pole. There's a caution for each pair of
   old and new holders where the new one has fewer slots, with the totals over the wards that make
   that change. Unrecorded slots give none.
@@ -127,8 +136,8 @@ and draft.stet. The proofs cover calls that return.
 
 ## The code
 
-- site/src/rules has the rules, with no vars or views. There, demand.stet and paths.stet are only
-  for the proofs.
+- site/src/rules has the rules, with no vars or views. There, aftermath.stet, demand.stet and
+  paths.stet are only for the proofs.
 - site/src/data has the catalog, the wards' use and the fit records, as CSV files that are read at
   build time. A ward may use only one item of each kind, which a test checks.
 - site/src/desk.stet has the state, draft.stet writes the comparison, and views/ draws the page.
