@@ -134,6 +134,29 @@ and draft.stet. The proofs cover calls that return.
 - A number is saved when you leave its field, and anything else at once. Every screen has a warning
   while entries can't be saved, or what was saved can't be read.
 
+## Splitting by ward
+
+- A split gives each ward that uses the missing item one shortlisted stand-in, and uses exactly two
+  different ones. A ward's chain is just what it would be under its stand-in alone. The rules above
+  apply across the split's wards, and a change that both stand-ins cause counts once.
+- It has one order. For an item that both halves need, the need is added up, the shelf is counted
+  once, and only then is it rounded up to packs.
+- Its days of supply always name the scarcest item, or of equally scarce ones, the first in the
+  catalog. "Lasting" names none.
+- The split that's shown is the best by the shortlist's own order, and then the cheapest. After that,
+  at the first ward where two splits differ, the stand-in that's earlier in the catalog wins.
+- Its card is "Better than any single stand-in" only if it's strictly ahead of the shortlist's first
+  on group, changes and days, in the chosen order. With fewer than two wards or two candidates,
+  there's no card.
+- You can fix a ward's stand-in, for each missing item. The split is then the best that keeps every
+  fixed ward, however poor, and if none does, there's no split to compare. While a fixed stand-in is
+  off the shortlist, its ward isn't fixed, and the opened split says so. The choice holds again when
+  the item is back.
+- In the draft, the split starts unticked, is the first column, and is always the current one. Its
+  heading and approval line say who gets what, in the catalog's order. A property on which its
+  stand-ins differ from each other has a line for each. "Bench checks used" covers its own chains
+  and misfits.
+
 ## The code
 
 - site/src/rules has the rules, with no vars or views. There, aftermath.stet, demand.stet and
