@@ -7,18 +7,18 @@ import ./plans { Plan, WardPlan }
 // The order has one line for each item that the plan brings to a ward, and no other line.
 pub spec fn orders_the_right_items(plan: Plan) -> Bool {
   has_them_all = every on_ward in plan.wards {
-    has_line_for(plan.order, plan.item) and every joint in on_ward.joints {
+    has_line_for(plan.order, on_ward.stand_in) and every joint in on_ward.joints {
       if joint.outcome is :changes_to(item) { has_line_for(plan.order, item) }
     }
   }
 
   has_them_all and lists_each_item_once(plan.order) and every line in plan.order {
-    any on_ward in plan.wards { brings_in(on_ward, plan.item, line.item) }
+    any on_ward in plan.wards { brings_in(on_ward, line.item) }
   }
 }
 
-pub spec fn brings_in(on_ward: WardPlan, stand_in: Item, item: Item) -> Bool {
-  identical(item, stand_in) or any joint in on_ward.joints {
+pub spec fn brings_in(on_ward: WardPlan, item: Item) -> Bool {
+  identical(item, on_ward.stand_in) or any joint in on_ward.joints {
     joint.outcome is :changes_to(replacement) and identical(item, replacement)
   }
 }
@@ -33,7 +33,7 @@ pub spec fn orders_the_right_amounts(
 ) -> Bool {
   every line in plan.order {
     today = hospital.wards.sum(ward => use_on(ward, line.item))
-    gained = plan.wards.sum(on_ward => taken_up(on_ward, missing, plan.item, line.item))
+    gained = plan.wards.sum(on_ward => taken_up(on_ward, missing, line.item))
     lost = plan.wards.sum(on_ward => given_up(on_ward, missing, line.item))
     if line.item.kind.is_reusable {
       line.demand == gained and line.pieces_needed == gained
@@ -44,8 +44,8 @@ pub spec fn orders_the_right_amounts(
 }
 
 // A ward uses as much of a new item as it did of the one that's replaced.
-pub spec fn taken_up(on_ward: WardPlan, missing: Item, stand_in: Item, item: Item) -> Int {
-  as_stand_in = if item.code == stand_in.code { use_on(on_ward.ward, missing) } else { 0 }
+pub spec fn taken_up(on_ward: WardPlan, missing: Item, item: Item) -> Int {
+  as_stand_in = if item.code == on_ward.stand_in.code { use_on(on_ward.ward, missing) } else { 0 }
   as_stand_in + on_ward.joints.sum(joint => match joint.outcome {
     :changes_to(replacement) if replacement.code == item.code =>
       use_on(on_ward.ward, joint.companion)

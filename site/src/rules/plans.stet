@@ -17,13 +17,14 @@ pub table Standing | label: Str {
   blocked          | "A companion has no known replacement"
 }
 
-pub data WardPlan { ward: Ward, joints: List<Joint> }
+pub data WardPlan { ward: Ward, stand_in: Item, joints: List<Joint> }
 
 // The switch didn't cause its clashes, so they count toward neither its standing nor its rank.
 pub data Plan { item: Item, wards: List<WardPlan>, order: List<OrderLine>, clashes: List<Clash> }
 
 pub fn plan_switch(hospital: Hospital, missing: Item, item: Item, cover_days: CoverDays) -> Plan {
   claim identical(result.item, item)
+  claim every on_ward in result.wards { identical(on_ward.stand_in, item) }
   claim is_thorough(result, hospital, missing)
   claim has_nothing_extra(result, hospital, missing)
   claim settles_every_ward(result, hospital)
@@ -31,14 +32,14 @@ pub fn plan_switch(hospital: Hospital, missing: Item, item: Item, cover_days: Co
   claim orders_the_right_items(result)
   claim orders_the_right_amounts(result, hospital, missing, cover_days)
 
-  wards = hospital.wards_using(missing).map(ward => WardPlan {
-    ward,
-    joints: knock_on.follow(hospital, hospital.supplies_on(ward), item),
-  })
-
-  moves = moves_on(wards, missing, item)
-  order = orders.order_for(hospital, moves, cover_days)
+  wards = hospital.wards_using(missing).map(ward => plan_ward(hospital, ward, item))
+  order = orders.order_for(hospital, moves_on(wards, missing), cover_days)
   Plan { item, wards, order, clashes: clashes_left(hospital, missing, wards) }
+}
+
+pub fn plan_ward(hospital: Hospital, ward: Ward, stand_in: Item) -> WardPlan {
+  joints = knock_on.follow(hospital, hospital.supplies_on(ward), stand_in)
+  WardPlan { ward, stand_in, joints }
 }
 
 pub spec fn has_the_right_clashes(plan: Plan, hospital: Hospital, missing: Item) -> Bool {
@@ -56,7 +57,7 @@ pub spec fn is_thorough(plan: Plan, hospital: Hospital, missing: Item) -> Bool {
 
   has_every_ward and every on_ward in plan.wards {
     supplies = hospital.items.filter(item => on_ward.ward.uses.has(item.code))
-    covers_companions(on_ward.joints, supplies, plan.item, none)
+    covers_companions(on_ward.joints, supplies, on_ward.stand_in, none)
       and covers_replacements(on_ward.joints, supplies)
       and every joint in on_ward.joints { is_on_record(hospital, joint) }
   }
@@ -68,45 +69,42 @@ pub spec fn has_nothing_extra(plan: Plan, hospital: Hospital, missing: Item) -> 
   users = hospital.wards.filter(ward => ward.uses.has(missing.code))
   identical(plan.wards.map(on_ward => on_ward.ward), users) and every on_ward in plan.wards {
     supplies = hospital.items.filter(item => on_ward.ward.uses.has(item.code))
-    all_follow_from(on_ward.joints, plan.item, none)
+    all_follow_from(on_ward.joints, on_ward.stand_in, none)
       and (not has_one_of_each_kind(supplies)
-        or meets_each_kind_once(on_ward.joints, plan.item.kind))
+        or meets_each_kind_once(on_ward.joints, on_ward.stand_in.kind))
       and every joint in on_ward.joints { is_on_ward(joint, supplies) }
   }
 }
 
-fn moves_on(wards: [WardPlan], missing: Item, item: Item) -> List<Move> {
-  claim every on_ward in wards { has_moves_for(result, on_ward, item) }
+fn moves_on(wards: [WardPlan], missing: Item) -> List<Move> {
+  claim every on_ward in wards { has_moves_for(result, on_ward) }
   claim every move in result {
-    any on_ward in wards { brings_in(on_ward, item, move.to) }
+    any on_ward in wards { brings_in(on_ward, move.to) }
   }
 
   claim every other: Item {
-    moved_to(result, other) == wards.sum(on_ward => taken_up(on_ward, missing, item, other))
+    moved_to(result, other) == wards.sum(on_ward => taken_up(on_ward, missing, other))
       and moved_from(result, other) == wards.sum(on_ward => given_up(on_ward, missing, other))
   }
 
-  wards.flat_map(on_ward => on_ward.moves(missing, item))
+  wards.flat_map(on_ward => on_ward.moves(missing))
 }
 
-spec fn has_moves_for(moves: [Move], on_ward: WardPlan, item: Item) -> Bool {
-  (any move in moves { move.to.code == item.code }) and every joint in on_ward.joints {
+spec fn has_moves_for(moves: [Move], on_ward: WardPlan) -> Bool {
+  (any move in moves { move.to.code == on_ward.stand_in.code }) and every joint in on_ward.joints {
     if joint.outcome is :changes_to(replacement) {
       any move in moves { move.to.code == replacement.code }
     }
   }
 }
 
-pub fn WardPlan.moves(self, missing: Item, item: Item) -> List<Move> {
-  claim has_moves_for(result, self, item)
-  claim every move in result { brings_in(self, item, move.to) }
-  claim every other: Item {
-    moved_to(result, other) == taken_up(self, missing, item, other)
-  }
-
+pub fn WardPlan.moves(self, missing: Item) -> List<Move> {
+  claim has_moves_for(result, self)
+  claim every move in result { brings_in(self, move.to) }
+  claim every other: Item { moved_to(result, other) == taken_up(self, missing, other) }
   claim every other: Item { moved_from(result, other) == given_up(self, missing, other) }
 
-  var moves: List<Move> = [Move { from: missing, to: item, amount: @ward.use_of(missing) }]
+  var moves: List<Move> = [Move { from: missing, to: @stand_in, amount: @ward.use_of(missing) }]
   for joint in @joints {
     if joint.outcome is :changes_to(replacement) {
       moves.push(Move {
@@ -152,19 +150,25 @@ pub fn Plan.standing(self) -> Standing {
 }
 
 // Wards on which a switch plays out in the same way.
-pub data Setup { joints: List<Joint>, ward_names: List<Text> }
+pub data Setup { stand_in: Item, joints: List<Joint>, ward_names: List<Text> }
 
 pub fn Plan.setups(self) -> List<Setup> {
-  // Every ward is drawn, with its own joints and no other ward's.
+  // Every ward is drawn, with its own stand-in and joints and no other ward's.
   claim every on_ward in @wards {
     any setup in result {
-      setup.ward_names.has(on_ward.ward.name) and setup.joints == on_ward.joints
+      setup.ward_names.has(on_ward.ward.name)
+        and setup.stand_in.code == on_ward.stand_in.code
+        and setup.joints == on_ward.joints
     }
   }
 
   claim every setup in result {
     not setup.ward_names.is_empty() and every name in setup.ward_names {
-      any on_ward in @wards { on_ward.ward.name == name and setup.joints == on_ward.joints }
+      any on_ward in @wards {
+        on_ward.ward.name == name
+          and setup.stand_in.code == on_ward.stand_in.code
+          and setup.joints == on_ward.joints
+      }
     }
   }
 
@@ -172,10 +176,12 @@ pub fn Plan.setups(self) -> List<Setup> {
 
   var setups = List<Setup>()
   for on_ward in @wards {
-    if edit setups.first_where(it => it.joints == on_ward.joints) is some(setup) {
+    (stand_in, joints) = (on_ward.stand_in, on_ward.joints)
+    if edit setups.first_where(it => it.stand_in.code == stand_in.code and it.joints == joints)
+        is some(setup) {
       setup.ward_names.push(on_ward.ward.name)
     } else {
-      setups.push(Setup { joints: on_ward.joints, ward_names: [on_ward.ward.name] })
+      setups.push(Setup { stand_in, joints, ward_names: [on_ward.ward.name] })
     }
   }
 

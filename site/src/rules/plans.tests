@@ -15,14 +15,20 @@ test "a switch waits for its slowest delivery, but not for what's on the shelf a
   }.delivery_days() == 6
 }
 
+const tube = examples.item("tube", :tubing)
+
 // A ward on which a new holder meets the clamp.
 fn clamp_meets(ward_name: Str, holder: Str, outcome: Outcome) -> WardPlan {
   (incoming, companion) = (examples.item(holder, :holder), examples.item("clamp", :clamp))
-  WardPlan { ward: examples.ward(ward_name, []), joints: [Joint { incoming, companion, outcome }] }
+  WardPlan {
+    ward: examples.ward(ward_name, []),
+    stand_in: tube,
+    joints: [Joint { incoming, companion, outcome }],
+  }
 }
 
 fn plan_on(take wards: List<WardPlan>) -> Plan {
-  Plan { item: examples.item("tube", :tubing), wards, order: [], clashes: [] }
+  Plan { item: tube, wards, order: [], clashes: [] }
 }
 
 test "a change counts once whatever caused it, but each unknown pair is its own question" {
@@ -44,4 +50,14 @@ test "a dead end on one ward blocks a plan, and doesn't hide an unknown fit on a
   plan = plan_on([clamp_meets("A", "holder 1", :unknown), clamp_meets("B", "holder 2", :dead_end)])
   expect plan.standing() == :blocked
   expect plan.tally() == Tally { dead_ends: 1, unknowns: 1, changes: 0 }
+}
+
+test "wards with different stand-ins are drawn apart, even where nothing joins to either" {
+  other = examples.item("tube 2", :tubing)
+  plan = plan_on([("A", tube), ("B", other), ("C", tube)].map(((name, stand_in)) => {
+    WardPlan { ward: examples.ward(name, []), stand_in, joints: [] }
+  }))
+
+  expect plan.setups().map(setup => "{setup.stand_in.code} in {setup.ward_names.join("")}")
+    == ["tube in AC", "tube 2 in B"]
 }

@@ -38,6 +38,10 @@ pub fn shortlist(hospital: Hospital, request: Request) -> List<Plan> {
     }
   }
 
+  claim every plan in result {
+    every on_ward in plan.wards { identical(on_ward.stand_in, plan.item) }
+  }
+
   claim every plan in result { is_thorough(plan, hospital, request.missing) }
   claim every plan in result { has_nothing_extra(plan, hospital, request.missing) }
   claim every plan in result { has_the_right_clashes(plan, hospital, request.missing) }

@@ -9,7 +9,7 @@ pub data SlotLoss { new_holder: Item, old_slots: Int, new_slots: Int, ward_names
 pub fn slot_losses(plan: Plan, missing: Item) -> List<SlotLoss> {
   var losses = Map<(Text, Text), SlotLoss>()
   for on_ward in plan.wards {
-    for move in on_ward.moves(missing, plan.item) {
+    for move in on_ward.moves(missing) {
       (some(before), some(after)) = (slots_of(move.from), slots_of(move.to)) else continue
       if after >= before { continue }
       edit loss = losses.get_or_insert((move.from.code, move.to.code), SlotLoss {

@@ -11,16 +11,16 @@ import ./fit_dialog
 import ./pictogram { Pictogram }
 import ./tags { Sign }
 
-pub view Chain(item: Item, setup: Setup) {
+pub view Chain(setup: Setup) {
   <div class="chain">
     <div class="root">
-      <Pictogram kind={item.kind}/>
+      <Pictogram kind={setup.stand_in.kind}/>
       <h4>{setup.ward_names.join(", ")}</h4>
     </div>
     if setup.joints.is_empty() {
       <p class="alone muted">"Nothing here joins to it."</p>
     }
-    <Branches item={item} joints={setup.joints}/>
+    <Branches item={setup.stand_in} joints={setup.joints}/>
   </div>
 }
 

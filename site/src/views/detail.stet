@@ -25,7 +25,7 @@ pub view Detail(plan: Plan) {
       </a>
     </div>
     <div class="chains">
-      for setup in plan.setups() key setup.ward_names[0] { <Chain item={plan.item} setup={setup}/> }
+      for setup in plan.setups() key setup.ward_names[0] { <Chain setup={setup}/> }
     </div>
     <div class="order-title">
       <h3>"Order for {wording.days(desk.request.cover_days)}, in whole packs"</h3>
