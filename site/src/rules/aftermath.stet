@@ -18,7 +18,9 @@ spec fn are_distinct(supplies: [Item]) -> Bool {
 pub spec fn settles_every_ward(plan: Plan, hospital: Hospital) -> Bool {
   every on_ward in plan.wards {
     supplies = hospital.items.filter(item => on_ward.ward.uses.has(item.code))
-    if are_distinct(supplies) { are_settled(on_ward.joints, hospital, supplies, on_ward.stand_in) }
+    if are_distinct(supplies) {
+      are_settled(on_ward.joints, hospital, supplies, on_ward.stand_in)
+    }
   }
 }
 

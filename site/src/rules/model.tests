@@ -8,12 +8,13 @@ import ./fits { Record }
 import ./hospital { Hospital, Item, Ward }
 import ./kinds { Family, Kind, Property }
 import ./plans { Plan }
-import ./shortlist { Request }
+import ./shortlist { Priority, Request }
 import ./knock_on
+import ./splits
 
 // Takes one family of the catalog, and makes up its stock, its wards and its records. A pair may
-// have no record, or two that disagree.
-fn random_hospital(seed: u64) -> Hospital {
+// have no record, or two that disagree. Wards that are `alike` mostly use what the first one does.
+fn random_hospital(seed: u64, alike: Bool = false) -> Hospital {
   var rng = random.new(seed)
   family = [Family.infusion, :infusion, :suction, :feeding, :monitoring][rng.below(5)]
   var items = larkfield.items.filter(item => item.kind.family == family)
@@ -28,6 +29,17 @@ fn random_hospital(seed: u64) -> Hospital {
       choices = items.filter(item => item.kind == kind)
       if choices.is_empty() or rng.below(6) == 0 { continue }
       ward.uses[choices[rng.below(choices.size)].code] = 1 + rng.below(40)
+    }
+  }
+
+  if alike {
+    for at in 1..wards.size {
+      for code, _ in copy wards[0].uses {
+        if rng.below(4) == 0 { continue }
+        kind = larkfield.item(code)?.kind
+        wards[at].uses.retain((other, _) => larkfield.item(other)?.kind != kind)
+        wards[at].uses[code] = 1 + rng.below(3)
+      }
     }
   }
 
@@ -58,8 +70,8 @@ fn random_ticks(hospital: Hospital, seed: u64) -> Saved {
   saved
 }
 
-fn random_marked_hospital(seed: u64) -> Hospital {
-  catalog = random_hospital(seed)
+fn random_marked_hospital(seed: u64, alike: Bool = false) -> Hospital {
+  catalog = random_hospital(seed, alike: alike)
   random_ticks(catalog, seed).applied_to(catalog)
 }
 
@@ -95,8 +107,13 @@ fn daily_use(wards: [Ward], item: Item) -> Int {
   wards.sum(ward => Int(ward.uses.get(item.code) else 0))
 }
 
-// What becomes of one ward. `trouble` counts its dead ends, unknown fits and changes.
-data Ending { trouble: (Int, Int, Int) = (0, 0, 0), new_items: List<Item> = [] }
+// What becomes of one ward. `trouble` counts its dead ends, unknown fits and changes, and `matters`
+// names them.
+data Ending {
+  trouble: (Int, Int, Int) = (0, 0, 0),
+  matters: List<Text> = [],
+  new_items: List<Item> = [],
+}
 
 fn bring_in(hospital: Hospital, ward: Ward, incoming: Item, settled: List<Kind>) -> Ending {
   var ending = Ending { new_items: [incoming] }
@@ -105,12 +122,13 @@ fn bring_in(hospital: Hospital, ward: Ward, incoming: Item, settled: List<Kind>)
     if not incoming.kind.joins(companion.kind) { continue }
     part = match do_fit(hospital, incoming, companion) {
       some(true) => Ending {}
-      none => Ending { trouble: (0, 1, 0) }
+      none => Ending { trouble: (0, 1, 0), matters: ["{companion.code} ? {incoming.code}"] }
       some(false) => change(hospital, ward, incoming, companion, settled + [incoming.kind])
     }
 
     (before, more) = (ending.trouble, part.trouble)
     ending.trouble = (before.0 + more.0, before.1 + more.1, before.2 + more.2)
+    ending.matters += part.matters
     ending.new_items += part.new_items
   }
 
@@ -143,8 +161,11 @@ fn change(
     (ending.trouble, -days, -stock_of(item))
   })
 
-  best = ranked.first() else return Ending { trouble: (1, 0, 0) }
-  Ending { ..best, trouble: (best.trouble.0, best.trouble.1, best.trouble.2 + 1) }
+  best = ranked.first()
+    else return Ending { trouble: (1, 0, 0), matters: ["{companion.code} x {incoming.code}"] }
+
+  matters = best.matters + ["{companion.code} > {best.new_items[0].code}"]
+  Ending { ..best, matters, trouble: (best.trouble.0, best.trouble.1, best.trouble.2 + 1) }
 }
 
 test "each ward gets the replacements that a plain search finds best" (seed: u64) {
@@ -163,12 +184,13 @@ test "each ward gets the replacements that a plain search finds best" (seed: u64
   }
 }
 
-// Makes the switch. Returns what each ward then uses, and how much of each item was newly taken up.
-fn after_switch(hospital: Hospital, missing: Item, stand_in: Item) -> (List<Ward>, Map<Text, Int>) {
+// Makes the switch, given the ending of each ward that uses the missing item. Returns what each
+// ward then uses, and how much of each item was newly taken up.
+fn after_switch(hospital: Hospital, endings: Map<Text, Ending>) -> (List<Ward>, Map<Text, Int>) {
   var wards = hospital.wards, taken_up = Map<Text, Int>()
   for at, ward in hospital.wards {
-    if not ward.uses.has(missing.code) { continue }
-    for item in bring_in(hospital, ward, stand_in, []).new_items {
+    ending = endings.get(ward.name) else continue
+    for item in ending.new_items {
       for former in hospital.items.filter(it => it.kind == item.kind) {
         amount = ward.uses.get(former.code) else continue
         wards[at].uses.swap_remove(former.code)
@@ -181,31 +203,123 @@ fn after_switch(hospital: Hospital, missing: Item, stand_in: Item) -> (List<Ward
   (wards, taken_up)
 }
 
-fn check_order(hospital: Hospital, request: Request, plan: Plan) {
-  (wards, taken_up) = after_switch(hospital, request.missing, plan.item)
-  expect plan.order.map(line => line.item.code).sorted() == taken_up.keys().sorted()
-  var cents = 0, lasts = List<Int>()
-  for line in plan.order {
-    item = line.item
+data Purchase { item: Item, needed: Int, packs: Int, days: Int? }
+
+fn purchases(hospital: Hospital, request: Request, endings: Map<Text, Ending>) -> List<Purchase> {
+  (wards, taken_up) = after_switch(hospital, endings)
+  hospital.items.filter(item => taken_up.has(item.code)).map(item => {
     daily = daily_use(wards, item)
     needed = if item.kind.is_reusable { taken_up[item.code] } else { daily * request.cover_days }
     var packs = 0
     while item.shelf_pieces + packs * pack_of(item) < needed { packs += 1 }
-    expect line.packs == packs and line.pieces_ordered() == packs * pack_of(item)
-    expect line.is_short() == (stock_of(item) < needed)
-    cents += packs * item.pack_price.units
-    if not item.kind.is_reusable { lasts.push(stock_of(item) / daily) }
-    if item.kind.is_reusable and stock_of(item) < needed { lasts.push(0) }
+    var days: Int? = none
+    if not item.kind.is_reusable { days = stock_of(item) / daily }
+    if item.kind.is_reusable and stock_of(item) < needed { days = 0 }
+    Purchase { item, needed, packs, days }
+  })
+}
+
+fn cents_for(bought: [Purchase]) -> Int { bought.sum(it => it.packs * it.item.pack_price.units) }
+
+fn days_from(bought: [Purchase]) -> Int? { bought.filter_map(it => it.days).min() }
+
+fn check_order(plan: Plan, bought: [Purchase]) {
+  expect plan.order.map(line => line.item.code).sorted() == bought.map(it => it.item.code).sorted()
+  for line in plan.order {
+    purchase = bought.first_where(it => it.item == line.item) else panic("it's bought")
+    expect line.packs == purchase.packs
+    expect line.pieces_ordered() == purchase.packs * pack_of(line.item)
+    expect line.is_short() == (stock_of(line.item) < purchase.needed)
   }
 
-  expect plan.cost().units == cents
-  expect plan.days_of_supply() == lasts.min()
+  expect plan.cost().units == cents_for(bought)
+  expect plan.days_of_supply() == days_from(bought)
+}
+
+fn users_of(hospital: Hospital, missing: Item) -> List<Ward> {
+  hospital.wards.filter(ward => ward.uses.has(missing.code))
 }
 
 test "an order is what the wards would use once the switch was made" (seed: u64) {
   hospital = random_marked_hospital(seed)
   for request in requests_in(hospital) {
-    for plan in shortlist.shortlist(hospital, request) { check_order(hospital, request, plan) }
+    for plan in shortlist.shortlist(hospital, request) {
+      endings = Map.of(
+        users_of(hospital, request.missing),
+        ward => (ward.name, bring_in(hospital, ward, plan.item, [])),
+      )
+      check_order(plan, purchases(hospital, request, endings))
+    }
+  }
+}
+
+fn score(request: Request, endings: [Ending], bought: [Purchase]) -> (Int, Int, Int) {
+  group = endings
+      .map(it => if it.trouble.0 > 0 { 3 } else if it.trouble.1 > 0 { 2 } else { 1 })
+      .max()
+    else 1
+  changes = Set.of(endings.flat_map(it => it.matters)).size
+  days = days_from(bought) else Int.max_value()
+  if request.priority == :fewest_changes {
+    (group, changes, -days)
+  } else {
+    (group, -days, changes)
+  }
+}
+
+// Counts through every way to give each ward a candidate, with the first ward as the highest digit.
+// So of the splits that tie, the one that's met first is the one to keep.
+fn search(hospital: Hospital, request: Request, fixed: Map<Text, Text>) -> Map<Text, Ending>? {
+  (missing, wards) = (request.missing, users_of(hospital, request.missing))
+  candidates = hospital.items.filter(
+    item => item.kind == missing.kind and item != missing and stock_of(item) > 0
+  )
+  alone = wards.map(ward => candidates.map(item => bring_in(hospital, ward, item, [])))
+  pins = wards.map(ward => candidates.find_where(item => fixed.get(ward.name) == item.code))
+  var best: Map<Text, Ending>? = none, least = ((4, 0, 0), 0)
+  for number in 0..candidates.size.pow(wards.size) {
+    picks = List.filled_by(
+      wards.size,
+      at => number / candidates.size.pow(wards.size - 1 - at) % candidates.size,
+    )
+    if Set.of(picks).size != 2 { continue }
+    var endings = Map<Text, Ending>()
+    for at, pick in picks {
+      if pins[at] is none or pins[at] == pick { endings[wards[at].name] = alone[at][pick] }
+    }
+
+    if endings.size < wards.size { continue }
+    bought = purchases(hospital, request, endings)
+    key = (score(request, endings.values(), bought), cents_for(bought))
+    if key < least { (best, least) = (some(endings), key) }
+  }
+
+  best
+}
+
+test "the split is the one that a plain search finds best, and has that one's order" (seed: u64) {
+  hospital = random_marked_hospital(seed, alike: true)
+  var rng = random.new(seed +% 1)
+  for usual in requests_in(hospital) {
+    request = Request { ..usual, priority: Priority.all[rng.below(2)] }
+
+    // The choices take in the missing item and any that's out of stock, which are off the
+    // shortlist.
+    of_its_kind = hospital.items.filter(item => item.kind == request.missing.kind)
+    var fixed = Map<Text, Text>()
+    for ward in hospital.wards {
+      if rng.below(4) == 0 {
+        fixed[ward.name] = of_its_kind[rng.below(of_its_kind.size)].code
+      }
+    }
+
+    (split, best) = (splits.best_split(hospital, request, fixed), search(hospital, request, fixed))
+    expect (split is none) == (best is none)
+    (some(plan), some(endings)) = (split, best) else continue
+    expect plan.wards.map(on_ward => (on_ward.ward.name, on_ward.stand_in.code))
+      == endings.map((name, ending) => (name, ending.new_items[0].code))
+    expect plan.findings().size == Set.of(endings.values().flat_map(it => it.matters)).size
+    check_order(plan, purchases(hospital, request, endings))
   }
 }
 

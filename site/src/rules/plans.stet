@@ -1,4 +1,4 @@
-// All that would follow from switching the whole hospital to one stand-in.
+// All that would follow from switching the wards to one stand-in, or splitting them between two.
 import ./aftermath { settles_every_ward }
 import ./clashes { Clash, clashes_left, lists_every_clash }
 import ./demand { brings_in, given_up, orders_the_right_amounts, orders_the_right_items, taken_up }
@@ -19,8 +19,16 @@ pub table Standing | label: Str {
 
 pub data WardPlan { ward: Ward, stand_in: Item, joints: List<Joint> }
 
+pub fn WardPlan.gets(self, item: Item) -> Bool { @stand_in.code == item.code }
+
 // The switch didn't cause its clashes, so they count toward neither its standing nor its rank.
-pub data Plan { item: Item, wards: List<WardPlan>, order: List<OrderLine>, clashes: List<Clash> }
+pub data Plan {
+  item: Item,
+  second_item: Item? = none,  // Only a split has one, and it's later in the catalog than `item`.
+  wards: List<WardPlan>,
+  order: List<OrderLine>,
+  clashes: List<Clash>,
+}
 
 pub fn plan_switch(hospital: Hospital, missing: Item, item: Item, cover_days: CoverDays) -> Plan {
   claim identical(result.item, item)
@@ -33,13 +41,19 @@ pub fn plan_switch(hospital: Hospital, missing: Item, item: Item, cover_days: Co
   claim orders_the_right_amounts(result, hospital, missing, cover_days)
 
   wards = hospital.wards_using(missing).map(ward => plan_ward(hospital, ward, item))
-  order = orders.order_for(hospital, moves_on(wards, missing), cover_days)
+  order = order_on(hospital, missing, wards, cover_days)
   Plan { item, wards, order, clashes: clashes_left(hospital, missing, wards) }
 }
 
 pub fn plan_ward(hospital: Hospital, ward: Ward, stand_in: Item) -> WardPlan {
   joints = knock_on.follow(hospital, hospital.supplies_on(ward), stand_in)
   WardPlan { ward, stand_in, joints }
+}
+
+// One order for all the wards together, in which the stand-ins come before any companion.
+pub fn order_on(hospital: Hospital, missing: Item, wards: [WardPlan], cover_days: CoverDays) -> List<OrderLine> {
+  moves = moves_on(wards, missing).sorted_by(move => move.from.code != missing.code)
+  orders.order_for(hospital, moves, cover_days)
 }
 
 pub spec fn has_the_right_clashes(plan: Plan, hospital: Hospital, missing: Item) -> Bool {

@@ -103,7 +103,7 @@ spec fn lasts_as_long(a: Plan, b: Plan) -> Bool {
   b.days_of_supply() is some(other_days) and days >= other_days
 }
 
-fn rank(plan: Plan, priority: Priority) -> (Int, Int, Int) {
+pub fn rank(plan: Plan, priority: Priority) -> (Int, Int, Int) {
   // If unknown fits cost nothing, the candidate with the fewest records would look the easiest.
   tally = plan.tally()
   knock_ons = tally.changes + tally.unknowns + tally.dead_ends
