@@ -8,6 +8,7 @@ import ./rules/kinds { Property }
 import ./rules/orders { CoverDays }
 import ./rules/packing { Unit }
 import ./rules/shortlist { Priority, Request }
+import ./rules/splits
 import ./saved { Choices, Counted, Saved, ShelfCount }
 
 const usually_compared = 3
@@ -39,6 +40,9 @@ pub live request = Request {
 
 // If no ward uses the item, there's nothing to check against, and every candidate would pass.
 pub live plans = if @wards.is_empty() { [] } else { shortlist.shortlist(@hospital, @request) }
+
+pub live can_split = @wards.size >= 2 and @plans.size >= 2
+pub live split = splits.best_split(@hospital, @request, Map())
 
 pub live compared_codes =
   @choices.compared else @plans.first_items(usually_compared).map(plan => plan.item.code)

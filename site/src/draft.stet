@@ -204,7 +204,7 @@ fn supply_topics(hospital: Hospital, request: Request, plans: [Plan]) -> List<To
   [
     topic("Supply", plans, plan => {
       caveat = if plan.standing() == :confirmed { "" } else { ", and may shrink" }
-      [Line { text: wording.supply(plan) + wording.limit(plan) + caveat }]
+      [Line { text: wording.supply(plan) + wording.limit(hospital, plan) + caveat }]
     }),
     topic("Order for {wording.days(request.cover_days)}", plans, order_lines),
     topic("Cost", plans, plan => {

@@ -4,6 +4,9 @@ import ./rules/kinds { Property }
 import ./rules/plans { Plan }
 import ./rules/slots { slot_losses }
 
+pub const split_title = "Split by ward"
+pub const no_split = "No split of two stand-ins keeps these choices"
+
 pub fn value(item: Item, property: Property) -> Text {
   item.properties.get(property) else "Not recorded"
 }
@@ -30,7 +33,8 @@ pub fn supply(plan: Plan) -> Text {
   if plan.days_of_supply() is some(count) { days(count) } else { "Lasting" }
 }
 
-pub fn limit(plan: Plan) -> Text {
+pub fn limit(hospital: Hospital, plan: Plan) -> Text {
+  if plan.is_split() { return plan.scarcest(hospital).map(item => ", limited by {item.name}") else "" }
   plan.bottleneck().map(item => ", limited by the {item.kind.noun}") else ""
 }
 

@@ -30,6 +30,8 @@ pub data Plan {
   clashes: List<Clash>,
 }
 
+pub fn Plan.is_split(self) -> Bool { @second_item is not none }
+
 pub fn plan_switch(hospital: Hospital, missing: Item, item: Item, cover_days: CoverDays) -> Plan {
   claim identical(result.item, item)
   claim every on_ward in result.wards { identical(on_ward.stand_in, item) }
@@ -51,7 +53,12 @@ pub fn plan_ward(hospital: Hospital, ward: Ward, stand_in: Item) -> WardPlan {
 }
 
 // One order for all the wards together, in which the stand-ins come before any companion.
-pub fn order_on(hospital: Hospital, missing: Item, wards: [WardPlan], cover_days: CoverDays) -> List<OrderLine> {
+pub fn order_on(
+  hospital: Hospital,
+  missing: Item,
+  wards: [WardPlan],
+  cover_days: CoverDays,
+) -> List<OrderLine> {
   moves = moves_on(wards, missing).sorted_by(move => move.from.code != missing.code)
   orders.order_for(hospital, moves, cover_days)
 }
@@ -161,6 +168,18 @@ pub fn Plan.standing(self) -> Standing {
   }
 
   :confirmed
+}
+
+// A stand-in, and the wards that get it.
+pub data Share { item: Item, ward_names: List<Text> }
+
+// Who gets what, in the catalog's order.
+pub fn Plan.shares(self) -> List<Share> {
+  items: List<Item> = if @second_item is some(second) { [@item, second] } else { [@item] }
+  items.map(item => Share {
+    item,
+    ward_names: @wards.filter(on_ward => on_ward.gets(item)).map(on_ward => on_ward.ward.name),
+  })
 }
 
 // Wards on which a switch plays out in the same way.
@@ -322,11 +341,19 @@ pub fn Plan.days_of_supply(self) -> Size? {
   orders.days_of_supply(@order)
 }
 
-// The companion that runs out before the stand-in does, if there is one.
+// The companion that runs out before a single stand-in does, if there is one.
 pub fn Plan.bottleneck(self) -> Item? {
   days = try @days_of_supply()
   line = try @order.first_where(it => it.days_of_supply() == days)
   if line.item.code == @item.code { none } else { line.item }
+}
+
+// The item that runs out first, or of several, the first in the catalog.
+pub fn Plan.scarcest(self, hospital: Hospital) -> Item? {
+  days = try @days_of_supply()
+  hospital.items.first_where(item => {
+    @order.any(line => line.item.code == item.code and line.days_of_supply() == days)
+  })
 }
 
 pub fn Plan.cost(self) -> Usd { @order.sum(line => line.cost()) }

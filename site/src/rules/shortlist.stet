@@ -103,6 +103,10 @@ spec fn lasts_as_long(a: Plan, b: Plan) -> Bool {
   b.days_of_supply() is some(other_days) and days >= other_days
 }
 
+pub fn is_ahead(plan: Plan, other: Plan, priority: Priority) -> Bool {
+  rank(plan, priority) < rank(other, priority)
+}
+
 pub fn rank(plan: Plan, priority: Priority) -> (Int, Int, Int) {
   // If unknown fits cost nothing, the candidate with the fewest records would look the easiest.
   tally = plan.tally()

@@ -16,6 +16,7 @@
 }
 
 .root h4 { color: inherit; font-size: 0.875rem; line-height: 1.3 }
+.stand-in { margin-top: 0.15rem; font-size: 0.8125rem; line-height: 1.3 }
 .alone { padding: 0.5rem 1rem }
 
 /* Where there's little room, each branch hangs below its parent. */

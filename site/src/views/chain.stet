@@ -11,11 +11,14 @@ import ./fit_dialog
 import ./pictogram { Pictogram }
 import ./tags { Sign }
 
-pub view Chain(setup: Setup) {
+pub view Chain(setup: Setup, names_stand_in: Bool) {
   <div class="chain">
     <div class="root">
       <Pictogram kind={setup.stand_in.kind}/>
-      <h4>{setup.ward_names.join(", ")}</h4>
+      <div>
+        <h4>{setup.ward_names.join(", ")}</h4>
+        if names_stand_in { <p class="stand-in">{setup.stand_in.name}</p> }
+      </div>
     </div>
     if setup.joints.is_empty() {
       <p class="alone muted">"Nothing here joins to it."</p>

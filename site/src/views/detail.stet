@@ -1,4 +1,4 @@
-// All that would follow from choosing one stand-in.
+// All that would follow from choosing one stand-in, or the split.
 import ../desk
 import ../rules/plans { Plan }
 import ../screens
@@ -24,21 +24,43 @@ pub view Detail(plan: Plan) {
         "Draft the comparison"
       </a>
     </div>
-    <div class="chains">
-      for setup in plan.setups() key setup.ward_names[0] { <Chain setup={setup}/> }
+    <Effects plan={plan}/>
+  </article>
+}
+
+pub view SplitDetail() {
+  <article class="detail card" aria-labelledby="detail-title">
+    <div class="top">
+      <div>
+        <p class="eyebrow">"What changes on the wards with two stand-ins"</p>
+        <h2 id="detail-title" tabindex="-1">{wording.split_title}</h2>
+      </div>
     </div>
-    <div class="order-title">
-      <h3>"Order for {wording.days(desk.request.cover_days)}, in whole packs"</h3>
-      <b class="total">{wording.money(plan.cost())}</b>
-    </div>
-    for caution in wording.cautions(desk.hospital, desk.missing, plan) {
-      <p class="alert warning">{caution}</p>
-    }
-    <OrderTable order={plan.order}/>
-    if plan.standing() != :confirmed {
-      <p class="muted">
-        "This order may grow, and the supply may shrink, once every fit is settled."
-      </p>
+    if desk.split is some(plan) {
+      <Effects plan={plan}/>
+    } else {
+      <p class="empty">{wording.no_split}</p>
     }
   </article>
+}
+
+view Effects(plan: Plan) {
+  <div class="chains">
+    for setup in plan.setups() key setup.ward_names[0] {
+      <Chain setup={setup} names_stand_in={plan.is_split()}/>
+    }
+  </div>
+  <div class="order-title">
+    <h3>"Order for {wording.days(desk.request.cover_days)}, in whole packs"</h3>
+    <b class="total">{wording.money(plan.cost())}</b>
+  </div>
+  for caution in wording.cautions(desk.hospital, desk.missing, plan) {
+    <p class="alert warning">{caution}</p>
+  }
+  <OrderTable order={plan.order}/>
+  if plan.standing() != :confirmed {
+    <p class="muted">
+      "This order may grow, and the supply may shrink, once every fit is settled."
+    </p>
+  }
 }

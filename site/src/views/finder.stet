@@ -1,9 +1,9 @@
 // The main screen, where a buyer says what's missing and sees what could stand in for it.
 import ../desk
-import ./detail { Detail }
+import ./detail { Detail, SplitDetail }
 import ./needs { Needs }
 import ./picker { Picker }
-import ./ranking { Ranking }
+import ./ranking { Card, Ranking }
 
 const side_by_side = "(min-width: 68rem)"  // This matches finder.css.
 
@@ -20,20 +20,30 @@ pub view Finder() {
 }
 
 view Results() {
-  var open_code: Text = desk.plans.first()?.item.code else ""
+  var chosen = Card.candidate(desk.plans.first()?.item.code else "")
 
+  live is_split_open = @chosen is :split and desk.can_split
   live open_plan =
-    desk.plans.first_where(plan => plan.item.code == @open_code) else desk.plans.first()
+    desk.plans.first_where(plan => @chosen == :candidate(plan.item.code)) else desk.plans.first()
+  live open_card: Card = if @is_split_open {
+    :split
+  } else {
+    :candidate(@open_plan?.item.code else "")
+  }
 
-  fn open(code: Str) {
-    @open_code = code
+  fn open(card: Card) {
+    @chosen = card
     if Window.matches_media(side_by_side) { return Window.scroll_into_view("detail-title") }
     Window.focus("detail-title")
     Window.scroll_to("detail-title")
   }
 
   <div class="results">
-    <Ranking open_code={@open_plan?.item.code else ""} on.open={open(value)}/>
-    if @open_plan is some(plan) { <Detail plan={plan}/> }
+    <Ranking open_card={@open_card} on.open={open(value)}/>
+    if @is_split_open {
+      <SplitDetail/>
+    } else if @open_plan is some(plan) {
+      <Detail plan={plan}/>
+    }
   </div>
 }

@@ -18,21 +18,21 @@ test "the first screen ranks the stand-ins for the tubing that has run out" {
     "2 knock-on changes", "2 knock-on changes", "5 knock-on changes", "2 unknown fits",
     "1 dead end",
   ]
-  expect tab.texts(css(".supply p")) == [
+  expect tab.texts(css(".candidate .supply p")) == [
     "34 days of supply",
     "18 days of supply, limited by the port cap",
     "65 days of supply",
     "45 days of supply",
     "85 days of supply",
   ]
-  expect tab.texts(css(".differences"))[..3]
+  expect tab.texts(css(".candidate .differences"))[..3]
     == ["Length: 180 cm", "Length: 250 cm · Ports: 3", "Same on every property"]
   expect tab.texts(css(".ruled-out small"))
     == ["Drop factor: 60 drops/mL", "DEHP: Present", "Latex: Not recorded"]
 
-  // Only one bar falls short of 30 days, and it's 18 / 85 of the longest.
-  expect tab.attribute(css(".short .bar"), "style") == "width: 21%;"
-  expect tab.attribute(css(".short .tick"), "style") == "left: 35%;"
+  // Only one bar falls short of 30 days, and it's 18 / 114 of the longest, which is the split's.
+  expect tab.attribute(css(".short .bar"), "style") == "width: 15%;"
+  expect tab.attribute(css(".short .tick"), "style") == "left: 26%;"
 }
 
 test "each group of the shortlist is under its own heading" {
@@ -54,7 +54,7 @@ test "marking a property rules candidates out, and unmarking one lets them in" {
   tab.click("DEHP: None")
   tab.reload()
   expect names(tab)[..2] == ["Brack Everyday Set", "Corvane Clearway"]
-  expect tab.texts(css(".differences"))[0] == "DEHP: Present"
+  expect tab.texts(css(".candidate .differences"))[0] == "DEHP: Present"
 }
 
 test "each item keeps its own marks, and Back returns to the last item" {

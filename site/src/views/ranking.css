@@ -10,7 +10,7 @@
 
 h3 { margin-top: 0.6rem }
 
-.candidate {
+.candidate, .split-card {
   position: relative;
   display: flex;
   gap: 0.75rem;
@@ -19,6 +19,10 @@ h3 { margin-top: 0.6rem }
   border-radius: var(--radius);
   background: var(--card);
 }
+
+.split-card { margin-bottom: 0.75rem; padding-inline-start: 1rem }
+.better { color: var(--success); font-weight: 700 }
+.group { margin-top: 0.25rem }
 
 .place {
   display: grid;
@@ -44,8 +48,8 @@ h3 { margin-top: 0.6rem }
 
 /* The name's button covers the whole card. */
 .name::after { content: ""; position: absolute; z-index: 1; inset: 0; cursor: pointer }
-.candidate:hover { border-color: var(--ring) }
-.candidate.open { border-color: var(--ring); box-shadow: 0 0 0 1px var(--ring) }
+.candidate:hover, .split-card:hover { border-color: var(--ring) }
+.candidate.open, .split-card.open { border-color: var(--ring); box-shadow: 0 0 0 1px var(--ring) }
 .open .place { background: var(--primary); color: var(--primary-foreground) }
 
 .differences { margin-top: -0.3rem }

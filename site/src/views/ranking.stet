@@ -1,13 +1,18 @@
-// The shortlist in order, and then the candidates that didn't make it.
+// The best split, the shortlist in order, and then the candidates that didn't make it.
 import ../desk
+import ../rules/hospital { Item }
 import ../rules/matching
 import ../rules/plans { Plan }
 import ../rules/shortlist { Priority }
 import ../wording
 import ./tags { TallyTags }
 
-pub view Ranking(open_code: Str, on.open: Text) {
+// A candidate's card goes by its code.
+pub type Card = split | candidate(Text)
+
+pub view Ranking(open_card: Card, on.open: Card) {
   <div class="ranking">
+    if desk.can_split { <SplitCard is_open={open_card is :split} on.open={on.open(:split)}/> }
     <div class="top">
       <h2>"Shortlist"</h2>
       <div class="segmented" role="group" aria-label="Rank by">
@@ -32,47 +37,76 @@ pub view Ranking(open_code: Str, on.open: Text) {
       <Candidate
         place={place + 1}
         plan={plan}
-        is_open={plan.item.code == open_code}
-        on.open={on.open(plan.item.code)}
+        is_open={open_card == :candidate(plan.item.code)}
+        on.open={on.open(:candidate(plan.item.code))}
       />
     }
     <RuledOut/>
   </div>
 }
 
-view Candidate(place: Int, plan: Plan, is_open: Bool, on.open) {
-  differences = matching.differences(desk.missing, plan.item, desk.properties)
+view SplitCard(is_open: Bool, on.open) {
+  <article class="split-card" class.open={is_open}>
+    <div class="facts">
+      <button class="name plain" aria-current={if is_open { "true" }} on.click={on.open()}>
+        {wording.split_title}
+      </button>
+      if desk.split is some(plan) { <SplitFacts plan={plan}/> } else { <p>{wording.no_split}</p> }
+    </div>
+  </article>
+}
 
+view SplitFacts(plan: Plan) {
+  if desk.plans.first() is some(first) and shortlist.is_ahead(plan, first, desk.request.priority) {
+    <p class="better">"Better than any single stand-in"</p>
+  }
+  for share in plan.shares() key share.item.code {
+    <p class="share"><b>{share.item.name}</b>" in {share.ward_names.join(", ")}"</p>
+    <Differences item={share.item}/>
+  }
+  <p class="group eyebrow">{plan.standing().label}</p>
+  <TallyTags tally={plan.tally()} clash_count={plan.clashes.size}/>
+  <SupplyBar plan={plan}/>
+}
+
+view Candidate(place: Int, plan: Plan, is_open: Bool, on.open) {
   <article class="candidate" class.open={is_open}>
     <span class="place">"{place}"</span>
     <div class="facts">
       <button class="name plain" aria-current={if is_open { "true" }} on.click={on.open()}>
         {plan.item.name}
       </button>
-      <p class="differences muted">
-        if differences.is_empty() {
-          "Same on every property"
-        } else {
-          {wording.values(plan.item, differences)}
-        }
-      </p>
+      <Differences item={plan.item}/>
       <TallyTags tally={plan.tally()} clash_count={plan.clashes.size}/>
       <SupplyBar plan={plan}/>
     </div>
   </article>
 }
 
+view Differences(item: Item) {
+  differences = matching.differences(desk.missing, item, desk.properties)
+
+  <p class="differences muted">
+    if differences.is_empty() { "Same on every property" } else { {wording.values(item, differences)} }
+  </p>
+}
+
 // All the bars share one scale, and have a tick at the number of days that the order is for.
 view SupplyBar(plan: Plan) {
   wanted = desk.request.cover_days
-  scale = max(wanted, desk.plans.filter_map(other => other.days_of_supply()).max() else 0)
+  longest = desk.plans.filter_map(other => other.days_of_supply()).max() else 0
+  scale = max(wanted, max(longest, desk.split?.days_of_supply() else 0))
   days = plan.days_of_supply() else scale
 
   <div class="supply" class.short={days < wanted}>
     <p>
       <b>{wording.supply(plan)}</b>
-      if plan.days_of_supply() is none { " supply, as it's reusable" } else { " of supply" }
-      {wording.limit(plan)}
+      if plan.days_of_supply() is none {
+        " supply, as it's reusable"
+      } else if not plan.is_split() {
+        " of supply"
+      }
+      {wording.limit(desk.hospital, plan)}
     </p>
     <div class="track" aria-hidden="true">
       <div class="bar" style.width="{days * 100 / scale}%"></div>
