@@ -42,7 +42,8 @@ pub live request = Request {
 pub live plans = if @wards.is_empty() { [] } else { shortlist.shortlist(@hospital, @request) }
 
 pub live can_split = @wards.size >= 2 and @plans.size >= 2
-pub live split = splits.best_split(@hospital, @request, Map())
+pub live fixed = @choices.fixed
+pub live split = splits.best_split(@hospital, @request, @fixed)
 
 pub live compared_codes =
   @choices.compared else @plans.first_items(usually_compared).map(plan => plan.item.code)
@@ -91,6 +92,15 @@ pub fn set_compared(candidate: Str, is_compared: Bool) {
     var codes = before.filter(other => other != candidate)
     if is_compared { codes.push(candidate) }
     it.choices_for(code).compared = codes
+  })
+}
+
+// With no candidate, the ward gets whichever is best for the split.
+pub fn set_fixed(ward_name: Str, candidate: Text?) {
+  code = @missing.code
+  @store.change(it => {
+    edit by_ward = it.choices_for(code).fixed
+    if candidate is some(chosen) { by_ward[ward_name] = chosen } else { _ = by_ward.swap_remove(ward_name) }
   })
 }
 

@@ -6,9 +6,15 @@ import ./rules/kinds { Property }
 import ./rules/orders { CoverDays }
 import ./rules/packing { Count, Unit }
 import ./rules/shortlist { Priority }
+import ./rules/splits { Fixed }
 
 // The choices for one missing item. A list is none until the buyer departs from the usual one.
-pub data Choices { required: List<Property>? = none, compared: List<Text>? = none, note: Text = "" }
+pub data Choices {
+  required: List<Property>? = none,
+  compared: List<Text>? = none,
+  note: Text = "",
+  fixed: Fixed = Map(),
+}
 
 // The limit keeps a slip of the keyboard from overflowing the conversion to pieces.
 pub type Counted = Int where 0 <= it <= 999_999, "Count from 0 to 999,999."

@@ -9,6 +9,7 @@ table Entry | screen: Str {
   recount   | "Finder"
   days      | "Finder"
   priority  | "Finder"
+  ward      | "Finder"
   option    | "Comparison"
   note      | "Comparison"
   check     | "Fit records"
@@ -22,6 +23,10 @@ fn enter(tab: BrowserTab, entry: Entry, which: Int = 0) {
     :recount => tab.type(["cases", "boxes"][which], "3")
     :days => tab.type("days", ["7", "14"][which])
     :priority => tab.click(["Longest supply", "Fewest changes"][which])
+    :ward => {
+      tab.click("Split by ward")
+      tab.type(["Surgery", "Oncology"][which], "Corvane Clearway")
+    }
     :option => tab.click(["Norwick Infusa", "Corvane Clearway"][which])
     :note => tab.type("Note to clinical staff", ["By Friday.", "By Monday."][which])
     :check => {
@@ -126,4 +131,17 @@ test "damage to what an earlier release saved is warned of too" {
   expect tab.count(role(:alert), showing: "can't be read") == 1
   enter(tab, :mark)
   expect tab.count(role(:alert)) == 0
+}
+
+test "what was saved before there were splits still opens" {
+  tab = open_tab("/")
+  choices = `{"TUB-100":{"required":["latex","length"],"compared":["TUB-400"],"note":"By Friday."}}`
+  rest = `"counts":{},"checks":[],"cover_days":7,"priority":"longest_supply"`
+  tab.store(:unsent, "storeroom", "\{\"choices\":{choices},{rest}}")
+  tab.visit("/?view=comparison")
+  expect tab.count(role(:alert)) == 0
+  expect tab.texts(css("th:not(:first-child), .note"))
+    == ["From the buyer: By Friday.", "Norwick Infusa (TUB-400)"]
+  for target in ["Finder", "Split by ward"] { tab.click(target) }
+  expect tab.is_checked("Length: 230 cm") and tab.value("Surgery") == ""
 }

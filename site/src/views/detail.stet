@@ -5,6 +5,7 @@ import ../screens
 import ../wording
 import ./chain { Chain }
 import ./order_table { OrderTable }
+import ./ward_choices { WardChoices }
 
 pub view Detail(plan: Plan) {
   // Someone who starts the draft from here expects to find this candidate in it.
@@ -36,6 +37,7 @@ pub view SplitDetail() {
         <h2 id="detail-title" tabindex="-1">{wording.split_title}</h2>
       </div>
     </div>
+    <WardChoices/>
     if desk.split is some(plan) {
       <Effects plan={plan}/>
     } else {

@@ -109,3 +109,135 @@ test "the open split gives way to the first candidate if only one is left" {
   tab.click("Scale: 1 mL steps")
   expect tab.texts(css(".open .name, .detail h2")) == ["Ostrel Bolus 60", "Ostrel Bolus 60 SYR-300"]
 }
+
+const slim = "Aldery Flowline Slim"
+const clearway = "Corvane Clearway"
+const monoline = "Ostrel Monoline"
+const best = "Best for the split"
+const wards = ["Intensive care", "Emergency", "Surgery", "Oncology", "Maternity"]
+const no_split = "No split of two stand-ins keeps these choices"
+
+fn fixed_codes(tab: BrowserTab) -> List<Text> { wards.map(ward => tab.value(ward)) }
+
+test "each ward starts on the best for the split, and offers just the shortlist" {
+  tab = open_split()
+  expect tab.texts(css(".wards select")).size == 5 and fixed_codes(tab) == ["", "", "", "", ""]
+  expect tab.texts(css(".wards label:first-child option"))
+    == [best, slim, "Pellam Steadydrip", clearway, "Norwick Infusa", monoline]
+}
+
+test "a change that both fixed stand-ins cause counts once, and the choices outlast a reload" {
+  tab = open_split()
+  tab.type("Intensive care", slim)
+  tab.type("Emergency", clearway)
+  for _ in 0..2 {
+    expect fixed_codes(tab) == ["TUB-110", "TUB-200", "", "", ""]
+    expect shares(tab)
+      == ["{slim} in Intensive care, Surgery, Oncology, Maternity", "{clearway} in Emergency"]
+    expect verdict(tab)
+      == "{confirmed} | 3 knock-on changes | 46 days, limited by {slim} | $9,887.05"
+    expect order(tab)
+      == "{slim}, 21 cases, {clearway}, 11 cases, Corvane Wide-Jaw Holder, 5 boxes, "
+        + "Brack Screw Clamp, 37 pieces, Corvane Scrub Cap, 14 boxes"
+    tab.reload()
+    tab.click("Split by ward")
+  }
+}
+
+test "choices of three stand-ins, or of one for every ward, leave no split until they're changed" {
+  tab = open_split()
+  for at, name in [slim, clearway, monoline] { tab.type(wards[at], name) }
+  expect tab.texts(css(".split-card p, .detail .empty")) == [no_split, no_split]
+  expect tab.count(css(".chain, .order")) == 0
+  for ward in wards { tab.type(ward, slim) }
+  expect tab.texts(css(".split-card p, .detail .empty")) == [no_split, no_split]
+  tab.type("Surgery", best)
+  expect shares(tab)
+    == ["{slim} in Intensive care, Emergency, Oncology, Maternity", "{monoline} in Surgery"]
+}
+
+test "the split keeps a fixed ward, even at a dead end" {
+  tab = open_split()
+  tab.type("Intensive care", slim)
+  expect shares(tab)
+    == ["{slim} in Intensive care, Oncology", "{monoline} in Emergency, Surgery, Maternity"]
+  expect verdict(tab)
+    == "{better} | {confirmed} | 2 knock-on changes | 75 days, limited by {slim} | $9,050.75"
+
+  tab.type("Intensive care", best)
+  tab.type("Oncology", monoline)
+  expect shares(tab)
+    == ["{slim} in Surgery, Maternity", "{monoline} in Intensive care, Emergency, Oncology"]
+  expect verdict(tab)
+    == "A companion has no known replacement | 1 dead end"
+      + " | 118 days, limited by {slim} | $8,016.00"
+  expect tab.texts(css(".chain:has(.tone-blocked) :is(h4, .tone-blocked p)"))
+    == ["Oncology", "Norwick Amber Extension doesn't fit"]
+}
+
+test "a ward isn't fixed while its stand-in is off the shortlist, and is again once that's back" {
+  tab = open_split()
+  tab.type("Surgery", monoline)
+  tab.click("Filter: 15 µm")
+  expect tab.texts(css(".lapsed span"))
+    == ["Ostrel Monoline is off the shortlist, so Surgery isn't fixed."]
+  expect fixed_codes(tab) == ["", "", "", "", ""]
+  expect shares(tab)
+    == ["{slim} in Surgery, Oncology, Maternity", "Pellam Steadydrip in Intensive care, Emergency"]
+  expect verdict(tab)
+    == "{better} | {confirmed} | 1 knock-on change | 77 days, limited by {slim} | $9,740.50"
+  expect tab.texts(css(".words b")) == ["Pellam Multigrip"]
+  expect cautions(tab) == ["Delivery takes 7 days, but Aldery Flowline 20 lasts only 5 days."]
+
+  // Changing another ward meanwhile doesn't lose the choice.
+  tab.type("Maternity", slim)
+  tab.click("Filter: 15 µm")
+  expect fixed_codes(tab) == ["", "", "TUB-500", "", "TUB-110"] and tab.count(css(".lapsed")) == 0
+}
+
+test "a choice that's off the shortlist can be forgotten" {
+  tab = open_split()
+  tab.type("Surgery", monoline)
+  for target in ["Filter: 15 µm", "Forget this choice for Surgery", "Filter: 15 µm"] {
+    tab.click(target)
+  }
+
+  expect fixed_codes(tab) == ["", "", "", "", ""]
+}
+
+test "fixing a ward can trade a change for an unknown fit" {
+  tab = open_split(code: "SYR-100")
+  expect shares(tab)
+    == ["Pellam Feedwell 60 in Intensive care, Surgery, Pediatrics", "Ostrel Bolus 60 in Oncology"]
+  expect verdict(tab)
+    == "{better} | {confirmed} | 1 knock-on change"
+      + " | 56 days, limited by Pellam Feedwell 60 | $2,146.00"
+
+  tab.type("Pediatrics", "Ostrel Bolus 60")
+  expect shares(tab)
+    == ["Pellam Feedwell 60 in Intensive care, Surgery", "Ostrel Bolus 60 in Oncology, Pediatrics"]
+  expect verdict(tab)
+    == "Some fits are unknown | 1 unknown fit | 41 days, limited by Ostrel Bolus 60 | $1,991.20"
+  expect tab.texts(css(".chain:has(.tone-unknown) :is(h4, .tone-unknown p)"))
+    == ["Pediatrics", "Norwick Nasal Tube 6 fit unknown"]
+}
+
+test "each missing item has its own choices, and starting over clears them" {
+  tab = open_split()
+  tab.type("Surgery", clearway)
+  for target in ["Feeding syringe", "Split by ward"] { tab.click(target) }
+  expect tab.value("Surgery") == "" and tab.count(css(".lapsed")) == 0
+  for target in ["IV tubing", "Split by ward"] { tab.click(target) }
+  expect tab.value("Surgery") == "TUB-200"
+  for target in ["Catalog", "Start over", "Erase", "Finder", "Split by ward"] { tab.click(target) }
+  expect tab.value("Surgery") == ""
+}
+
+test "wards that are fixed in two tabs are both kept" {
+  (first, second) = (open_split(), open_split())
+  first.type("Surgery", clearway)
+  second.type("Oncology", slim)
+  for tab in [first, second] {
+    expect fixed_codes(tab) == ["", "", "TUB-200", "TUB-110", ""]
+  }
+}
