@@ -7,6 +7,7 @@ import ./rules/fits { Pair, Record }
 import ./rules/kinds { Property }
 import ./rules/orders { CoverDays }
 import ./rules/packing { Unit }
+import ./rules/plans { Plan }
 import ./rules/shortlist { Priority, Request }
 import ./rules/splits
 import ./saved { Choices, Counted, Saved, ShelfCount }
@@ -48,8 +49,12 @@ pub live split = splits.best_split(@hospital, @request, @fixed)
 pub live compared_codes =
   @choices.compared else @plans.first_items(usually_compared).map(plan => plan.item.code)
 
+pub live is_split_compared = @choices.is_split_compared
+
+live compared_split: List<Plan> = if @is_split_compared and @split is some(plan) { [plan] } else { [] }
+
 // These are drawn from the shortlist, so a ticked candidate drops out once it's ruled out.
-pub live compared = @plans.filter(plan => @compared_codes.has(plan.item.code))
+pub live compared = @compared_split + @plans.filter(plan => @compared_codes.has(plan.item.code))
 pub live memo = Draft(@hospital, @request, @compared, @store.value.checks)
 pub live note = @choices.note
 
@@ -93,6 +98,11 @@ pub fn set_compared(candidate: Str, is_compared: Bool) {
     if is_compared { codes.push(candidate) }
     it.choices_for(code).compared = codes
   })
+}
+
+pub fn set_split_compared(is_compared: Bool) {
+  code = @missing.code
+  @store.change(it => it.choices_for(code).is_split_compared = is_compared)
 }
 
 // With no candidate, the ward gets whichever is best for the split.

@@ -1,12 +1,12 @@
 // Writes the comparison for clinical staff. The page and the plain text are both made from it.
 import fields
 import ./rules/fits { Record }
-import ./rules/hospital { Hospital }
+import ./rules/hospital { Hospital, Item }
 import ./rules/kinds { Property }
 import ./rules/knock_on
 import ./rules/matching
 import ./rules/packing { Unit }
-import ./rules/plans { Finding, Plan }
+import ./rules/plans { Finding, Plan, Share }
 import ./rules/shortlist { Request }
 import ./tone { Tone, tone_of, tone_of_standing }
 import ./wording
@@ -24,7 +24,7 @@ pub data Draft { title: Text, situation: Text, options: List<Text>, topics: List
 pub fn Draft.new(hospital: Hospital, request: Request, plans: [Plan], checks: [Record]) -> Draft {
   claim result.options.size == plans.size
   claim every column, plan in plans {
-    result.options[column] == "{plan.item.name} ({plan.item.code})"
+    says_who_gets_what(result.options[column], plan)
       and reports_every_finding(hospital, result.topics, column, plan)
   }
 
@@ -32,11 +32,25 @@ pub fn Draft.new(hospital: Hospital, request: Request, plans: [Plan], checks: [R
   Draft {
     title: "A stand-in for {request.missing.name}",
     situation: situation(hospital, request),
-    options: plans.map(plan => "{plan.item.name} ({plan.item.code})"),
+    options: plans.map(heading),
     topics: properties.map(property => property_topic(request, plans, property))
       + fit_topics(hospital, plans, checks)
       + supply_topics(hospital, request, plans),
   }
+}
+
+spec fn says_who_gets_what(text: Str, plan: Plan) -> Bool {
+  first = "{plan.item.name} ({plan.item.code})"
+  second = plan.second_item else return text == first
+  text
+    == "{first} in {wards_with(plan, plan.item)}; {second.name} ({second.code}) in {wards_with(plan, second)}"
+}
+
+spec fn wards_with(plan: Plan, item: Item) -> Str {
+  plan.wards
+    .filter(on_ward => on_ward.stand_in.code == item.code)
+    .map(on_ward => on_ward.ward.name)
+    .join(", ")
 }
 
 // The plan's own column names each of its findings, under the right heading.
@@ -90,6 +104,15 @@ spec fn tells_of(hospital: Hospital, text: Str, finding: Finding) -> Bool {
   }
 }
 
+fn heading(plan: Plan) -> Text {
+  [first, second] = plan.shares() else return "{plan.item.name} ({plan.item.code})"
+  "{share_heading(first)}; {share_heading(second)}"
+}
+
+fn share_heading(share: Share) -> Text {
+  "{share.item.name} ({share.item.code}) in {share.ward_names.join(", ")}"
+}
+
 fn situation(hospital: Hospital, request: Request) -> Text {
   item = request.missing
   wards = hospital.wards_using(item).map(ward => ward.name).join(", ")
@@ -116,14 +139,28 @@ fn topic(label: Str, plans: [Plan], lines_for: fn(Plan) -> List<Line>) -> Topic 
 
 fn property_topic(request: Request, plans: [Plan], property: Property) -> Topic {
   values = topic(property.label, plans, plan => {
-    text = wording.value(plan.item, property)
-    if not plan.item.properties.has(property) { return [Line { text, tone: :unknown }] }
-    is_same = matching.differences(request.missing, plan.item, [property]).is_empty()
-    if is_same { [Line { text }] } else { [Line { text: "{text} (differs)", tone: :changes }] }
+    shares = plan.shares()
+    if shares.all(
+      share => share.item.properties.get(property) == plan.item.properties.get(property)
+    ) {
+      return [property_line(request.missing, plan.item, property)]
+    }
+
+    shares.map(share => {
+      line = property_line(request.missing, share.item, property)
+      Line { ..line, text: "{line.text}, in {share.ward_names.join(", ")}" }
+    })
   })
 
   lead = if request.required.has(property) { "Must match" } else { "Now" }
   Topic { ..values, hint: "{lead}: {wording.value(request.missing, property)}" }
+}
+
+fn property_line(missing: Item, item: Item, property: Property) -> Line {
+  text = wording.value(item, property)
+  if not item.properties.has(property) { return Line { text, tone: :unknown } }
+  is_same = matching.differences(missing, item, [property]).is_empty()
+  if is_same { Line { text } } else { Line { text: "{text} (differs)", tone: :changes } }
 }
 
 fn fit_topics(hospital: Hospital, plans: [Plan], checks: [Record]) -> List<Topic> {

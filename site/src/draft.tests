@@ -3,6 +3,7 @@ import ./data/sample { larkfield }
 import ./rules/examples { clash, fit }
 import ./rules/hospital { Item }
 import ./rules/plans { Plan, WardPlan, plan_switch }
+import ./rules/splits { Fixed, best_split }
 
 fn larkfield_with(checks: List<Record>) -> Hospital {
   Hospital { ..larkfield, records: larkfield.records + checks }
@@ -117,13 +118,28 @@ fn random_case(seed: u64) -> (Request, List<Record>) {
   (Request { missing, required: [], cover_days: 30, priority: :fewest_changes }, checks)
 }
 
+// Every candidate, and then the best split if there is one.
+fn options_in(hospital: Hospital, request: Request) -> List<Plan> {
+  var plans = shortlist.shortlist(hospital, request)
+  if best_split(hospital, request, Map()) is some(split) { plans.push(split) }
+  plans
+}
+
+// Gives each ward the same stand-in as the plan does, under other checks.
+fn replanned(plan: Plan, request: Request, checks: List<Record>) -> Plan {
+  hospital = larkfield_with(checks)
+  if not plan.is_split() { return plan_switch(hospital, request.missing, plan.item, 30) }
+  fixed = Map.of(plan.wards, on_ward => (on_ward.ward.name, on_ward.stand_in.code))
+  best_split(hospital, request, fixed) else panic("it's still a split")
+}
+
 test "an option would be just the same without the checks that its draft leaves out" (seed: u64) {
   (request, checks) = random_case(seed)
   hospital = larkfield_with(checks)
-  for plan in shortlist.shortlist(hospital, request) {
+  for plan in options_in(hospital, request) {
     text = Draft(hospital, request, [plan], checks).plain_text("")
     named = checks.filter(check => text.contains(check.source))
-    expect plan_switch(larkfield_with(named), request.missing, plan.item, 30) == plan
+    expect replanned(plan, request, named) == plan
   }
 }
 
@@ -148,9 +164,9 @@ fn answers_to(plan: Plan) -> List<Record> {
 test "a figure that an open question could change is never given as final" (seed: u64) {
   (request, checks) = random_case(seed)
   hospital = larkfield_with(checks)
-  for plan in shortlist.shortlist(hospital, request) {
+  for plan in options_in(hospital, request) {
     text = Draft(hospital, request, [plan], checks).plain_text("")
-    settled = plan_switch(larkfield_with(checks + answers_to(plan)), request.missing, plan.item, 30)
+    settled = replanned(plan, request, checks + answers_to(plan))
     expect settled.days_of_supply() == plan.days_of_supply() or text.contains("and may shrink")
     expect settled.cost() == plan.cost() or text.contains("and may grow")
   }
@@ -162,9 +178,9 @@ fn row(draft: Draft, label: Str) -> List<Text> {
 }
 
 // Carries out a ward's plan, and returns all that the ward then has, in the catalog's order.
-fn supplies_after(plan: Plan, on_ward: WardPlan) -> List<Item> {
+fn supplies_after(on_ward: WardPlan) -> List<Item> {
   var by_kind = Map.of(larkfield.supplies_on(on_ward.ward), item => (item.kind, item))
-  by_kind[plan.item.kind] = plan.item
+  by_kind[on_ward.stand_in.kind] = on_ward.stand_in
   for joint in on_ward.joints {
     if joint.outcome is :changes_to(item) { by_kind[item.kind] = item }
   }
@@ -177,12 +193,12 @@ test "a draft owns up to every misfit that its plan leaves in the chain, and no 
   (request, own_checks) = random_case(seed)
   checks = own_checks + random_case(~seed).1
   hospital = larkfield_with(checks)
-  for plan in shortlist.shortlist(hospital, request) {
+  for plan in options_in(hospital, request) {
     draft = Draft(hospital, request, [plan], checks)
     var staying = Map<Text, List<Text>>()
     for on_ward in plan.wards {
       ward = on_ward.ward
-      chain = supplies_after(plan, on_ward).filter(it => it.kind.family == plan.item.kind.family)
+      chain = supplies_after(on_ward).filter(it => it.kind.family == plan.item.kind.family)
       for at, b in chain {
         for a in chain[..at].filter(it => hospital.fit(it, b) == :clashes) {
           if ward.uses.has(a.code) and ward.uses.has(b.code) {
@@ -200,4 +216,35 @@ test "a draft owns up to every misfit that its plan leaves in the chain, and no 
     expect row(draft, "Cautions").filter(line => line.contains("both stay")).sorted()
       == expected.sorted()
   }
+}
+
+// Drafts the split of the tubing that gives Intensive care one stand-in and Emergency another.
+fn split_draft(first: Str, second: Str, take checks: List<Record> = []) -> Draft {
+  hospital = larkfield_with(checks)
+  request = Request {
+    missing: larkfield.items[0],
+    required: [],
+    cover_days: 30,
+    priority: :fewest_changes,
+  }
+
+  var fixed: Fixed = Map.of(larkfield.wards, ward => (ward.name, "{first}"))
+  fixed["Emergency"] = second
+  split = best_split(hospital, request, fixed) else panic("there's a split")
+  Draft(hospital, request, [split], checks)
+}
+
+test "a split's property has a line for each stand-in only where they differ from each other" {
+  others = "Intensive care, Surgery, Oncology, Maternity"
+  draft = split_draft("TUB-700", "TUB-110")
+  expect row(draft, "Latex") == ["None, in Emergency", "Not recorded, in {others}"]
+  expect row(draft, "Length") == ["180 cm (differs), in Emergency", "200 cm (differs), in {others}"]
+  expect row(draft, "DEHP") == ["None"]
+}
+
+test "a split credits no check on a chain that it doesn't use" {
+  // Only Emergency gets Infusa, and it has the swab cap but not the cradle.
+  checks = [fit("TUB-400", "HLD-20"), fit("TUB-400", "CAP-15"), fit("TUB-700", "CAP-10")].list()
+  expect row(split_draft("TUB-110", "TUB-400", checks: checks), "Bench checks used")
+    == ["Norwick Infusa fits Aldery Swab Cap. Test"]
 }

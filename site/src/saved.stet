@@ -14,6 +14,7 @@ pub data Choices {
   compared: List<Text>? = none,
   note: Text = "",
   fixed: Fixed = Map(),
+  is_split_compared: Bool = false,
 }
 
 // The limit keeps a slip of the keyboard from overflowing the conversion to pieces.

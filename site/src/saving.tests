@@ -10,6 +10,7 @@ table Entry | screen: Str {
   days      | "Finder"
   priority  | "Finder"
   ward      | "Finder"
+  split     | "Comparison"
   option    | "Comparison"
   note      | "Comparison"
   check     | "Fit records"
@@ -26,6 +27,10 @@ fn enter(tab: BrowserTab, entry: Entry, which: Int = 0) {
     :ward => {
       tab.click("Split by ward")
       tab.type(["Surgery", "Oncology"][which], "Corvane Clearway")
+    }
+    :split => {
+      shortage = ["IV tubing", "Feeding syringe"][which]
+      for target in ["Finder", shortage, "Comparison", "Split by ward"] { tab.click(target) }
     }
     :option => tab.click(["Norwick Infusa", "Corvane Clearway"][which])
     :note => tab.type("Note to clinical staff", ["By Friday.", "By Monday."][which])

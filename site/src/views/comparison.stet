@@ -3,6 +3,7 @@ import icons { Icon }
 import widgets/toasts
 import ../desk
 import ../screens
+import ../wording
 import ./memo { Memo }
 
 pub view Comparison() {
@@ -29,6 +30,16 @@ view Controls() {
   <div class="controls stack">
     <fieldset>
       <legend>"Stand-ins to compare"</legend>
+      if desk.split is not none {
+        <label>
+          <input
+            type="checkbox"
+            checked={desk.is_split_compared}
+            on.change={desk.set_split_compared(checked)}
+          />
+          {wording.split_title}
+        </label>
+      }
       for plan in desk.plans key plan.item.code {
         <label>
           <input

@@ -21,9 +21,7 @@ pub view Detail(plan: Plan) {
           "{plan.item.name} " <span class="code">{plan.item.code}</span>
         </h2>
       </div>
-      <a class="button primary" href={screens.address_of(:comparison)} on.click={include()}>
-        "Draft the comparison"
-      </a>
+      <DraftLink on.follow={include()}/>
     </div>
     <Effects plan={plan}/>
   </article>
@@ -36,6 +34,7 @@ pub view SplitDetail() {
         <p class="eyebrow">"What changes on the wards with two stand-ins"</p>
         <h2 id="detail-title" tabindex="-1">{wording.split_title}</h2>
       </div>
+      if desk.split is not none { <DraftLink on.follow={desk.set_split_compared(true)}/> }
     </div>
     <WardChoices/>
     if desk.split is some(plan) {
@@ -44,6 +43,12 @@ pub view SplitDetail() {
       <p class="empty">{wording.no_split}</p>
     }
   </article>
+}
+
+view DraftLink(on.follow) {
+  <a class="button primary" href={screens.address_of(:comparison)} on.click={on.follow()}>
+    "Draft the comparison"
+  </a>
 }
 
 view Effects(plan: Plan) {

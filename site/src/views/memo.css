@@ -25,6 +25,7 @@ h1 { margin-block: 0.5rem 0.75rem }
 
 @media (min-width: 40rem) {
   .options :global(td) { height: auto; padding-block: 0.5rem }
+  .options :global(th) { padding-block: 0.5rem; vertical-align: bottom }
   .options :global(table) { table-layout: fixed }
   .options :global(th:first-child) { width: 19% }
 }

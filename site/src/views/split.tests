@@ -1,6 +1,6 @@
-// The split's card, and what opening it shows.
+// The split's card, what opening it shows, and its column in the draft.
 import test_tabs { BrowserTab, css, open_tab }
-import ./steps { record_check }
+import ./steps { cell, record_check }
 
 with test_tabs
 
@@ -240,4 +240,77 @@ test "wards that are fixed in two tabs are both kept" {
   for tab in [first, second] {
     expect fixed_codes(tab) == ["", "", "TUB-200", "TUB-110", ""]
   }
+}
+
+fn headings(tab: BrowserTab) -> List<Text> { tab.texts(css("th:not(:first-child)")) }
+
+// The first column's lines under this label. The copied text has to have the same ones.
+fn drafted(tab: BrowserTab, label: Str) -> List<Text> {
+  tab.click("Copy as text")
+  lines = cell(tab, label, 0)
+  paragraph = (tab.copied() else "").split_text("\n\n").list()[2]
+  expect ["\n- ", " ["].any(
+    end => "{paragraph}\n- ".contains("- {label}: {lines.join("\n    ")}{end}")
+  )
+  lines
+}
+
+const usual_options: List<Text> = [
+  "{slim} (TUB-110)",
+  "Pellam Steadydrip (TUB-300)",
+  "{clearway} (TUB-200)",
+]
+
+test "the split starts unticked, and drafting from it makes it the first column" {
+  tab = open_tab("/?view=comparison")
+  expect not tab.is_checked("Split by ward") and headings(tab) == usual_options
+  for target in ["Finder", "Split by ward", "Draft the comparison"] { tab.click(target) }
+  tab.reload()
+  heading = "{slim} (TUB-110) in Oncology, Maternity; {monoline} (TUB-500) in Intensive care, Emergency, Surgery"
+  expect tab.is_checked("Split by ward") and headings(tab) == [heading] + usual_options
+  expect tab.texts(css(".boxes li"))[0] == "Approve {heading}"
+  expect drafted(tab, "Filter")
+    == ["15 µm, in Oncology, Maternity", "None (differs), in Intensive care, Emergency, Surgery"]
+  expect drafted(tab, "Ports") == ["2"]
+  expect drafted(tab, "Supply") == ["114 days, limited by {monoline}"]
+  expect drafted(tab, "Order for 30 days") == ["13 cases of {monoline}", "7 cases of {slim}"]
+  expect drafted(tab, "Cost") == ["$8,189.00"] and drafted(tab, "Cautions") == ["None"]
+  copied = tab.copied() else ""
+  expect copied.contains("Option 1: {heading}\n") and copied.contains("[ ] Approve {heading}\n")
+  tab.click("Split by ward")
+  expect headings(tab) == usual_options
+}
+
+test "the split can be the only option" {
+  tab = open_tab("/?item=SYR-100&view=comparison")
+  for name in ["Pellam Feedwell 60", "Ostrel Bolus 60", "Split by ward"] { tab.click(name) }
+  expect headings(tab).size == 1 and not tab.is_disabled("Print")
+  expect drafted(tab, "Known changes")
+    == ["Norwick Bottle Adapter → Pellam Stepped Adapter (Material: Silicone), in Pediatrics"]
+}
+
+test "the split's column names the check behind its misfit" {
+  tab = open_with_failed_check()
+  tab.click("Draft the comparison")
+  [used] = drafted(tab, "Bench checks used") else panic("there's one check")
+  expect used.starts_with("Brack Twin Cradle doesn't fit Brack Screw Clamp. Bench check by Ines")
+  expect drafted(tab, "Cautions")
+    == ["Brack Twin Cradle doesn't fit Brack Screw Clamp, and both stay, in Surgery."]
+}
+
+test "the draft always has the current split, or none while no split keeps the choices" {
+  tab = open_split()
+  for target in ["Draft the comparison", "Finder", "Split by ward"] { tab.click(target) }
+  for at, name in [slim, clearway, monoline] { tab.type(wards[at], name) }
+  expect not tab.is_visible("Draft the comparison")
+  tab.click("Comparison")
+  expect headings(tab) == usual_options and not tab.is_visible("Split by ward")
+
+  for target in ["Finder", "Split by ward"] { tab.click(target) }
+  for at, name in [best, best, best, monoline] { tab.type(wards[at], name) }
+  tab.click("Comparison")
+  expect drafted(tab, "Dead ends")
+    == ["Norwick Amber Extension doesn't fit {monoline}, in Oncology"]
+  expect drafted(tab, "Supply") == ["118 days, limited by {slim}, and may shrink"]
+  expect drafted(tab, "Cost") == ["$8,016.00, and may grow"]
 }
