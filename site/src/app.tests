@@ -37,6 +37,16 @@ test "every screen fits a phone and a tablet" {
   }
 }
 
+test "the opened split and its column fit a phone" {
+  set_time_limit(120s)
+  tab = open_tab("/")
+  tab.resize(360, 800)
+  tab.click("Split by ward")
+  expect not tab.overflows_horizontally(css("html"))
+  tab.click("Draft the comparison")
+  expect not tab.overflows_horizontally(css(".memo > div:nth-of-type(1) tbody tr:first-child"))
+}
+
 test "clicking and typing at random breaks nothing" {
   set_time_limit(120s)
   open_tab("/").run_random_steps(80)

@@ -20,7 +20,11 @@ h1 { margin-block: 0.5rem 0.75rem }
 
 .options { margin-bottom: 1.75rem }
 .options :global(th) { color: var(--foreground); font-weight: 700; white-space: normal }
-.options :global(td) { vertical-align: top }
+.options :global(td) { flex-basis: 100%; vertical-align: top }
+
+/* On a phone, each cell has its column's heading above it, and a split's takes several lines. */
+.options :global(td)::before { white-space: normal }
+
 .options :global(tr) { break-inside: avoid }
 
 @media (min-width: 40rem) {

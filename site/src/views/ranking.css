@@ -20,11 +20,11 @@ h3 { margin-top: 0.6rem }
   background: var(--card);
 }
 
-.split-card { margin-bottom: 0.75rem; padding-inline-start: 1rem }
+.split-card { margin-bottom: 0.75rem }
 .better { color: var(--success); font-weight: 700 }
 .group { margin-top: 0.25rem }
 
-.place {
+.place, .emblem {
   display: grid;
   flex: none;
   place-items: center;
@@ -50,7 +50,7 @@ h3 { margin-top: 0.6rem }
 .name::after { content: ""; position: absolute; z-index: 1; inset: 0; cursor: pointer }
 .candidate:hover, .split-card:hover { border-color: var(--ring) }
 .candidate.open, .split-card.open { border-color: var(--ring); box-shadow: 0 0 0 1px var(--ring) }
-.open .place { background: var(--primary); color: var(--primary-foreground) }
+.open .place, .open .emblem { background: var(--primary); color: var(--primary-foreground) }
 
 .differences { margin-top: -0.3rem }
 

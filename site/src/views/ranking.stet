@@ -1,4 +1,5 @@
 // The best split, the shortlist in order, and then the candidates that didn't make it.
+import icons { Icon }
 import ../desk
 import ../rules/hospital { Item }
 import ../rules/matching
@@ -47,6 +48,7 @@ pub view Ranking(open_card: Card, on.open: Card) {
 
 view SplitCard(is_open: Bool, on.open) {
   <article class="split-card" class.open={is_open}>
+    <span class="emblem"><Icon name={icons.split}/></span>
     <div class="facts">
       <button class="name plain" aria-current={if is_open { "true" }} on.click={on.open()}>
         {wording.split_title}

@@ -1,3 +1,5 @@
+.ward-choices { max-width: none }
+
 .wards {
   display: grid;
   grid-template-columns: repeat(auto-fill, minmax(min(13rem, 100%), 1fr));
