@@ -51,7 +51,11 @@ pub live compared_codes =
 
 pub live is_split_compared = @choices.is_split_compared
 
-live compared_split: List<Plan> = if @is_split_compared and @split is some(plan) { [plan] } else { [] }
+live compared_split: List<Plan> = if @is_split_compared and @split is some(plan) {
+  [plan]
+} else {
+  []
+}
 
 // These are drawn from the shortlist, so a ticked candidate drops out once it's ruled out.
 pub live compared = @compared_split + @plans.filter(plan => @compared_codes.has(plan.item.code))
@@ -110,7 +114,11 @@ pub fn set_fixed(ward_name: Str, candidate: Text?) {
   code = @missing.code
   @store.change(it => {
     edit by_ward = it.choices_for(code).fixed
-    if candidate is some(chosen) { by_ward[ward_name] = chosen } else { _ = by_ward.swap_remove(ward_name) }
+    if candidate is some(chosen) {
+      by_ward[ward_name] = chosen
+    } else {
+      _ = by_ward.swap_remove(ward_name)
+    }
   })
 }
 

@@ -34,7 +34,10 @@ pub fn supply(plan: Plan) -> Text {
 }
 
 pub fn limit(hospital: Hospital, plan: Plan) -> Text {
-  if plan.is_split() { return plan.scarcest(hospital).map(item => ", limited by {item.name}") else "" }
+  if plan.is_split() {
+    return plan.scarcest(hospital).map(item => ", limited by {item.name}") else ""
+  }
+
   plan.bottleneck().map(item => ", limited by the {item.kind.noun}") else ""
 }
 

@@ -13,7 +13,9 @@ pub type Card = split | candidate(Text)
 
 pub view Ranking(open_card: Card, on.open: Card) {
   <div class="ranking">
-    if desk.can_split { <SplitCard is_open={open_card is :split} on.open={on.open(:split)}/> }
+    if desk.can_split {
+      <SplitCard is_open={open_card is :split} on.open={on.open(:split)}/>
+    }
     <div class="top">
       <h2>"Shortlist"</h2>
       <div class="segmented" role="group" aria-label="Rank by">
@@ -89,7 +91,11 @@ view Differences(item: Item) {
   differences = matching.differences(desk.missing, item, desk.properties)
 
   <p class="differences muted">
-    if differences.is_empty() { "Same on every property" } else { {wording.values(item, differences)} }
+    if differences.is_empty() {
+      "Same on every property"
+    } else {
+      {wording.values(item, differences)}
+    }
   </p>
 }
 

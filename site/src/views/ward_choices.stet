@@ -14,7 +14,11 @@ pub view WardChoices() {
       <p class="lapsed">
         <span>"{name} is off the shortlist, so {ward.name} isn't fixed."</span>" "
         // The ward already reads "Best for the split", so choosing that wouldn't drop the choice.
-        <button class="link" aria-label="Forget this choice for {ward.name}" on.click={desk.set_fixed(ward.name, none)}>
+        <button
+          class="link"
+          aria-label="Forget this choice for {ward.name}"
+          on.click={desk.set_fixed(ward.name, none)}
+        >
           "Forget this choice"
         </button>
       </p>
@@ -23,7 +27,11 @@ pub view WardChoices() {
 }
 
 view WardChoice(ward_name: Str) {
-  held: Text? = if desk.fixed.get(ward_name) is some(code) and is_shortlisted(code) { code } else { none }
+  held: Text? = if desk.fixed.get(ward_name) is some(code) and is_shortlisted(code) {
+    code
+  } else {
+    none
+  }
 
   <label>
     {ward_name}
