@@ -3,17 +3,61 @@ import ./clashes { clashes_left }
 import ./hospital { Hospital, Item, Ward }
 import ./matching { stand_ins }
 import ./plans { Plan, WardPlan, order_on, plan_ward }
-import ./shortlist { Request, rank }
+import ./sharing { has_two_stand_ins, is_a_split, may_get, serves, serves_each_ward, uses_just }
+import ./shortlist { Priority, Request, may_rank_above, rank }
 
 // Goes from a ward's name to the code of the stand-in that the buyer has chosen for it.
 pub type Fixed = Map<Text, Text>
 
 // Returns none if no split keeps the fixed wards.
 pub fn best_split(hospital: Hospital, request: Request, fixed: Fixed) -> Plan? {
-  splits = all_splits(hospital, request, fixed)
-  best =
-    try splits.min_by(plan => (rank(plan, request.priority), plan.cost(), places(hospital, plan)))
-  Plan { ..best, clashes: clashes_left(hospital, request.missing, best.wards) }
+  claim if result is some(plan) {
+    is_a_split(plan, hospital, request, fixed) and names_its_stand_ins(plan)
+  }
+
+  // No split that keeps the fixed wards ranks above this one, or is level with it and cheaper.
+  claim every rival: Plan {
+    if is_a_split(rival, hospital, request, fixed) {
+      result is some(plan) and is_as_good(plan, rival, request.priority)
+    }
+  }
+
+  // Of several that tie, `min_by` takes the first.
+  splits = all_splits(hospital, request, fixed).sorted_by(plan => places(hospital, plan))
+  best = try splits.min_by(plan => (rank(plan, request.priority), plan.cost()))
+  plan = Plan { ..best, clashes: clashes_left(hospital, request.missing, best.wards) }
+  prove every other in splits { is_as_good(best, other, request.priority) }
+  prove every rival: Plan {
+    if is_a_split(rival, hospital, request, fixed) { is_as_good(plan, rival, request.priority) }
+  } by {
+    if splits.first_where(it => identical(it.wards, rival.wards)) is some(twin) {
+      prove identical(twin.order, rival.order)
+      ranks_by_wards_and_order(best, plan, twin, rival, request.priority)
+    }
+  }
+
+  plan
+}
+
+proof fn ranks_by_wards_and_order(
+  a: Plan,
+  same_as_a: Plan,
+  b: Plan,
+  same_as_b: Plan,
+  priority: Priority,
+) {
+  require identical(a.wards, same_as_a.wards) and identical(a.order, same_as_a.order)
+  require identical(b.wards, same_as_b.wards) and identical(b.order, same_as_b.order)
+  claim is_as_good(a, b, priority) == is_as_good(same_as_a, same_as_b, priority)
+}
+
+spec fn is_as_good(plan: Plan, rival: Plan, priority: Priority) -> Bool {
+  may_rank_above(plan, rival, priority)
+    and (not may_rank_above(rival, plan, priority) or plan.cost() <= rival.cost())
+}
+
+spec fn names_its_stand_ins(plan: Plan) -> Bool {
+  plan.second_item is some(second) and uses_just(plan.wards, plan.item, second)
 }
 
 // Where each ward's stand-in comes in the catalog.
@@ -23,32 +67,132 @@ fn places(hospital: Hospital, plan: Plan) -> List<Int> {
 
 // These have no clashes yet, which are slow to find and don't count toward a rank.
 fn all_splits(hospital: Hospital, request: Request, fixed: Fixed) -> List<Plan> {
-  candidates = stand_ins(hospital, request.missing, request.required)
-  options = hospital.wards_using(request.missing).map(ward => {
-    allowed_on(ward, candidates, fixed).map(item => plan_ward(hospital, ward, item))
-  })
+  claim every plan in result {
+    is_a_split(plan, hospital, request, fixed) and names_its_stand_ins(plan)
+  }
 
-  var splits = List<Plan>()
-  for at, second_item in candidates {
-    for item in candidates[..at] {
-      for wards in ways_between(item, second_item, options) {
-        order = order_on(hospital, request.missing, wards, request.cover_days)
-        splits.push(Plan { item, second_item, wards, order, clashes: [] })
+  claim every wards: List<WardPlan> {
+    if serves_each_ward(wards, hospital, request, fixed) and has_two_stand_ins(wards) {
+      has_plan_for(result, wards)
+    }
+  }
+
+  options = options_by_ward(hospital, request, fixed)
+  pairs = pairs_of(stand_ins(hospital, request.missing, request.required))
+  splits =
+    pairs.flat_map(((first, second)) => splits_between(first, second, options, hospital, request))
+  prove every wards: List<WardPlan> {
+    if serves_each_ward(wards, hospital, request, fixed) and has_two_stand_ins(wards) {
+      has_plan_for(splits, wards)
+    }
+  } by {
+    prove every on_ward in wards {
+      any item in stand_ins(hospital, request.missing, request.required) {
+        item.code == on_ward.stand_in.code
       }
+    }
+
+    prove any pair in pairs { uses_just(wards, pair.0, pair.1) }
+    prove takes_one_of_each(wards, options)
+    if pairs.first_where(pair => uses_just(wards, pair.0, pair.1)) is some((first, second)) {
+      prove has_plan_for(splits_between(first, second, options, hospital, request), wards)
     }
   }
 
   splits
 }
 
+spec fn has_plan_for(plans: [Plan], wards: [WardPlan]) -> Bool {
+  any plan in plans { identical(plan.wards, wards) }
+}
+
+fn splits_between(
+  item: Item,
+  second_item: Item,
+  options: [List<WardPlan>],
+  hospital: Hospital,
+  request: Request,
+) -> List<Plan> {
+  claim every plan in result {
+    takes_one_of_each(plan.wards, options)
+      and has_two_stand_ins(plan.wards)
+      and names_its_stand_ins(plan)
+      and identical(plan.order, order_on(hospital, request.missing, plan.wards, request.cover_days))
+  }
+
+  claim every wards: List<WardPlan> {
+    if takes_one_of_each(wards, options) and uses_just(wards, item, second_item) {
+      has_plan_for(result, wards)
+    }
+  }
+
+  ways_between(item, second_item, options).map(wards => {
+    order = order_on(hospital, request.missing, wards, request.cover_days)
+    Plan { item, second_item, wards, order, clashes: [] }
+  })
+}
+
+// Each pair is in the same order as the items are.
+fn pairs_of(items: [Item]) -> List<(Item, Item)> {
+  claim every later, second in items {
+    every earlier in 0..later {
+      any pair in result {
+        pair.0.code == items[earlier].code and pair.1.code == second.code
+      }
+    }
+  }
+
+  var pairs = List<(Item, Item)>()
+  for at, second in items {
+    for first in items[..at] { pairs.push((first, second)) }
+  }
+
+  pairs
+}
+
+fn options_by_ward(hospital: Hospital, request: Request, fixed: Fixed) -> List<List<WardPlan>> {
+  claim every wards: List<WardPlan> {
+    takes_one_of_each(wards, result) == serves_each_ward(wards, hospital, request, fixed)
+  }
+
+  hospital.wards_using(request.missing).map(ward => options_on(ward, hospital, request, fixed))
+}
+
+fn options_on(ward: Ward, hospital: Hospital, request: Request, fixed: Fixed) -> List<WardPlan> {
+  claim every on_ward in result { serves(on_ward, ward, hospital, request, fixed) }
+  claim every on_ward: WardPlan {
+    if serves(on_ward, ward, hospital, request, fixed) { is_among(on_ward, result) }
+  }
+
+  allowed_on(ward, hospital, request, fixed).map(item => plan_ward(hospital, ward, item))
+}
+
 // A ward isn't fixed while the stand-in that was chosen for it is off the shortlist.
-fn allowed_on(ward: Ward, candidates: [Item], fixed: Fixed) -> List<Item> {
+fn allowed_on(ward: Ward, hospital: Hospital, request: Request, fixed: Fixed) -> List<Item> {
+  claim every item in result { may_get(ward, item, hospital, request, fixed) }
+  claim every item in hospital.items {
+    if may_get(ward, item, hospital, request, fixed) {
+      any found in result { identical(found, item) }
+    }
+  }
+
+  candidates = stand_ins(hospital, request.missing, request.required)
   chosen = candidates.filter(item => fixed.get(ward.name) == item.code)
-  if chosen.is_empty() { candidates.list() } else { chosen }
+  if chosen.is_empty() { candidates } else { chosen }
 }
 
 // The ways to take one of each ward's options that use both of these stand-ins, and no other.
 fn ways_between(first: Item, second: Item, options: [List<WardPlan>]) -> List<List<WardPlan>> {
+  claim every wards in result {
+    takes_one_of_each(wards, options) and uses_just(wards, first, second)
+  }
+
+  claim every wards: List<WardPlan> {
+    if takes_one_of_each(wards, options) and uses_just(wards, first, second) {
+      any found in result { identical(found, wards) }
+    }
+  }
+
   narrowed = options.map(own => own.filter(on_ward => on_ward.gets(first) or on_ward.gets(second)))
   one_of_each(narrowed).filter(wards => {
     wards.any(on_ward => on_ward.gets(first)) and not wards.all(on_ward => on_ward.gets(first))
@@ -56,6 +200,35 @@ fn ways_between(first: Item, second: Item, options: [List<WardPlan>]) -> List<Li
 }
 
 fn one_of_each(options: [List<WardPlan>]) -> List<List<WardPlan>> {
+  claim every wards in result { takes_one_of_each(wards, options) }
+  claim every wards: List<WardPlan> {
+    if takes_one_of_each(wards, options) {
+      any found in result { identical(found, wards) }
+    }
+  }
+
   last = options.last() else return [[]]
-  one_of_each(options[..options.size - 1]).flat_map(wards => last.map(on_ward => wards + [on_ward]))
+  earlier = one_of_each(options[..options.size - 1])
+  ways = earlier.flat_map(wards => last.map(on_ward => wards + [on_ward]))
+  prove every wards: List<WardPlan> {
+    if takes_one_of_each(wards, options) {
+      any found in ways { identical(found, wards) }
+    }
+  } by {
+    spec start = wards[..wards.size - 1].list()
+    prove takes_one_of_each(start, options[..options.size - 1])
+    prove any found in earlier { identical(found, start) }
+    prove is_among(wards[wards.size - 1], last)
+    prove identical(wards, start + [wards[wards.size - 1]])
+  }
+
+  ways
+}
+
+spec fn takes_one_of_each(wards: [WardPlan], options: [List<WardPlan>]) -> Bool {
+  wards.size == options.size and every at, on_ward in wards { is_among(on_ward, options[at]) }
+}
+
+spec fn is_among(on_ward: WardPlan, options: [WardPlan]) -> Bool {
+  any option in options { identical(option, on_ward) }
 }

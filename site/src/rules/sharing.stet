@@ -1,0 +1,71 @@
+// What counts as a split. This file has no code. It's the check on the search in splits.stet, so it
+// must never call the functions there.
+import ./hospital { Hospital, Item, Ward }
+import ./matching { is_in_catalog, may_stand_in }
+import ./plans { Plan, WardPlan, order_on, plan_ward }
+import ./shortlist { Request }
+import ./splits { Fixed }
+
+// Each ward that uses the missing item comes up once, there are exactly two stand-ins between them,
+// and they have one order.
+pub spec fn is_a_split(plan: Plan, hospital: Hospital, request: Request, fixed: Fixed) -> Bool {
+  serves_each_ward(plan.wards, hospital, request, fixed)
+    and has_two_stand_ins(plan.wards)
+    and identical(plan.order, order_on(hospital, request.missing, plan.wards, request.cover_days))
+}
+
+pub spec fn serves_each_ward(
+  wards: [WardPlan],
+  hospital: Hospital,
+  request: Request,
+  fixed: Fixed,
+) -> Bool {
+  users = hospital.wards.filter(ward => ward.uses.has(request.missing.code))
+  wards.size == users.size
+    and every at, on_ward in wards { serves(on_ward, users[at], hospital, request, fixed) }
+}
+
+// The ward has a stand-in that it may get, and the chain that it would have under that one alone.
+pub spec fn serves(
+  on_ward: WardPlan,
+  ward: Ward,
+  hospital: Hospital,
+  request: Request,
+  fixed: Fixed,
+) -> Bool {
+  may_get(ward, on_ward.stand_in, hospital, request, fixed)
+    and identical(on_ward, plan_ward(hospital, ward, on_ward.stand_in))
+}
+
+// The item is on the shortlist, and is the one that was chosen for the ward, if that's on it too.
+pub spec fn may_get(
+  ward: Ward,
+  item: Item,
+  hospital: Hospital,
+  request: Request,
+  fixed: Fixed,
+) -> Bool {
+  is_in_catalog(hospital, item)
+    and may_stand_in(item, request.missing, request.required)
+    and every chosen in hospital.items {
+      if fixed.get(ward.name) == chosen.code
+          and may_stand_in(chosen, request.missing, request.required) {
+        item.code == chosen.code
+      }
+    }
+}
+
+pub spec fn has_two_stand_ins(wards: [WardPlan]) -> Bool {
+  any one in wards {
+    any other in wards { uses_just(wards, one.stand_in, other.stand_in) }
+  }
+}
+
+pub spec fn uses_just(wards: [WardPlan], first: Item, second: Item) -> Bool {
+  first.code != second.code
+    and (any on_ward in wards { on_ward.stand_in.code == first.code })
+    and (any on_ward in wards { on_ward.stand_in.code == second.code })
+    and every on_ward in wards {
+      on_ward.stand_in.code == first.code or on_ward.stand_in.code == second.code
+    }
+}
