@@ -1,19 +1,19 @@
 // What a plan's order has to hold, worked out from its wards alone. This file has no code. It's the
 // check on the moves and the order lines, so it must never call the functions that make those.
 import ./hospital { Hospital, Item, Ward }
-import ./orders { CoverDays, has_line_for, lists_each_item_once }
-import ./plans { Plan, WardPlan }
+import ./orders { CoverDays, OrderLine, has_line_for, lists_each_item_once }
+import ./plans { WardPlan }
 
 // The order has one line for each item that the plan brings to a ward, and no other line.
-pub spec fn orders_the_right_items(plan: Plan) -> Bool {
-  has_them_all = every on_ward in plan.wards {
-    has_line_for(plan.order, on_ward.stand_in) and every joint in on_ward.joints {
-      if joint.outcome is :changes_to(item) { has_line_for(plan.order, item) }
+pub spec fn orders_the_right_items(order: [OrderLine], wards: [WardPlan]) -> Bool {
+  has_them_all = every on_ward in wards {
+    has_line_for(order, on_ward.stand_in) and every joint in on_ward.joints {
+      if joint.outcome is :changes_to(item) { has_line_for(order, item) }
     }
   }
 
-  has_them_all and lists_each_item_once(plan.order) and every line in plan.order {
-    any on_ward in plan.wards { brings_in(on_ward, line.item) }
+  has_them_all and lists_each_item_once(order) and every line in order {
+    any on_ward in wards { brings_in(on_ward, line.item) }
   }
 }
 
@@ -26,15 +26,16 @@ pub spec fn brings_in(on_ward: WardPlan, item: Item) -> Bool {
 // A reusable item is needed once for each one that it replaces. Any other is needed for the days
 // asked for, at the rate at which the whole hospital will use it after the switch.
 pub spec fn orders_the_right_amounts(
-  plan: Plan,
+  order: [OrderLine],
+  wards: [WardPlan],
   hospital: Hospital,
   missing: Item,
   cover_days: CoverDays,
 ) -> Bool {
-  every line in plan.order {
+  every line in order {
     today = hospital.wards.sum(ward => use_on(ward, line.item))
-    gained = plan.wards.sum(on_ward => taken_up(on_ward, missing, line.item))
-    lost = plan.wards.sum(on_ward => given_up(on_ward, missing, line.item))
+    gained = wards.sum(on_ward => taken_up(on_ward, missing, line.item))
+    lost = wards.sum(on_ward => given_up(on_ward, missing, line.item))
     if line.item.kind.is_reusable {
       line.demand == gained and line.pieces_needed == gained
     } else {

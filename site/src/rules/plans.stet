@@ -33,14 +33,14 @@ pub data Plan {
 pub fn Plan.is_split(self) -> Bool { @second_item is not none }
 
 pub fn plan_switch(hospital: Hospital, missing: Item, item: Item, cover_days: CoverDays) -> Plan {
-  claim identical(result.item, item)
+  claim identical(result.item, item) and result.second_item is none
   claim every on_ward in result.wards { identical(on_ward.stand_in, item) }
   claim is_thorough(result, hospital, missing)
   claim has_nothing_extra(result, hospital, missing)
   claim settles_every_ward(result, hospital)
   claim has_the_right_clashes(result, hospital, missing)
-  claim orders_the_right_items(result)
-  claim orders_the_right_amounts(result, hospital, missing, cover_days)
+  claim orders_the_right_items(result.order, result.wards)
+  claim orders_the_right_amounts(result.order, result.wards, hospital, missing, cover_days)
 
   wards = hospital.wards_using(missing).map(ward => plan_ward(hospital, ward, item))
   order = order_on(hospital, missing, wards, cover_days)
@@ -59,6 +59,9 @@ pub fn order_on(
   wards: [WardPlan],
   cover_days: CoverDays,
 ) -> List<OrderLine> {
+  claim orders_the_right_items(result, wards)
+  claim orders_the_right_amounts(result, wards, hospital, missing, cover_days)
+
   moves = moves_on(wards, missing).sorted_by(move => move.from.code != missing.code)
   orders.order_for(hospital, moves, cover_days)
 }
@@ -350,10 +353,28 @@ pub fn Plan.bottleneck(self) -> Item? {
 
 // The item that runs out first, or of several, the first in the catalog.
 pub fn Plan.scarcest(self, hospital: Hospital) -> Item? {
+  claim (result is none) == every item in hospital.items { not @runs_out_of(item) }
+  claim if result is some(named) {
+    any at, item in hospital.items {
+      identical(item, named)
+        and @runs_out_of(item)
+        and every earlier in hospital.items[..at] { not @runs_out_of(earlier) }
+    }
+  }
+
   days = try @days_of_supply()
   hospital.items.first_where(item => {
     @order.any(line => line.item.code == item.code and line.days_of_supply() == days)
   })
+}
+
+// The item does run out, and nothing else in the order runs out sooner.
+spec fn Plan.runs_out_of(self, item: Item) -> Bool {
+  any line in @order {
+    line.item.code == item.code and line.days_of_supply() is some(days) and every other in @order {
+      if other.days_of_supply() is some(other_days) { days <= other_days }
+    }
+  }
 }
 
 pub fn Plan.cost(self) -> Usd { @order.sum(line => line.cost()) }

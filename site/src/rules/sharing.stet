@@ -1,9 +1,11 @@
 // What counts as a split. This file has no code. It's the check on the search in splits.stet, so it
 // must never call the functions there.
+import ./aftermath { settles_every_ward }
+import ./demand { orders_the_right_amounts, orders_the_right_items }
 import ./hospital { Hospital, Item, Ward }
 import ./matching { is_in_catalog, may_stand_in }
-import ./plans { Plan, WardPlan, order_on, plan_ward }
-import ./shortlist { Request }
+import ./plans { Plan, WardPlan, has_nothing_extra, is_thorough, order_on, plan_ward }
+import ./shortlist { Request, keeps_every_mark }
 import ./splits { Fixed }
 
 // Each ward that uses the missing item comes up once, there are exactly two stand-ins between them,
@@ -11,6 +13,11 @@ import ./splits { Fixed }
 pub spec fn is_a_split(plan: Plan, hospital: Hospital, request: Request, fixed: Fixed) -> Bool {
   serves_each_ward(plan.wards, hospital, request, fixed)
     and has_two_stand_ins(plan.wards)
+    and has_one_order(plan, hospital, request)
+}
+
+pub spec fn has_one_order(plan: Plan, hospital: Hospital, request: Request) -> Bool {
+  order_on(hospital, request.missing, plan.wards, request.cover_days) returns _
     and identical(plan.order, order_on(hospital, request.missing, plan.wards, request.cover_days))
 }
 
@@ -34,6 +41,7 @@ pub spec fn serves(
   fixed: Fixed,
 ) -> Bool {
   may_get(ward, on_ward.stand_in, hospital, request, fixed)
+    and plan_ward(hospital, ward, on_ward.stand_in) returns _
     and identical(on_ward, plan_ward(hospital, ward, on_ward.stand_in))
 }
 
@@ -68,4 +76,33 @@ pub spec fn uses_just(wards: [WardPlan], first: Item, second: Item) -> Bool {
     and every on_ward in wards {
       on_ward.stand_in.code == first.code or on_ward.stand_in.code == second.code
     }
+}
+
+pub proof fn a_split_has_sound_chains(
+  plan: Plan,
+  hospital: Hospital,
+  request: Request,
+  fixed: Fixed,
+) {
+  require serves_each_ward(plan.wards, hospital, request, fixed)
+  claim is_thorough(plan, hospital, request.missing)
+  claim has_nothing_extra(plan, hospital, request.missing)
+  claim settles_every_ward(plan, hospital)
+  claim keeps_every_mark(plan, hospital)
+
+  spec users = hospital.wards.filter(ward => ward.uses.has(request.missing.code))
+  prove every at, on_ward in plan.wards { identical(on_ward.ward, users[at]) }
+  prove identical(plan.wards.map(on_ward => on_ward.ward), users)
+  prove every at, ward in users { identical(plan.wards[at].ward, ward) }
+  prove every ward in users {
+    any on_ward in plan.wards { identical(on_ward.ward, ward) }
+  }
+}
+
+pub proof fn a_split_has_the_right_order(plan: Plan, hospital: Hospital, request: Request) {
+  require has_one_order(plan, hospital, request)
+  claim orders_the_right_items(plan.order, plan.wards)
+  claim orders_the_right_amounts(
+    plan.order, plan.wards, hospital, request.missing, request.cover_days,
+  )
 }

@@ -39,15 +39,16 @@ pub fn shortlist(hospital: Hospital, request: Request) -> List<Plan> {
   }
 
   claim every plan in result {
-    every on_ward in plan.wards { identical(on_ward.stand_in, plan.item) }
+    plan.second_item is none
+      and every on_ward in plan.wards { identical(on_ward.stand_in, plan.item) }
   }
 
   claim every plan in result { is_thorough(plan, hospital, request.missing) }
   claim every plan in result { has_nothing_extra(plan, hospital, request.missing) }
   claim every plan in result { has_the_right_clashes(plan, hospital, request.missing) }
-  claim every plan in result { orders_the_right_items(plan) }
+  claim every plan in result { orders_the_right_items(plan.order, plan.wards) }
   claim every plan in result {
-    orders_the_right_amounts(plan, hospital, request.missing, request.cover_days)
+    orders_the_right_amounts(plan.order, plan.wards, hospital, request.missing, request.cover_days)
   }
 
   claim every later, plan in result {
@@ -104,6 +105,8 @@ spec fn lasts_as_long(a: Plan, b: Plan) -> Bool {
 }
 
 pub fn is_ahead(plan: Plan, other: Plan, priority: Priority) -> Bool {
+  claim result == not may_rank_above(other, plan, priority)
+
   rank(plan, priority) < rank(other, priority)
 }
 

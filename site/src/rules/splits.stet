@@ -1,10 +1,16 @@
 // Finds the best way to split the wards between two stand-ins, by trying every one.
+import ./aftermath { settles_every_ward }
 import ./clashes { clashes_left }
+import ./demand { orders_the_right_amounts, orders_the_right_items }
 import ./hospital { Hospital, Item, Ward }
 import ./matching { stand_ins }
-import ./plans { Plan, WardPlan, order_on, plan_ward }
-import ./sharing { has_two_stand_ins, is_a_split, may_get, serves, serves_each_ward, uses_just }
-import ./shortlist { Priority, Request, may_rank_above, rank }
+import ./plans {
+  Plan, WardPlan, has_nothing_extra, has_the_right_clashes, is_thorough, order_on, plan_ward,
+}
+import ./sharing {
+  has_one_order, has_two_stand_ins, is_a_split, may_get, serves, serves_each_ward, uses_just,
+}
+import ./shortlist { Priority, Request, keeps_every_mark, may_rank_above, rank }
 
 // Goes from a ward's name to the code of the stand-in that the buyer has chosen for it.
 pub type Fixed = Map<Text, Text>
@@ -22,33 +28,58 @@ pub fn best_split(hospital: Hospital, request: Request, fixed: Fixed) -> Plan? {
     }
   }
 
+  // All that holds of a single stand-in's chains, misfits and order holds across the split's wards.
+  claim if result is some(plan) {
+    is_thorough(plan, hospital, request.missing)
+      and has_nothing_extra(plan, hospital, request.missing)
+      and settles_every_ward(plan, hospital)
+      and keeps_every_mark(plan, hospital)
+  }
+
+  claim if result is some(plan) { has_the_right_clashes(plan, hospital, request.missing) }
+  claim if result is some(plan) {
+    orders_the_right_items(plan.order, plan.wards)
+      and orders_the_right_amounts(
+        plan.order, plan.wards, hospital, request.missing, request.cover_days,
+      )
+  }
+
   // Of several that tie, `min_by` takes the first.
   splits = all_splits(hospital, request, fixed).sorted_by(plan => places(hospital, plan))
   best = try splits.min_by(plan => (rank(plan, request.priority), plan.cost()))
   plan = Plan { ..best, clashes: clashes_left(hospital, request.missing, best.wards) }
+  proof sharing.a_split_has_sound_chains(plan, hospital, request, fixed)
+  proof sharing.a_split_has_the_right_order(plan, hospital, request)
+  prove every other in splits { has_one_order(other, hospital, request) }
   prove every other in splits { is_as_good(best, other, request.priority) }
   prove every rival: Plan {
     if is_a_split(rival, hospital, request, fixed) { is_as_good(plan, rival, request.priority) }
   } by {
-    if splits.first_where(it => identical(it.wards, rival.wards)) is some(twin) {
-      prove identical(twin.order, rival.order)
-      ranks_by_wards_and_order(best, plan, twin, rival, request.priority)
+    prove has_plan_for(splits, rival.wards)
+    if splits.first_where(it => identical(it.wards, rival.wards)) is some(tried) {
+      the_wards_decide(best, plan, tried, rival, hospital, request)
     }
   }
 
   plan
 }
 
-proof fn ranks_by_wards_and_order(
-  a: Plan,
-  same_as_a: Plan,
-  b: Plan,
-  same_as_b: Plan,
-  priority: Priority,
+// A split's wards decide its rank and its cost, so one that was tried stands for any like it.
+proof fn the_wards_decide(
+  best: Plan,
+  plan: Plan,
+  tried: Plan,
+  rival: Plan,
+  hospital: Hospital,
+  request: Request,
 ) {
-  require identical(a.wards, same_as_a.wards) and identical(a.order, same_as_a.order)
-  require identical(b.wards, same_as_b.wards) and identical(b.order, same_as_b.order)
-  claim is_as_good(a, b, priority) == is_as_good(same_as_a, same_as_b, priority)
+  require identical(best.wards, plan.wards) and identical(best.order, plan.order)
+  require identical(tried.wards, rival.wards)
+  require has_one_order(tried, hospital, request) and has_one_order(rival, hospital, request)
+  require is_as_good(best, tried, request.priority)
+  claim is_as_good(plan, rival, request.priority)
+
+  prove identical(tried.order, rival.order)
 }
 
 spec fn is_as_good(plan: Plan, rival: Plan, priority: Priority) -> Bool {
@@ -117,7 +148,7 @@ fn splits_between(
     takes_one_of_each(plan.wards, options)
       and has_two_stand_ins(plan.wards)
       and names_its_stand_ins(plan)
-      and identical(plan.order, order_on(hospital, request.missing, plan.wards, request.cover_days))
+      and has_one_order(plan, hospital, request)
   }
 
   claim every wards: List<WardPlan> {
