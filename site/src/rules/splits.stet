@@ -78,8 +78,6 @@ proof fn the_wards_decide(
   require has_one_order(tried, hospital, request) and has_one_order(rival, hospital, request)
   require is_as_good(best, tried, request.priority)
   claim is_as_good(plan, rival, request.priority)
-
-  prove identical(tried.order, rival.order)
 }
 
 spec fn is_as_good(plan: Plan, rival: Plan, priority: Priority) -> Bool {
@@ -117,13 +115,7 @@ fn all_splits(hospital: Hospital, request: Request, fixed: Fixed) -> List<Plan> 
       has_plan_for(splits, wards)
     }
   } by {
-    prove every on_ward in wards {
-      any item in stand_ins(hospital, request.missing, request.required) {
-        item.code == on_ward.stand_in.code
-      }
-    }
-
-    prove any pair in pairs { uses_just(wards, pair.0, pair.1) }
+    a_pair_has_both_stand_ins(wards, pairs, hospital, request, fixed)
     prove takes_one_of_each(wards, options)
     if pairs.first_where(pair => uses_just(wards, pair.0, pair.1)) is some((first, second)) {
       prove has_plan_for(splits_between(first, second, options, hospital, request), wards)
@@ -165,13 +157,7 @@ fn splits_between(
 
 // Each pair is in the same order as the items are.
 fn pairs_of(items: [Item]) -> List<(Item, Item)> {
-  claim every later, second in items {
-    every earlier in 0..later {
-      any pair in result {
-        pair.0.code == items[earlier].code and pair.1.code == second.code
-      }
-    }
-  }
+  claim has_every_pair(result, items)
 
   var pairs = List<(Item, Item)>()
   for at, second in items {
@@ -179,6 +165,41 @@ fn pairs_of(items: [Item]) -> List<(Item, Item)> {
   }
 
   pairs
+}
+
+spec fn has_every_pair(pairs: [(Item, Item)], items: [Item]) -> Bool {
+  every later, second in items {
+    every earlier in 0..later {
+      any pair in pairs {
+        pair.0.code == items[earlier].code and pair.1.code == second.code
+      }
+    }
+  }
+}
+
+proof fn a_pair_has_both_stand_ins(
+  wards: [WardPlan],
+  pairs: [(Item, Item)],
+  hospital: Hospital,
+  request: Request,
+  fixed: Fixed,
+) {
+  spec candidates = stand_ins(hospital, request.missing, request.required)
+
+  require serves_each_ward(wards, hospital, request, fixed) and has_two_stand_ins(wards)
+  require has_every_pair(pairs, candidates)
+
+  claim any pair in pairs { uses_just(wards, pair.0, pair.1) }
+
+  prove every on_ward in wards {
+    any item in candidates { item.code == on_ward.stand_in.code }
+  }
+
+  prove every a in candidates {
+    every b in candidates {
+      not uses_just(wards, a, b) or any pair in pairs { uses_just(wards, pair.0, pair.1) }
+    }
+  }
 }
 
 fn options_by_ward(hospital: Hospital, request: Request, fixed: Fixed) -> List<List<WardPlan>> {
@@ -246,11 +267,9 @@ fn one_of_each(options: [List<WardPlan>]) -> List<List<WardPlan>> {
       any found in ways { identical(found, wards) }
     }
   } by {
+    // Without its last ward, it's one of the earlier ways.
     spec start = wards[..wards.size - 1].list()
     prove takes_one_of_each(start, options[..options.size - 1])
-    prove any found in earlier { identical(found, start) }
-    prove is_among(wards[wards.size - 1], last)
-    prove identical(wards, start + [wards[wards.size - 1]])
   }
 
   ways
