@@ -11,7 +11,11 @@ test "the finder and the draft can be drawn for every item in use" {
     expect tab.texts(css("h1")) == [item.name]
     shortlisted = tab.count(css(".candidate .supply"))
     expect shortlisted + tab.count(css(".ruled-out li")) == larkfield.items_of(item.kind).size - 1
+    can_split = shortlisted >= 2 and larkfield.wards_using(item).size >= 2
+    expect tab.count(css(".split-card")) == tab.count(css(".split-card .supply"))
+    expect tab.is_visible("Split by ward") == can_split
     tab.click("Comparison")
+    expect tab.is_visible("Split by ward") == can_split
     expect tab.count(css("th:not(:first-child)")) == min(shortlisted, 3)
   }
 }

@@ -9,12 +9,13 @@ import ../rules/fits { Record }
 import ../rules/knock_on { Joint }
 import ../rules/plans { Plan }
 import ../rules/shortlist { Request }
+import ../rules/splits { best_split }
 import ../saved { Choices, Saved }
 import ./steps { cell }
 
 with test_tabs
 
-// Opens the page with checks on a third of the infusion pairs, and every candidate in the draft.
+// Opens the page with checks on a third of the infusion pairs, and every option in the draft.
 fn open_with_checks(code: Str, seed: u64) -> (BrowserTab, List<Plan>) {
   var rng = random.new(seed), saved = Saved {}
   items = larkfield.items.filter(item => item.kind.family == :infusion)
@@ -27,11 +28,14 @@ fn open_with_checks(code: Str, seed: u64) -> (BrowserTab, List<Plan>) {
 
   missing = larkfield.item(code) else panic("it's in the catalog")
   request = Request { missing, required: [], cover_days: 30, priority: :fewest_changes }
-  plans = shortlist.shortlist(saved.applied_to(larkfield), request)
-  saved.choices[code] = Choices { required: [], compared: plans.map(plan => plan.item.code) }
+  hospital = saved.applied_to(larkfield)
+  plans = shortlist.shortlist(hospital, request)
+  split = best_split(hospital, request, Map()) else panic("each of these items can be split")
+  compared = plans.map(plan => plan.item.code)
+  saved.choices[code] = Choices { required: [], compared, is_split_compared: true }
   tab = open_tab("/?item={code}")
   tab.store(:unsent, "storeroom", json.encode(saved))
-  (tab, plans)
+  (tab, [split] + plans)
 }
 
 // Goes from the words for each joint that has some to the wards that it's on.
@@ -102,6 +106,10 @@ fn check_drawing(tab: BrowserTab, plan: Plan) {
   for on_ward in plan.wards {
     at = headings.find_where(it => it.contains(on_ward.ward.name)) else panic("a ward isn't drawn")
     chain = ".chain:nth-child({at + 1})"
+    if plan.is_split() {
+      expect tab.texts(css("{chain} .stand-in")) == [on_ward.stand_in.name]
+    }
+
     expect tab.texts(css("{chain} .words p")) == on_ward.joints.map(joint => match joint.outcome {
       :stays => "{joint.companion.name} fits"
       :unknown => "{joint.companion.name} fit unknown"
@@ -153,7 +161,7 @@ test "the card, the drawing and the draft show every joint that matters, on ever
     (tab, plans) = open_with_checks(code, u64(seed))
     var offers = List<List<Text>>()
     for plan in plans {
-      tab.click(plan.item.name)
+      tab.click(if plan.is_split() { "Split by ward" } else { plan.item.name })
       check_card(tab, plan)
       check_drawing(tab, plan)
       offers.push(offered_pairs(tab, plan))
