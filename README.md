@@ -19,7 +19,9 @@ server. What you enter stays in your browser.
 2. Open a candidate to see the chain of changes on each ward, and what to order.
 3. Where a fit is unknown, try the two items together and **Record** the bench check. The ranking
    follows at once. To see it, record that Norwick Infusa's two unknown pairs fit.
-4. In **Comparison**, choose the options and add a note. Print the draft or copy it for clinical
+4. Open **Split by ward** to see the best way to share the wards between two stand-ins. You can fix
+   any ward's stand-in there.
+5. In **Comparison**, choose the options and add a note. Print the draft or copy it for clinical
    staff, who sign it off outside the page.
 
 **Fit records** shows every pair and its source. **Catalog** lists every item, and has Start over.
@@ -27,7 +29,7 @@ server. What you enter stays in your browser.
 ## The rules, and what's proved
 
 These are proved for any catalog, wards and records, of the functions in site/src/rules, saved.stet
-and draft.stet. The proofs cover calls that return.
+and draft.stet. The proofs cover calls that return. A plan is a single stand-in's or a split's.
 
 - **An unrecorded fit is unknown, and never assumed.** A pair is unknown exactly when it has no
   record. A plan says that a companion fits, or has to change, only if a record says so, and it
@@ -56,7 +58,7 @@ and draft.stet. The proofs cover calls that return.
   and has no suitable replacement that's known to.
 - **A plan's summaries hide nothing.** Its findings list each change, unknown fit and dead end once,
   with just the wards that have it. The counts for its card are counts of those findings. Each ward
-  is in one group to be drawn, which has that ward's own chain.
+  is in one group to be drawn, which has that ward's own stand-in and chain.
 - **The draft has a line for each finding,** in that option's column and under the right heading,
   which names both items and all the wards. The "Must match" that may end it is only tested.
 - **Pieces, boxes and cases convert exactly,** in both directions. A recount sets that item's shelf
@@ -66,6 +68,16 @@ and draft.stet. The proofs cover calls that return.
   today's use, plus what wards take up, less what they give up.
 - **Each line of an order is the fewest whole packs** that meet its need, with what's on the shelf.
   Days of supply are rounded down, and are those of the order's scarcest item.
+- **In a split, every ward that uses the missing item gets exactly one stand-in, and it's on the
+  shortlist.** There are just two different ones. Each ward has the chain that it would have under
+  its stand-in alone, and a fixed ward has its own choice whenever that's on the shortlist.
+- **No split that keeps your fixed wards ranks above the one that's found,** or is level with it and
+  cheaper. None is found only if there's none. The last tie-break, by the catalog, is only tested.
+- **A split's order counts no stock twice.** The two rules on orders above hold for all its wards
+  together, so an item that both halves need has one line, rounded up once.
+- **A split is ahead of a candidate just when it's strictly so in the shortlist's order.** Its
+  scarcest item is the first in the catalog of those that run out soonest, and its heading in the
+  draft names each stand-in with just the wards that get it.
 
 ### Where the proofs stop
 
@@ -82,8 +94,10 @@ and draft.stet. The proofs cover calls that return.
 - The choice among several replacements, the pieces ordered, costs, and whether the supplier has
   enough. rules/model.tests compares those, and whole orders, with a plain model under random stock,
   wards and records.
-- That a plan is confirmed just when everything new on the wards fits once it's carried out, under
-  random records.
+- That a full tie between splits goes by the catalog. rules/model.tests compares the split with a
+  plain search of every way to give the wards stand-ins, under random choices of fixed wards too.
+- That a single stand-in is confirmed just when everything new on the wards fits once it's carried
+  out, under random records.
 - That the card, the drawing, the sheet and the copied text show a plan's changes, unknown fits and
   dead ends, and no others. views/findings.tests reads them back under six sets of bench checks.
 - That the draft has one caution for each misfit that stays, with its items in the catalog's order,
@@ -93,8 +107,9 @@ and draft.stet. The proofs cover calls that return.
   under random checks.
 - Saving. saving.tests tries each kind of entry with a tab that's out of date, full storage and
   damaged data, and checks that it's put where a crash can't lose it.
-- By examples: lost slots and the other cautions, the draft's other rows, and the rest of what the
-  page draws.
+- By examples: lost slots and the other cautions, the draft's other rows, when the split has a card
+  or is called better, that its two stand-ins are in the catalog's order, the notice of a choice
+  that's off the shortlist, and the rest of what the page draws.
 
 ## Where the brief was silent
 
@@ -140,27 +155,29 @@ and draft.stet. The proofs cover calls that return.
   different ones. A ward's chain is just what it would be under its stand-in alone. The rules above
   apply across the split's wards, and a change that both stand-ins cause counts once.
 - It has one order. For an item that both halves need, the need is added up, the shelf is counted
-  once, and only then is it rounded up to packs.
+  once, and only then is it rounded up to packs. The stand-ins are listed before the companions.
 - Its days of supply always name the scarcest item, or of equally scarce ones, the first in the
   catalog. "Lasting" names none.
 - The split that's shown is the best by the shortlist's own order, and then the cheapest. After that,
   at the first ward where two splits differ, the stand-in that's earlier in the catalog wins.
 - Its card is "Better than any single stand-in" only if it's strictly ahead of the shortlist's first
   on group, changes and days, in the chosen order. With fewer than two wards or two candidates,
-  there's no card.
+  there's no card. Its bar is on the same scale as the shortlist's.
 - You can fix a ward's stand-in, for each missing item. The split is then the best that keeps every
   fixed ward, however poor, and if none does, there's no split to compare. While a fixed stand-in is
   off the shortlist, its ward isn't fixed, and the opened split says so. The choice holds again when
-  the item is back.
+  the item is back, unless you press "Forget this choice".
 - In the draft, the split starts unticked, is the first column, and is always the current one. Its
   heading and approval line say who gets what, in the catalog's order. A property on which its
   stand-ins differ from each other has a line for each. "Bench checks used" covers its own chains
-  and misfits.
+  and misfits. While there's no split, its tick is out of sight, and is kept.
 
 ## The code
 
-- site/src/rules has the rules, with no vars or views. There, aftermath.stet, demand.stet and
-  paths.stet are only for the proofs.
+- site/src/rules has the rules, with no vars or views. There, aftermath.stet, demand.stet,
+  paths.stet and sharing.stet are only for the proofs.
+- rules/splits.stet tries every split. Here that's at most 840, which takes under a tenth of a
+  second, but each further ward would double it.
 - site/src/data has the catalog, the wards' use and the fit records, as CSV files that are read at
   build time. A ward may use only one item of each kind, which a test checks.
 - site/src/desk.stet has the state, draft.stet writes the comparison, and views/ draws the page.
@@ -170,6 +187,7 @@ these parts:
 
 - tree_view, since a chain of changes is a drawing to take in at once, with nothing to fold or select.
 - MultiSelect, since the few properties and their values should all stay in sight.
+- The menus' select, since a ward's choices are plain names, which the browser's own select shows.
 - diff_view, which compares two texts, where the draft compares several items.
 - panes, since the two columns scroll with the page and stack on a phone.
 
