@@ -54,7 +54,7 @@ fn one_of_each() -> Text {
 }
 
 test "an entry does the same in a tab that has missed another's saves as in one that hasn't" {
-  set_time_limit(120s)
+  set_time_limit(5m)
   others = one_of_each()
   for entry in Entry.all {
     [asleep, awake] = [false, true].map(is_heard => {

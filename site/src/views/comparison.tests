@@ -87,6 +87,7 @@ test "a draft that's left open overnight has the new day's date" {
 }
 
 test "however long a draft has been open, it reads as one that's just been opened" {
+  set_time_limit(120s)
   tab = open_tab("/?view=comparison")
   for time in [5h, 11h, 11h, 72h] {
     wait(time)
