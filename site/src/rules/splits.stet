@@ -108,8 +108,19 @@ fn all_splits(hospital: Hospital, request: Request, fixed: Fixed) -> List<Plan> 
 
   options = options_by_ward(hospital, request, fixed)
   pairs = pairs_of(stand_ins(hospital, request.missing, request.required))
-  splits =
-    pairs.flat_map(((first, second)) => splits_between(first, second, options, hospital, request))
+  var splits = List<Plan>()
+  for done, (first, second) in pairs {
+    invariant every wards: List<WardPlan> {
+      every pair in pairs[..done] {
+        if takes_one_of_each(wards, options) and uses_just(wards, pair.0, pair.1) {
+          has_plan_for(splits, wards)
+        }
+      }
+    }
+
+    splits += splits_between(first, second, options, hospital, request)
+  }
+
   prove every wards: List<WardPlan> {
     if serves_each_ward(wards, hospital, request, fixed) and has_two_stand_ins(wards) {
       has_plan_for(splits, wards)
@@ -117,9 +128,6 @@ fn all_splits(hospital: Hospital, request: Request, fixed: Fixed) -> List<Plan> 
   } by {
     a_pair_has_both_stand_ins(wards, pairs, hospital, request, fixed)
     prove takes_one_of_each(wards, options)
-    if pairs.first_where(pair => uses_just(wards, pair.0, pair.1)) is some((first, second)) {
-      prove has_plan_for(splits_between(first, second, options, hospital, request), wards)
-    }
   }
 
   splits
