@@ -12,10 +12,17 @@ server. What you enter stays in your browser.
     stet test --thorough --scripts   # some tests need Chromium
     stet release                     # writes the site to site/dist
 
+## Open question
+
+Should what's left come off the need of wards that already use the stand-in? Today it does, since it
+comes off the stand-in's whole need, down to 0. That matters only when the shelf outlasts the days
+ordered for. With Brack Softliner 1000 missing and 5 days, no Corvane Vacpouch 1000 is ordered,
+though Maternity and Pediatrics use 35 in that time, and the Softliner doesn't fit their canisters.
+
 ## Using it
 
 1. In **Finder**, pick the missing item and tick the properties that must match. You can recount
-   its shelf, and say how many days to order for.
+   its shelf, have what's left used up first, and say how many days to order for.
 2. Open a candidate to see the chain of changes on each ward, and what to order.
 3. Where a fit is unknown, try the two items together and **Record** the bench check. The ranking
    follows at once. To see it, record that Norwick Infusa's two unknown pairs fit.
@@ -140,8 +147,8 @@ and draft.stet. The proofs cover calls that return. A plan is a single stand-in'
   into an option, including those on replacements that were passed over. Removing or overwriting a
   check has no Undo.
 - Days of supply count the shelf and the supplier's stock, shared with the wards that already use
-  the item. What's left of the missing item doesn't reduce the order. It only decides whether
-  there's a caution about delivery.
+  the item. What's left of the missing item never counts toward them. It decides whether there's a
+  caution about delivery, and reduces the order only under "Use up what's left first".
 - Reusable items are bought once, one for each in service. Too few of them make the supply 0 days.
 - An order shows the whole need, with a caution if the supplier has less.
 - An option's order and supply count only its known changes. While it has an unknown fit or a dead
@@ -171,6 +178,24 @@ and draft.stet. The proofs cover calls that return. A plan is a single stand-in'
   heading and approval line say who gets what, in the catalog's order. A property on which its
   stand-ins differ from each other has a line for each. "Bench checks used" covers its own chains
   and misfits. While there's no split, its tick is out of sight, and is kept.
+
+## Using up what's left
+
+- "Use up what's left first" starts unticked, and is saved for each missing item. A reusable item
+  doesn't have it.
+- While it's ticked, the missing item's shelf comes off the pieces needed of the stand-in, down to 0
+  at the least. Then the stand-in's own shelf is counted, and the rest is rounded up to packs. The
+  note under the need says how many pieces came off. Companions are still ordered for all the days.
+- Costs, and the cautions about the supplier and delivery, follow the smaller order. The tick never
+  raises an option's cost, and changes no rank or days of supply on the shortlist.
+- While it's ticked and something is left, the draft's opening ends "The orders count on using these
+  up first."
+- In a split, each piece comes off only once. The wards all draw on the one shelf, so the two
+  stand-ins share it in proportion to their wards' daily use of the missing item. The one that's
+  listed first in the order has its share rounded down, and the other has the rest. What one of them
+  doesn't need comes off the other.
+- Of splits that are level, the one that's shown is the cheapest by the smaller orders. So the tick
+  can change who gets what, though not the split's group, changes or days.
 
 ## The code
 
