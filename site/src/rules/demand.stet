@@ -24,7 +24,8 @@ pub spec fn brings_in(on_ward: WardPlan, item: Item) -> Bool {
 }
 
 // A reusable item is needed once for each one that it replaces. Any other is needed for the days
-// asked for, at the rate at which the whole hospital will use it after the switch.
+// asked for, at the rate at which the whole hospital will use it after the switch. That's before
+// anything is taken off, which `uses_up` accounts for.
 pub spec fn orders_the_right_amounts(
   order: [OrderLine],
   wards: [WardPlan],
@@ -36,10 +37,24 @@ pub spec fn orders_the_right_amounts(
     today = hospital.wards.sum(ward => use_on(ward, line.item))
     gained = wards.sum(on_ward => taken_up(on_ward, missing, line.item))
     lost = wards.sum(on_ward => given_up(on_ward, missing, line.item))
+    whole_need = line.pieces_needed + line.taken_off
     if line.item.kind.is_reusable {
-      line.demand == gained and line.pieces_needed == gained
+      line.demand == gained and whole_need == gained
     } else {
-      line.demand == today + gained - lost and line.pieces_needed == line.demand * cover_days
+      line.demand == today + gained - lost and whole_need == line.demand * cover_days
+    }
+  }
+}
+
+// What's left comes off the stand-ins alone. No piece of it comes off twice, and none is spare while
+// a stand-in is still needed.
+pub spec fn uses_up(order: [OrderLine], wards: [WardPlan], leftover: Int) -> Bool {
+  total = order.sum(line => line.taken_off)
+  total <= leftover and every line in order {
+    if any on_ward in wards { on_ward.stand_in.code == line.item.code } {
+      total == leftover or line.pieces_needed == 0
+    } else {
+      line.taken_off == 0
     }
   }
 }

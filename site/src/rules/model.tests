@@ -82,6 +82,10 @@ fn requests_in(hospital: Hospital) -> List<Request> {
   })
 }
 
+fn with_and_without_the_tick(requests: [Request]) -> List<Request> {
+  requests + requests.map(request => Request { ..request, is_using_up: true })
+}
+
 fn do_fit(hospital: Hospital, a: Item, b: Item) -> Bool? {
   var answer: Bool? = none
   for record in hospital.records {
@@ -203,19 +207,54 @@ fn after_switch(hospital: Hospital, endings: Map<Text, Ending>) -> (List<Ward>, 
   (wards, taken_up)
 }
 
-data Purchase { item: Item, needed: Int, packs: Int, days: Int? }
+// How many pieces come off each stand-in's need. The first ward's stand-in is the first in the
+// order.
+fn taken_off(
+  hospital: Hospital,
+  request: Request,
+  endings: Map<Text, Ending>,
+  after: [Ward],
+) -> Map<Text, Int> {
+  missing = request.missing
+  var off = Map<Text, Int>()
+  if not request.is_using_up or missing.kind.is_reusable { return off }
+  stand_ins = endings.values().map(ending => ending.new_items[0])
+  first = stand_ins[0]
+  with_first = hospital.wards.filter(ward => endings.get(ward.name)?.new_items[0] == first)
+  share = missing.shelf_pieces * daily_use(with_first, missing) / daily_use(hospital.wards, missing)
+
+  // Each piece goes to the stand-in whose share it's in, or failing that, to any that needs it.
+  for piece in 0..missing.shelf_pieces {
+    by_claim = stand_ins.sorted_by(item => (item == first) != (piece < share))
+    taker = by_claim.first_where(
+      item => (off.get(item.code) else 0) < daily_use(after, item) * request.cover_days
+    ) else break
+    off.get_or_insert(taker.code, 0) += 1
+  }
+
+  off
+}
+
+data Purchase { item: Item, needed: Int, taken_off: Int, packs: Int, days: Int? }
 
 fn purchases(hospital: Hospital, request: Request, endings: Map<Text, Ending>) -> List<Purchase> {
   (wards, taken_up) = after_switch(hospital, endings)
+  off_each = taken_off(hospital, request, endings, wards)
   hospital.items.filter(item => taken_up.has(item.code)).map(item => {
     daily = daily_use(wards, item)
-    needed = if item.kind.is_reusable { taken_up[item.code] } else { daily * request.cover_days }
+    off = off_each.get(item.code) else 0
+    needed = if item.kind.is_reusable {
+      taken_up[item.code]
+    } else {
+      daily * request.cover_days - off
+    }
+
     var packs = 0
     while item.shelf_pieces + packs * pack_of(item) < needed { packs += 1 }
     var days: Int? = none
     if not item.kind.is_reusable { days = stock_of(item) / daily }
     if item.kind.is_reusable and stock_of(item) < needed { days = 0 }
-    Purchase { item, needed, packs, days }
+    Purchase { item, needed, taken_off: off, packs, days }
   })
 }
 
@@ -227,6 +266,7 @@ fn check_order(plan: Plan, bought: [Purchase]) {
   expect plan.order.map(line => line.item.code).sorted() == bought.map(it => it.item.code).sorted()
   for line in plan.order {
     purchase = bought.first_where(it => it.item == line.item) else panic("it's bought")
+    expect (line.pieces_needed, line.taken_off) == (purchase.needed, purchase.taken_off)
     expect line.packs == purchase.packs
     expect line.pieces_ordered() == purchase.packs * pack_of(line.item)
     expect line.is_short() == (stock_of(line.item) < purchase.needed)
@@ -242,7 +282,7 @@ fn users_of(hospital: Hospital, missing: Item) -> List<Ward> {
 
 test "an order is what the wards would use once the switch was made" (seed: u64) {
   hospital = random_marked_hospital(seed)
-  for request in requests_in(hospital) {
+  for request in with_and_without_the_tick(requests_in(hospital)) {
     for plan in shortlist.shortlist(hospital, request) {
       endings = Map.of(
         users_of(hospital, request.missing),
@@ -300,7 +340,7 @@ fn search(hospital: Hospital, request: Request, fixed: Map<Text, Text>) -> Map<T
 test "the split is the one that a plain search finds best, and has that one's order" (seed: u64) {
   hospital = random_marked_hospital(seed, alike: true)
   var rng = random.new(seed +% 1)
-  for usual in requests_in(hospital) {
+  for usual in with_and_without_the_tick(requests_in(hospital)) {
     request = Request { ..usual, priority: Priority.all[rng.below(2)] }
 
     // The choices take in the missing item and any that's out of stock, which are off the
@@ -320,6 +360,24 @@ test "the split is the one that a plain search finds best, and has that one's or
       == endings.map((name, ending) => (name, ending.new_items[0].code))
     expect plan.findings().size == Set.of(endings.values().flat_map(it => it.matters)).size
     check_order(plan, purchases(hospital, request, endings))
+  }
+}
+
+test "using up what's left raises no cost, and changes no rank or days of supply" (seed: u64) {
+  hospital = random_marked_hospital(seed, alike: true)
+  for usual in requests_in(hospital) {
+    request = Request { ..usual, priority: Priority.all[Int(seed % 2)] }
+    ticked = Request { ..request, is_using_up: true }
+    (before, after) =
+      (shortlist.shortlist(hospital, request), shortlist.shortlist(hospital, ticked))
+    expect after.map(plan => (plan.item.code, plan.days_of_supply()))
+      == before.map(plan => (plan.item.code, plan.days_of_supply()))
+    for at, plan in after { expect plan.cost() <= before[at].cost() }
+
+    split = splits.best_split(hospital, request, Map()) else continue
+    ticked_split = splits.best_split(hospital, ticked, Map()) else panic("there's still a split")
+    expect ticked_split.cost() <= split.cost()
+    expect ticked_split.days_of_supply() == split.days_of_supply()
   }
 }
 

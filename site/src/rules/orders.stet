@@ -8,10 +8,12 @@ pub type CoverDays = Int where 1 <= it <= 365, "Order for 1 to 365 days."
 pub data Move { from: Item, to: Item, amount: Size }
 
 // `demand` is in pieces a day, or for a reusable item, it's how many have to be put in service.
+// `taken_off` is how many pieces aren't needed, since what's left of the missing item covers them.
 pub type OrderLine {
   pub readonly item: Item,
   pub readonly demand: Size,
   pub readonly pieces_needed: Size,
+  pub readonly taken_off: Size,
   pub readonly packs: Size,
 }
   // The shelf and the order meet the need, and they wouldn't with one pack fewer.
@@ -20,12 +22,23 @@ pub type OrderLine {
     or @item.shelf_pieces + (@packs - 1) * @item.packing.pack_size() < @pieces_needed
 
 pub fn OrderLine.new(item: Item, demand: Size, cover_days: CoverDays) -> OrderLine {
-  claim identical(result.item, item) and result.demand == demand
+  claim identical(result.item, item) and result.demand == demand and result.taken_off == 0
   claim result.pieces_needed == if item.kind.is_reusable { demand } else { demand * cover_days }
 
   pieces_needed = if item.kind.is_reusable { demand } else { demand * cover_days }
-  packs = item.packing.packs_for(max(0, pieces_needed - item.shelf_pieces))
-  OrderLine { item, demand, pieces_needed, packs }
+  OrderLine { item, demand, pieces_needed, taken_off: 0, packs: packs_to_buy(item, pieces_needed) }
+}
+
+pub fn OrderLine.take_off(edit self, pieces: Size) {
+  require pieces <= @pieces_needed
+
+  @pieces_needed -= pieces
+  @taken_off += pieces
+  @packs = packs_to_buy(@item, @pieces_needed)
+}
+
+fn packs_to_buy(item: Item, pieces_needed: Size) -> Size {
+  item.packing.packs_for(max(0, pieces_needed - item.shelf_pieces))
 }
 
 pub fn OrderLine.pieces_ordered(self) -> Size { @packs * @item.packing.pack_size() }
@@ -60,6 +73,7 @@ pub fn order_for(hospital: Hospital, moves: [Move], cover_days: CoverDays) -> Li
   }
 
   claim lists_each_item_once(result)
+  claim every line in result { line.taken_off == 0 }
   claim every line in result {
     today = hospital.wards.sum(ward => use_on(ward, line.item))
     (gained, lost) = (moved_to(moves, line.item), moved_from(moves, line.item))

@@ -1,13 +1,16 @@
 // All that would follow from switching the wards to one stand-in, or splitting them between two.
 import ./aftermath { settles_every_ward }
 import ./clashes { Clash, clashes_left, lists_every_clash }
-import ./demand { brings_in, given_up, orders_the_right_amounts, orders_the_right_items, taken_up }
+import ./demand {
+  brings_in, given_up, orders_the_right_amounts, orders_the_right_items, taken_up, uses_up,
+}
 import ./fits { Pair }
 import ./hospital { Hospital, Item, Usd, Ward }
 import ./knock_on {
   Joint, Tally, all_follow_from, covers_companions, covers_replacements, has_one_of_each_kind,
   is_on_record, is_on_ward, meets_each_kind_once,
 }
+import ./leftovers
 import ./orders { CoverDays, Move, OrderLine, moved_from, moved_to }
 
 // These are in order, from the best to the worst.
@@ -32,7 +35,14 @@ pub data Plan {
 
 pub fn Plan.is_split(self) -> Bool { @second_item is not none }
 
-pub fn plan_switch(hospital: Hospital, missing: Item, item: Item, cover_days: CoverDays) -> Plan {
+// `leftover` is how many pieces of the missing item the wards will use up first.
+pub fn plan_switch(
+  hospital: Hospital,
+  missing: Item,
+  item: Item,
+  cover_days: CoverDays,
+  leftover: Size = 0,
+) -> Plan {
   claim identical(result.item, item) and result.second_item is none
   claim every on_ward in result.wards { identical(on_ward.stand_in, item) }
   claim is_thorough(result, hospital, missing)
@@ -41,9 +51,10 @@ pub fn plan_switch(hospital: Hospital, missing: Item, item: Item, cover_days: Co
   claim has_the_right_clashes(result, hospital, missing)
   claim orders_the_right_items(result.order, result.wards)
   claim orders_the_right_amounts(result.order, result.wards, hospital, missing, cover_days)
+  claim uses_up(result.order, result.wards, leftover)
 
   wards = hospital.wards_using(missing).map(ward => plan_ward(hospital, ward, item))
-  order = order_on(hospital, missing, wards, cover_days)
+  order = order_on(hospital, missing, wards, cover_days, leftover)
   Plan { item, wards, order, clashes: clashes_left(hospital, missing, wards) }
 }
 
@@ -58,12 +69,16 @@ pub fn order_on(
   missing: Item,
   wards: [WardPlan],
   cover_days: CoverDays,
+  leftover: Size,
 ) -> List<OrderLine> {
   claim orders_the_right_items(result, wards)
   claim orders_the_right_amounts(result, wards, hospital, missing, cover_days)
+  claim uses_up(result, wards, leftover)
 
   moves = moves_on(wards, missing).sorted_by(move => move.from.code != missing.code)
-  orders.order_for(hospital, moves, cover_days)
+  var order = orders.order_for(hospital, moves, cover_days)
+  leftovers.use_up(edit order, wards, missing, leftover)
+  order
 }
 
 pub spec fn has_the_right_clashes(plan: Plan, hospital: Hospital, missing: Item) -> Bool {

@@ -1,7 +1,7 @@
 // What counts as a split. This file has no code. It's the check on the search in splits.stet, so it
 // must never call the functions there.
 import ./aftermath { settles_every_ward }
-import ./demand { orders_the_right_amounts, orders_the_right_items }
+import ./demand { orders_the_right_amounts, orders_the_right_items, uses_up }
 import ./hospital { Hospital, Item, Ward }
 import ./matching { is_in_catalog, may_stand_in }
 import ./plans { Plan, WardPlan, has_nothing_extra, is_thorough, order_on, plan_ward }
@@ -17,8 +17,8 @@ pub spec fn is_a_split(plan: Plan, hospital: Hospital, request: Request, fixed: 
 }
 
 pub spec fn has_one_order(plan: Plan, hospital: Hospital, request: Request) -> Bool {
-  order_on(hospital, request.missing, plan.wards, request.cover_days) returns _
-    and identical(plan.order, order_on(hospital, request.missing, plan.wards, request.cover_days))
+  order_on(hospital, request.missing, plan.wards, request.cover_days, request.leftover()) returns _
+    and identical(plan.order, order_on(hospital, request.missing, plan.wards, request.cover_days, request.leftover()))
 }
 
 pub spec fn serves_each_ward(
@@ -105,4 +105,5 @@ pub proof fn a_split_has_the_right_order(plan: Plan, hospital: Hospital, request
   claim orders_the_right_amounts(
     plan.order, plan.wards, hospital, request.missing, request.cover_days,
   )
+  claim uses_up(plan.order, plan.wards, request.leftover())
 }

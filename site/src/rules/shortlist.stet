@@ -1,5 +1,5 @@
 // Ranks the stand-ins for a missing item.
-import ./demand { orders_the_right_amounts, orders_the_right_items }
+import ./demand { orders_the_right_amounts, orders_the_right_items, uses_up }
 import ./hospital { Hospital, Item }
 import ./kinds { Property }
 import ./matching { agree, is_in_catalog, may_stand_in, stand_ins }
@@ -16,6 +16,15 @@ pub data Request {
   required: List<Property>,
   cover_days: CoverDays,
   priority: Priority,
+  is_using_up: Bool = false,
+}
+
+// The pieces of the missing item that the orders count on.
+pub fn Request.leftover(self) -> Size {
+  claim if not @is_using_up or @missing.kind.is_reusable { result == 0 }
+  claim if @is_using_up and not @missing.kind.is_reusable { result == @missing.shelf_pieces }
+
+  if @is_using_up and not @missing.kind.is_reusable { @missing.shelf_pieces } else { 0 }
 }
 
 pub fn shortlist(hospital: Hospital, request: Request) -> List<Plan> {
@@ -51,6 +60,8 @@ pub fn shortlist(hospital: Hospital, request: Request) -> List<Plan> {
     orders_the_right_amounts(plan.order, plan.wards, hospital, request.missing, request.cover_days)
   }
 
+  claim every plan in result { uses_up(plan.order, plan.wards, request.leftover()) }
+
   claim every later, plan in result {
     every earlier in 0..later { may_rank_above(result[earlier], plan, request.priority) }
   }
@@ -61,7 +72,15 @@ pub fn shortlist(hospital: Hospital, request: Request) -> List<Plan> {
   }
 
   items = stand_ins(hospital, request.missing, request.required)
-  unranked = items.map(item => plan_switch(hospital, request.missing, item, request.cover_days))
+  unranked = items.map(
+    item => plan_switch(
+      hospital,
+      request.missing,
+      item,
+      request.cover_days,
+      leftover: request.leftover(),
+    )
+  )
   unranked.sorted_by(plan => rank(plan, request.priority))
 }
 

@@ -1,7 +1,7 @@
 // Finds the best way to split the wards between two stand-ins, by trying every one.
 import ./aftermath { settles_every_ward }
 import ./clashes { clashes_left }
-import ./demand { orders_the_right_amounts, orders_the_right_items }
+import ./demand { orders_the_right_amounts, orders_the_right_items, uses_up }
 import ./hospital { Hospital, Item, Ward }
 import ./matching { stand_ins }
 import ./plans {
@@ -42,6 +42,7 @@ pub fn best_split(hospital: Hospital, request: Request, fixed: Fixed) -> Plan? {
       and orders_the_right_amounts(
         plan.order, plan.wards, hospital, request.missing, request.cover_days,
       )
+      and uses_up(plan.order, plan.wards, request.leftover())
   }
 
   // Of several that tie, `min_by` takes the first.
@@ -158,7 +159,7 @@ fn splits_between(
   }
 
   ways_between(item, second_item, options).map(wards => {
-    order = order_on(hospital, request.missing, wards, request.cover_days)
+    order = order_on(hospital, request.missing, wards, request.cover_days, request.leftover())
     Plan { item, second_item, wards, order, clashes: [] }
   })
 }
