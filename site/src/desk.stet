@@ -37,6 +37,7 @@ pub live request = Request {
   required: @choices.required else @hospital.critical_properties_of(@missing.kind),
   cover_days: @store.value.cover_days,
   priority: @store.value.priority,
+  is_using_up: @choices.is_using_up,
 }
 
 // If no ward uses the item, there's nothing to check against, and every candidate would pass.
@@ -84,6 +85,11 @@ pub fn set_cover_days(days: CoverDays) { @store.change(it => it.cover_days = day
 pub fn set_shelf_count(unit: Unit, amount: Counted) {
   (code, count) = (@missing.code, @shelf_count)
   @store.change(it => it.counts.get_or_insert(code, count).amount(unit) = amount)
+}
+
+pub fn set_using_up(is_using_up: Bool) {
+  code = @missing.code
+  @store.change(it => it.choices_for(code).is_using_up = is_using_up)
 }
 
 pub fn has_check(pair: Pair) -> Bool {

@@ -15,6 +15,7 @@ pub data Choices {
   note: Text = "",
   fixed: Fixed = Map(),
   is_split_compared: Bool = false,
+  is_using_up: Bool = false,
 }
 
 // The limit keeps a slip of the keyboard from overflowing the conversion to pieces.

@@ -7,6 +7,7 @@ with test_tabs
 table Entry | screen: Str {
   mark      | "Finder"
   recount   | "Finder"
+  use_up    | "Finder"
   days      | "Finder"
   priority  | "Finder"
   ward      | "Finder"
@@ -22,6 +23,11 @@ fn enter(tab: BrowserTab, entry: Entry, which: Int = 0) {
   match entry {
     :mark => tab.click(["Filter: 15 µm", "Length: 230 cm"][which])
     :recount => tab.type(["cases", "boxes"][which], "3")
+    :use_up => {
+      for target in [["IV tubing", "Feeding syringe"][which], "Use up what's left first"] {
+        tab.click(target)
+      }
+    }
     :days => tab.type("days", ["7", "14"][which])
     :priority => tab.click(["Longest supply", "Fewest changes"][which])
     :ward => {
@@ -149,4 +155,17 @@ test "what was saved before there were splits still opens" {
     == ["From the buyer: By Friday.", "Norwick Infusa (TUB-400)"]
   for target in ["Finder", "Split by ward"] { tab.click(target) }
   expect tab.is_checked("Length: 230 cm") and tab.value("Surgery") == ""
+}
+
+test "what was saved before the shelf could be used up still opens, unticked" {
+  tab = open_tab("/")
+  choices = `{"TUB-100":{"note":"","fixed":{"Surgery":"TUB-200"},"is_split_compared":true}}`
+  rest = `"counts":{},"checks":[],"cover_days":30,"priority":"fewest_changes"`
+  tab.store(:unsent, "storeroom", "\{\"choices\":{choices},{rest}}")
+  tab.reload()
+  expect tab.count(role(:alert)) == 0
+  expect not tab.is_checked("Use up what's left first")
+  expect tab.texts(css(".total")) == ["$9,192.25"]
+  tab.click("Split by ward")
+  expect tab.value("Surgery") == "TUB-200"
 }

@@ -64,7 +64,7 @@ view Effects(plan: Plan) {
   for caution in wording.cautions(desk.hospital, desk.missing, plan) {
     <p class="alert warning">{caution}</p>
   }
-  <OrderTable order={plan.order}/>
+  <OrderTable order={plan.order} missing={desk.missing}/>
   if plan.standing() != :confirmed {
     <p class="muted">
       "This order may grow, and the supply may shrink, once every fit is settled."

@@ -25,6 +25,7 @@ legend { margin-bottom: 0.5rem; padding: 0 }
 .amount { display: flex; gap: 0.35rem; align-items: center; font-weight: 400 }
 .amount input { width: 3.6rem; padding-inline: 0.5rem; text-align: end }
 .left { margin-top: 0.35rem; font-size: 0.8125rem }
+.use-up { margin-top: 0.5rem; font-weight: 400 }
 
 @media (width < 30rem) {
   .needs { padding-inline: 0.9rem }

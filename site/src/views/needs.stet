@@ -53,6 +53,16 @@ view Shelf() {
       </b>
       <span class="muted">" · {item.packing.describe()}"</span>
     </p>
+    if not item.kind.is_reusable {
+      <label class="use-up">
+        <input
+          type="checkbox"
+          checked={desk.request.is_using_up}
+          on.change={desk.set_using_up(checked)}
+        />
+        "Use up what's left first"
+      </label>
+    }
   </fieldset>
 }
 

@@ -1,6 +1,7 @@
 // What to order for one switch, with the working shown.
 import fields
 import extra/data_table { Column }
+import ../rules/hospital { Item }
 import ../rules/orders { OrderLine }
 import ../wording
 
@@ -18,7 +19,7 @@ data Notes { name: Text, needed: Text, order: Text }
 
 pub Row is fields.Fields
 
-pub view OrderTable(order: [OrderLine]) {
+pub view OrderTable(order: [OrderLine], missing: Item) {
   live columns = [
     data_table.column("name", "Item", sortable: false),
     figures("needed", "Pieces needed"),
@@ -26,7 +27,7 @@ pub view OrderTable(order: [OrderLine]) {
     figures("order", "Order"),
     figures("cost", "Cost"),
   ]
-  live table = data_table.table(order.map(row_for), row => row.code, @columns)
+  live table = data_table.table(order.map(line => row_for(line, missing)), row => row.code, @columns)
 
   <data_table.Table table={@table} label="Order" class="order">
     view cell(row, field) {
@@ -47,8 +48,9 @@ fn figures(field: Str, label: Str) -> Column {
   data_table.column(field, label, sortable: false, numeric: true)
 }
 
-fn row_for(line: OrderLine) -> Row {
+fn row_for(line: OrderLine, missing: Item) -> Row {
   item = line.item
+  less = if line.taken_off == 0 { "" } else { ", less {line.taken_off.with_commas()} of {missing.name}" }
   Row {
     code: item.code,
     name: item.name,
@@ -58,7 +60,7 @@ fn row_for(line: OrderLine) -> Row {
     cost: wording.money(line.cost()),
     notes: Notes {
       name: item.packing.describe(),
-      needed: wording.usage(item, line.demand),
+      needed: wording.usage(item, line.demand) + less,
       order: line.pieces_ordered().with_noun("piece", "pieces"),
     },
   }

@@ -1,0 +1,156 @@
+// What "Use up what's left first" does to the orders.
+import test_tabs { BrowserTab, css, open_tab }
+import ./steps { open_plan }
+
+with test_tabs
+
+const tick = "Use up what's left first"
+const slim = "1 | Aldery Flowline Slim | 2 knock-on changes | 34 days"
+
+fn open_ticked(code: Str = "TUB-100") -> BrowserTab {
+  tab = open_tab("/?item={code}")
+  tab.click(tick)
+  tab
+}
+
+fn enter(tab: BrowserTab, field: Str, text: Str) {
+  tab.type(field, text)
+  tab.press("tab")
+}
+
+// Each line's pieces needed, and the note under them.
+fn needs(tab: BrowserTab) -> List<Text> {
+  tab.texts(css(".order td:nth-child(2) .two-lines > *")).chunks(2).map(parts => parts.join("; "))
+}
+
+fn order(tab: BrowserTab) -> Text { tab.texts(css(".order .strong")).join(", ") }
+
+fn cost(tab: BrowserTab) -> Text { tab.texts(css(".total")).join("") }
+
+fn cautions(tab: BrowserTab) -> List<Text> { tab.texts(css(".detail .alert")) }
+
+test "what's left comes off the stand-in's need, until it's unticked" {
+  tab = open_tab("/")
+  expect not tab.is_checked(tick)
+  cards = tab.texts(css(".candidate"))
+  tab.click(tick)
+  for _ in 0..2 {
+    expect tab.is_checked(tick) and tab.texts(css(".candidate")) == cards
+    expect needs(tab) == [
+      "3,465; 140 a day, less 735 of Aldery Flowline 20",
+      "42; 42 in service",
+      "42; 42 in service",
+    ]
+    expect open_plan(tab) == "{slim} | 23 cases | 5 boxes | 37 pieces | $7,707.25"
+    tab.reload()
+  }
+
+  tab.click(tick)
+  expect needs(tab)[0] == "4,200; 140 a day"
+  expect open_plan(tab) == "{slim} | 28 cases | 5 boxes | 37 pieces | $9,192.25"
+}
+
+test "companions are still ordered for all the days" {
+  tab = open_ticked()
+  tab.click("Pellam Steadydrip")
+  expect order(tab)
+    == "Pellam Steadydrip, 87 boxes, Pellam Multigrip, 9 boxes, Pellam Port Cap, 39 boxes"
+  expect cost(tab) == "$9,249.00" and needs(tab)[2] == "3,900; 130 a day"
+  expect tab.texts(css(".open .supply b")) == ["18 days"]
+  expect cautions(tab) == [
+    "The supplier has only 24 of the 39 boxes of Pellam Port Cap.",
+    "Delivery takes 7 days, but Aldery Flowline 20 lasts only 5 days.",
+  ]
+}
+
+test "a need never goes below 0" {
+  tab = open_ticked()
+  enter(tab, "days", "5")
+  expect needs(tab)[0] == "0; 140 a day, less 700 of Aldery Flowline 20"
+  expect open_plan(tab) == "{slim} | 0 cases | 5 boxes | 37 pieces | $876.25"
+  enter(tab, "days", "6")
+  expect needs(tab)[0] == "105; 140 a day, less 735 of Aldery Flowline 20"
+  expect open_plan(tab) == "{slim} | 1 case | 5 boxes | 37 pieces | $1,173.25"
+}
+
+test "a recount takes effect at once" {
+  tab = open_ticked()
+  for (field, text) in [("cases", "8"), ("boxes", "1"), ("pieces", "15")] {
+    enter(tab, field, text)
+  }
+
+  expect needs(tab)[0] == "3,360; 140 a day, less 840 of Aldery Flowline 20"
+  expect open_plan(tab) == "{slim} | 22 cases | 5 boxes | 37 pieces | $7,410.25"
+  enter(tab, "pieces", "14")
+  expect open_plan(tab) == "{slim} | 23 cases | 5 boxes | 37 pieces | $7,707.25"
+  for field in ["cases", "boxes", "pieces"] { enter(tab, field, "0") }
+  expect needs(tab)[0] == "4,200; 140 a day"
+  expect open_plan(tab) == "{slim} | 28 cases | 5 boxes | 37 pieces | $9,192.25"
+}
+
+test "the caution about the supplier follows the smaller order" {
+  tab = open_tab("/")
+  enter(tab, "days", "36")
+  expect cautions(tab) == ["The supplier has only 32 of the 34 cases of Aldery Flowline Slim."]
+  tab.click(tick)
+  expect open_plan(tab) == "{slim} | 29 cases | 5 boxes | 37 pieces | $9,489.25"
+  expect cautions(tab) == []
+}
+
+test "there's no caution about delivery once nothing has to be delivered" {
+  tab = open_tab("/?item=ELC-100")
+  enter(tab, "days", "5")
+  enter(tab, "cases", "4")
+  expect cautions(tab) == ["Delivery takes 9 days, but Ostrel Cardiodot lasts only 5 days."]
+  tab.click(tick)
+  expect cost(tab) == "$0.00" and cautions(tab) == []
+}
+
+test "each missing item has its own tick, and starting over clears them all" {
+  tab = open_ticked()
+  tab.visit("/?item=ELC-100")
+  expect not tab.is_checked(tick) and order(tab) == "Tessaly Tracepad, 15 cases"
+  tab.click(tick)
+  expect needs(tab) == ["9,550; 490 a day, less 5,150 of Ostrel Cardiodot"]
+  expect order(tab) == "Tessaly Tracepad, 10 cases" and cost(tab) == "$1,480.00"
+  expect cautions(tab) == ["The supplier has only 9 of the 10 cases of Tessaly Tracepad."]
+  tab.click("IV tubing")
+  expect tab.is_checked(tick)
+  for target in ["Catalog", "Start over", "Erase", "Finder"] { tab.click(target) }
+  for shortage in ["IV tubing", "ECG electrode"] {
+    tab.click(shortage)
+    expect not tab.is_checked(tick)
+  }
+}
+
+test "a reusable item has no tick, and heeds none that's been saved" {
+  tab = open_tab("/?item=HLD-10")
+  expect tab.texts(css(".left b")) == ["6 pieces"] and not tab.is_visible(tick)
+  expect needs(tab)[0] == "52; 52 in service"
+  before = tab.screen()
+  tab.store(:unsent, "storeroom", `{"choices":{"HLD-10":{"is_using_up":true}}}`)
+  expect tab.screen() == before
+}
+
+// The wards that get Monoline use 105 of the 140 a day, and three quarters of 735 is 551.25.
+test "a split's two stand-ins share what's left, and no piece comes off twice" {
+  tab = open_ticked()
+  tab.click("Split by ward")
+  expect needs(tab) == [
+    "2,599; 105 a day, less 551 of Aldery Flowline 20",
+    "866; 35 a day, less 184 of Aldery Flowline 20",
+  ]
+  expect order(tab) == "Ostrel Monoline, 11 cases, Aldery Flowline Slim, 6 cases"
+  expect cost(tab) == "$6,952.00" and tab.texts(css(".open .supply b")) == ["114 days"]
+}
+
+test "the largest count and the most days are worked out in full" {
+  tab = open_ticked()
+  tab.click("Split by ward")
+  for field in ["cases", "boxes", "pieces"] { enter(tab, field, "999999") }
+  enter(tab, "days", "365")
+  expect needs(tab) == [
+    "0; 105 a day, less 38,325 of Aldery Flowline 20",
+    "0; 35 a day, less 12,775 of Aldery Flowline 20",
+  ]
+}
