@@ -118,9 +118,10 @@ fn situation(hospital: Hospital, request: Request) -> Text {
   wards = hospital.wards_using(item).map(ward => ward.name).join(", ")
   shelf = Unit.piece.describe(item.shelf_pieces)
   lasts = hospital.days_on_shelf(item).map(days => ", enough for {wording.days(days)}") else ""
+  use_up = if request.leftover() > 0 { " The orders count on using these up first." } else { "" }
   "We need to replace {item.name} ({item.kind.noun}, {item.code}). "
     + "The wards use {wording.usage(item, hospital.use_of(item))}: {wards}. "
-    + "The storeroom has {shelf} left{lasts}."
+    + "The storeroom has {shelf} left{lasts}.{use_up}"
 }
 
 fn topic(label: Str, plans: [Plan], lines_for: fn(Plan) -> List<Line>) -> Topic {

@@ -1,6 +1,6 @@
-// What "Use up what's left first" does to the orders.
+// What "Use up what's left first" does to the orders and the draft.
 import test_tabs { BrowserTab, css, open_tab }
-import ./steps { open_plan }
+import ./steps { cell, drafted, open_plan }
 
 with test_tabs
 
@@ -130,6 +130,7 @@ test "a reusable item has no tick, and heeds none that's been saved" {
   before = tab.screen()
   tab.store(:unsent, "storeroom", `{"choices":{"HLD-10":{"is_using_up":true}}}`)
   expect tab.screen() == before
+  expect opening(tab) == "6 pieces left."
 }
 
 // The wards that get Monoline use 105 of the 140 a day, and three quarters of 735 is 551.25.
@@ -142,6 +143,44 @@ test "a split's two stand-ins share what's left, and no piece comes off twice" {
   ]
   expect order(tab) == "Ostrel Monoline, 11 cases, Aldery Flowline Slim, 6 cases"
   expect cost(tab) == "$6,952.00" and tab.texts(css(".open .supply b")) == ["114 days"]
+}
+
+// The end of the draft's opening paragraph, which the copied text has to have too.
+fn opening(tab: BrowserTab) -> Text {
+  for target in ["Comparison", "Copy as text"] { tab.click(target) }
+  paragraph = tab.texts(css(".situation"))[0]
+  expect (tab.copied() else "").split_text("\n\n").list()[1] == paragraph
+  tab.click("Finder")
+  paragraph.cut_text("The storeroom has ").1 else panic("it says what's left")
+}
+
+test "the draft has the smaller order, and says that it counts on what's left" {
+  tab = open_ticked()
+  expect drafted(tab, "Order for 30 days") == [
+    "23 cases of Aldery Flowline Slim",
+    "5 boxes of Corvane Wide-Jaw Holder",
+    "37 pieces of Brack Screw Clamp",
+  ]
+  expect drafted(tab, "Cost") == ["$7,707.25"]
+  expect opening(tab)
+    == "735 pieces left, enough for 5 days. The orders count on using these up first."
+  tab.click(tick)
+  expect drafted(tab, "Cost") == ["$9,192.25"]
+  expect opening(tab) == "735 pieces left, enough for 5 days."
+}
+
+test "the draft says nothing of using up an empty shelf" {
+  tab = open_ticked()
+  for field in ["cases", "boxes", "pieces"] { enter(tab, field, "0") }
+  expect opening(tab) == "0 pieces left, enough for 0 days."
+}
+
+test "the split's column has its smaller order too" {
+  tab = open_ticked()
+  for target in ["Split by ward", "Draft the comparison"] { tab.click(target) }
+  expect cell(tab, "Order for 30 days", 0)
+    == ["11 cases of Ostrel Monoline", "6 cases of Aldery Flowline Slim"]
+  expect cell(tab, "Cost", 0) == ["$6,952.00"]
 }
 
 test "the largest count and the most days are worked out in full" {
