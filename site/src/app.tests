@@ -51,6 +51,17 @@ test "the opened split and its column fit a phone" {
   expect not tab.overflows_horizontally(css(".memo > div:nth-of-type(1) tbody tr:first-child"))
 }
 
+test "the note on what came off a need leaves room for the rest of the order" {
+  set_time_limit(120s)
+  tab = open_tab("/")
+  tab.click("Use up what's left first")
+  for width in [360, 1090] {
+    tab.resize(width, 800)
+    expect not tab.overflows_horizontally(css("html"))
+    expect not tab.overflows_horizontally(css(".detail :has(> table)"))
+  }
+}
+
 test "clicking and typing at random breaks nothing" {
   set_time_limit(120s)
   open_tab("/").run_random_steps(80)

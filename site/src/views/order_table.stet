@@ -27,7 +27,8 @@ pub view OrderTable(order: [OrderLine], missing: Item) {
     figures("order", "Order"),
     figures("cost", "Cost"),
   ]
-  live table = data_table.table(order.map(line => row_for(line, missing)), row => row.code, @columns)
+  live table =
+    data_table.table(order.map(line => row_for(line, missing)), row => row.code, @columns)
 
   <data_table.Table table={@table} label="Order" class="order">
     view cell(row, field) {
@@ -35,7 +36,7 @@ pub view OrderTable(order: [OrderLine], missing: Item) {
         <span class.strong={field is "name" | "order"}>{@table.cell_text(row, field)}</span>
         match field {
           "name" => <small>{row.notes.name}</small>
-          "needed" => <small>{row.notes.needed}</small>
+          "needed" => <small class="need">{row.notes.needed}</small>
           "order" => <small>{row.notes.order}</small>
           else => {}
         }
@@ -50,7 +51,12 @@ fn figures(field: Str, label: Str) -> Column {
 
 fn row_for(line: OrderLine, missing: Item) -> Row {
   item = line.item
-  less = if line.taken_off == 0 { "" } else { ", less {line.taken_off.with_commas()} of {missing.name}" }
+  less = if line.taken_off == 0 {
+    ""
+  } else {
+    ", less {line.taken_off.with_commas()} of {missing.name}"
+  }
+
   Row {
     code: item.code,
     name: item.name,
