@@ -46,8 +46,8 @@ pub spec fn orders_the_right_amounts(
   }
 }
 
-// What's left comes off the stand-ins alone. No piece of it comes off twice, and none is spare while
-// a stand-in is still needed.
+// What's left comes off the stand-ins alone. No piece of it comes off twice, and none is spare
+// while a stand-in is still needed.
 pub spec fn uses_up(order: [OrderLine], wards: [WardPlan], leftover: Int) -> Bool {
   total = order.sum(line => line.taken_off)
   total <= leftover and every line in order {
@@ -56,6 +56,16 @@ pub spec fn uses_up(order: [OrderLine], wards: [WardPlan], leftover: Int) -> Boo
     } else {
       line.taken_off == 0
     }
+  }
+}
+
+// The order has the same lines as the full one, but for what's been taken off, and no more packs.
+pub spec fn is_cut_down(order: [OrderLine], full: [OrderLine]) -> Bool {
+  order.size == full.size and every at, line in order {
+    identical(line.item, full[at].item)
+      and line.demand == full[at].demand
+      and line.pieces_needed + line.taken_off == full[at].pieces_needed
+      and line.packs <= full[at].packs
   }
 }
 

@@ -31,6 +31,8 @@ pub fn OrderLine.new(item: Item, demand: Size, cover_days: CoverDays) -> OrderLi
 
 pub fn OrderLine.take_off(edit self, pieces: Size) {
   require pieces <= @pieces_needed
+  claim identical(@item, old @item) and @demand == old @demand and @packs <= old @packs
+  claim @pieces_needed == old @pieces_needed - pieces and @taken_off == old @taken_off + pieces
 
   @pieces_needed -= pieces
   @taken_off += pieces

@@ -18,7 +18,10 @@ pub spec fn is_a_split(plan: Plan, hospital: Hospital, request: Request, fixed: 
 
 pub spec fn has_one_order(plan: Plan, hospital: Hospital, request: Request) -> Bool {
   order_on(hospital, request.missing, plan.wards, request.cover_days, request.leftover()) returns _
-    and identical(plan.order, order_on(hospital, request.missing, plan.wards, request.cover_days, request.leftover()))
+    and identical(
+      plan.order,
+      order_on(hospital, request.missing, plan.wards, request.cover_days, request.leftover()),
+    )
 }
 
 pub spec fn serves_each_ward(
