@@ -11,6 +11,10 @@ test "no two items share a code or a name" {
   expect Set.of(larkfield.items.map(item => item.name)).size == larkfield.items.size
 }
 
+test "every item has a price, so a smaller order can't cost more" {
+  expect larkfield.items.all(item => item.pack_price > 0)
+}
+
 test "no two wards share a name, since that's all that a finding or a drawing shows of one" {
   expect Set.of(larkfield.wards.map(ward => ward.name)).size == larkfield.wards.size
 }

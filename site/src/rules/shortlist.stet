@@ -5,6 +5,7 @@ import ./kinds { Property }
 import ./matching { agree, is_in_catalog, may_stand_in, stand_ins }
 import ./orders { CoverDays }
 import ./plans { Plan, has_nothing_extra, has_the_right_clashes, is_thorough, plan_switch }
+import ./sharing { has_one_order }
 
 pub table Priority | label: Str {
   fewest_changes   | "Fewest changes"
@@ -61,6 +62,14 @@ pub fn shortlist(hospital: Hospital, request: Request) -> List<Plan> {
   }
 
   claim every plan in result { uses_up(plan.order, plan.wards, request.leftover()) }
+
+  // A candidate's chains owe nothing to the tick, and its order is the one that savings.stet is
+  // about.
+  claim every plan in result {
+    has_one_order(plan, hospital, request) and every on_ward in plan.wards {
+      identical(on_ward, plans.plan_ward(hospital, on_ward.ward, plan.item))
+    }
+  }
 
   claim every later, plan in result {
     every earlier in 0..later { may_rank_above(result[earlier], plan, request.priority) }
