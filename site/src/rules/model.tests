@@ -378,6 +378,8 @@ test "using up what's left raises no cost, and changes no rank or days of supply
     ticked_split = splits.best_split(hospital, ticked, Map()) else panic("there's still a split")
     expect ticked_split.cost() <= split.cost()
     expect ticked_split.days_of_supply() == split.days_of_supply()
+    expect (ticked_split.standing(), ticked_split.findings().size)
+      == (split.standing(), split.findings().size)
   }
 }
 

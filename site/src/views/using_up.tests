@@ -73,6 +73,14 @@ test "a need never goes below 0" {
   expect open_plan(tab) == "{slim} | 1 case | 5 boxes | 37 pieces | $1,173.25"
 }
 
+// The wards that switch use 42 of the 49 a day. README.md asks the owner about the other 7.
+test "what's left comes off the whole need of a stand-in that other wards already use" {
+  tab = open_ticked(code: "LIN-100")
+  enter(tab, "days", "5")
+  tab.click("Corvane Vacpouch 1000")
+  expect needs(tab)[0] == "0; 49 a day, less 245 of Brack Softliner 1000"
+}
+
 test "a recount takes effect at once" {
   tab = open_ticked()
   for (field, text) in [("cases", "8"), ("boxes", "1"), ("pieces", "15")] {
