@@ -72,7 +72,13 @@ and draft.stet. The proofs cover calls that return. A plan is a single stand-in'
   to just what was counted, and changes nothing else about the items or the wards.
 - **An order has one line for each item that's brought to a ward, and no others.** A reusable item
   is needed once for each one that it replaces. Any other is needed for the days asked for, at
-  today's use, plus what wards take up, less what they give up.
+  today's use, plus what wards take up, less what they give up and what's taken off.
+- **What's left of the missing item comes off the stand-ins alone, and each piece only once,** in a
+  split too. All of it comes off, unless no stand-in is needed any more, and no need goes below 0.
+  Without the tick, or for a reusable item, nothing comes off.
+- **The tick never raises a plan's cost, or changes its days of supply or what it's ranked by.** That
+  compares plans with the same stand-in on each ward, at prices that aren't negative. That candidates
+  which tie keep their places, and that the split that's shown costs no more, are only tested.
 - **Each line of an order is the fewest whole packs** that meet its need, with what's on the shelf.
   Days of supply are rounded down, and are those of the order's scarcest item.
 - **In a split, every ward that uses the missing item gets exactly one stand-in, and it's on the
@@ -80,7 +86,7 @@ and draft.stet. The proofs cover calls that return. A plan is a single stand-in'
   its stand-in alone, and a fixed ward has its own choice whenever that's on the shortlist.
 - **No split that keeps your fixed wards ranks above the one that's found,** or is level with it and
   cheaper. None is found only if there's none. The last tie-break, by the catalog, is only tested.
-- **A split's order counts no stock twice.** The two rules on orders above hold for all its wards
+- **A split's order counts no stock twice.** The rules on orders above hold for all its wards
   together, so an item that both halves need has one line, rounded up once.
 - **A split is ahead of a candidate just when it's strictly so in the shortlist's order.** Its
   scarcest item is the first in the catalog of those that run out soonest, and its heading in the
@@ -100,7 +106,9 @@ and draft.stet. The proofs cover calls that return. A plan is a single stand-in'
 
 - The choice among several replacements, the pieces ordered, costs, and whether the supplier has
   enough. rules/model.tests compares those, and whole orders, with a plain model under random stock,
-  wards and records.
+  wards and records, with and without using up what's left.
+- The proportion in which a split's stand-ins share what's left, against the same model. The note on
+  what came off, and the draft's sentence about it, are tested by examples.
 - That a full tie between splits goes by the catalog. rules/model.tests compares the split with a
   plain search of every way to give the wards stand-ins, under random choices of fixed wards too.
 - That a single stand-in is confirmed just when everything new on the wards fits once it's carried
@@ -200,7 +208,7 @@ and draft.stet. The proofs cover calls that return. A plan is a single stand-in'
 ## The code
 
 - site/src/rules has the rules, with no vars or views. There, aftermath.stet, demand.stet,
-  paths.stet and sharing.stet are only for the proofs.
+  paths.stet, savings.stet and sharing.stet are only for the proofs.
 - rules/splits.stet tries every split. Here that's at most 840, which takes under a tenth of a
   second, but each further ward would double it.
 - site/src/data has the catalog, the wards' use and the fit records, as CSV files that are read at
