@@ -35,8 +35,17 @@ though Maternity and Pediatrics use 35 in that time, and the Softliner doesn't f
 
 ## The rules, and what's proved
 
-These are proved for any catalog, wards and records, of the functions in site/src/rules, saved.stet
-and draft.stet. The proofs cover calls that return. A plan is a single stand-in's or a split's.
+These rules are proved for any catalog, wards and records, within the limits under "Where the proofs
+stop". They use these words:
+
+- A *companion* is a supply that a ward uses with the missing item. It *joins* that item, as a holder
+  joins tubing, or joins another companion, as a clamp joins the holder.
+- A *plan* is all that follows from switching to one stand-in, or from a *split* of the wards between
+  two. Its *chain* on a ward is the companions that were checked there, and any replacements.
+- A *misfit* is two joined supplies that are recorded not to fit. A *dead end* is a companion that
+  doesn't fit a new item, and has no suitable replacement that's known to.
+
+The rules:
 
 - **An unrecorded fit is unknown, and never assumed.** A pair is unknown exactly when it has no
   record. A plan says that a companion fits, or has to change, only if a record says so, and it
@@ -45,42 +54,46 @@ and draft.stet. The proofs cover calls that return. A plan is a single stand-in'
   check changes the fit of no other pair.
 - **No companion is skipped.** On every ward that uses the missing item, each supply that joins the
   stand-in is checked, and so is each further one that joins a replacement.
-- **Nothing else is touched.** A plan has just those wards. Each companion in it is one that the
-  ward uses, and that joins the stand-in or a replacement there. If a ward uses at most one item of
-  each kind, none of its companions comes up twice.
+- **Nothing else is touched.** A plan has just the wards that use the missing item. Each companion
+  in it is one that the ward uses, and that joins the stand-in or a replacement there. If a ward
+  uses at most one item of each kind, none of its companions comes up twice.
 - **A candidate that differs on a required property is never shortlisted,** and nor is one for which
   that property isn't recorded. Every other item of the kind is, unless there's none to be had.
 - **A companion's replacement matches it on the critical properties,** such as latex and bore, **and
-  on every tick that's saved for that companion,** however far down the chain it is. The items to
-  try at a dead end are just those that match in that way, can be had, and have no record of the fit.
-- **A plan leaves no misfit unlisted.** Take two joined supplies of the missing item's chain that
-  are on one of its wards after the switch, and are recorded not to fit. If both were there before,
-  the plan lists the pair as staying, with just the wards that keep both. If one is new, it's a dead
-  end, and they're never both new. Those last two are for a ward with at most one item of each kind.
-- **Each candidate and replacement is the catalog's own,** with its packing, price and stock. Of the
-  properties that are compared, its differences are just those that don't match or aren't recorded.
+  on every "Must match" that you've ticked for that companion,** however far down the chain it is.
+  The items to try at a dead end are just those that match in that way, can be had, and have no
+  record of the fit.
+- **A plan leaves no misfit unlisted.** A misfit between two companions that both stay is listed,
+  with just the wards that keep both. If a ward uses at most one item of each kind, a misfit with
+  one new item is always a dead end, and two new items that join always fit. This is about the wards
+  after the switch, so it leaves out the missing item, even while that's being used up.
+- **Each candidate and replacement is the catalog's own,** with its packing, price and stock. A
+  property counts as a difference exactly when it doesn't match or isn't recorded. That the card and
+  the draft show every difference is only tested.
 - **The shortlist is in the promised order.** Confirmed candidates come first, then those with an
   unknown fit but no dead end, and then those with a dead end. Each group goes by changes and then
-  days of supply, or the other way round if you choose. A dead end is a companion that doesn't fit,
-  and has no suitable replacement that's known to.
-- **A plan's summaries hide nothing.** Its findings list each change, unknown fit and dead end once,
-  with just the wards that have it. The counts for its card are counts of those findings. Each ward
-  is in one group to be drawn, which has that ward's own stand-in and chain.
-- **The draft has a line for each finding,** in that option's column and under the right heading,
-  which names both items and all the wards. The "Must match" that may end it is only tested.
+  days of supply, or the other way round if you choose. An unknown fit or a dead end weighs as one
+  change.
+- **A plan's summaries hide nothing.** Each change, unknown fit and dead end is listed once, with
+  just the wards that have it, and the numbers on the card count that list. Wards are drawn together
+  only if they have the same stand-in and chain, and none is left out.
+- **The draft has a line for each change, unknown fit and dead end,** in that option's column and
+  under the right heading. It names both items and all the wards.
 - **Pieces, boxes and cases convert exactly,** in both directions. A recount sets that item's shelf
   to just what was counted, and changes nothing else about the items or the wards.
 - **An order has one line for each item that's brought to a ward, and no others.** A reusable item
-  is needed once for each one that it replaces. Any other is needed for the days asked for, at
-  today's use, plus what wards take up, less what they give up and what's taken off.
-- **What's left of the missing item comes off the stand-ins alone, and each piece only once,** in a
-  split too. All of it comes off, unless no stand-in is needed any more, and no need goes below 0.
-  Without the tick, or for a reusable item, nothing comes off.
-- **The tick never raises a plan's cost, or changes its days of supply or what it's ranked by.** That
-  compares plans with the same stand-in on each ward, at prices that aren't negative. That candidates
+  is needed once for each one that it replaces. Any other is needed for the days asked for, at the
+  rate that the whole hospital will use it after the switch, less anything that's used up first.
+- **"Use up what's left first" takes pieces off the stand-ins' need alone, and each only once,** in a
+  split too. The missing item's whole shelf comes off, unless the need reaches 0 first. Nothing comes
+  off while it's unticked, or for a reusable item. It isn't checked that the wards can use those
+  pieces, so the order can fall short: see the open question above.
+- **Using up what's left never raises a plan's cost, or changes its days of supply or what it's
+  ranked by,** as long as each ward keeps its stand-in and no price is negative. That candidates
   which tie keep their places, and that the split that's shown costs no more, are only tested.
 - **Each line of an order is the fewest whole packs** that meet its need, with what's on the shelf.
-  Days of supply are rounded down, and are those of the order's scarcest item.
+  Days of supply are rounded down, and are those of the order's scarcest item. Companions that stay
+  aren't counted, however soon they run out.
 - **In a split, every ward that uses the missing item gets exactly one stand-in, and it's on the
   shortlist.** There are just two different ones. Each ward has the chain that it would have under
   its stand-in alone, and a fixed ward has its own choice whenever that's on the shortlist.
@@ -88,18 +101,23 @@ and draft.stet. The proofs cover calls that return. A plan is a single stand-in'
   cheaper. None is found only if there's none. The last tie-break, by the catalog, is only tested.
 - **A split's order counts no stock twice.** The rules on orders above hold for all its wards
   together, so an item that both halves need has one line, rounded up once.
-- **A split is ahead of a candidate just when it's strictly so in the shortlist's order.** Its
-  scarcest item is the first in the catalog of those that run out soonest, and its heading in the
-  draft names each stand-in with just the wards that get it.
+- **A split counts as better than a candidate just when it would rank above it,** and not in a tie.
+- **A split's scarcest item is the one that runs out soonest,** or of several, the first in the
+  catalog. The split's heading in the draft names each stand-in with just the wards that get it.
 
 ### Where the proofs stop
 
-- They end at the values that the views are given. Drawing the card, the chain and the sheet, and
-  turning the draft into plain text, are only tested. So is passing your choices to the rules.
-- They take as given which kinds join, which are reusable and which properties are critical. Tests
-  hold those tables to their present values.
-- They tell items apart by their codes, and a finding's wards by their names. Tests of the made-up
-  data check that none is shared, and that no ward uses two items of a kind.
+- They're about the answers that site/src/rules, saved.stet and draft.stet work out, and don't
+  promise that an answer is reached. Passing your choices to those files, showing their answers on
+  the page, and copying the draft as text are only tested.
+- In the draft, just the options' headings and the lines named above are proved. Its other rows,
+  such as the order, supply, cost and cautions, are only tested, as is any "Must match" in it.
+- Adding up a cost is only tested, and so is the choice among several replacements. The rules on
+  what's cheaper or ranks higher take both as given, so another replacement might have done better.
+- The proofs take as given which kinds join, which are reusable and which properties are critical.
+  Tests hold those tables to their present values.
+- They tell items apart by their codes, and wards by their names. Tests of the made-up data check
+  that none is shared, and that no ward uses two items of a kind.
 - That numbers stay in range is checked at run time, as are the limits on what you type or have saved.
 
 ### Only tested
@@ -117,9 +135,10 @@ and draft.stet. The proofs cover calls that return. A plan is a single stand-in'
   dead ends, and no others. views/findings.tests reads them back under six sets of bench checks.
 - That the draft has one caution for each misfit that stays, with its items in the catalog's order,
   and that "Worth a bench check" has just the pairs that the finder offers, under random checks.
-- That an option would be the same without the bench checks that its draft leaves out, and that a
-  supply or cost isn't given as final while the option's unknown fits or dead ends could change it,
-  under random checks.
+- That an option would be the same without the bench checks that its draft leaves out, under random
+  checks. For a split, that takes who gets what as given, though such a check may have decided it.
+- That a supply or cost isn't given as final while the option's unknown fits or dead ends could
+  change it, under random checks.
 - Saving. saving.tests tries each kind of entry with a tab that's out of date, full storage and
   damaged data, and checks that it's put where a crash can't lose it.
 - By examples: lost slots and the other cautions, the draft's other rows, when the split has a card
