@@ -44,3 +44,49 @@ Each starts from a fresh page. They're worst first.
    and open Brack Round Canister. Two wards are moved to Brack Softliner 1000, which the supplier is
    out of, so it lasts 7 days, with a caution. The Gel would last 65 days, for one more change, and
    is never mentioned. Should the priority decide replacements too?
+
+## 2027-01-08, second review, of commit 023bb42
+
+**No bug was found.** Three more gaps could hurt a user, and are below for the owner to decide.
+
+This looked where the first review didn't, on the release build in Chromium:
+
+- Stale screens. Two tabs took random clicks, keys, bench checks, Back and Start over. All 1,660
+  times that a screen was compared with a freshly loaded one, they were the same.
+- The caution on lost slots, worked out from the wards' data and the drawn chains on those runs. It
+  came up 71 times, and always agreed.
+- Upgrades from development builds of three earlier versions. Every entry was carried over, and an
+  old tab that was left open erased nothing of the new one's.
+- Blocked storage, coming back from another site after Start over, a site in a subfolder, and odd
+  addresses. Undo and composed text in the note. A bench check by keyboard, and saved twice.
+- Printing in dark mode with a notice showing. Every item's chains at six widths, with no property
+  ticked. Every item's draft on a fresh page, with all its options, read through.
+
+### For the owner to decide
+
+Each starts from a fresh page. They're worst first.
+
+1. **Using up what's left can count on a fit that nobody has recorded.** Pick Aldery Swab Cap, and
+   tick "Use up what's left first". Corvane Scrub Cap's order falls from 32 boxes to 12, counting on
+   19 days of Swab Caps. But that option also replaces Aldery Flowline 20, which has 5 days left and
+   none at the supplier, with Norwick Infusa. So most of the Swab Caps must go on Infusa, and that
+   pair is unknown. The draft says "Every new fit is confirmed", "Unknown fits: None" and "Cautions:
+   None". It's the same after a bench check finds that they don't fit, when Intensive care and
+   Emergency would be about 2,200 caps short. The order follows the ticket, and README.md says that
+   this isn't checked, but SPEC.md says that an unrecorded fit is never assumed. Unlike the first
+   review's second gap, it needs no bench check, and the other item is one that the plan brings in.
+   Should there be a caution where what's being used up isn't known to fit a replacement?
+2. **A fit can be confirmed against a companion that's about to run out.** As README.md says,
+   companions that stay aren't counted. Pick Corvane Wide-Jaw Holder. Number 1 is Aldery Snap Holder,
+   with a "Lasting" supply and no caution, since it fits Aldery Flowline 20. But that tubing has 5
+   days left and none at the supplier, and all three of its confirmed stand-ins are recorded not to
+   fit the Snap Holder. Maternity would buy holders and clamps, and could have to change them again
+   within the week. Should there be a caution where a companion that stays is out of stock?
+3. **The approvers can't see that a bench check contradicts the maker.** Record that Aldery Flowline
+   Slim fits Aldery Snap Holder, which Aldery's data sheet says it doesn't. Slim then has no changes.
+   The draft names the check just as it would one on an unknown pair, and says "Cautions: None". The
+   pair's dialog no longer shows the data sheet either. Should they name the record that's overruled?
+
+Also noticed, and not counted: opening "Draft the comparison" with the middle button doesn't add
+that candidate to the draft, though Ctrl-click does. A number that's out of range gets "This isn't
+valid.", and not the sentence with its limits that the code has for it.
