@@ -73,12 +73,52 @@ test "a need never goes below 0" {
   expect open_plan(tab) == "{slim} | 1 case | 5 boxes | 37 pieces | $1,173.25"
 }
 
-// The wards that switch use 42 of the 49 a day. README.md asks the owner about the other 7.
-test "what's left comes off the whole need of a stand-in that other wards already use" {
+fn open_vacpouch(days: Str) -> BrowserTab {
   tab = open_ticked(code: "LIN-100")
-  enter(tab, "days", "5")
+  enter(tab, "days", days)
   tab.click("Corvane Vacpouch 1000")
-  expect needs(tab)[0] == "0; 49 a day, less 245 of Brack Softliner 1000"
+  tab
+}
+
+// The wards that switch use 42 of the 49 a day, and Maternity and Pediatrics use the other 7.
+test "wards that already use the stand-in are still ordered for" {
+  tab = open_vacpouch("7")
+  expect needs(tab)[0] == "49; 49 a day, less 294 of Brack Softliner 1000"
+  expect order(tab)
+    == "Corvane Vacpouch 1000, 1 case, Corvane Oval Canister, 4 boxes, Corvane Slide Bracket, 8 boxes"
+  expect cost(tab) == "$2,163.00"
+  enter(tab, "days", "5")
+  expect needs(tab)[0] == "35; 49 a day, less 210 of Brack Softliner 1000"
+  enter(tab, "days", "10")
+  expect needs(tab)[0] == "110; 49 a day, less 380 of Brack Softliner 1000"
+}
+
+test "no more comes off a full shelf than the wards that switch would use" {
+  tab = open_vacpouch("30")
+  for (field, text) in [("cases", "30"), ("boxes", "0"), ("pieces", "0")] {
+    enter(tab, field, text)
+  }
+
+  expect needs(tab)[0] == "210; 49 a day, less 1,260 of Brack Softliner 1000"
+  expect order(tab).starts_with("Corvane Vacpouch 1000, 2 cases, ") and cost(tab) == "$2,406.00"
+}
+
+fn open_liner_split() -> BrowserTab {
+  tab = open_vacpouch("7")
+  tab.click("Split by ward")
+  tab.type("Intensive care", "Corvane Vacpouch 1000")
+  for ward in ["Emergency", "Surgery"] { tab.type(ward, "Brack Softliner Gel") }
+  tab
+}
+
+test "no more comes off either of a split's stand-ins than its own wards would use" {
+  tab = open_liner_split()
+  expect needs(tab)[..2] == [
+    "49; 21 a day, less 98 of Brack Softliner 1000",
+    "0; 28 a day, less 196 of Brack Softliner 1000",
+  ]
+  expect order(tab).starts_with("Corvane Vacpouch 1000, 1 case, Brack Softliner Gel, 0 cases, ")
+  expect cost(tab) == "$1,203.00"
 }
 
 test "a recount takes effect at once" {
