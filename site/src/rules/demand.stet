@@ -59,6 +59,22 @@ pub spec fn uses_up(order: [OrderLine], wards: [WardPlan], leftover: Int) -> Boo
   }
 }
 
+// Only a ward that switches can use what's left. So whatever comes off, an item is still needed for
+// all that the wards use of it today and won't give up.
+pub spec fn spares_present_use(
+  order: [OrderLine],
+  wards: [WardPlan],
+  hospital: Hospital,
+  missing: Item,
+  cover_days: CoverDays,
+) -> Bool {
+  every line in order {
+    today = hospital.wards.sum(ward => use_on(ward, line.item))
+    lost = wards.sum(on_ward => given_up(on_ward, missing, line.item))
+    line.item.kind.is_reusable or line.pieces_needed >= (today - lost) * cover_days
+  }
+}
+
 // The order has the same lines as the full one, but for what's been taken off, and no more packs.
 pub spec fn is_cut_down(order: [OrderLine], full: [OrderLine]) -> Bool {
   order.size == full.size and every at, line in order {

@@ -383,6 +383,21 @@ test "using up what's left raises no cost, and changes no rank or days of supply
   }
 }
 
+test "the wards that don't use the missing item always have enough for the days" (seed: u64) {
+  hospital = random_marked_hospital(seed)
+  for usual in requests_in(hospital) {
+    request = Request { ..usual, cover_days: 1 + Int(seed % 5), is_using_up: true }
+    others = hospital.wards.filter(ward => not ward.uses.has(request.missing.code))
+    var plans = shortlist.shortlist(hospital, request)
+    if splits.best_split(hospital, request, Map()) is some(split) { plans.push(split) }
+    for line in plans.flat_map(plan => plan.order) {
+      if line.item.kind.is_reusable { continue }
+      at_hand = line.item.shelf_pieces + line.packs * pack_of(line.item)
+      expect at_hand >= daily_use(others, line.item) * request.cover_days
+    }
+  }
+}
+
 test "no replacement differs on anything that's ticked for the item that it replaces" (seed: u64) {
   catalog = random_hospital(seed)
   saved = random_ticks(catalog, seed)

@@ -2,7 +2,7 @@
 import ./aftermath { settles_every_ward }
 import ./clashes { Clash, clashes_left, lists_every_clash }
 import ./demand {
-  brings_in, given_up, orders_the_right_amounts, orders_the_right_items, taken_up, uses_up,
+  brings_in, given_up, orders_the_right_amounts, orders_the_right_items, spares_present_use, taken_up, uses_up,
 }
 import ./fits { Pair }
 import ./hospital { Hospital, Item, Usd, Ward }
@@ -52,6 +52,7 @@ pub fn plan_switch(
   claim orders_the_right_items(result.order, result.wards)
   claim orders_the_right_amounts(result.order, result.wards, hospital, missing, cover_days)
   claim uses_up(result.order, result.wards, leftover)
+  claim spares_present_use(result.order, result.wards, hospital, missing, cover_days)
 
   wards = hospital.wards_using(missing).map(ward => plan_ward(hospital, ward, item))
   order = order_on(hospital, missing, wards, cover_days, leftover)
@@ -74,6 +75,7 @@ pub fn order_on(
   claim orders_the_right_items(result, wards)
   claim orders_the_right_amounts(result, wards, hospital, missing, cover_days)
   claim uses_up(result, wards, leftover)
+  claim spares_present_use(result, wards, hospital, missing, cover_days)
 
   moves = moves_on(wards, missing).sorted_by(move => move.from.code != missing.code)
   var order = orders.order_for(hospital, moves, cover_days)

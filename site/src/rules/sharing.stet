@@ -1,7 +1,7 @@
 // What counts as a split. This file has no code. It's the check on the search in splits.stet, so it
 // must never call the functions there.
 import ./aftermath { settles_every_ward }
-import ./demand { orders_the_right_amounts, orders_the_right_items, uses_up }
+import ./demand { orders_the_right_amounts, orders_the_right_items, spares_present_use, uses_up }
 import ./hospital { Hospital, Item, Ward }
 import ./matching { is_in_catalog, may_stand_in }
 import ./plans { Plan, WardPlan, has_nothing_extra, is_thorough, order_on, plan_ward }
@@ -109,4 +109,5 @@ pub proof fn a_split_has_the_right_order(plan: Plan, hospital: Hospital, request
     plan.order, plan.wards, hospital, request.missing, request.cover_days,
   )
   claim uses_up(plan.order, plan.wards, request.leftover())
+  claim spares_present_use(plan.order, plan.wards, hospital, request.missing, request.cover_days)
 }

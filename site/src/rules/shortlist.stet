@@ -1,5 +1,5 @@
 // Ranks the stand-ins for a missing item.
-import ./demand { orders_the_right_amounts, orders_the_right_items, uses_up }
+import ./demand { orders_the_right_amounts, orders_the_right_items, spares_present_use, uses_up }
 import ./hospital { Hospital, Item }
 import ./kinds { Property }
 import ./matching { agree, is_in_catalog, may_stand_in, stand_ins }
@@ -62,6 +62,9 @@ pub fn shortlist(hospital: Hospital, request: Request) -> List<Plan> {
   }
 
   claim every plan in result { uses_up(plan.order, plan.wards, request.leftover()) }
+  claim every plan in result {
+    spares_present_use(plan.order, plan.wards, hospital, request.missing, request.cover_days)
+  }
 
   // A candidate's chains owe nothing to the tick, and its order is the one that savings.stet is
   // about.

@@ -1,7 +1,7 @@
 // Finds the best way to split the wards between two stand-ins, by trying every one.
 import ./aftermath { settles_every_ward }
 import ./clashes { clashes_left }
-import ./demand { orders_the_right_amounts, orders_the_right_items, uses_up }
+import ./demand { orders_the_right_amounts, orders_the_right_items, spares_present_use, uses_up }
 import ./hospital { Hospital, Item, Ward }
 import ./matching { stand_ins }
 import ./plans {
@@ -43,6 +43,7 @@ pub fn best_split(hospital: Hospital, request: Request, fixed: Fixed) -> Plan? {
         plan.order, plan.wards, hospital, request.missing, request.cover_days,
       )
       and uses_up(plan.order, plan.wards, request.leftover())
+      and spares_present_use(plan.order, plan.wards, hospital, request.missing, request.cover_days)
   }
 
   // Of several that tie, `min_by` takes the first.
