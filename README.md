@@ -12,13 +12,6 @@ server. What you enter stays in your browser.
     stet test --thorough --scripts   # some tests need Chromium
     stet release                     # writes the site to site/dist
 
-## Open question
-
-Should what's left come off the need of wards that already use the stand-in? Today it does, since it
-comes off the stand-in's whole need, down to 0. That matters only when the shelf outlasts the days
-ordered for. With Brack Softliner 1000 missing and 5 days, no Corvane Vacpouch 1000 is ordered,
-though Maternity and Pediatrics use 35 in that time, and the Softliner doesn't fit their canisters.
-
 ## Using it
 
 1. In **Finder**, pick the missing item and tick the properties that must match. You can recount
@@ -85,9 +78,11 @@ The rules:
   is needed once for each one that it replaces. Any other is needed for the days asked for, at the
   rate that the whole hospital will use it after the switch, less anything that's used up first.
 - **"Use up what's left first" takes pieces off the stand-ins' need alone, and each only once,** in a
-  split too. The missing item's whole shelf comes off, unless the need reaches 0 first. Nothing comes
-  off while it's unticked, or for a reusable item. It isn't checked that the wards can use those
-  pieces, so the order can fall short: see the open question above.
+  split too. No more comes off a stand-in than the wards that switch to it would use of the missing
+  item in the days ordered for. Up to that, the whole shelf comes off. Nothing comes off while it's
+  unticked, or for a reusable item.
+- **What's left never reduces the order for a ward that doesn't use it.** Whatever comes off, an item
+  that isn't reusable is still needed for all that the wards use of it today and won't give up.
 - **Using up what's left never raises a plan's cost, or changes its days of supply or what it's
   ranked by,** as long as each ward keeps its stand-in and no price is negative. That candidates
   which tie keep their places, and that the split that's shown costs no more, are only tested.
@@ -210,17 +205,18 @@ The rules:
 
 - "Use up what's left first" starts unticked, and is saved for each missing item. A reusable item
   doesn't have it.
-- While it's ticked, the missing item's shelf comes off the pieces needed of the stand-in, down to 0
-  at the least. Then the stand-in's own shelf is counted, and the rest is rounded up to packs. The
-  note under the need says how many pieces came off. Companions are still ordered for all the days.
+- While it's ticked, the missing item's shelf comes off the pieces needed of the stand-in, up to what
+  the wards that switch to it would use in those days. Then the stand-in's own shelf is counted, and
+  the rest is rounded up to packs. The note under the need says how many pieces came off. Companions,
+  and wards that already use the stand-in, are still ordered for all the days.
 - Costs, and the cautions about the supplier and delivery, follow the smaller order. The tick never
   raises an option's cost, and changes no rank or days of supply on the shortlist.
 - While it's ticked and something is left, the draft's opening ends "The orders count on using these
   up first."
 - In a split, each piece comes off only once. The wards all draw on the one shelf, so the two
   stand-ins share it in proportion to their wards' daily use of the missing item. The one that's
-  listed first in the order has its share rounded down, and the other has the rest. What one of them
-  doesn't need comes off the other.
+  listed first in the order has its share rounded down, and the other has the rest. Neither has more
+  off than its own wards would use.
 - Of splits that are level, the one that's shown is the cheapest by the smaller orders. So the tick
   can change who gets what, though not the split's group, changes or days.
 

@@ -46,17 +46,42 @@ pub spec fn orders_the_right_amounts(
   }
 }
 
-// What's left comes off the stand-ins alone. No piece of it comes off twice, and none is spare
-// while a stand-in is still needed.
-pub spec fn uses_up(order: [OrderLine], wards: [WardPlan], leftover: Int) -> Bool {
+// No more of what's left comes off a line than its wards could use. No piece comes off twice, and
+// none is spare while a ward could still use it.
+pub spec fn uses_up(
+  order: [OrderLine],
+  wards: [WardPlan],
+  missing: Item,
+  cover_days: CoverDays,
+  leftover: Int,
+) -> Bool {
   total = order.sum(line => line.taken_off)
   total <= leftover and every line in order {
-    if any on_ward in wards { on_ward.stand_in.code == line.item.code } {
-      total == leftover or line.pieces_needed == 0
-    } else {
-      line.taken_off == 0
-    }
+    usable = usable_for(line.item, wards, missing, cover_days)
+    line.taken_off <= usable and (total == leftover or line.taken_off == usable)
   }
+}
+
+// What the wards that switch to this item would use of the missing one in those days. That's none
+// for anything but a stand-in.
+pub spec fn usable_for(item: Item, wards: [WardPlan], missing: Item, cover_days: CoverDays) -> Int {
+  daily = wards.sum(on_ward => if on_ward.stand_in.code == item.code {
+    use_on(on_ward.ward, missing)
+  } else {
+    0
+  })
+
+  daily * cover_days
+}
+
+pub proof fn what_is_usable_is_taken_up(
+  item: Item,
+  wards: [WardPlan],
+  missing: Item,
+  cover_days: CoverDays,
+) {
+  claim usable_for(item, wards, missing, cover_days)
+    <= wards.sum(on_ward => taken_up(on_ward, missing, item)) * cover_days
 }
 
 // Only a ward that switches can use what's left. So whatever comes off, an item is still needed for

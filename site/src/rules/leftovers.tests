@@ -28,8 +28,9 @@ test "a ward that already uses a stand-in doesn't add to its share" {
   expect shares_of(9, in_use: "y") == [3, 6]
 }
 
-test "what one stand-in doesn't need comes off the other" {
-  expect shares_of(60, in_use: "x") == [40, 20]
-  expect shares_of(60, in_use: "y") == [10, 50]
-  expect shares_of(999, in_use: "x") == [60, 20]
+test "no more comes off a stand-in than the wards that switch to it would use" {
+  expect shares_of(29, in_use: "x") == [9, 20]
+  expect shares_of(60, in_use: "x") == [10, 20]
+  expect shares_of(60, in_use: "y") == [10, 20]
+  expect shares_of(999, in_use: "x") == [10, 20]
 }

@@ -209,25 +209,25 @@ fn after_switch(hospital: Hospital, endings: Map<Text, Ending>) -> (List<Ward>, 
 
 // How many pieces come off each stand-in's need. The first ward's stand-in is the first in the
 // order.
-fn taken_off(
-  hospital: Hospital,
-  request: Request,
-  endings: Map<Text, Ending>,
-  after: [Ward],
-) -> Map<Text, Int> {
+fn taken_off(hospital: Hospital, request: Request, endings: Map<Text, Ending>) -> Map<Text, Int> {
   missing = request.missing
   var off = Map<Text, Int>()
   if not request.is_using_up or missing.kind.is_reusable { return off }
   stand_ins = endings.values().map(ending => ending.new_items[0])
   first = stand_ins[0]
-  with_first = hospital.wards.filter(ward => endings.get(ward.name)?.new_items[0] == first)
-  share = missing.shelf_pieces * daily_use(with_first, missing) / daily_use(hospital.wards, missing)
+  daily = Map.of(stand_ins, item => {
+    switching = hospital.wards.filter(ward => endings.get(ward.name)?.new_items[0] == item)
+    (item.code, daily_use(switching, missing))
+  })
 
-  // Each piece goes to the stand-in whose share it's in, or failing that, to any that needs it.
+  share = missing.shelf_pieces * daily[first.code] / daily_use(hospital.wards, missing)
+
+  // Each piece goes to the stand-in whose share it's in, or failing that, to any whose switching
+  // wards would still use it in those days.
   for piece in 0..missing.shelf_pieces {
     by_claim = stand_ins.sorted_by(item => (item == first) != (piece < share))
     taker = by_claim.first_where(
-      item => (off.get(item.code) else 0) < daily_use(after, item) * request.cover_days
+      item => (off.get(item.code) else 0) < daily[item.code] * request.cover_days
     ) else break
     off.get_or_insert(taker.code, 0) += 1
   }
@@ -239,7 +239,7 @@ data Purchase { item: Item, needed: Int, taken_off: Int, packs: Int, days: Int? 
 
 fn purchases(hospital: Hospital, request: Request, endings: Map<Text, Ending>) -> List<Purchase> {
   (wards, taken_up) = after_switch(hospital, endings)
-  off_each = taken_off(hospital, request, endings, wards)
+  off_each = taken_off(hospital, request, endings)
   hospital.items.filter(item => taken_up.has(item.code)).map(item => {
     daily = daily_use(wards, item)
     off = off_each.get(item.code) else 0

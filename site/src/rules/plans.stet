@@ -2,7 +2,8 @@
 import ./aftermath { settles_every_ward }
 import ./clashes { Clash, clashes_left, lists_every_clash }
 import ./demand {
-  brings_in, given_up, orders_the_right_amounts, orders_the_right_items, spares_present_use, taken_up, uses_up,
+  brings_in, given_up, orders_the_right_amounts, orders_the_right_items, spares_present_use,
+  taken_up, uses_up,
 }
 import ./fits { Pair }
 import ./hospital { Hospital, Item, Usd, Ward }
@@ -51,7 +52,7 @@ pub fn plan_switch(
   claim has_the_right_clashes(result, hospital, missing)
   claim orders_the_right_items(result.order, result.wards)
   claim orders_the_right_amounts(result.order, result.wards, hospital, missing, cover_days)
-  claim uses_up(result.order, result.wards, leftover)
+  claim uses_up(result.order, result.wards, missing, cover_days, leftover)
   claim spares_present_use(result.order, result.wards, hospital, missing, cover_days)
 
   wards = hospital.wards_using(missing).map(ward => plan_ward(hospital, ward, item))
@@ -74,12 +75,18 @@ pub fn order_on(
 ) -> List<OrderLine> {
   claim orders_the_right_items(result, wards)
   claim orders_the_right_amounts(result, wards, hospital, missing, cover_days)
-  claim uses_up(result, wards, leftover)
+  claim uses_up(result, wards, missing, cover_days, leftover)
   claim spares_present_use(result, wards, hospital, missing, cover_days)
 
   moves = moves_on(wards, missing).sorted_by(move => move.from.code != missing.code)
   var order = orders.order_for(hospital, moves, cover_days)
-  leftovers.use_up(edit order, wards, missing, leftover)
+  leftovers.use_up(edit order, wards, missing, cover_days, leftover)
+  prove every line in order {
+    line.taken_off <= wards.sum(on_ward => taken_up(on_ward, missing, line.item)) * cover_days
+  } by {
+    demand.what_is_usable_is_taken_up(line.item, wards, missing, cover_days)
+  }
+
   order
 }
 

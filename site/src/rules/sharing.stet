@@ -108,6 +108,6 @@ pub proof fn a_split_has_the_right_order(plan: Plan, hospital: Hospital, request
   claim orders_the_right_amounts(
     plan.order, plan.wards, hospital, request.missing, request.cover_days,
   )
-  claim uses_up(plan.order, plan.wards, request.leftover())
+  claim uses_up(plan.order, plan.wards, request.missing, request.cover_days, request.leftover())
   claim spares_present_use(plan.order, plan.wards, hospital, request.missing, request.cover_days)
 }

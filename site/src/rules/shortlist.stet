@@ -61,7 +61,10 @@ pub fn shortlist(hospital: Hospital, request: Request) -> List<Plan> {
     orders_the_right_amounts(plan.order, plan.wards, hospital, request.missing, request.cover_days)
   }
 
-  claim every plan in result { uses_up(plan.order, plan.wards, request.leftover()) }
+  claim every plan in result {
+    uses_up(plan.order, plan.wards, request.missing, request.cover_days, request.leftover())
+  }
+
   claim every plan in result {
     spares_present_use(plan.order, plan.wards, hospital, request.missing, request.cover_days)
   }

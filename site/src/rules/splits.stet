@@ -42,7 +42,7 @@ pub fn best_split(hospital: Hospital, request: Request, fixed: Fixed) -> Plan? {
       and orders_the_right_amounts(
         plan.order, plan.wards, hospital, request.missing, request.cover_days,
       )
-      and uses_up(plan.order, plan.wards, request.leftover())
+      and uses_up(plan.order, plan.wards, request.missing, request.cover_days, request.leftover())
       and spares_present_use(plan.order, plan.wards, hospital, request.missing, request.cover_days)
   }
 
