@@ -1,6 +1,6 @@
 // What "Use up what's left first" does to the orders and the draft.
 import test_tabs { BrowserTab, css, open_tab }
-import ./steps { cell, drafted, open_plan }
+import ./steps { cell, drafted, open_plan, record_check }
 
 with test_tabs
 
@@ -57,9 +57,12 @@ test "companions are still ordered for all the days" {
     == "Pellam Steadydrip, 87 boxes, Pellam Multigrip, 9 boxes, Pellam Port Cap, 39 boxes"
   expect cost(tab) == "$9,249.00" and needs(tab)[2] == "3,900; 130 a day"
   expect tab.texts(css(".open .supply b")) == ["18 days"]
+  untried = "What's left of Aldery Flowline 20 isn't known to fit"
   expect cautions(tab) == [
     "The supplier has only 24 of the 39 boxes of Pellam Port Cap.",
     "Delivery takes 7 days, but Aldery Flowline 20 lasts only 5 days.",
+    "{untried} Pellam Multigrip, in Intensive care, Emergency.",
+    "{untried} Pellam Port Cap, in Surgery, Oncology, Maternity.",
   ]
 }
 
@@ -240,4 +243,72 @@ test "the largest count and the most days are worked out in full" {
     "0; 105 a day, less 38,325 of Aldery Flowline 20",
     "0; 35 a day, less 12,775 of Aldery Flowline 20",
   ]
+}
+
+// The open candidate's cautions, which have to be the same in the draft and the copied text.
+fn cautions_everywhere(tab: BrowserTab) -> List<Text> {
+  shown = cautions(tab)
+  expect drafted(tab, "Cautions") == if shown.is_empty() { ["None"] } else { shown }
+  shown
+}
+
+fn check_pair(tab: BrowserTab, button: Str, does_fit: Bool) {
+  tab.click("Fit records")
+  record_check(tab, button, does_fit)
+  tab.click("Finder")
+}
+
+const on_the_bench = "Bench check by Ines, Mar 1, 2027"
+const infusa_wards = "Norwick Infusa, in Intensive care, Emergency."
+
+test "there's a caution where what's left isn't known to fit a replacement" {
+  tab = open_ticked(code: "CAP-15")
+  expect cautions_everywhere(tab)
+    == ["What's left of Aldery Swab Cap isn't known to fit {infusa_wards}"]
+  expect order(tab) == "Corvane Scrub Cap, 12 boxes, Norwick Infusa, 13 cases"
+  expect cost(tab) == "$5,787.00"
+  expect drafted(tab, "Fit on the wards") == ["Every new fit is confirmed"]
+  tab.click(tick)
+  expect cautions_everywhere(tab) == []
+  tab.click(tick)
+  for field in ["cases", "boxes", "pieces"] { enter(tab, field, "0") }
+  expect cautions_everywhere(tab)
+    == ["Delivery takes 4 days, but Aldery Swab Cap lasts only 0 days."]
+}
+
+test "a bench check on what's left settles its caution, and the draft names it either way" {
+  tab = open_ticked(code: "CAP-15")
+  check_pair(tab, "Norwick Infusa with Aldery Swab Cap: Unknown", false)
+  expect cautions_everywhere(tab) == ["What's left of Aldery Swab Cap doesn't fit {infusa_wards}"]
+  expect drafted(tab, "Bench checks used")
+    == ["Norwick Infusa doesn't fit Aldery Swab Cap. {on_the_bench}"]
+  check_pair(tab, "Norwick Infusa with Aldery Swab Cap: Doesn't fit", true)
+  expect cautions_everywhere(tab) == [] and cost(tab) == "$5,787.00"
+  expect drafted(tab, "Bench checks used")
+    == ["Norwick Infusa fits Aldery Swab Cap. {on_the_bench}"]
+  tab.click(tick)
+  expect drafted(tab, "Bench checks used") == ["None"]
+}
+
+test "there's a caution where what's left doesn't fit a companion that stays" {
+  tab = open_ticked()
+  expect cautions_everywhere(tab) == []
+  check_pair(tab, "Aldery Flowline 20 with Aldery Swab Cap: Fits", false)
+  expect cautions_everywhere(tab) == [
+    "What's left of Aldery Flowline 20 doesn't fit Aldery Swab Cap, in Intensive care, Emergency.",
+  ]
+  expect open_plan(tab) == "{slim} | 23 cases | 5 boxes | 37 pieces | $7,707.25"
+  expect drafted(tab, "Bench checks used")
+    == ["Aldery Flowline 20 doesn't fit Aldery Swab Cap. {on_the_bench}"]
+}
+
+test "the caution about what's left names just the wards that have the misfit, in a split too" {
+  misfit =
+    "What's left of Brack Softliner 1000 doesn't fit Corvane Oval Canister, in Intensive care"
+  tab = open_liner_split()
+  expect cautions(tab) == ["{misfit}."]
+  tab.click("Draft the comparison")
+  expect cell(tab, "Cautions", 0) == ["{misfit}."]
+  for target in ["Finder", "Corvane Vacpouch 1000"] { tab.click(target) }
+  expect cautions_everywhere(tab) == ["{misfit}, Emergency, Surgery."]
 }
