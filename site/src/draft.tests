@@ -218,6 +218,40 @@ test "a draft owns up to every misfit that its plan leaves in the chain, and no 
   }
 }
 
+test "a draft that counts on what's left owns up to each fit that it would need" (seed: u64) {
+  (unticked, checks) = random_case(seed)
+  (request, missing) = (Request { ..unticked, is_using_up: true }, unticked.missing)
+  hospital = larkfield_with(checks)
+  for plan in options_in(hospital, request) {
+    is_counted_on = plan.order.any(line => line.taken_off > 0)
+    var expected = List<Text>(), beside = List<Item>()
+    for item in larkfield.items.filter(it => is_counted_on and it.kind.joins(missing.kind)) {
+      wards = plan.wards.filter(it => supplies_after(it).has(item)).map(it => it.ward.name)
+      if wards.is_empty() { continue }
+      beside.push(item)
+      verb = match hospital.fit(missing, item) {
+        :fits => continue
+        :clashes => "doesn't fit"
+        :unknown => "isn't known to fit"
+      }
+
+      expected.push("What's left of {missing.name} {verb} {item.name}, in {wards.join(", ")}.")
+    }
+
+    draft = Draft(hospital, request, [plan], checks)
+    expect row(draft, "Cautions").filter(line => line.starts_with("What's left")) == expected
+
+    // The tick adds the checks on those pairs, passed or failed, and no others.
+    without = Draft(hospital, unticked, [plan], checks).plain_text("")
+    expect not without.contains("What's left")
+    for check in checks {
+      is_used = beside.any(item => check.pair.is_of(missing.code, item.code))
+      expect row(draft, "Bench checks used").any(line => line.contains(check.source))
+        == (is_used or without.contains(check.source))
+    }
+  }
+}
+
 // Drafts the split of the tubing that gives Intensive care one stand-in and Emergency another.
 fn split_draft(first: Str, second: Str, take checks: List<Record> = []) -> Draft {
   hospital = larkfield_with(checks)
