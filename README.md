@@ -59,7 +59,10 @@ The rules:
 - **A plan leaves no misfit unlisted.** A misfit between two companions that both stay is listed,
   with just the wards that keep both. If a ward uses at most one item of each kind, a misfit with
   one new item is always a dead end, and two new items that join always fit. This is about the wards
-  after the switch, so it leaves out the missing item, even while that's being used up.
+  after the switch, so it leaves out the missing item, which the next rule covers.
+- **Using up what's left assumes no fit.** While it's ticked and something is left, each supply that
+  would join the missing item after the switch, new or staying, is listed unless it's recorded to fit
+  it, with just the wards that have it. Putting that list into cautions is only tested.
 - **Each candidate and replacement is the catalog's own,** with its packing, price and stock. A
   property counts as a difference exactly when it doesn't match or isn't recorded. That the card and
   the draft show every difference is only tested.
@@ -130,6 +133,8 @@ The rules:
   dead ends, and no others. views/findings.tests reads them back under six sets of bench checks.
 - That the draft has one caution for each misfit that stays, with its items in the catalog's order,
   and that "Worth a bench check" has just the pairs that the finder offers, under random checks.
+- That the draft has one caution for each fit that using up what's left would assume, and names the
+  checks on those pairs, under random checks.
 - That an option would be the same without the bench checks that its draft leaves out, under random
   checks. For a split, that takes who gets what as given, though such a check may have decided it.
 - That a supply or cost isn't given as final while the option's unknown fits or dead ends could
@@ -213,6 +218,11 @@ The rules:
   raises an option's cost, and changes no rank or days of supply on the shortlist.
 - While it's ticked and something is left, the draft's opening ends "The orders count on using these
   up first."
+- Then there's also a caution for each supply that would join the missing item on the option's wards
+  after the switch, and isn't recorded to fit it. It says "isn't known to fit", or for a recorded
+  misfit, "doesn't fit". A companion whose new fit is unknown, or that's a dead end, counts as staying.
+  "Bench checks used" names any check on the missing item and a supply that would join it, passed or
+  failed. None of this changes a group, rank, supply, order or cost.
 - In a split, each piece comes off only once. The wards all draw on the one shelf, so the two
   stand-ins share it in proportion to their wards' daily use of the missing item. The one that's
   listed first in the order has its share rounded down, and the other has the rest. Neither has more

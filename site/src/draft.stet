@@ -1,5 +1,6 @@
 // Writes the comparison for clinical staff. The page and the plain text are both made from it.
 import fields
+import ./rules/doubts
 import ./rules/fits { Record }
 import ./rules/hospital { Hospital, Item }
 import ./rules/kinds { Property }
@@ -34,7 +35,7 @@ pub fn Draft.new(hospital: Hospital, request: Request, plans: [Plan], checks: [R
     situation: situation(hospital, request),
     options: plans.map(heading),
     topics: properties.map(property => property_topic(request, plans, property))
-      + fit_topics(hospital, plans, checks)
+      + fit_topics(hospital, request, plans, checks)
       + supply_topics(hospital, request, plans),
   }
 }
@@ -164,7 +165,12 @@ fn property_line(missing: Item, item: Item, property: Property) -> Line {
   if is_same { Line { text } } else { Line { text: "{text} (differs)", tone: :changes } }
 }
 
-fn fit_topics(hospital: Hospital, plans: [Plan], checks: [Record]) -> List<Topic> {
+fn fit_topics(
+  hospital: Hospital,
+  request: Request,
+  plans: [Plan],
+  checks: [Record],
+) -> List<Topic> {
   claim every column, plan in plans { reports_every_finding(hospital, result, column, plan) }
 
   [
@@ -175,7 +181,7 @@ fn fit_topics(hospital: Hospital, plans: [Plan], checks: [Record]) -> List<Topic
     topic("Unknown fits", plans, plan => findings(hospital, plan, :unknown)),
     topic("Dead ends", plans, plan => findings(hospital, plan, :blocked)),
     topic("Worth a bench check", plans, plan => pairs_to_try(hospital, plan)),
-    topic("Bench checks used", plans, plan => checks_used(hospital, plan, checks)),
+    topic("Bench checks used", plans, plan => checks_used(hospital, request, plan, checks)),
   ]
 }
 
@@ -228,8 +234,8 @@ fn pairs_to_try(hospital: Hospital, plan: Plan) -> List<Line> {
   lines
 }
 
-fn checks_used(hospital: Hospital, plan: Plan, checks: [Record]) -> List<Line> {
-  pairs = plan.pairs_behind(hospital)
+fn checks_used(hospital: Hospital, request: Request, plan: Plan, checks: [Record]) -> List<Line> {
+  pairs = plan.pairs_behind(hospital) + doubts.pairs_behind(hospital, request, plan.wards)
   used = checks.filter(record => pairs.any(pair => record.pair.is_of(pair.first, pair.second)))
   used.filter_map(record => {
     (first, second) = (try hospital.item(record.pair.first), try hospital.item(record.pair.second))
@@ -250,7 +256,7 @@ fn supply_topics(hospital: Hospital, request: Request, plans: [Plan]) -> List<To
       [Line { text: wording.money(plan.cost()) + caveat }]
     }),
     topic("Cautions", plans, plan => {
-      wording.cautions(hospital, request.missing, plan).map(text => Line { text })
+      wording.cautions(hospital, request, plan).map(text => Line { text })
     }),
   ]
 }

@@ -1,7 +1,9 @@
 // Phrases that several parts of the page share.
+import ./rules/doubts { doubts_left }
 import ./rules/hospital { Hospital, Item, Usd }
 import ./rules/kinds { Property }
 import ./rules/plans { Plan }
+import ./rules/shortlist { Request }
 import ./rules/slots { slot_losses }
 
 pub const split_title = "Split by ward"
@@ -46,7 +48,8 @@ pub fn money(amount: Usd) -> Text {
 }
 
 // The ways in which a switch could leave the wards short, or with supplies that don't fit.
-pub fn cautions(hospital: Hospital, missing: Item, plan: Plan) -> List<Text> {
+pub fn cautions(hospital: Hospital, request: Request, plan: Plan) -> List<Text> {
+  missing = request.missing
   var found = plan.order.filter(line => line.is_short()).map(line => {
     wanted = line.item.packing.sold_by.describe(line.packs)
     "The supplier has only {line.item.supplier_packs} of the {wanted} of {line.item.name}."
@@ -66,6 +69,12 @@ pub fn cautions(hospital: Hospital, missing: Item, plan: Plan) -> List<Text> {
   for loss in slot_losses(plan, missing) {
     slots = "{loss.new_slots.with_noun("slot", "slots")} in place of {loss.old_slots.with_commas()}"
     found.push("{loss.new_holder.name} gives {slots}, in {loss.ward_names.join(", ")}.")
+  }
+
+  for doubt in doubts_left(hospital, request, plan.wards) {
+    verb = if doubt.fit == :clashes { "doesn't fit" } else { "isn't known to fit" }
+    wards = doubt.ward_names.join(", ")
+    found.push("What's left of {missing.name} {verb} {doubt.item.name}, in {wards}.")
   }
 
   found

@@ -24,7 +24,7 @@ pub fn clashes_left(hospital: Hospital, missing: Item, wards: [WardPlan]) -> Lis
   clashes
 }
 
-fn keeps(on_ward: WardPlan, missing: Item, item: Item) -> Bool {
+pub fn keeps(on_ward: WardPlan, missing: Item, item: Item) -> Bool {
   on_ward.ward.uses.has(item.code)
     and item.code != missing.code
     and not on_ward.joints.any(joint => {

@@ -61,7 +61,7 @@ view Effects(plan: Plan) {
     <h3>"Order for {wording.days(desk.request.cover_days)}, in whole packs"</h3>
     <b class="total">{wording.money(plan.cost())}</b>
   </div>
-  for caution in wording.cautions(desk.hospital, desk.missing, plan) {
+  for caution in wording.cautions(desk.hospital, desk.request, plan) {
     <p class="alert warning">{caution}</p>
   }
   <OrderTable order={plan.order} missing={desk.missing}/>
