@@ -1,15 +1,8 @@
 // What a switch would leave wrong on the wards.
 import test_tabs { BrowserTab, css, open_tab }
-import ./steps { drafted, open_plan, record_check }
+import ./steps { cautions_everywhere, drafted, open_plan, record_check }
 
 with test_tabs
-
-// The open candidate's cautions, which have to be the same in the finder and the draft.
-fn cautions(tab: BrowserTab) -> List<Text> {
-  shown = tab.texts(css(".detail .alert"))
-  expect drafted(tab, "Cautions") == if shown.is_empty() { ["None"] } else { shown }
-  shown
-}
 
 const both_stay =
   "Brack Twin Cradle doesn't fit Brack Screw Clamp, and both stay, in Surgery, Oncology."
@@ -23,7 +16,7 @@ fn open_with_failed_check() -> BrowserTab {
 
 test "a plan warns of a failed check between two items that both stay" {
   tab = open_with_failed_check()
-  expect cautions(tab) == [both_stay]
+  expect cautions_everywhere(tab) == [both_stay]
 }
 
 test "the card flags a misfit that stays, but keeps its group, rank, supply and order" {
@@ -38,7 +31,7 @@ test "the card flags a misfit that stays, but keeps its group, rank, supply and 
 test "an item whose new fit is unknown stays too, and the draft names the failed check" {
   tab = open_with_failed_check()
   tab.click("Norwick Infusa")
-  expect cautions(tab) == [both_stay]
+  expect cautions_everywhere(tab) == [both_stay]
   [used] = drafted(tab, "Bench checks used") else panic("there's one check")
   expect used.starts_with("Brack Twin Cradle doesn't fit Brack Screw Clamp. Bench check by Ines")
 }
@@ -46,12 +39,12 @@ test "an item whose new fit is unknown stays too, and the draft names the failed
 test "there's no warning where one of the pair is replaced, or the pair is in another chain" {
   tab = open_with_failed_check()
   tab.click("Corvane Clearway")
-  expect cautions(tab) == []
+  expect cautions_everywhere(tab) == []
   tab.click("Suction liner")
   for name in ["Brack Softliner Gel", "Corvane Vacpouch 1000", "Tessaly Drawbag"] {
     tab.click(name)
     expect tab.has_text(css(".chains"), "Surgery")
-    expect not cautions(tab).any(line => line.contains("both stay"))
+    expect not cautions_everywhere(tab).any(line => line.contains("both stay"))
     expect not open_plan(tab).contains("misfit")
   }
 }
@@ -60,12 +53,12 @@ test "a stand-in with fewer slots is still ordered one for one, with a caution" 
   tab = open_tab("/?item=HLD-10")
   tab.click("Brack Twin Cradle")
   expect open_plan(tab).ends_with("| 4 boxes | 47 pieces | $852.75")
-  expect cautions(tab) == [
+  expect cautions_everywhere(tab) == [
     "Brack Twin Cradle gives 104 slots in place of 156, in Intensive care, Emergency, Pediatrics.",
   ]
   for name in ["Pellam Multigrip", "Corvane Wide-Jaw Holder"] {
     tab.click(name)
-    expect cautions(tab) == []
+    expect cautions_everywhere(tab) == []
   }
 }
 
@@ -73,6 +66,6 @@ test "a replacement with fewer slots has the caution too" {
   tab = open_tab("/?item=HLD-10")
   tab.click("Material: Plastic")
   tab.visit("/?item=TUB-100")
-  expect cautions(tab)
+  expect cautions_everywhere(tab)
     == ["Brack Twin Cradle gives 84 slots in place of 126, in Intensive care, Emergency."]
 }

@@ -1,4 +1,5 @@
 import test_tabs { BrowserTab, css, open_tab }
+import ./steps { enter }
 
 with test_tabs
 
@@ -49,11 +50,6 @@ fn order_row(tab: BrowserTab, number: Int) -> List<Text> {
     column => tab.texts(css("tr:nth-child({number}) td:nth-child({column + 1}) .two-lines > *"))
       .join("; "),
   )
-}
-
-fn enter(tab: BrowserTab, field: Str, text: Str) {
-  tab.type(field, text)
-  tab.press("tab")
 }
 
 test "the order is in whole packs, after what's on the shelf" {

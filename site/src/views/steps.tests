@@ -1,6 +1,11 @@
 // Steps that several page tests share.
 import test_tabs { BrowserTab, css }
 
+pub fn enter(tab: BrowserTab, field: Str, text: Str) {
+  tab.type(field, text)
+  tab.press("tab")
+}
+
 pub fn record_check(tab: BrowserTab, button: Str, does_fit: Bool) {
   tab.click(button)
   tab.click(
@@ -37,4 +42,11 @@ pub fn drafted(tab: BrowserTab, label: Str) -> List<Text> {
   tab.click("Finder")
   tab.click(name)
   lines
+}
+
+// The open candidate's cautions, which have to be the same in the draft and the copied text.
+pub fn cautions_everywhere(tab: BrowserTab) -> List<Text> {
+  shown = tab.texts(css(".detail .alert"))
+  expect drafted(tab, "Cautions") == if shown.is_empty() { ["None"] } else { shown }
+  shown
 }

@@ -1,6 +1,6 @@
 // What "Use up what's left first" does to the orders and the draft.
 import test_tabs { BrowserTab, css, open_tab }
-import ./steps { cell, drafted, open_plan, record_check }
+import ./steps { cautions_everywhere, cell, drafted, enter, open_plan, record_check }
 
 with test_tabs
 
@@ -11,11 +11,6 @@ fn open_ticked(code: Str = "TUB-100") -> BrowserTab {
   tab = open_tab("/?item={code}")
   tab.click(tick)
   tab
-}
-
-fn enter(tab: BrowserTab, field: Str, text: Str) {
-  tab.type(field, text)
-  tab.press("tab")
 }
 
 // Each line's pieces needed, and the note under them.
@@ -243,13 +238,6 @@ test "the largest count and the most days are worked out in full" {
     "0; 105 a day, less 38,325 of Aldery Flowline 20",
     "0; 35 a day, less 12,775 of Aldery Flowline 20",
   ]
-}
-
-// The open candidate's cautions, which have to be the same in the draft and the copied text.
-fn cautions_everywhere(tab: BrowserTab) -> List<Text> {
-  shown = cautions(tab)
-  expect drafted(tab, "Cautions") == if shown.is_empty() { ["None"] } else { shown }
-  shown
 }
 
 fn check_pair(tab: BrowserTab, button: Str, does_fit: Bool) {
