@@ -1,6 +1,6 @@
 // What a switch would leave wrong on the wards.
 import test_tabs { BrowserTab, css, open_tab }
-import ./steps { cautions_everywhere, drafted, open_plan, record_check }
+import ./steps { cautions_everywhere, cell, drafted, enter, open_plan, record_check }
 
 with test_tabs
 
@@ -51,14 +51,16 @@ test "there's no warning where one of the pair is replaced, or the pair is in an
 
 test "a stand-in with fewer slots is still ordered one for one, with a caution" {
   tab = open_tab("/?item=HLD-10")
+  tubing = tubing_runs_out("Intensive care, Emergency", "5 days")
   tab.click("Brack Twin Cradle")
   expect open_plan(tab).ends_with("| 4 boxes | 47 pieces | $852.75")
   expect cautions_everywhere(tab) == [
     "Brack Twin Cradle gives 104 slots in place of 156, in Intensive care, Emergency, Pediatrics.",
+    tubing,
   ]
   for name in ["Pellam Multigrip", "Corvane Wide-Jaw Holder"] {
     tab.click(name)
-    expect cautions_everywhere(tab) == []
+    expect cautions_everywhere(tab) == [tubing]
   }
 }
 
@@ -68,4 +70,55 @@ test "a replacement with fewer slots has the caution too" {
   tab.visit("/?item=TUB-100")
   expect cautions_everywhere(tab)
     == ["Brack Twin Cradle gives 84 slots in place of 126, in Intensive care, Emergency."]
+}
+
+fn tubing_runs_out(wards: Str, days: Str) -> Text {
+  "Aldery Flowline 20 stays, in {wards}, but the supplier has none and it lasts only {days}."
+}
+
+test "a companion that's about to run out has a caution, which changes no rank, supply or cost" {
+  tab = open_tab("/?item=HLD-30")
+  expect cautions_everywhere(tab) == [tubing_runs_out("Maternity", "5 days")]
+  expect tab.texts(css(".open :is(.place, .name, .supply b), .total"))
+    == ["1", "Aldery Snap Holder", "Lasting", "$180.00"]
+  tab.click("Pellam Multigrip")
+  expect tab.has_text(css(".chains"), "Aldery Flowline 20 fit unknown")
+  expect cautions_everywhere(tab) == [tubing_runs_out("Maternity", "5 days")]
+}
+
+test "a companion that lasts for all the days that are ordered for has no caution" {
+  tab = open_tab("/?item=HLD-30")
+  enter(tab, "days", "6")
+  expect cautions_everywhere(tab) == [tubing_runs_out("Maternity", "5 days")]
+  enter(tab, "days", "5")
+  expect cautions_everywhere(tab) == []
+}
+
+// The whole hospital uses 140 a day, and a case has 100.
+test "a companion's caution follows a recount of its shelf" {
+  tab = open_tab("/")
+  for (count, expected) in [
+    (["41", "3", "24"], some("29 days")),
+    (["42", "0", "0"], none),
+    (["0", "0", "140"], some("1 day")),
+    (["0", "0", "139"], some("0 days")),
+  ] {
+    tab.visit("/?item=TUB-100")
+    for at, field in ["cases", "boxes", "pieces"] { enter(tab, field, count[at]) }
+    tab.visit("/?item=HLD-30")
+    expect cautions_everywhere(tab)
+      == if expected is some(days) { [tubing_runs_out("Maternity", days)] } else { [] }
+  }
+}
+
+// Pediatrics has the Snap Holder too, but with other tubing.
+test "a split has one caution for a companion that runs out under both of its stand-ins" {
+  tab = open_tab("/?item=HLD-10")
+  tab.click("Split by ward")
+  tab.type("Intensive care", "Corvane Wide-Jaw Holder")
+  tab.type("Emergency", "Pellam Multigrip")
+  expected = [tubing_runs_out("Intensive care, Emergency", "5 days")]
+  expect tab.texts(css(".detail .alert")) == expected
+  tab.click("Draft the comparison")
+  expect cell(tab, "Cautions", 0) == expected
 }

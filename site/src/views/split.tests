@@ -83,8 +83,11 @@ test "a split of holders wins a tie by its cost, and isn't better for being leve
     == ["Brack Twin Cradle in Intensive care, Emergency", "Pellam Multigrip in Pediatrics"]
   expect verdict(tab)
     == "{confirmed} | 1 knock-on change | Lasting supply, as it's reusable | $835.25"
-  expect cautions(tab)
-    == ["Brack Twin Cradle gives 84 slots in place of 126, in Intensive care, Emergency."]
+  expect cautions(tab) == [
+    "Brack Twin Cradle gives 84 slots in place of 126, in Intensive care, Emergency.",
+    "Aldery Flowline 20 stays, in Intensive care, Emergency, but the supplier has none"
+      + " and it lasts only 5 days.",
+  ]
 }
 
 test "of two splits that tie on cost too, the first ward gets what's earlier in the catalog" {
