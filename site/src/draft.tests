@@ -252,6 +252,43 @@ test "a draft that counts on what's left owns up to each fit that it would need"
   }
 }
 
+// The supplier is out of about half of the items, and their shelves last for about these days.
+fn with_scarce_stock(take hospital: Hospital, days: Int, seed: u64) -> Hospital {
+  var rng = random.new(~seed)
+  for edit item in hospital.items {
+    item.supplier_packs *= rng.below(2)
+    item.shelf_pieces = max(0, larkfield.use_of(item) * (days - 1 + rng.below(3)) - rng.below(2))
+  }
+
+  hospital
+}
+
+test "a draft warns of each companion that it keeps and that can't last, and no other" (seed: u64) {
+  (usual, checks) = random_case(seed)
+  request = Request { ..usual, cover_days: 1 + Int(seed % 40) }
+  hospital = with_scarce_stock(larkfield_with(checks), request.cover_days, seed)
+  for plan in options_in(hospital, request) {
+    var expected = List<Text>()
+    for item in hospital.items.filter(it => not it.kind.is_reusable and it.supplier_packs == 0) {
+      daily = hospital.wards.sum(ward => Int(ward.uses.get(item.code) else 0))
+      keeping = plan.wards.filter(on_ward => {
+        on_ward.joints.any(joint => joint.companion == item)
+          and supplies_after(on_ward).any(it => it.code == item.code)
+      })
+
+      if keeping.is_empty() or item.shelf_pieces >= daily * request.cover_days { continue }
+      wards = keeping.map(on_ward => on_ward.ward.name).join(", ")
+      days = (item.shelf_pieces / daily).with_noun("day", "days")
+      expected.push(
+        "{item.name} stays, in {wards}, but the supplier has none and it lasts only {days}."
+      )
+    }
+
+    cautions = row(Draft(hospital, request, [plan], checks), "Cautions")
+    expect cautions.filter(line => line.contains(" stays, ")) == expected
+  }
+}
+
 // Drafts the split of the tubing that gives Intensive care one stand-in and Emergency another.
 fn split_draft(first: Str, second: Str, take checks: List<Record> = []) -> Draft {
   hospital = larkfield_with(checks)
