@@ -91,7 +91,11 @@ The rules:
   which tie keep their places, and that the split that's shown costs no more, are only tested.
 - **Each line of an order is the fewest whole packs** that meet its need, with what's on the shelf.
   Days of supply are rounded down, and are those of the order's scarcest item. Companions that stay
-  aren't counted, however soon they run out.
+  aren't counted.
+- **A companion that stays and is about to run out is listed,** with the whole days that it lasts and
+  just the wards whose chains keep it. That's exactly when it isn't reusable, the supplier has none,
+  and its shelf lasts fewer days than are ordered for, at the hospital's present use. Putting that
+  list into cautions is only tested.
 - **In a split, every ward that uses the missing item gets exactly one stand-in, and it's on the
   shortlist.** There are just two different ones. Each ward has the chain that it would have under
   its stand-in alone, and a fixed ward has its own choice whenever that's on the shortlist.
@@ -135,6 +139,8 @@ The rules:
   and that "Worth a bench check" has just the pairs that the finder offers, under random checks.
 - That the draft has one caution for each fit that using up what's left would assume, and names the
   checks on those pairs, under random checks.
+- That the draft has one caution for each companion that's about to run out, under random checks,
+  stock and days.
 - That an option would be the same without the bench checks that its draft leaves out, under random
   checks. For a split, that takes who gets what as given, though such a check may have decided it.
 - That a supply or cost isn't given as final while the option's unknown fits or dead ends could
@@ -165,6 +171,9 @@ The rules:
   items and the plan replaces neither there. Only kinds that join the missing item's count, directly
   or through others. The card flags it, as "1 misfit stays", and the draft names the check. It
   changes no group, rank, supply or order, so the first group is "Every new fit is confirmed".
+- There's a caution for each companion that stays and is about to run out, whether its fit is
+  confirmed, unknown or a dead end. A ward that uses the item outside its chain isn't named. It
+  changes no group, rank, supply, order or cost.
 - Holders are replaced one for one, since each serves one pole. There's a caution for each pair of
   old and new holders where the new one has fewer slots, with the totals over the wards that make
   that change. Unrecorded slots give none.

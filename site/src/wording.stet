@@ -3,6 +3,7 @@ import ./rules/doubts { doubts_left }
 import ./rules/hospital { Hospital, Item, Usd }
 import ./rules/kinds { Property }
 import ./rules/plans { Plan }
+import ./rules/shortages { shortages_left }
 import ./rules/shortlist { Request }
 import ./rules/slots { slot_losses }
 
@@ -75,6 +76,11 @@ pub fn cautions(hospital: Hospital, request: Request, plan: Plan) -> List<Text> 
     verb = if doubt.fit == :clashes { "doesn't fit" } else { "isn't known to fit" }
     wards = doubt.ward_names.join(", ")
     found.push("What's left of {missing.name} {verb} {doubt.item.name}, in {wards}.")
+  }
+
+  for shortage in shortages_left(hospital, plan.wards, request.cover_days) {
+    stays = "{shortage.item.name} stays, in {shortage.ward_names.join(", ")}"
+    found.push("{stays}, but the supplier has none and it lasts only {days(shortage.days)}.")
   }
 
   found

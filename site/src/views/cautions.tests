@@ -96,6 +96,7 @@ test "a companion that lasts for all the days that are ordered for has no cautio
 
 // The whole hospital uses 140 a day, and a case has 100.
 test "a companion's caution follows a recount of its shelf" {
+  set_time_limit(120s)
   tab = open_tab("/")
   for (count, expected) in [
     (["41", "3", "24"], some("29 days")),

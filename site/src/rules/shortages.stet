@@ -1,0 +1,64 @@
+// Finds the companions that a switch would keep, and that are about to run out themselves.
+import ./demand { use_on }
+import ./hospital { Hospital, Item }
+import ./orders { CoverDays }
+import ./plans { WardPlan }
+
+// `days` is how many whole days the item's shelf lasts, at the hospital's present use.
+pub data Shortage { item: Item, days: Size, ward_names: List<Text> }
+
+// These are in the catalog's order.
+pub fn shortages_left(
+  hospital: Hospital,
+  wards: [WardPlan],
+  cover_days: CoverDays,
+) -> List<Shortage> {
+  claim every item in hospital.items {
+    every on_ward in wards {
+      if stays_in_chain(item, on_ward) and runs_out_within(item, hospital, cover_days) {
+        any shortage in result {
+          identical(shortage.item, item) and shortage.ward_names.has(on_ward.ward.name)
+        }
+      }
+    }
+  }
+
+  claim every shortage in result {
+    runs_out_within(shortage.item, hospital, cover_days)
+      and not runs_out_within(shortage.item, hospital, shortage.days)
+      and runs_out_within(shortage.item, hospital, shortage.days + 1)
+      and not shortage.ward_names.is_empty()
+      and every name in shortage.ward_names {
+        any on_ward in wards {
+          on_ward.ward.name == name and stays_in_chain(shortage.item, on_ward)
+        }
+      }
+  }
+
+  var shortages = List<Shortage>()
+  for item in hospital.items {
+    if item.supplier_packs > 0 { continue }
+    days = hospital.days_on_shelf(item) else continue
+    keeping = wards.filter(on_ward => on_ward.joints.any(joint => {
+      joint.companion.code == item.code and joint.outcome is not :changes_to(_)
+    }))
+
+    if days >= cover_days or keeping.is_empty() { continue }
+    shortages.push(Shortage { item, days, ward_names: keeping.map(on_ward => on_ward.ward.name) })
+  }
+
+  shortages
+}
+
+spec fn stays_in_chain(item: Item, on_ward: WardPlan) -> Bool {
+  any joint in on_ward.joints {
+    joint.companion.code == item.code and joint.outcome is :stays | :unknown | :dead_end
+  }
+}
+
+// The wards would use more in these days than the shelf has, and no more can be bought.
+spec fn runs_out_within(item: Item, hospital: Hospital, days: Int) -> Bool {
+  not item.kind.is_reusable
+    and item.supplier_packs == 0
+    and item.shelf_pieces < hospital.wards.sum(ward => use_on(ward, item)) * days
+}
