@@ -69,7 +69,7 @@ test "a draft names each unknown fit, dead end and unrecorded property" {
 test "a draft credits just the bench checks that the option rests on" {
   checks = [clash("CAP-15", "TUB-500"), fit("TUB-500", "CAP-25"), fit("TUB-400", "HLD-20")].list()
   expect text_for("TUB-500", checks: checks).contains("""
-    - Bench checks used: Aldery Swab Cap doesn't fit Ostrel Monoline. Test
+    - Bench checks used: Aldery Swab Cap doesn't fit Ostrel Monoline. Test. Overrules: Ostrel data sheet
         Ostrel Monoline fits Corvane Scrub Cap. Test
     - Supply
     """)
@@ -79,7 +79,7 @@ test "a draft names the bench check that rules out a companion's last replacemen
   expect text_for("TUB-200", checks: [clash("TUB-200", "CAP-25")]).contains("""
     - Dead ends: Aldery Swab Cap doesn't fit Corvane Clearway, in Intensive care, Emergency
     - Worth a bench check: None
-    - Bench checks used: Corvane Clearway doesn't fit Corvane Scrub Cap. Test
+    - Bench checks used: Corvane Clearway doesn't fit Corvane Scrub Cap. Test. Overrules: Corvane data sheet
     """)
 }
 

@@ -1,5 +1,5 @@
 import test_tabs { BrowserTab, css, open_tab }
-import ./steps { record_check }
+import ./steps { drafted, record_check }
 
 with test_tabs
 
@@ -80,4 +80,44 @@ test "a check that couldn't be saved isn't said to be on record" {
   tab.set_storage_full(false)
   record_check(tab, fit_button(1, 2), false)
   expect tab.is_visible("The bench check is on record.")
+}
+
+const on_the_bench = "Bench check by Ines, Mar 1, 2027"
+
+// Opens a pair's dialog, and returns what it says of the source.
+fn source_of(tab: BrowserTab, button: Str) -> Text {
+  tab.click(button)
+  text = tab.texts(css(".source")).join("")
+  tab.click("Close")
+  text
+}
+
+test "a check that contradicts a data sheet says so, in the draft and the dialog" {
+  tab = open_tab("/")
+  pair = fit_button(1, 1)
+  record_check(tab, pair, true)
+  expect open_card(tab) == ["1", "Aldery Flowline Slim", "No knock-on changes"]
+  source = "{on_the_bench}. Overrules: Aldery data sheet"
+  expect drafted(tab, "Bench checks used")
+    == ["Aldery Flowline Slim fits Aldery Snap Holder. {source}"]
+  expect source_of(tab, pair) == "Source: {source}"
+  for target in [pair, "Remove check"] { tab.click(target) }
+  expect tab.texts(css(".source")) == ["Source: Aldery data sheet"]
+}
+
+test "a check that agrees with the catalog, or is on an unknown pair, overrules nothing" {
+  tab = open_tab("/")
+  for name in ["Aldery Flowline Slim", "Norwick Infusa"] {
+    tab.click(name)
+
+    // The second check contradicts the first, which isn't the catalog's record.
+    for does_fit in [false, true] {
+      tab.click("Fit records")
+      record_check(tab, css("[aria-label^='{name} with Brack Twin Cradle']"), does_fit)
+    }
+
+    for target in ["Finder", name] { tab.click(target) }
+    expect drafted(tab, "Bench checks used") == ["{name} fits Brack Twin Cradle. {on_the_bench}"]
+    expect source_of(tab, fit_button(2, 1)) == "Source: {on_the_bench}"
+  }
 }

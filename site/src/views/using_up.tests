@@ -286,8 +286,9 @@ test "there's a caution where what's left doesn't fit a companion that stays" {
     "What's left of Aldery Flowline 20 doesn't fit Aldery Swab Cap, in Intensive care, Emergency.",
   ]
   expect open_plan(tab) == "{slim} | 23 cases | 5 boxes | 37 pieces | $7,707.25"
+  overrules = "Overrules: Storeroom fit register"
   expect drafted(tab, "Bench checks used")
-    == ["Aldery Flowline 20 doesn't fit Aldery Swab Cap. {on_the_bench}"]
+    == ["Aldery Flowline 20 doesn't fit Aldery Swab Cap. {on_the_bench}. {overrules}"]
 }
 
 test "the caution about what's left names just the wards that have the misfit, in a split too" {
