@@ -289,6 +289,24 @@ test "a draft warns of each companion that it keeps and that can't last, and no 
   }
 }
 
+test "a draft says which record a check contradicts, and adds nothing to any other" (seed: u64) {
+  (usual, checks) = random_case(seed)
+  request = Request { ..usual, is_using_up: seed % 2 == 0 }
+  hospital = larkfield_with(checks)
+  for plan in options_in(hospital, request) {
+    for line in row(Draft(hospital, request, [plan], checks), "Bench checks used") {
+      if line == "None" { continue }
+      check = checks.first_where(it => line.contains(it.source)) else panic("it names a check")
+      record = larkfield.records.first_where(it => it.pair.is_of(check.pair.first, check.pair.second))
+      if record is some(found) and found.does_fit != check.does_fit {
+        expect line.ends_with("{check.source}. Overrules: {found.source}")
+      } else {
+        expect line.ends_with(check.source)
+      }
+    }
+  }
+}
+
 // Drafts the split of the tubing that gives Intensive care one stand-in and Emergency another.
 fn split_draft(first: Str, second: Str, take checks: List<Record> = []) -> Draft {
   hospital = larkfield_with(checks)

@@ -1,4 +1,9 @@
+import json
 import test_tabs { BrowserTab, css, open_tab }
+import ../data/sample { larkfield }
+import ../rules/examples
+import ../rules/kinds { attaches_to }
+import ../saved { Saved }
 import ./steps { drafted, record_check }
 
 with test_tabs
@@ -119,5 +124,23 @@ test "a check that agrees with the catalog, or is on an unknown pair, overrules 
     for target in ["Finder", name] { tab.click(target) }
     expect drafted(tab, "Bench checks used") == ["{name} fits Brack Twin Cradle. {on_the_bench}"]
     expect source_of(tab, fit_button(2, 1)) == "Source: {on_the_bench}"
+  }
+}
+
+// This family has pairs that fit, that don't, and that are unknown.
+test "every pair's dialog names the catalog's record just when a check contradicts it" {
+  set_time_limit(120s)
+  tab = open_tab("/?item=ELC-100&view=records")
+  items = larkfield.items.filter(item => item.kind.family == :monitoring)
+  pairs = items.flat_map(b => items.filter(a => attaches_to(b.kind) == a.kind).map(a => (a, b)))
+  for does_fit in [true, false] {
+    checks = pairs.map(((a, b)) => Record { ..examples.fit(b.code, a.code), does_fit })
+    tab.store(:unsent, "storeroom", json.encode(Saved { checks }))
+    for (a, b) in pairs {
+      against =
+        larkfield.records.filter(it => it.pair.is_of(a.code, b.code) and it.does_fit != does_fit)
+      expect source_of(tab, css("[aria-label^='{a.name} with {b.name}:']"))
+        == "Source: Test" + against.map(it => ". Overrules: {it.source}").join("")
+    }
   }
 }
