@@ -44,7 +44,8 @@ The rules:
   record. A plan says that a companion fits, or has to change, only if a record says so, and it
   proposes only a replacement that's recorded to fit.
 - **A pair's last record stands, and a bench check overrules the catalog.** Adding or removing a
-  check changes the fit of no other pair.
+  check changes the fit of no other pair. A check counts as contradicting the catalog just when the
+  catalog's record says the opposite. Naming that record in the draft and the dialog is only tested.
 - **No companion is skipped.** On every ward that uses the missing item, each supply that joins the
   stand-in is checked, and so is each further one that joins a replacement.
 - **Nothing else is touched.** A plan has just the wards that use the missing item. Each companion
@@ -141,6 +142,8 @@ The rules:
   checks on those pairs, under random checks.
 - That the draft has one caution for each companion that's about to run out, under random checks,
   stock and days.
+- That a check's line in the draft names the record that it overrules, under random checks, and that
+  the dialog does, for every pair of one family.
 - That an option would be the same without the bench checks that its draft leaves out, under random
   checks. For a split, that takes who gets what as given, though such a check may have decided it.
 - That a supply or cost isn't given as final while the option's unknown fits or dead ends could
@@ -180,8 +183,9 @@ The rules:
 - Critical properties start out ticked. You can untick them for the stand-in, and the draft then
   marks any difference.
 - A bench check overrules a data sheet until it's removed. The draft names every check that went
-  into an option, including those on replacements that were passed over. Removing or overwriting a
-  check has no Undo.
+  into an option, including those on replacements that were passed over. Where a check says the
+  opposite of the catalog, its line and the pair's dialog end with that record's source, as in
+  "Overrules: Aldery data sheet". Removing or overwriting a check has no Undo.
 - Days of supply count the shelf and the supplier's stock, shared with the wards that already use
   the item. What's left of the missing item never counts toward them. It decides whether there's a
   caution about delivery, and reduces the order only under "Use up what's left first".

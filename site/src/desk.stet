@@ -60,7 +60,7 @@ live compared_split: List<Plan> = if @is_split_compared and @split is some(plan)
 
 // These are drawn from the shortlist, so a ticked candidate drops out once it's ruled out.
 pub live compared = @compared_split + @plans.filter(plan => @compared_codes.has(plan.item.code))
-pub live memo = Draft(@hospital, @request, @compared, @store.value.checks)
+pub live memo = Draft(@hospital, @request, @compared, @store.value.checks, sample.larkfield.records)
 pub live note = @choices.note
 
 live packed = @missing.packing.to_count(@missing.shelf_pieces)

@@ -22,7 +22,8 @@ pub Topic is fields.Fields
 pub data Draft { title: Text, situation: Text, options: List<Text>, topics: List<Topic> }
 
 // `checks` are the buyer's own records, which the readers are told about wherever a plan uses one.
-pub fn Draft.new(hospital: Hospital, request: Request, plans: [Plan], checks: [Record]) -> Draft {
+// `catalog` has the records as they were without those.
+pub fn Draft.new(hospital: Hospital, request: Request, plans: [Plan], checks: [Record], catalog: [Record]) -> Draft {
   claim result.options.size == plans.size
   claim every column, plan in plans {
     says_who_gets_what(result.options[column], plan)
@@ -35,7 +36,7 @@ pub fn Draft.new(hospital: Hospital, request: Request, plans: [Plan], checks: [R
     situation: situation(hospital, request),
     options: plans.map(heading),
     topics: properties.map(property => property_topic(request, plans, property))
-      + fit_topics(hospital, request, plans, checks)
+      + fit_topics(hospital, request, plans, checks, catalog)
       + supply_topics(hospital, request, plans),
   }
 }
@@ -170,6 +171,7 @@ fn fit_topics(
   request: Request,
   plans: [Plan],
   checks: [Record],
+  catalog: [Record],
 ) -> List<Topic> {
   claim every column, plan in plans { reports_every_finding(hospital, result, column, plan) }
 
@@ -181,7 +183,7 @@ fn fit_topics(
     topic("Unknown fits", plans, plan => findings(hospital, plan, :unknown)),
     topic("Dead ends", plans, plan => findings(hospital, plan, :blocked)),
     topic("Worth a bench check", plans, plan => pairs_to_try(hospital, plan)),
-    topic("Bench checks used", plans, plan => checks_used(hospital, request, plan, checks)),
+    topic("Bench checks used", plans, plan => checks_used(hospital, request, plan, checks, catalog)),
   ]
 }
 
@@ -234,13 +236,13 @@ fn pairs_to_try(hospital: Hospital, plan: Plan) -> List<Line> {
   lines
 }
 
-fn checks_used(hospital: Hospital, request: Request, plan: Plan, checks: [Record]) -> List<Line> {
+fn checks_used(hospital: Hospital, request: Request, plan: Plan, checks: [Record], catalog: [Record]) -> List<Line> {
   pairs = plan.pairs_behind(hospital) + doubts.pairs_behind(hospital, request, plan.wards)
   used = checks.filter(record => pairs.any(pair => record.pair.is_of(pair.first, pair.second)))
   used.filter_map(record => {
     (first, second) = (try hospital.item(record.pair.first), try hospital.item(record.pair.second))
     verb = if record.does_fit { "fits" } else { "doesn't fit" }
-    Line { text: "{first.name} {verb} {second.name}. {record.source}" }
+    Line { text: "{first.name} {verb} {second.name}. {wording.source(catalog, record)}" }
   })
 }
 

@@ -9,6 +9,10 @@ fn larkfield_with(checks: List<Record>) -> Hospital {
   Hospital { ..larkfield, records: larkfield.records + checks }
 }
 
+fn draft_of(hospital: Hospital, request: Request, plans: [Plan], checks: [Record]) -> Draft {
+  Draft(hospital, request, plans, checks, larkfield.records)
+}
+
 fn text_for(code: Str, take checks: List<Record> = []) -> Text {
   hospital = larkfield_with(checks)
   request = Request {
@@ -19,7 +23,7 @@ fn text_for(code: Str, take checks: List<Record> = []) -> Text {
   }
 
   chosen = shortlist.shortlist(hospital, request).filter(plan => plan.item.code == code)
-  Draft(hospital, request, chosen, checks).plain_text(" By Friday, please. ")
+  draft_of(hospital, request, chosen, checks).plain_text(" By Friday, please. ")
 }
 
 test "a draft sets out an option in full" {
@@ -137,7 +141,7 @@ test "an option would be just the same without the checks that its draft leaves 
   (request, checks) = random_case(seed)
   hospital = larkfield_with(checks)
   for plan in options_in(hospital, request) {
-    text = Draft(hospital, request, [plan], checks).plain_text("")
+    text = draft_of(hospital, request, [plan], checks).plain_text("")
     named = checks.filter(check => text.contains(check.source))
     expect replanned(plan, request, named) == plan
   }
@@ -165,7 +169,7 @@ test "a figure that an open question could change is never given as final" (seed
   (request, checks) = random_case(seed)
   hospital = larkfield_with(checks)
   for plan in options_in(hospital, request) {
-    text = Draft(hospital, request, [plan], checks).plain_text("")
+    text = draft_of(hospital, request, [plan], checks).plain_text("")
     settled = replanned(plan, request, checks + answers_to(plan))
     expect settled.days_of_supply() == plan.days_of_supply() or text.contains("and may shrink")
     expect settled.cost() == plan.cost() or text.contains("and may grow")
@@ -194,7 +198,7 @@ test "a draft owns up to every misfit that its plan leaves in the chain, and no 
   checks = own_checks + random_case(~seed).1
   hospital = larkfield_with(checks)
   for plan in options_in(hospital, request) {
-    draft = Draft(hospital, request, [plan], checks)
+    draft = draft_of(hospital, request, [plan], checks)
     var staying = Map<Text, List<Text>>()
     for on_ward in plan.wards {
       ward = on_ward.ward
@@ -238,11 +242,11 @@ test "a draft that counts on what's left owns up to each fit that it would need"
       expected.push("What's left of {missing.name} {verb} {item.name}, in {wards.join(", ")}.")
     }
 
-    draft = Draft(hospital, request, [plan], checks)
+    draft = draft_of(hospital, request, [plan], checks)
     expect row(draft, "Cautions").filter(line => line.starts_with("What's left")) == expected
 
     // The tick adds the checks on those pairs, passed or failed, and no others.
-    without = Draft(hospital, unticked, [plan], checks).plain_text("")
+    without = draft_of(hospital, unticked, [plan], checks).plain_text("")
     expect not without.contains("What's left")
     for check in checks {
       is_used = beside.any(item => check.pair.is_of(missing.code, item.code))
@@ -284,7 +288,7 @@ test "a draft warns of each companion that it keeps and that can't last, and no 
       )
     }
 
-    cautions = row(Draft(hospital, request, [plan], checks), "Cautions")
+    cautions = row(draft_of(hospital, request, [plan], checks), "Cautions")
     expect cautions.filter(line => line.contains(" stays, ")) == expected
   }
 }
@@ -294,7 +298,7 @@ test "a draft says which record a check contradicts, and adds nothing to any oth
   request = Request { ..usual, is_using_up: seed % 2 == 0 }
   hospital = larkfield_with(checks)
   for plan in options_in(hospital, request) {
-    for line in row(Draft(hospital, request, [plan], checks), "Bench checks used") {
+    for line in row(draft_of(hospital, request, [plan], checks), "Bench checks used") {
       if line == "None" { continue }
       check = checks.first_where(it => line.contains(it.source)) else panic("it names a check")
       record = larkfield.records.first_where(it => it.pair.is_of(check.pair.first, check.pair.second))
@@ -320,7 +324,7 @@ fn split_draft(first: Str, second: Str, take checks: List<Record> = []) -> Draft
   var fixed: Fixed = Map.of(larkfield.wards, ward => (ward.name, "{first}"))
   fixed["Emergency"] = second
   split = best_split(hospital, request, fixed) else panic("there's a split")
-  Draft(hospital, request, [split], checks)
+  draft_of(hospital, request, [split], checks)
 }
 
 test "a split's property has a line for each stand-in only where they differ from each other" {

@@ -1,5 +1,6 @@
 // Phrases that several parts of the page share.
 import ./rules/doubts { doubts_left }
+import ./rules/fits { Record, overruled_by }
 import ./rules/hospital { Hospital, Item, Usd }
 import ./rules/kinds { Property }
 import ./rules/plans { Plan }
@@ -24,6 +25,12 @@ pub fn marks(hospital: Hospital, companion: Item) -> Text? {
   marked = hospital.marks_on(companion).filter(property => not property.is_critical)
   if marked.is_empty() { return none }
   "Must match: {marked.map(property => property.label).join(", ")}"
+}
+
+// A bench check that contradicts the catalog mustn't hide the record that it overrules.
+pub fn source(catalog: [Record], record: Record) -> Text {
+  overruled = overruled_by(catalog, record) else return record.source
+  "{record.source}. Overrules: {overruled.source}"
 }
 
 pub fn days(count: Int) -> Text { count.with_noun("day", "days") }

@@ -50,6 +50,18 @@ pub fn fit_between(records: [Record], a: Str, b: Str) -> Fit {
   if record.does_fit { :fits } else { :clashes }
 }
 
+// Returns the catalog's record of the check's pair, if the check says the opposite.
+pub fn overruled_by(catalog: [Record], check: Record) -> read Record? {
+  spec opposite = if check.does_fit { Fit.clashes } else { Fit.fits }
+  claim (result is not none) == (fit_between(catalog, check.pair.first, check.pair.second) == opposite)
+  claim every at, record in catalog {
+    if is_last_word(catalog, at, check.pair.first, check.pair.second) { result is none or result == record }
+  }
+
+  record = try latest_record(catalog, check.pair.first, check.pair.second)
+  if record.does_fit == check.does_fit { none } else { record }
+}
+
 pub proof fn fit_is_the_same_both_ways(records: [Record], a: Str, b: Str) {
   claim fit_between(records, a, b) == fit_between(records, b, a)
 }

@@ -3,10 +3,12 @@ import locale
 import unicode
 import widgets/dialog { Dialog }
 import widgets/toasts
+import ../data/sample
 import ../desk
 import ../rules/fits { Pair, Record }
 import ../rules/hospital { Item }
 import ../tone { tone_of_fit }
+import ../wording
 import ./pictogram { Pictogram }
 import ./tags { Tag }
 
@@ -32,7 +34,11 @@ pub view FitDialog() {
       <div><Pictogram kind={second.kind}/>{second.name}</div>
     </div>
     <p class="source muted">
-      if record is some(found) { "Source: {found.source}" } else { "Nobody has recorded it." }
+      if record is some(found) {
+        "Source: {wording.source(sample.larkfield.records, found)}"
+      } else {
+        "Nobody has recorded it."
+      }
     </p>
     <CheckForm pair={Pair { first: first.code, second: second.code }}/>
   </Dialog>
