@@ -30,3 +30,34 @@ test "a refused count says what's allowed, and the shelf stays as it was" {
   enter(tab, "boxes", "")
   expect tab.texts(css(".left b")) == ["100,010 pieces, or 714 days"] and messages(tab) == ""
 }
+
+// The limits are read from the message, so a field can't name any but those that it keeps to.
+test "every field for a number names its true limits, whatever it refuses" {
+  set_time_limit(120s)
+  tab = open_tab("/")
+  fields = tab.texts(css("label:has(input[inputmode=numeric])"))
+  expect fields.size == tab.count(css("input:is([inputmode], [type=number])")) and fields.size > 0
+  for field in fields {
+    enter(tab, field, "none")
+    message = messages(tab)
+    tab.click("Dismiss")
+    expect message.starts_with("{field}: ") and message.contains("a whole number from ")
+    [low, high] = message
+        .replace(",", "")
+        .replace(".", " ")
+        .words()
+        .list()
+        .filter_map(it => it.to_int())
+      else panic("it names two limits")
+    for number in [low, high] {
+      enter(tab, field, "{number}")
+      expect messages(tab) == ""
+    }
+
+    for text in ["{low - 1}", "{high + 1}", "{low}.5", "1e1", "99999999999999999999"] {
+      enter(tab, field, text)
+      expect messages(tab) == message and tab.value(field) == "{high}"
+      tab.click("Dismiss")
+    }
+  }
+}
