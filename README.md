@@ -148,6 +148,7 @@ The rules:
   checks. For a split, that takes who gets what as given, though such a check may have decided it.
 - That a supply or cost isn't given as final while the option's unknown fits or dead ends could
   change it, under random checks.
+- That a refused number's message names the limits that its field keeps to, for every such field.
 - Saving. saving.tests tries each kind of entry with a tab that's out of date, full storage and
   damaged data, and checks that it's put where a crash can't lose it.
 - By examples: lost slots and the other cautions, the draft's other rows, when the split has a card
@@ -195,6 +196,9 @@ The rules:
   end, the draft says that its cost may grow and its supply may shrink.
 - A number is saved when you leave its field, and anything else at once. Every screen has a warning
   while entries can't be saved, or what was saved can't be read.
+- The days are a whole number from 1 to 365, and a count is one from 0 to 999,999. Anything else gets
+  a message that says so, and the old value stays. An emptied count is 0, and emptied days go back to
+  what they were, with no message.
 
 ## Splitting by ward
 

@@ -11,6 +11,7 @@ import ./views/catalog { Catalog }
 import ./views/comparison { Comparison }
 import ./views/finder { Finder }
 import ./views/fit_dialog { FitDialog }
+import ./views/needs { Refusals }
 import ./views/records { Records }
 
 const config = site.Config { base: "./" }
@@ -38,6 +39,7 @@ view Page() {
     </main>
     <FitDialog/>
     <ConfirmDialog/>
+    <Refusals/>
     <ToastList/>
     <Tooltips/>
   </div>

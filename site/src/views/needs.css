@@ -27,6 +27,30 @@ legend { margin-bottom: 0.5rem; padding: 0 }
 .left { margin-top: 0.35rem; font-size: 0.8125rem }
 .use-up { margin-top: 0.5rem; font-weight: 400 }
 
+/* It floats, so it can't move what's being clicked, and is clear of a phone's navigation. */
+.refusals {
+  position: fixed;
+  z-index: 10;
+  inset: auto 1rem 5rem;
+  display: grid;
+  gap: 0.5rem;
+  width: fit-content;
+  margin-inline: auto;
+}
+
+.refusals p {
+  display: flex;
+  gap: 1rem;
+  align-items: center;
+  justify-content: space-between;
+  margin: 0;
+  box-shadow: 0 4px 16px rgb(0 0 0 / 0.25);
+}
+
+@media print {
+  .refusals { display: none }
+}
+
 @media (width < 30rem) {
   .needs { padding-inline: 0.9rem }
   .amount input { width: 3.1rem }

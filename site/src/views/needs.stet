@@ -1,8 +1,11 @@
 // The controls for what the buyer needs of a stand-in.
+import notices { Notice, Notices }
 import ../desk
 import ../rules/packing { Unit }
 import ../saved { Counted }
 import ../wording
+
+const days_label = "days"
 
 pub view Needs() {
   <div class="needs card"><RequiredProperties/><Shelf/><Cover/></div>
@@ -75,8 +78,29 @@ view Cover() {
         value={desk.request.cover_days}
         on.change={desk.set_cover_days(value)}
       />
-      "days"
+      {days_label}
     </label>
     <p class="left muted">"From 1 to 365"</p>
   </fieldset>
+}
+
+// Stet says only "This isn't valid." of a refused number, so this draws those notices in its place.
+// It goes in the page's frame, since a click that leaves the field may leave the finder too.
+pub view Refusals() {
+  <Notices class="refusals">
+    view show(notice) {
+      if advice_for(notice) is some(advice) {
+        <p class="alert danger">{advice} <notices.Buttons notice={notice}/></p>
+      }
+    }
+  </Notices>
+}
+
+// A notice's text starts with its field's label. The limits are those of CoverDays and Counted.
+fn advice_for(notice: Notice) -> Text? {
+  if notice.kind != :invalid { return none }
+  label = notice.text.cut(':').0
+  if label == days_label { return "{label}: Enter a whole number from 1 to 365." }
+  if not Unit.all.any(unit => unit.plural == label) { return none }
+  "{label}: Enter a whole number from 0 to 999,999."
 }

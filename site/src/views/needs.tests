@@ -61,3 +61,14 @@ test "every field for a number names its true limits, whatever it refuses" {
     }
   }
 }
+
+test "the message outlasts a click that leaves the finder, and is in sight on a phone" {
+  set_time_limit(120s)
+  tab = open_tab("/")
+  tab.resize(360, 700)
+  tab.type("days", "400")
+  tab.click("Comparison")
+  expect messages(tab) == "days: Enter a whole number from 1 to 365. Dismiss"
+  (message, navigation) = (tab.bounding_box(role(:alert)), tab.bounding_box(css("nav")))
+  expect message.y > 0 and message.y + message.height < navigation.y
+}
