@@ -237,9 +237,9 @@ The rules:
   up first."
 - Then there's also a caution for each supply that would join the missing item on the option's wards
   after the switch, and isn't recorded to fit it. It says "isn't known to fit", or for a recorded
-  misfit, "doesn't fit". A companion whose new fit is unknown, or that's a dead end, counts as staying.
-  "Bench checks used" names any check on the missing item and a supply that would join it, passed or
-  failed. None of this changes a group, rank, supply, order or cost.
+  misfit, "doesn't fit". A companion whose new fit is unknown, or that's a dead end, counts as
+  staying. "Bench checks used" names any check on the missing item and a supply that would join it,
+  passed or failed. None of this changes a group, rank, supply, order or cost.
 - In a split, each piece comes off only once. The wards all draw on the one shelf, so the two
   stand-ins share it in proportion to their wards' daily use of the missing item. The one that's
   listed first in the order has its share rounded down, and the other has the rest. Neither has more

@@ -23,7 +23,13 @@ pub data Draft { title: Text, situation: Text, options: List<Text>, topics: List
 
 // `checks` are the buyer's own records, which the readers are told about wherever a plan uses one.
 // `catalog` has the records as they were without those.
-pub fn Draft.new(hospital: Hospital, request: Request, plans: [Plan], checks: [Record], catalog: [Record]) -> Draft {
+pub fn Draft.new(
+  hospital: Hospital,
+  request: Request,
+  plans: [Plan],
+  checks: [Record],
+  catalog: [Record],
+) -> Draft {
   claim result.options.size == plans.size
   claim every column, plan in plans {
     says_who_gets_what(result.options[column], plan)
@@ -183,7 +189,11 @@ fn fit_topics(
     topic("Unknown fits", plans, plan => findings(hospital, plan, :unknown)),
     topic("Dead ends", plans, plan => findings(hospital, plan, :blocked)),
     topic("Worth a bench check", plans, plan => pairs_to_try(hospital, plan)),
-    topic("Bench checks used", plans, plan => checks_used(hospital, request, plan, checks, catalog)),
+    topic(
+      "Bench checks used",
+      plans,
+      plan => checks_used(hospital, request, plan, checks, catalog),
+    ),
   ]
 }
 
@@ -236,7 +246,13 @@ fn pairs_to_try(hospital: Hospital, plan: Plan) -> List<Line> {
   lines
 }
 
-fn checks_used(hospital: Hospital, request: Request, plan: Plan, checks: [Record], catalog: [Record]) -> List<Line> {
+fn checks_used(
+  hospital: Hospital,
+  request: Request,
+  plan: Plan,
+  checks: [Record],
+  catalog: [Record],
+) -> List<Line> {
   pairs = plan.pairs_behind(hospital) + doubts.pairs_behind(hospital, request, plan.wards)
   used = checks.filter(record => pairs.any(pair => record.pair.is_of(pair.first, pair.second)))
   used.filter_map(record => {

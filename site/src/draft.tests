@@ -301,7 +301,8 @@ test "a draft says which record a check contradicts, and adds nothing to any oth
     for line in row(draft_of(hospital, request, [plan], checks), "Bench checks used") {
       if line == "None" { continue }
       check = checks.first_where(it => line.contains(it.source)) else panic("it names a check")
-      record = larkfield.records.first_where(it => it.pair.is_of(check.pair.first, check.pair.second))
+      record =
+        larkfield.records.first_where(it => it.pair.is_of(check.pair.first, check.pair.second))
       if record is some(found) and found.does_fit != check.does_fit {
         expect line.ends_with("{check.source}. Overrules: {found.source}")
       } else {

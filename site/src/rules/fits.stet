@@ -53,9 +53,12 @@ pub fn fit_between(records: [Record], a: Str, b: Str) -> Fit {
 // Returns the catalog's record of the check's pair, if the check says the opposite.
 pub fn overruled_by(catalog: [Record], check: Record) -> read Record? {
   spec opposite = if check.does_fit { Fit.clashes } else { Fit.fits }
-  claim (result is not none) == (fit_between(catalog, check.pair.first, check.pair.second) == opposite)
+  claim (result is not none)
+    == (fit_between(catalog, check.pair.first, check.pair.second) == opposite)
   claim every at, record in catalog {
-    if is_last_word(catalog, at, check.pair.first, check.pair.second) { result is none or result == record }
+    if is_last_word(catalog, at, check.pair.first, check.pair.second) {
+      result is none or result == record
+    }
   }
 
   record = try latest_record(catalog, check.pair.first, check.pair.second)

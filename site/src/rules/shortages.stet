@@ -15,7 +15,7 @@ pub fn shortages_left(
 ) -> List<Shortage> {
   claim every item in hospital.items {
     every on_ward in wards {
-      if stays_in_chain(item, on_ward) and runs_out_within(item, hospital, cover_days) {
+      if is_kept_companion(item, on_ward) and runs_out_within(item, hospital, cover_days) {
         any shortage in result {
           identical(shortage.item, item) and shortage.ward_names.has(on_ward.ward.name)
         }
@@ -30,7 +30,7 @@ pub fn shortages_left(
       and not shortage.ward_names.is_empty()
       and every name in shortage.ward_names {
         any on_ward in wards {
-          on_ward.ward.name == name and stays_in_chain(shortage.item, on_ward)
+          on_ward.ward.name == name and is_kept_companion(shortage.item, on_ward)
         }
       }
   }
@@ -50,7 +50,7 @@ pub fn shortages_left(
   shortages
 }
 
-spec fn stays_in_chain(item: Item, on_ward: WardPlan) -> Bool {
+spec fn is_kept_companion(item: Item, on_ward: WardPlan) -> Bool {
   any joint in on_ward.joints {
     joint.companion.code == item.code and joint.outcome is :stays | :unknown | :dead_end
   }
