@@ -1,6 +1,6 @@
 // Tries each kind of thing that the buyer enters against each way in which it could be lost.
 import test_tabs { BrowserTab, css, open_blank_tab, open_tab, role }
-import ./views/steps { record_check }
+import ./views/steps { enter, record_check }
 
 with test_tabs
 
@@ -18,17 +18,17 @@ table Entry | screen: Str {
 }
 
 // There are two different entries of each kind, and `which` is 0 or 1.
-fn enter(tab: BrowserTab, entry: Entry, which: Int = 0) {
+fn make_entry(tab: BrowserTab, entry: Entry, which: Int = 0) {
   tab.click(entry.screen)
   match entry {
     :mark => tab.click(["Filter: 15 µm", "Length: 230 cm"][which])
-    :recount => tab.type(["cases", "boxes"][which], "3")
+    :recount => enter(tab, ["cases", "boxes"][which], "3")
     :use_up => {
       for target in [["IV tubing", "Feeding syringe"][which], "Use up what's left first"] {
         tab.click(target)
       }
     }
-    :days => tab.type("days", ["7", "14"][which])
+    :days => enter(tab, "days", ["7", "14"][which])
     :priority => tab.click(["Longest supply", "Fewest changes"][which])
     :ward => {
       tab.click("Split by ward")
@@ -45,8 +45,6 @@ fn enter(tab: BrowserTab, entry: Entry, which: Int = 0) {
       record_check(tab, "Ostrel Monoline with {holder}: Fits", false)
     }
   }
-
-  if entry is :recount | :days { tab.press("tab") }
 }
 
 fn saved_text(tab: BrowserTab) -> Text {
@@ -55,7 +53,7 @@ fn saved_text(tab: BrowserTab) -> Text {
 
 fn one_of_each() -> Text {
   tab = open_tab("/", browser: "one of each")
-  for entry in Entry.all { enter(tab, entry) }
+  for entry in Entry.all { make_entry(tab, entry) }
   saved_text(tab)
 }
 
@@ -66,7 +64,7 @@ test "an entry does the same in a tab that has missed another's saves as in one 
     [asleep, awake] = [false, true].map(is_heard => {
       tab = open_tab("/", browser: "{entry.name} {is_heard}")
       tab.store(:unsent, "storeroom", others, is_heard: is_heard)
-      enter(tab, entry, which: 1)
+      make_entry(tab, entry, which: 1)
       saved_text(tab)
     }) else panic("there are two")
 
@@ -79,14 +77,14 @@ test "every entry that can't be saved says so, and none is announced as a succes
   tab = open_tab("/")
   tab.set_storage_full(true)
   for entry in Entry.all {
-    enter(tab, entry)
+    make_entry(tab, entry)
     expect tab.count(role(:alert), showing: "couldn't be saved") > 0
     expect tab.count(css("[data-kind=success]")) == 0
     if tab.is_visible("Dismiss") { tab.click("Dismiss") }
   }
 
   tab.set_storage_full(false)
-  enter(tab, :check, which: 1)
+  make_entry(tab, :check, which: 1)
   expect tab.count(role(:alert), showing: "couldn't be saved") == 0
   expect tab.count(css("[data-kind=success]")) == 1
   tab.reload()
@@ -106,7 +104,7 @@ test "however what's saved is damaged, every screen warns of it until the next s
     }
   }
 
-  enter(tab, :mark)
+  make_entry(tab, :mark)
   expect tab.count(role(:alert)) == 0
 }
 
@@ -116,7 +114,7 @@ test "every kind of entry goes at once where a crash can't lose it" {
   tab = open_tab("/")
   for entry in Entry.all {
     before = tab.stored(:unsent, "storeroom")
-    enter(tab, entry)
+    make_entry(tab, entry)
     expect tab.stored(:unsent, "storeroom") != before
   }
 }
@@ -128,7 +126,7 @@ test "what an earlier release saved is carried over, and erased by starting over
   tab.store(:local, "storeroom", earlier)
   tab.visit("/")
   expect tab.is_checked("Filter: 15 µm")
-  enter(tab, :days, which: 1)
+  make_entry(tab, :days, which: 1)
   expect saved_text(tab) == earlier.replace(`"cover_days":7`, `"cover_days":14`)
   for target in ["Catalog", "Start over", "Erase", "Finder"] { tab.click(target) }
   tab.reload()
@@ -140,7 +138,7 @@ test "damage to what an earlier release saved is warned of too" {
   tab = open_tab("/")
   tab.store(:local, "storeroom", `{"cover_days":0}`)
   expect tab.count(role(:alert), showing: "can't be read") == 1
-  enter(tab, :mark)
+  make_entry(tab, :mark)
   expect tab.count(role(:alert)) == 0
 }
 

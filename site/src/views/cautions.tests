@@ -1,18 +1,13 @@
 // What a switch would leave wrong on the wards.
-import test_tabs { BrowserTab, css, open_tab }
-import ./steps { cautions_everywhere, cell, drafted, enter, open_plan, record_check }
+import test_tabs { css, open_tab }
+import ./steps {
+  cautions, cautions_everywhere, cell, drafted, enter, open_plan, open_with_failed_check,
+}
 
 with test_tabs
 
 const both_stay =
   "Brack Twin Cradle doesn't fit Brack Screw Clamp, and both stay, in Surgery, Oncology."
-
-fn open_with_failed_check() -> BrowserTab {
-  tab = open_tab("/?view=records")
-  record_check(tab, "Brack Twin Cradle with Brack Screw Clamp: Fits", false)
-  tab.click("Finder")
-  tab
-}
 
 test "a plan warns of a failed check between two items that both stay" {
   tab = open_with_failed_check()
@@ -119,7 +114,7 @@ test "a split has one caution for a companion that runs out under both of its st
   tab.type("Intensive care", "Corvane Wide-Jaw Holder")
   tab.type("Emergency", "Pellam Multigrip")
   expected = [tubing_runs_out("Intensive care, Emergency", "5 days")]
-  expect tab.texts(css(".detail .alert")) == expected
+  expect cautions(tab) == expected
   tab.click("Draft the comparison")
   expect cell(tab, "Cautions", 0) == expected
 }

@@ -1,8 +1,7 @@
 import test_tabs { BrowserTab, css, open_tab, wait }
+import ./steps { headings }
 
 with test_tabs
-
-fn options(tab: BrowserTab) -> List<Text> { tab.texts(css("th:not(:first-child)")) }
 
 fn topic_row(tab: BrowserTab, number: Int) -> List<Text> {
   tab.texts(css("tr:nth-child({number}) li"))
@@ -11,7 +10,7 @@ fn topic_row(tab: BrowserTab, number: Int) -> List<Text> {
 test "the draft starts with the top three, side by side" {
   tab = open_tab("/")
   tab.click("Draft the comparison")
-  expect options(tab) == [
+  expect headings(tab) == [
     "Aldery Flowline Slim (TUB-110)",
     "Pellam Steadydrip (TUB-300)",
     "Corvane Clearway (TUB-200)",
@@ -38,7 +37,7 @@ test "a ticked candidate leaves the draft once it's ruled out" {
   tab.click("Finder")
   tab.click("Length: 230 cm")
   tab.click("Comparison")
-  expect options(tab) == ["Corvane Clearway (TUB-200)", "Norwick Infusa (TUB-400)"]
+  expect headings(tab) == ["Corvane Clearway (TUB-200)", "Norwick Infusa (TUB-400)"]
 }
 
 test "the note is kept for its own item, and is copied with the draft" {
@@ -67,7 +66,7 @@ test "a draft that's started from a candidate includes it" {
   tab = open_tab("/")
   tab.click("Ostrel Monoline")
   tab.click("Draft the comparison")
-  expect options(tab)[3..] == ["Ostrel Monoline (TUB-500)"]
+  expect headings(tab)[3..] == ["Ostrel Monoline (TUB-500)"]
 }
 
 // A test can't kill the browser. So this takes away what a kill can, which is a save in :local.

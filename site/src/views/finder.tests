@@ -1,4 +1,5 @@
 import test_tabs { BrowserTab, css, open_tab }
+import ./steps { enter }
 
 with test_tabs
 
@@ -92,8 +93,7 @@ test "the page says so if nothing qualifies, or if nothing is needed" {
 
 test "finding a few more of a scarce liner doesn't move other wards onto it" {
   tab = open_tab("/?item=LIN-100")
-  tab.type("cases", "9")
-  tab.press("tab")
+  enter(tab, "cases", "9")
 
   // Its 480 pieces outnumber the gel liner's 455, but three wards already use 42 of them a day.
   tab.visit("/?item=CAN-20")

@@ -4,7 +4,7 @@ import ../data/sample { larkfield }
 import ../rules/examples
 import ../rules/kinds { attaches_to }
 import ../saved { Saved }
-import ./steps { drafted, record_check }
+import ./steps { drafted, on_the_bench, record_check }
 
 with test_tabs
 
@@ -86,8 +86,6 @@ test "a check that couldn't be saved isn't said to be on record" {
   record_check(tab, fit_button(1, 2), false)
   expect tab.is_visible("The bench check is on record.")
 }
-
-const on_the_bench = "Bench check by Ines, Mar 1, 2027"
 
 // Opens a pair's dialog, and returns what it says of the source.
 fn source_of(tab: BrowserTab, button: Str) -> Text {

@@ -1,6 +1,6 @@
 // The split's card, what opening it shows, and its column in the draft.
 import test_tabs { BrowserTab, css, open_tab }
-import ./steps { cell, record_check }
+import ./steps { cautions, copied_cell, enter, headings, open_with_failed_check, order }
 
 with test_tabs
 
@@ -19,10 +19,6 @@ fn shares(tab: BrowserTab) -> List<Text> { tab.texts(css(".share")) }
 fn verdict(tab: BrowserTab) -> Text {
   tab.texts(css(".split-card :is(.better, .group, .tag, .supply p), .total")).join(" | ")
 }
-
-fn order(tab: BrowserTab) -> Text { tab.texts(css(".order .strong")).join(", ") }
-
-fn cautions(tab: BrowserTab) -> List<Text> { tab.texts(css(".detail .alert")) }
 
 test "the split stands above the shortlist with no number, and the first candidate opens" {
   tab = open_tab("/")
@@ -57,15 +53,14 @@ test "two kinds of tubing replace nothing, and are better than any one" {
   expect cautions(tab) == []
 }
 
-fn open_with_failed_check() -> BrowserTab {
-  tab = open_tab("/?view=records")
-  record_check(tab, "Brack Twin Cradle with Brack Screw Clamp: Fits", false)
-  for target in ["Finder", "Longest supply", "Split by ward"] { tab.click(target) }
+fn open_split_with_misfit() -> BrowserTab {
+  tab = open_with_failed_check()
+  for target in ["Longest supply", "Split by ward"] { tab.click(target) }
   tab
 }
 
 test "the split follows the priority, and warns of a misfit on just the wards that keep it" {
-  tab = open_with_failed_check()
+  tab = open_split_with_misfit()
   expect shares(tab) == [
     "Corvane Clearway in Emergency, Oncology",
     "Ostrel Monoline in Intensive care, Surgery, Maternity",
@@ -92,8 +87,7 @@ test "a split of holders wins a tie by its cost, and isn't better for being leve
 
 test "of two splits that tie on cost too, the first ward gets what's earlier in the catalog" {
   tab = open_split(code: "LIN-200")
-  tab.type("days", "7")
-  tab.press("tab")
+  enter(tab, "days", "7")
   expect shares(tab) == ["Brack Softliner 1000 in Maternity", "Brack Softliner Gel in Pediatrics"]
   expect verdict(tab)
     == "{confirmed} | 2 knock-on changes | 8 days, limited by Brack Softliner 1000 | $572.50"
@@ -245,19 +239,6 @@ test "wards that are fixed in two tabs are both kept" {
   }
 }
 
-fn headings(tab: BrowserTab) -> List<Text> { tab.texts(css("th:not(:first-child)")) }
-
-// The first column's lines under this label. The copied text has to have the same ones.
-fn drafted(tab: BrowserTab, label: Str) -> List<Text> {
-  tab.click("Copy as text")
-  lines = cell(tab, label, 0)
-  paragraph = (tab.copied() else "").split_text("\n\n").list()[2]
-  expect ["\n- ", " ["].any(
-    end => "{paragraph}\n- ".contains("- {label}: {lines.join("\n    ")}{end}")
-  )
-  lines
-}
-
 const usual_options: List<Text> = [
   "{slim} (TUB-110)",
   "Pellam Steadydrip (TUB-300)",
@@ -272,12 +253,13 @@ test "the split starts unticked, and drafting from it makes it the first column"
   heading = "{slim} (TUB-110) in Oncology, Maternity; {monoline} (TUB-500) in Intensive care, Emergency, Surgery"
   expect tab.is_checked("Split by ward") and headings(tab) == [heading] + usual_options
   expect tab.texts(css(".boxes li"))[0] == "Approve {heading}"
-  expect drafted(tab, "Filter")
+  expect copied_cell(tab, "Filter", 0)
     == ["15 µm, in Oncology, Maternity", "None (differs), in Intensive care, Emergency, Surgery"]
-  expect drafted(tab, "Ports") == ["2"]
-  expect drafted(tab, "Supply") == ["114 days, limited by {monoline}"]
-  expect drafted(tab, "Order for 30 days") == ["13 cases of {monoline}", "7 cases of {slim}"]
-  expect drafted(tab, "Cost") == ["$8,189.00"] and drafted(tab, "Cautions") == ["None"]
+  expect copied_cell(tab, "Ports", 0) == ["2"]
+  expect copied_cell(tab, "Supply", 0) == ["114 days, limited by {monoline}"]
+  expect copied_cell(tab, "Order for 30 days", 0) == ["13 cases of {monoline}", "7 cases of {slim}"]
+  expect copied_cell(tab, "Cost", 0) == ["$8,189.00"]
+    and copied_cell(tab, "Cautions", 0) == ["None"]
   copied = tab.copied() else ""
   expect copied.contains("Option 1: {heading}\n") and copied.contains("[ ] Approve {heading}\n")
   tab.click("Split by ward")
@@ -288,16 +270,16 @@ test "the split can be the only option" {
   tab = open_tab("/?item=SYR-100&view=comparison")
   for name in ["Pellam Feedwell 60", "Ostrel Bolus 60", "Split by ward"] { tab.click(name) }
   expect headings(tab).size == 1 and not tab.is_disabled("Print")
-  expect drafted(tab, "Known changes")
+  expect copied_cell(tab, "Known changes", 0)
     == ["Norwick Bottle Adapter → Pellam Stepped Adapter (Material: Silicone), in Pediatrics"]
 }
 
 test "the split's column names the check behind its misfit" {
-  tab = open_with_failed_check()
+  tab = open_split_with_misfit()
   tab.click("Draft the comparison")
-  [used] = drafted(tab, "Bench checks used") else panic("there's one check")
+  [used] = copied_cell(tab, "Bench checks used", 0) else panic("there's one check")
   expect used.starts_with("Brack Twin Cradle doesn't fit Brack Screw Clamp. Bench check by Ines")
-  expect drafted(tab, "Cautions")
+  expect copied_cell(tab, "Cautions", 0)
     == ["Brack Twin Cradle doesn't fit Brack Screw Clamp, and both stay, in Surgery."]
 }
 
@@ -312,8 +294,8 @@ test "the draft always has the current split, or none while no split keeps the c
   for target in ["Finder", "Split by ward"] { tab.click(target) }
   for at, name in [best, best, best, monoline] { tab.type(wards[at], name) }
   tab.click("Comparison")
-  expect drafted(tab, "Dead ends")
+  expect copied_cell(tab, "Dead ends", 0)
     == ["Norwick Amber Extension doesn't fit {monoline}, in Oncology"]
-  expect drafted(tab, "Supply") == ["118 days, limited by {slim}, and may shrink"]
-  expect drafted(tab, "Cost") == ["$8,016.00, and may grow"]
+  expect copied_cell(tab, "Supply", 0) == ["118 days, limited by {slim}, and may shrink"]
+  expect copied_cell(tab, "Cost", 0) == ["$8,016.00, and may grow"]
 }

@@ -1,6 +1,8 @@
 // What "Use up what's left first" does to the orders and the draft.
 import test_tabs { BrowserTab, css, open_tab }
-import ./steps { cautions_everywhere, cell, drafted, enter, open_plan, record_check }
+import ./steps {
+  cautions, cautions_everywhere, cell, check_pair, drafted, enter, on_the_bench, open_plan, order,
+}
 
 with test_tabs
 
@@ -18,11 +20,7 @@ fn needs(tab: BrowserTab) -> List<Text> {
   tab.texts(css(".order td:nth-child(2) .two-lines > *")).chunks(2).map(parts => parts.join("; "))
 }
 
-fn order(tab: BrowserTab) -> Text { tab.texts(css(".order .strong")).join(", ") }
-
 fn cost(tab: BrowserTab) -> Text { tab.texts(css(".total")).join("") }
-
-fn cautions(tab: BrowserTab) -> List<Text> { tab.texts(css(".detail .alert")) }
 
 test "what's left comes off the stand-in's need, until it's unticked" {
   tab = open_tab("/")
@@ -240,13 +238,6 @@ test "the largest count and the most days are worked out in full" {
   ]
 }
 
-fn check_pair(tab: BrowserTab, button: Str, does_fit: Bool) {
-  tab.click("Fit records")
-  record_check(tab, button, does_fit)
-  tab.click("Finder")
-}
-
-const on_the_bench = "Bench check by Ines, Mar 1, 2027"
 const infusa_wards = "Norwick Infusa, in Intensive care, Emergency."
 
 test "there's a caution where what's left isn't known to fit a replacement" {
