@@ -1,6 +1,6 @@
 import random
 import ./data/sample { larkfield }
-import ./rules/examples { clash, fit }
+import ./rules/examples { clash, fit, random_records, request_for }
 import ./rules/hospital { Item }
 import ./rules/plans { Plan, WardPlan, plan_switch }
 import ./rules/splits { Fixed, best_split }
@@ -15,13 +15,7 @@ fn draft_of(hospital: Hospital, request: Request, plans: [Plan], checks: [Record
 
 fn text_for(code: Str, take checks: List<Record> = []) -> Text {
   hospital = larkfield_with(checks)
-  request = Request {
-    missing: larkfield.items[0],
-    required: [:drop_factor],
-    cover_days: 30,
-    priority: :fewest_changes,
-  }
-
+  request = Request { ..request_for("TUB-100"), required: [:drop_factor] }
   chosen = shortlist.shortlist(hospital, request).filter(plan => plan.item.code == code)
   draft_of(hospital, request, chosen, checks).plain_text(" By Friday, please. ")
 }
@@ -104,22 +98,12 @@ test "a pair to try is listed once, though it's a way out of several dead ends" 
     """)
 }
 
-// Picks an item that's in use, and makes up checks on a third of the pairs in its family. Each
-// check has its own source.
+// Picks an item that's in use, and makes up checks on a third of the pairs in its family.
 fn random_case(seed: u64) -> (Request, List<Record>) {
-  var rng = random.new(seed), checks = List<Record>()
+  var rng = random.new(seed)
   in_use = larkfield.items.filter(item => larkfield.use_of(item) > 0)
-  missing = in_use[rng.below(in_use.size)]
-  items = larkfield.items.filter(item => item.kind.family == missing.kind.family)
-  for i, a in items {
-    for b in items[..i] {
-      if not a.kind.joins(b.kind) or rng.below(3) > 0 { continue }
-      source = "Check {checks.size}."
-      checks.push(Record { ..fit(a.code, b.code), does_fit: rng.below(2) == 0, source })
-    }
-  }
-
-  (Request { missing, required: [], cover_days: 30, priority: :fewest_changes }, checks)
+  request = Request { ..request_for(in_use[rng.below(in_use.size)].code), required: [] }
+  (request, random_records(edit rng, request.missing.kind.family))
 }
 
 // Every candidate, and then the best split if there is one.
@@ -315,13 +299,7 @@ test "a draft says which record a check contradicts, and adds nothing to any oth
 // Drafts the split of the tubing that gives Intensive care one stand-in and Emergency another.
 fn split_draft(first: Str, second: Str, take checks: List<Record> = []) -> Draft {
   hospital = larkfield_with(checks)
-  request = Request {
-    missing: larkfield.items[0],
-    required: [],
-    cover_days: 30,
-    priority: :fewest_changes,
-  }
-
+  request = Request { ..request_for("TUB-100"), required: [] }
   var fixed: Fixed = Map.of(larkfield.wards, ward => (ward.name, "{first}"))
   fixed["Emergency"] = second
   split = best_split(hospital, request, fixed) else panic("there's a split")

@@ -1,18 +1,7 @@
 import random
 import ../data/sample { larkfield }
-import ./examples
-import ./fits { Pair, Record }
+import ./examples { random_records, request_for }
 import ./plans { WardPlan }
-
-fn request_for(code: Str) -> Request {
-  missing = larkfield.item(code) else panic("it's in the catalog")
-  Request {
-    missing,
-    required: larkfield.critical_properties_of(missing.kind),
-    cover_days: 30,
-    priority: :fewest_changes,
-  }
-}
 
 fn summary(plan: Plan) -> Text {
   tally = plan.tally()
@@ -73,24 +62,6 @@ test "a plan names the companion that runs out first" {
   expect ranked[1].bottleneck()?.code == "CAP-30"
 }
 
-// Makes up a fit, a clash or nothing for each pair of infusion items.
-fn random_records(seed: u64) -> List<Record> {
-  var rng = random.new(seed), records = List<Record>()
-  items = larkfield.items.filter(item => item.kind.family == :infusion)
-  for i, a in items {
-    for b in items[..i] {
-      if not a.kind.joins(b.kind) or rng.below(8) == 0 { continue }
-      records.push(Record {
-        pair: Pair { first: a.code, second: b.code },
-        does_fit: rng.below(3) > 0,
-        source: "",
-      })
-    }
-  }
-
-  records
-}
-
 // Carries out a ward's plan, and returns the items that are new to it, and all that it then has.
 fn carried_out(plan: Plan, on_ward: WardPlan) -> (List<Item>, List<Item>) {
   var incoming: List<Item> = [plan.item]
@@ -104,7 +75,9 @@ fn carried_out(plan: Plan, on_ward: WardPlan) -> (List<Item>, List<Item>) {
 }
 
 test "a plan is confirmed just when everything fits once it's carried out" (seed: u64) {
-  hospital = Hospital { ..larkfield, records: random_records(seed) }
+  var rng = random.new(seed)
+  records = random_records(edit rng, :infusion, recorded: (7, 8), fitting: (2, 3))
+  hospital = Hospital { ..larkfield, records }
   code = ["TUB-100", "HLD-10", "CLP-20", "CAP-10"][Int(seed % 4)]
   for plan in shortlist(hospital, request_for(code)) {
     all_fit = plan.wards.all(on_ward => {

@@ -1,11 +1,5 @@
 import ../data/sample { larkfield }
-import ./examples
-
-fn request_for(code: Str) -> Request {
-  missing = larkfield.item(code) else panic("it's in the catalog")
-  required = larkfield.critical_properties_of(missing.kind)
-  Request { missing, required, cover_days: 30, priority: :fewest_changes }
-}
+import ./examples { request_for }
 
 fn codes(split: Plan?) -> Text {
   plan = split else return "no split"

@@ -4,8 +4,7 @@ import json
 import random
 import test_tabs { BrowserTab, css, open_tab }
 import ../data/sample { larkfield }
-import ../rules/examples
-import ../rules/fits { Record }
+import ../rules/examples { random_records, request_for }
 import ../rules/knock_on { Joint }
 import ../rules/plans { Plan }
 import ../rules/shortlist { Request }
@@ -17,17 +16,9 @@ with test_tabs
 
 // Opens the page with checks on a third of the infusion pairs, and every option in the draft.
 fn open_with_checks(code: Str, seed: u64) -> (BrowserTab, List<Plan>) {
-  var rng = random.new(seed), saved = Saved {}
-  items = larkfield.items.filter(item => item.kind.family == :infusion)
-  for i, a in items {
-    for b in items[..i] {
-      if not a.kind.joins(b.kind) or rng.below(3) > 0 { continue }
-      saved.add_check(Record { ..examples.fit(a.code, b.code), does_fit: rng.below(2) == 0 })
-    }
-  }
-
-  missing = larkfield.item(code) else panic("it's in the catalog")
-  request = Request { missing, required: [], cover_days: 30, priority: :fewest_changes }
+  var rng = random.new(seed)
+  var saved = Saved { checks: random_records(edit rng, :infusion) }
+  request = Request { ..request_for(code), required: [] }
   hospital = saved.applied_to(larkfield)
   plans = shortlist.shortlist(hospital, request)
   split = best_split(hospital, request, Map()) else panic("each of these items can be split")
