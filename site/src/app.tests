@@ -20,15 +20,6 @@ test "the finder and the draft can be drawn for every item in use" {
   }
 }
 
-test "a bad address and damaged saved data fall back to the first screen" {
-  tab = open_tab("/?item=nothing&view=nowhere")
-  tab.store(:unsent, "storeroom", `{"cover_days":7}`)
-  expect tab.is_visible("Order for 7 days, in whole packs")
-  tab.store(:unsent, "storeroom", `{"cover_days":0}`)
-  tab.reload()
-  expect tab.texts(css("h1, .total")) == ["Aldery Flowline 20", "$9,192.25"]
-}
-
 test "every screen fits a phone and a tablet" {
   set_time_limit(120s)
   tab = open_tab("/")

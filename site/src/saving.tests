@@ -1,6 +1,8 @@
 // Tries each kind of thing that the buyer enters against each way in which it could be lost.
 import test_tabs { BrowserTab, css, open_blank_tab, open_tab, role }
-import ./views/steps { enter, record_check }
+import ./views/steps {
+  enter, fit_button, fixed_codes, open_card, open_infusa, open_split, record_check, shortlisted,
+}
 
 with test_tabs
 
@@ -72,6 +74,33 @@ test "an entry does the same in a tab that has missed another's saves as in one 
   }
 }
 
+test "a tab that was asleep doesn't untick what another has marked as a must" {
+  tab = open_tab("/")
+  marks = `{"choices":{"TUB-100":{"required":["drop_factor","latex","dehp","filter"]}}}`
+  tab.store(:unsent, "storeroom", marks, is_heard: false)
+  tab.click("Length: 230 cm")
+  expect shortlisted(tab) == ["Corvane Clearway", "Norwick Infusa"]
+}
+
+test "checks that are under way in two tabs are both kept" {
+  (first, second) = (open_infusa(), open_infusa())
+  first.click(fit_button(1, 2))
+  first.click("I tried them, and they fit")
+  first.type("Checked by", "Omar")
+  record_check(second, fit_button(2, 1), true)
+  first.click("Save check")
+  for tab in [first, second] { expect open_card(tab)[2..] == ["No knock-on changes"] }
+}
+
+test "wards that are fixed in two tabs are both kept" {
+  (first, second) = (open_split(), open_split())
+  first.type("Surgery", "Corvane Clearway")
+  second.type("Oncology", "Aldery Flowline Slim")
+  for tab in [first, second] {
+    expect fixed_codes(tab) == ["", "", "TUB-200", "TUB-110", ""]
+  }
+}
+
 test "every entry that can't be saved says so, and none is announced as a success" {
   set_time_limit(120s)
   tab = open_tab("/")
@@ -91,6 +120,16 @@ test "every entry that can't be saved says so, and none is announced as a succes
   expect tab.count(css(".fit small")) == 2
 }
 
+test "a check that couldn't be saved isn't said to be on record" {
+  tab = open_infusa()
+  tab.set_storage_full(true)
+  record_check(tab, fit_button(1, 2), false)
+  expect not tab.is_visible("The bench check is on record.")
+  tab.set_storage_full(false)
+  record_check(tab, fit_button(1, 2), false)
+  expect tab.is_visible("The bench check is on record.")
+}
+
 test "however what's saved is damaged, every screen warns of it until the next save" {
   set_time_limit(120s)
   saved = one_of_each()
@@ -108,6 +147,25 @@ test "however what's saved is damaged, every screen warns of it until the next s
   expect tab.count(role(:alert)) == 0
 }
 
+test "a bad address and damaged saved data fall back to the first screen" {
+  tab = open_tab("/?item=nothing&view=nowhere")
+  tab.store(:unsent, "storeroom", `{"cover_days":7}`)
+  expect tab.is_visible("Order for 7 days, in whole packs")
+  tab.store(:unsent, "storeroom", `{"cover_days":0}`)
+  tab.reload()
+  expect tab.texts(css("h1, .total")) == ["Aldery Flowline 20", "$9,192.25"]
+}
+
+test "a failed bench check doesn't quietly turn back into a fit when what's saved is damaged" {
+  tab = open_tab("/?view=records")
+  record_check(tab, "Corvane Clearway with Corvane Scrub Cap: Fits", false)
+  expect not tab.has_text(css("main"), "can't be read")
+  saved = tab.stored(:unsent, "storeroom") else panic("nothing was saved")
+  tab.store(:unsent, "storeroom", saved.replace("fewest_changes", "cheapest"))
+  tab.reload()
+  expect tab.has_text(css("main"), "can't be read")
+}
+
 // Of the browser's areas, only :unsent outlasts a kill.
 test "every kind of entry goes at once where a crash can't lose it" {
   set_time_limit(120s)
@@ -117,6 +175,15 @@ test "every kind of entry goes at once where a crash can't lose it" {
     make_entry(tab, entry)
     expect tab.stored(:unsent, "storeroom") != before
   }
+}
+
+// A test can't kill the browser. So this takes away what a kill can, which is a save in :local.
+test "a note outlasts a browser that's killed" {
+  tab = open_tab("/?view=comparison")
+  tab.type("Note to clinical staff", "By Friday, please.")
+  tab.store(:local, "storeroom", none, is_heard: false)
+  tab.reload()
+  expect tab.value("Note to clinical staff") == "By Friday, please."
 }
 
 test "what an earlier release saved is carried over, and erased by starting over" {

@@ -9,6 +9,17 @@ with test_tabs
 const both_stay =
   "Brack Twin Cradle doesn't fit Brack Screw Clamp, and both stay, in Surgery, Oncology."
 
+test "a short or a late order is flagged, and a recount of the shelf can close the gap" {
+  tab = open_tab("/")
+  tab.click("Pellam Steadydrip")
+  short = "The supplier has only 24 of the 39 boxes of Pellam Port Cap."
+  expect tab.texts(css(".alert"))
+    == [short, "Delivery takes 7 days, but Aldery Flowline 20 lasts only 5 days."]
+  enter(tab, "pieces", "255")
+  expect tab.texts(css(".left b")) == ["980 pieces, or 7 days"]
+  expect tab.texts(css(".alert")) == [short]
+}
+
 test "a plan warns of a failed check between two items that both stay" {
   tab = open_with_failed_check()
   expect cautions_everywhere(tab) == [both_stay]

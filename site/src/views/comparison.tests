@@ -69,15 +69,6 @@ test "a draft that's started from a candidate includes it" {
   expect headings(tab)[3..] == ["Ostrel Monoline (TUB-500)"]
 }
 
-// A test can't kill the browser. So this takes away what a kill can, which is a save in :local.
-test "a note outlasts a browser that's killed" {
-  tab = open_tab("/?view=comparison")
-  tab.type("Note to clinical staff", "By Friday, please.")
-  tab.store(:local, "storeroom", none, is_heard: false)
-  tab.reload()
-  expect tab.value("Note to clinical staff") == "By Friday, please."
-}
-
 test "a draft that's left open overnight has the new day's date" {
   tab = open_tab("/?view=comparison")
   yesterday = tab.texts(css(".eyebrow"))

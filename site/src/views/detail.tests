@@ -82,38 +82,3 @@ test "the order is in whole packs, after what's on the shelf" {
   enter(tab, "days", "7")
   expect order_row(tab, 1)[1..] == ["980; 140 a day", "60", "7 cases; 1,050 pieces", "$2,079.00"]
 }
-
-test "a short or a late order is flagged, and a recount of the shelf can close the gap" {
-  tab = open_tab("/")
-  tab.click("Pellam Steadydrip")
-  short = "The supplier has only 24 of the 39 boxes of Pellam Port Cap."
-  expect tab.texts(css(".alert"))
-    == [short, "Delivery takes 7 days, but Aldery Flowline 20 lasts only 5 days."]
-  enter(tab, "pieces", "255")
-  expect tab.texts(css(".left b")) == ["980 pieces, or 7 days"]
-  expect tab.texts(css(".alert")) == [short]
-}
-
-test "a shelf count is kept as it was typed, for that item alone" {
-  tab = open_tab("/")
-  expect ["cases", "boxes", "pieces"].map(field => tab.value(field)) == ["7", "1", "10"]
-  enter(tab, "boxes", "9")
-  enter(tab, "cases", "")
-  tab.reload()
-  expect ["cases", "boxes", "pieces"].map(field => tab.value(field)) == ["0", "9", "10"]
-  expect tab.texts(css(".left b")) == ["235 pieces, or 1 day"]
-  tab.click("Suction liner")
-  expect tab.texts(css(".left b")) == ["380 pieces, or 9 days"]
-}
-
-test "a number that makes no sense changes nothing" {
-  tab = open_tab("/")
-  for text in ["-1", "2.5", "lots", "99999999999999999999"] {
-    enter(tab, "cases", text)
-    enter(tab, "days", text)
-  }
-
-  for text in ["", "0", "366"] { enter(tab, "days", text) }
-  expect (tab.value("cases"), tab.value("days")) == ("7", "30")
-  expect tab.texts(css(".left b, .total")) == ["735 pieces, or 5 days", "$9,192.25"]
-}

@@ -1,14 +1,12 @@
-import test_tabs { BrowserTab, css, open_tab }
-import ./steps { enter }
+import test_tabs { css, open_tab }
+import ./steps { enter, shortlisted }
 
 with test_tabs
-
-fn names(tab: BrowserTab) -> List<Text> { tab.texts(css(".candidate .name")) }
 
 test "the first screen ranks the stand-ins for the tubing that has run out" {
   tab = open_tab("/")
   expect tab.texts(css(".about")) == ["IV tubing · TUB-100 · 140 a day on 5 wards"]
-  expect names(tab) == [
+  expect shortlisted(tab) == [
     "Aldery Flowline Slim",
     "Pellam Steadydrip",
     "Corvane Clearway",
@@ -51,10 +49,10 @@ test "each group of the shortlist is under its own heading" {
 test "marking a property rules candidates out, and unmarking one lets them in" {
   tab = open_tab("/")
   tab.click("Length: 230 cm")
-  expect names(tab) == ["Corvane Clearway", "Norwick Infusa", "Ostrel Monoline"]
+  expect shortlisted(tab) == ["Corvane Clearway", "Norwick Infusa", "Ostrel Monoline"]
   tab.click("DEHP: None")
   tab.reload()
-  expect names(tab)[..2] == ["Brack Everyday Set", "Corvane Clearway"]
+  expect shortlisted(tab)[..2] == ["Brack Everyday Set", "Corvane Clearway"]
   expect tab.texts(css(".candidate .differences"))[0] == "DEHP: Present"
 }
 
@@ -70,7 +68,7 @@ test "each item keeps its own marks, and Back returns to the last item" {
 test "the shortlist can put the longest supply first" {
   tab = open_tab("/")
   tab.click("Longest supply")
-  expect names(tab)[..3] == ["Corvane Clearway", "Aldery Flowline Slim", "Pellam Steadydrip"]
+  expect shortlisted(tab)[..3] == ["Corvane Clearway", "Aldery Flowline Slim", "Pellam Steadydrip"]
 }
 
 test "an item is picked by typing words from its name and kind" {
@@ -88,7 +86,7 @@ test "the page says so if nothing qualifies, or if nothing is needed" {
   expect tab.is_visible("Nothing in the catalog qualifies. The reasons are below.")
   tab.visit("/?item=TUB-200")
   expect tab.is_visible("No ward uses Corvane Clearway, so it needs no stand-in.")
-  expect names(tab) == []
+  expect shortlisted(tab) == []
 }
 
 test "finding a few more of a scarce liner doesn't move other wards onto it" {
@@ -99,12 +97,4 @@ test "finding a few more of a scarce liner doesn't move other wards onto it" {
   tab.visit("/?item=CAN-20")
   expect tab.texts(css(".words b")) == ["Brack Softliner Gel", "Brack Ring Bracket"]
   expect tab.texts(css(".open .supply b")) == ["65 days"]
-}
-
-test "a tab that was asleep doesn't untick what another has marked as a must" {
-  tab = open_tab("/")
-  marks = `{"choices":{"TUB-100":{"required":["drop_factor","latex","dehp","filter"]}}}`
-  tab.store(:unsent, "storeroom", marks, is_heard: false)
-  tab.click("Length: 230 cm")
-  expect names(tab) == ["Corvane Clearway", "Norwick Infusa"]
 }

@@ -4,21 +4,9 @@ import ../data/sample { larkfield }
 import ../rules/examples
 import ../rules/kinds { attaches_to }
 import ../saved { Saved }
-import ./steps { drafted, on_the_bench, record_check }
+import ./steps { drafted, fit_button, on_the_bench, open_card, open_infusa, record_check }
 
 with test_tabs
-
-fn open_infusa() -> BrowserTab {
-  tab = open_tab("/")
-  tab.click("Norwick Infusa")
-  tab
-}
-
-fn fit_button(chain: Int, branch: Int) -> Text {
-  css(".chain:nth-child({chain}) > ul > li:nth-child({branch}) > .companion > button")
-}
-
-fn open_card(tab: BrowserTab) -> List<Text> { tab.texts(css(".open :is(.place, .name, .tag)")) }
 
 test "a candidate rises only once its last unknown fit has been checked" {
   tab = open_infusa()
@@ -65,26 +53,6 @@ test "a dead end offers the replacements that nobody has tried" {
   expect open_card(tab)[2..] == ["2 dead ends"]
   record_check(tab, "Try Corvane Scrub Cap", true)
   expect open_card(tab)[2..] == ["1 knock-on change", "1 dead end"]
-}
-
-test "checks that are under way in two tabs are both kept" {
-  (first, second) = (open_infusa(), open_infusa())
-  first.click(fit_button(1, 2))
-  first.click("I tried them, and they fit")
-  first.type("Checked by", "Omar")
-  record_check(second, fit_button(2, 1), true)
-  first.click("Save check")
-  for tab in [first, second] { expect open_card(tab)[2..] == ["No knock-on changes"] }
-}
-
-test "a check that couldn't be saved isn't said to be on record" {
-  tab = open_infusa()
-  tab.set_storage_full(true)
-  record_check(tab, fit_button(1, 2), false)
-  expect not tab.is_visible("The bench check is on record.")
-  tab.set_storage_full(false)
-  record_check(tab, fit_button(1, 2), false)
-  expect tab.is_visible("The bench check is on record.")
 }
 
 // Opens a pair's dialog, and returns what it says of the source.

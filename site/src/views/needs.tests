@@ -1,10 +1,34 @@
-// What the buyer is told of a number that's refused.
+// The shelf count and the days, and what the buyer is told of a number that's refused.
 import test_tabs { BrowserTab, css, open_tab, role }
 import ./steps { enter }
 
 with test_tabs
 
 fn messages(tab: BrowserTab) -> Text { tab.texts(role(:alert)).join(" ") }
+
+test "a shelf count is kept as it was typed, for that item alone" {
+  tab = open_tab("/")
+  expect ["cases", "boxes", "pieces"].map(field => tab.value(field)) == ["7", "1", "10"]
+  enter(tab, "boxes", "9")
+  enter(tab, "cases", "")
+  tab.reload()
+  expect ["cases", "boxes", "pieces"].map(field => tab.value(field)) == ["0", "9", "10"]
+  expect tab.texts(css(".left b")) == ["235 pieces, or 1 day"]
+  tab.click("Suction liner")
+  expect tab.texts(css(".left b")) == ["380 pieces, or 9 days"]
+}
+
+test "a number that makes no sense changes nothing" {
+  tab = open_tab("/")
+  for text in ["-1", "2.5", "lots", "99999999999999999999"] {
+    enter(tab, "cases", text)
+    enter(tab, "days", text)
+  }
+
+  for text in ["", "0", "366"] { enter(tab, "days", text) }
+  expect (tab.value("cases"), tab.value("days")) == ("7", "30")
+  expect tab.texts(css(".left b, .total")) == ["735 pieces, or 5 days", "$9,192.25"]
+}
 
 test "refused days say what's allowed, and the order stays as it was" {
   tab = open_tab("/")

@@ -22,13 +22,3 @@ test "a bench check overrules a data sheet until it's removed" {
   tab.click("Remove check")
   expect tab.texts(css("dialog :is(.tag, .source)")) == ["Fits", "Source: Tessaly data sheet"]
 }
-
-test "a failed bench check doesn't quietly turn back into a fit when what's saved is damaged" {
-  tab = open_tab("/?view=records")
-  record_check(tab, "Corvane Clearway with Corvane Scrub Cap: Fits", false)
-  expect not tab.has_text(css("main"), "can't be read")
-  saved = tab.stored(:unsent, "storeroom") else panic("nothing was saved")
-  tab.store(:unsent, "storeroom", saved.replace("fewest_changes", "cheapest"))
-  tab.reload()
-  expect tab.has_text(css("main"), "can't be read")
-}

@@ -1,17 +1,14 @@
 // The split's card, what opening it shows, and its column in the draft.
 import test_tabs { BrowserTab, css, open_tab }
-import ./steps { cautions, copied_cell, enter, headings, open_with_failed_check, order }
+import ./steps {
+  cautions, copied_cell, enter, fixed_codes, headings, open_split, open_with_failed_check, order,
+  tubing_wards,
+}
 
 with test_tabs
 
 const better = "Better than any single stand-in"
 const confirmed = "Every new fit is confirmed"
-
-fn open_split(code: Str = "TUB-100") -> BrowserTab {
-  tab = open_tab("/?item={code}")
-  tab.click("Split by ward")
-  tab
-}
 
 fn shares(tab: BrowserTab) -> List<Text> { tab.texts(css(".share")) }
 
@@ -111,10 +108,7 @@ const slim = "Aldery Flowline Slim"
 const clearway = "Corvane Clearway"
 const monoline = "Ostrel Monoline"
 const best = "Best for the split"
-const wards = ["Intensive care", "Emergency", "Surgery", "Oncology", "Maternity"]
 const no_split = "No split of two stand-ins keeps these choices"
-
-fn fixed_codes(tab: BrowserTab) -> List<Text> { wards.map(ward => tab.value(ward)) }
 
 test "each ward starts on the best for the split, and offers just the shortlist" {
   tab = open_split()
@@ -143,10 +137,10 @@ test "a change that both fixed stand-ins cause counts once, and the choices outl
 
 test "choices of three stand-ins, or of one for every ward, leave no split until they're changed" {
   tab = open_split()
-  for at, name in [slim, clearway, monoline] { tab.type(wards[at], name) }
+  for at, name in [slim, clearway, monoline] { tab.type(tubing_wards[at], name) }
   expect tab.texts(css(".split-card p, .detail .empty")) == [no_split, no_split]
   expect tab.count(css(".chain, .order")) == 0
-  for ward in wards { tab.type(ward, slim) }
+  for ward in tubing_wards { tab.type(ward, slim) }
   expect tab.texts(css(".split-card p, .detail .empty")) == [no_split, no_split]
   tab.type("Surgery", best)
   expect shares(tab)
@@ -230,15 +224,6 @@ test "each missing item has its own choices, and starting over clears them" {
   expect tab.value("Surgery") == ""
 }
 
-test "wards that are fixed in two tabs are both kept" {
-  (first, second) = (open_split(), open_split())
-  first.type("Surgery", clearway)
-  second.type("Oncology", slim)
-  for tab in [first, second] {
-    expect fixed_codes(tab) == ["", "", "TUB-200", "TUB-110", ""]
-  }
-}
-
 const usual_options: List<Text> = [
   "{slim} (TUB-110)",
   "Pellam Steadydrip (TUB-300)",
@@ -286,13 +271,13 @@ test "the split's column names the check behind its misfit" {
 test "the draft always has the current split, or none while no split keeps the choices" {
   tab = open_split()
   for target in ["Draft the comparison", "Finder", "Split by ward"] { tab.click(target) }
-  for at, name in [slim, clearway, monoline] { tab.type(wards[at], name) }
+  for at, name in [slim, clearway, monoline] { tab.type(tubing_wards[at], name) }
   expect not tab.is_visible("Draft the comparison")
   tab.click("Comparison")
   expect headings(tab) == usual_options and not tab.is_visible("Split by ward")
 
   for target in ["Finder", "Split by ward"] { tab.click(target) }
-  for at, name in [best, best, best, monoline] { tab.type(wards[at], name) }
+  for at, name in [best, best, best, monoline] { tab.type(tubing_wards[at], name) }
   tab.click("Comparison")
   expect copied_cell(tab, "Dead ends", 0)
     == ["Norwick Amber Extension doesn't fit {monoline}, in Oncology"]

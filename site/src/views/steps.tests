@@ -1,6 +1,8 @@
 // Steps that several page tests share.
 import test_tabs { BrowserTab, css, open_tab }
 
+pub const tubing_wards = ["Intensive care", "Emergency", "Surgery", "Oncology", "Maternity"]
+
 // The source of each check that `record_check` makes.
 pub const on_the_bench = "Bench check by Ines, Mar 1, 2027"
 
@@ -31,6 +33,30 @@ pub fn open_with_failed_check() -> BrowserTab {
   check_pair(tab, "Brack Twin Cradle with Brack Screw Clamp: Fits", false)
   tab
 }
+
+pub fn open_infusa() -> BrowserTab {
+  tab = open_tab("/")
+  tab.click("Norwick Infusa")
+  tab
+}
+
+pub fn open_split(code: Str = "TUB-100") -> BrowserTab {
+  tab = open_tab("/?item={code}")
+  tab.click("Split by ward")
+  tab
+}
+
+// The button that opens a companion's record, in the open plan's drawing. Both count from 1.
+pub fn fit_button(chain: Int, branch: Int) -> Text {
+  css(".chain:nth-child({chain}) > ul > li:nth-child({branch}) > .companion > button")
+}
+
+pub fn shortlisted(tab: BrowserTab) -> List<Text> { tab.texts(css(".candidate .name")) }
+
+pub fn open_card(tab: BrowserTab) -> List<Text> { tab.texts(css(".open :is(.place, .name, .tag)")) }
+
+// The code of the stand-in that each of the tubing's wards is fixed to, in the open split.
+pub fn fixed_codes(tab: BrowserTab) -> List<Text> { tubing_wards.map(ward => tab.value(ward)) }
 
 // The open candidate's place, name, tags and supply, and then what it orders and the total cost.
 pub fn open_plan(tab: BrowserTab) -> Text {
