@@ -13,6 +13,21 @@ test "the catalog shows an item's stock in its own packs, and leads to its stand
   expect tab.texts(css(".candidate .name")) == ["Corvane Scrub Cap"]
 }
 
+test "sorting by the days left puts what's about to run out first" {
+  tab = open_tab("/?view=catalog")
+  tab.click("Days left")
+  expect tab.texts(css(".row-link"))[..5] == [
+    "Corvane Vacpouch 1000",
+    "Norwick Entera 60",
+    "Aldery Flowline 20",
+    "Brack Softliner 1000",
+    "Ostrel Cardiodot",
+  ]
+  expect tab.texts(css("td:nth-child(5)"))[..5] == ["0", "3", "5", "9", "10"]
+  expect tab.texts(css("td:nth-child(6)"))[..5].map(text => text == "Out of stock")
+    == [false, true, true, true, true]
+}
+
 test "starting over erases what was entered, but only once it's confirmed" {
   tab = open_tab("/")
   tab.click("Length: 230 cm")

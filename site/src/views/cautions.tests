@@ -1,7 +1,8 @@
 // What a switch would leave wrong on the wards.
 import test_tabs { css, open_tab }
 import ./steps {
-  cautions, cautions_everywhere, cell, drafted, enter, open_plan, open_with_failed_check,
+  cautions, cautions_everywhere, cell, check_pair, drafted, enter, on_the_bench, open_card,
+  open_plan, open_with_failed_check,
 }
 
 with test_tabs
@@ -128,4 +129,53 @@ test "a split has one caution for a companion that runs out under both of its st
   expect cautions(tab) == expected
   tab.click("Draft the comparison")
   expect cell(tab, "Cautions", 0) == expected
+}
+
+test "cautions go by kind: supplier, delivery, misfits, slots, and then what's left" {
+  set_time_limit(120s)
+  tab = open_tab("/?item=HLD-10")
+  tab.click("Material: Plastic")
+  check_pair(tab, "Corvane Wide-Jaw Holder with Corvane Quarter-Turn Clamp: Fits", false)
+  check_pair(tab, "Aldery Flowline 20 with Aldery Swab Cap: Fits", false)
+  tab.click("IV tubing")
+  enter(tab, "cases", "0")
+  enter(tab, "days", "60")
+  tab.click("Use up what's left first")
+  expect tab.texts(css(".left b, .open .name, .total"))
+    == ["35 pieces, or 0 days", "Aldery Flowline Slim", "$17,372.25"]
+  expect cautions_everywhere(tab) == [
+    "The supplier has only 32 of the 56 cases of Aldery Flowline Slim.",
+    "Delivery takes 3 days, but Aldery Flowline 20 lasts only 0 days.",
+    "Corvane Wide-Jaw Holder doesn't fit Corvane Quarter-Turn Clamp, and both stay, in Maternity.",
+    "Brack Twin Cradle gives 84 slots in place of 126, in Intensive care, Emergency.",
+    "What's left of Aldery Flowline 20 doesn't fit Aldery Swab Cap, in Intensive care, Emergency.",
+  ]
+}
+
+test "a companion that's about to run out comes after the other cautions" {
+  tab = open_tab("/?item=HOS-10")
+  for other in ["Brack Suction Hose", "Brack Round Canister"] {
+    check_pair(tab, "Brack Softliner 1000 with {other}: Fits", false)
+  }
+
+  tab.click("Use up what's left first")
+  expect tab.texts(css(".order .strong, .total")) == ["$832.00", "Tessaly Ribbed Hose", "13 cases"]
+  wards = "Intensive care, Emergency, Surgery"
+  expect cautions_everywhere(tab) == [
+    "Brack Softliner 1000 doesn't fit Brack Round Canister, and both stay, in {wards}.",
+    "What's left of Brack Suction Hose doesn't fit Brack Softliner 1000, in {wards}.",
+    "Brack Softliner 1000 stays, in {wards}, but the supplier has none and it lasts only 9 days.",
+  ]
+}
+
+test "misfits are in the catalog's order, and their checks in the order of recording" {
+  tab = open_tab("/")
+  check_pair(tab, "Corvane Wide-Jaw Holder with Corvane Quarter-Turn Clamp: Fits", false)
+  check_pair(tab, "Brack Twin Cradle with Brack Screw Clamp: Fits", false)
+  expect open_card(tab) == ["1", "Aldery Flowline Slim", "2 knock-on changes", "2 misfits stay"]
+  wide_jaw = "Corvane Wide-Jaw Holder doesn't fit Corvane Quarter-Turn Clamp"
+  expect cautions_everywhere(tab) == [both_stay, "{wide_jaw}, and both stay, in Maternity."]
+  source = "{on_the_bench}. Overrules: Storeroom fit register"
+  expect drafted(tab, "Bench checks used")
+    == ["{wide_jaw}. {source}", "Brack Twin Cradle doesn't fit Brack Screw Clamp. {source}"]
 }

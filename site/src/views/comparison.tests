@@ -52,6 +52,12 @@ test "the note is kept for its own item, and is copied with the draft" {
   expect tab.value("Note to clinical staff") == ""
 }
 
+test "copying the draft says that it's done" {
+  tab = open_tab("/?view=comparison")
+  tab.click("Copy as text")
+  expect tab.is_visible("The draft is copied.")
+}
+
 test "there's nothing to print or copy without an option" {
   tab = open_tab("/?item=SYR-100&view=comparison")
   for name in ["Pellam Feedwell 60", "Ostrel Bolus 60"] { tab.click(name) }

@@ -1,5 +1,5 @@
 import test_tabs { css, open_tab }
-import ./steps { enter, shortlisted }
+import ./steps { check_pair, enter, shortlisted }
 
 with test_tabs
 
@@ -81,6 +81,18 @@ test "an item is picked by typing words from its name and kind" {
   expect tab.value("Missing item") == ""
 }
 
+test "a search offers the items that are in use first" {
+  tab = open_tab("/")
+  tab.type("Missing item", "liner")
+  expect tab.texts(css(".option > span:not(.code)")) == [
+    "Brack Softliner 1000",
+    "Corvane Vacpouch 1000",
+    "Brack Softliner Gel",
+    "Corvane Vacpouch 2000",
+    "Tessaly Drawbag",
+  ]
+}
+
 test "the page says so if nothing qualifies, or if nothing is needed" {
   tab = open_tab("/?item=EXT-20")
   expect tab.is_visible("Nothing in the catalog qualifies. The reasons are below.")
@@ -97,4 +109,37 @@ test "finding a few more of a scarce liner doesn't move other wards onto it" {
   tab.visit("/?item=CAN-20")
   expect tab.texts(css(".words b")) == ["Brack Softliner Gel", "Brack Ring Bracket"]
   expect tab.texts(css(".open .supply b")) == ["65 days"]
+}
+
+// The liner is earlier in the catalog than the hose.
+test "a card names a companion as its limit only if that runs out before the stand-in" {
+  tab = open_tab("/?item=LIN-100")
+  check_pair(tab, "Corvane Vacpouch 1000 with Tessaly Ribbed Hose: Fits", false)
+  for (pieces, supply) in [
+    ("19", "56 days of supply"),
+    ("18", "55 days of supply, limited by the suction liner"),
+  ] {
+    tab.visit("/?item=LIN-100")
+    for (field, text) in [("cases", "54"), ("boxes", "1"), ("pieces", pieces)] {
+      enter(tab, field, text)
+    }
+
+    tab.visit("/?item=HOS-10")
+    expect tab.has_text(css(".chain:has(.words b)"), "Maternity, Pediatrics")
+    expect tab.texts(css(".words b"))[0] == "Brack Softliner 1000"
+    expect tab.texts(css(".open :is(.name, .supply p)")) == ["Tessaly Ribbed Hose", supply]
+  }
+}
+
+test "a candidate is ruled out while there's none to be had, and one piece lets it in" {
+  tab = open_tab("/?item=LIN-100")
+  for field in ["cases", "boxes", "pieces"] { enter(tab, field, "0") }
+  tab.visit("/?item=LIN-200")
+  expect tab.texts(css(".ruled-out li:first-child > *"))
+    == ["Brack Softliner 1000", "None to be had"]
+  tab.visit("/?item=LIN-100")
+  enter(tab, "pieces", "1")
+  tab.visit("/?item=LIN-200")
+  expect shortlisted(tab) == ["Brack Softliner Gel", "Brack Softliner 1000", "Tessaly Drawbag"]
+  expect tab.texts(css(".candidate .supply p"))[1] == "0 days of supply"
 }

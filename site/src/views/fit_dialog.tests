@@ -46,6 +46,15 @@ test "a half-filled check isn't saved, and its answer isn't carried to the next 
   expect open_card(tab)[2..] == ["2 unknown fits"]
 }
 
+test "the next check starts with the last one's name, but with no answer" {
+  tab = open_infusa()
+  record_check(tab, fit_button(1, 2), true)
+  tab.click(fit_button(2, 1))
+  expect tab.value("Checked by") == "Ines" and tab.is_disabled("Save check")
+  tab.click("I tried them, and they fit")
+  expect tab.is_enabled("Save check")
+}
+
 test "a dead end offers the replacements that nobody has tried" {
   tab = open_tab("/")
   tab.click("Ostrel Monoline")
