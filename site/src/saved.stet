@@ -18,8 +18,10 @@ pub data Choices {
   is_using_up: Bool = false,
 }
 
-// The limit keeps a slip of the keyboard from overflowing the conversion to pieces.
-pub type Counted = Int where 0 <= it <= 999_999, "Count from 0 to 999,999."
+pub const min_count = 0
+pub const max_count = 999_999  // This keeps a slip of the keyboard from overflowing the pieces.
+
+pub type Counted = Int where min_count <= it <= max_count
 
 // A count is kept as it was typed, so 300 loose pieces don't turn into boxes under the buyer's
 // hands.

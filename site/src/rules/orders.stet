@@ -2,7 +2,10 @@
 import ./demand { use_on }
 import ./hospital { Hospital, Item, Usd }
 
-pub type CoverDays = Int where 1 <= it <= 365, "Order for 1 to 365 days."
+pub const min_cover_days = 1
+pub const max_cover_days = 365
+
+pub type CoverDays = Int where min_cover_days <= it <= max_cover_days
 
 // One ward's use of an item passes to another.
 pub data Move { from: Item, to: Item, amount: Size }

@@ -1,11 +1,14 @@
 // The controls for what the buyer needs of a stand-in.
 import notices { Notice, Notices }
 import ../desk
+import ../rules/orders { max_cover_days, min_cover_days }
 import ../rules/packing { Unit }
-import ../saved { Counted }
+import ../saved { Counted, max_count, min_count }
 import ../wording
 
 const days_label = "days"
+const allowed_days = "{min_cover_days} to {max_cover_days.with_commas()}"
+const allowed_counts = "{min_count} to {max_count.with_commas()}"
 
 pub view Needs() {
   <div class="needs card"><RequiredProperties/><Shelf/><Cover/></div>
@@ -80,11 +83,12 @@ view Cover() {
       />
       {days_label}
     </label>
-    <p class="left muted">"From 1 to 365"</p>
+    <p class="left muted">"From {allowed_days}"</p>
   </fieldset>
 }
 
-// Stet says only "This isn't valid." of a refused number, so this draws those notices in its place.
+// Outside a form, Stet says only "This isn't valid." of a refused number, even if its type has a
+// message. So this draws those notices in its place.
 // It goes in the page's frame, since a click that leaves the field may leave the finder too.
 pub view Refusals() {
   <Notices class="refusals">
@@ -96,11 +100,11 @@ pub view Refusals() {
   </Notices>
 }
 
-// A notice's text starts with its field's label. The limits are those of CoverDays and Counted.
+// A notice's text starts with its field's label.
 fn advice_for(notice: Notice) -> Text? {
   if notice.kind != :invalid { return none }
   label = notice.text.cut(':').0
-  if label == days_label { return "{label}: Enter a whole number from 1 to 365." }
+  if label == days_label { return "{label}: Enter a whole number from {allowed_days}." }
   if not Unit.all.any(unit => unit.plural == label) { return none }
-  "{label}: Enter a whole number from 0 to 999,999."
+  "{label}: Enter a whole number from {allowed_counts}."
 }

@@ -32,6 +32,7 @@ test "a number that makes no sense changes nothing" {
 
 test "refused days say what's allowed, and the order stays as it was" {
   tab = open_tab("/")
+  expect tab.is_visible("From 1 to 365")
   for text in ["400", "0", "2.5", "abc"] {
     enter(tab, "days", text)
     expect messages(tab).contains("a whole number from 1 to 365")
