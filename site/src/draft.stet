@@ -1,6 +1,6 @@
 // Writes the comparison for clinical staff. The page and the plain text are both made from it.
 import fields
-import ./rules/doubts
+import ./rules/cautions/leftover_fits
 import ./rules/fits { Record }
 import ./rules/hospital { Hospital, Item }
 import ./rules/kinds { Property }
@@ -253,7 +253,7 @@ fn checks_used(
   checks: [Record],
   catalog: [Record],
 ) -> List<Line> {
-  pairs = plan.pairs_behind(hospital) + doubts.pairs_behind(hospital, request, plan.wards)
+  pairs = plan.pairs_behind(hospital) + leftover_fits.pairs_behind(hospital, request, plan.wards)
   used = checks.filter(record => pairs.any(pair => record.pair.is_of(pair.first, pair.second)))
   used.filter_map(record => {
     (first, second) = (try hospital.item(record.pair.first), try hospital.item(record.pair.second))

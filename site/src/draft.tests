@@ -1,6 +1,6 @@
 import random
 import ./data/sample { larkfield }
-import ./rules/examples { clash, fit, random_records, request_for }
+import ./rules/examples { misfit, fit, random_records, request_for }
 import ./rules/hospital { Item }
 import ./rules/plans { Plan, WardPlan, plan_switch }
 import ./rules/splits { Fixed, best_split }
@@ -65,7 +65,7 @@ test "a draft names each unknown fit, dead end and unrecorded property" {
 }
 
 test "a draft credits just the bench checks that the option rests on" {
-  checks = [clash("CAP-15", "TUB-500"), fit("TUB-500", "CAP-25"), fit("TUB-400", "HLD-20")].list()
+  checks = [misfit("CAP-15", "TUB-500"), fit("TUB-500", "CAP-25"), fit("TUB-400", "HLD-20")].list()
   expect text_for("TUB-500", checks: checks).contains("""
     - Bench checks used: Aldery Swab Cap doesn't fit Ostrel Monoline. Test. Overrules: Ostrel data sheet
         Ostrel Monoline fits Corvane Scrub Cap. Test
@@ -74,7 +74,7 @@ test "a draft credits just the bench checks that the option rests on" {
 }
 
 test "a draft names the bench check that rules out a companion's last replacement" {
-  expect text_for("TUB-200", checks: [clash("TUB-200", "CAP-25")]).contains("""
+  expect text_for("TUB-200", checks: [misfit("TUB-200", "CAP-25")]).contains("""
     - Dead ends: Aldery Swab Cap doesn't fit Corvane Clearway, in Intensive care, Emergency
     - Worth a bench check: None
     - Bench checks used: Corvane Clearway doesn't fit Corvane Scrub Cap. Test. Overrules: Corvane data sheet
@@ -82,7 +82,7 @@ test "a draft names the bench check that rules out a companion's last replacemen
 }
 
 test "a pair to try is listed once, though three wards have its dead end" {
-  expect text_for("TUB-300", checks: [clash("TUB-300", "CAP-30")]).contains("""
+  expect text_for("TUB-300", checks: [misfit("TUB-300", "CAP-30")]).contains("""
     - Dead ends: Aldery Seal Cap doesn't fit Pellam Steadydrip, in Surgery, Oncology, Maternity
     - Worth a bench check: Corvane Plain Cap with Pellam Steadydrip
     - Bench checks used
@@ -90,7 +90,7 @@ test "a pair to try is listed once, though three wards have its dead end" {
 }
 
 test "a pair to try is listed once, though it's a way out of several dead ends" {
-  expect text_for("TUB-200", checks: [clash("TUB-200", "HLD-30")]).contains("""
+  expect text_for("TUB-200", checks: [misfit("TUB-200", "HLD-30")]).contains("""
         Brack Twin Cradle doesn't fit Corvane Clearway, in Surgery, Oncology
         Corvane Wide-Jaw Holder doesn't fit Corvane Clearway, in Maternity
     - Worth a bench check: Pellam Multigrip with Corvane Clearway
@@ -188,7 +188,7 @@ test "a draft owns up to every misfit that its plan leaves in the chain, and no 
       ward = on_ward.ward
       chain = supplies_after(on_ward).filter(it => it.kind.family == plan.item.kind.family)
       for at, b in chain {
-        for a in chain[..at].filter(it => hospital.fit(it, b) == :clashes) {
+        for a in chain[..at].filter(it => hospital.fit(it, b) == :misfit) {
           if ward.uses.has(a.code) and ward.uses.has(b.code) {
             staying.get_or_insert("{a.name} doesn't fit {b.name}", []).push(ward.name)
           } else {
@@ -219,7 +219,7 @@ test "a draft that counts on what's left owns up to each fit that it would need"
       beside.push(item)
       verb = match hospital.fit(missing, item) {
         :fits => continue
-        :clashes => "doesn't fit"
+        :misfit => "doesn't fit"
         :unknown => "isn't known to fit"
       }
 

@@ -62,7 +62,7 @@ pub fn Saved.remove_check(edit self, pair: Pair) {
 }
 
 pub fn Saved.add_check(edit self, record: Record) {
-  spec found = if record.does_fit { Fit.fits } else { Fit.clashes }
+  spec found = if record.does_fit { Fit.fits } else { Fit.misfit }
   claim every a: Text {
     every b: Text {
       fit_between(@checks, a, b)

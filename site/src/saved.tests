@@ -1,4 +1,4 @@
-import ./rules/examples { clash, fit }
+import ./rules/examples { misfit, fit }
 import ./rules/hospital { Item }
 
 const tube = examples.item("tube", :tubing)
@@ -7,8 +7,8 @@ const catalog = Hospital { items: [tube, cap], wards: [], records: [fit("tube", 
 
 test "a check overrules a data sheet until it's removed, whichever way round each names the pair" {
   var saved = Saved {}
-  saved.add_check(clash("cap", "tube"))
-  expect saved.applied_to(catalog).fit(tube, cap) == :clashes
+  saved.add_check(misfit("cap", "tube"))
+  expect saved.applied_to(catalog).fit(tube, cap) == :misfit
   saved.remove_check(Pair { first: "tube", second: "cap" })
   expect saved.applied_to(catalog) == catalog
 }

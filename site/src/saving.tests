@@ -37,8 +37,8 @@ fn make_entry(tab: BrowserTab, entry: Entry, which: Int = 0) {
       tab.type(["Surgery", "Oncology"][which], "Corvane Clearway")
     }
     :split => {
-      shortage = ["IV tubing", "Feeding syringe"][which]
-      for target in ["Finder", shortage, "Comparison", "Split by ward"] { tab.click(target) }
+      missing = ["IV tubing", "Feeding syringe"][which]
+      for target in ["Finder", missing, "Comparison", "Split by ward"] { tab.click(target) }
     }
     :option => tab.click(["Norwick Infusa", "Corvane Clearway"][which])
     :note => tab.type("Note to clinical staff", ["By Friday.", "By Monday."][which])

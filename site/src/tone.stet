@@ -16,7 +16,7 @@ pub fn tone_of(outcome: Outcome) -> Tone {
 
 pub table tone_of_fit(fit: Fit) -> Tone {
   :fits    => :fits
-  :clashes => :blocked
+  :misfit  => :blocked
   :unknown => :unknown
 }
 

@@ -1,12 +1,12 @@
 // Phrases that several parts of the page share.
-import ./rules/doubts { doubts_left }
+import ./rules/cautions/leftover_fits { unconfirmed_fits }
 import ./rules/fits { Record, overruled_by }
 import ./rules/hospital { Hospital, Item, Usd }
 import ./rules/kinds { Property }
 import ./rules/plans { Plan }
-import ./rules/shortages { shortages_left }
+import ./rules/cautions/running_out { companions_running_out }
 import ./rules/shortlist { Request }
-import ./rules/slots { slot_losses }
+import ./rules/cautions/slots { slot_losses }
 
 pub const split_title = "Split by ward"
 pub const no_split = "No split of two stand-ins keeps these choices"
@@ -69,9 +69,9 @@ pub fn cautions(hospital: Hospital, request: Request, plan: Plan) -> List<Text> 
     )
   }
 
-  for clash in plan.clashes {
-    wards = clash.ward_names.join(", ")
-    found.push("{clash.first.name} doesn't fit {clash.second.name}, and both stay, in {wards}.")
+  for misfit in plan.misfits {
+    wards = misfit.ward_names.join(", ")
+    found.push("{misfit.first.name} doesn't fit {misfit.second.name}, and both stay, in {wards}.")
   }
 
   for loss in slot_losses(plan, missing) {
@@ -79,15 +79,15 @@ pub fn cautions(hospital: Hospital, request: Request, plan: Plan) -> List<Text> 
     found.push("{loss.new_holder.name} gives {slots}, in {loss.ward_names.join(", ")}.")
   }
 
-  for doubt in doubts_left(hospital, request, plan.wards) {
-    verb = if doubt.fit == :clashes { "doesn't fit" } else { "isn't known to fit" }
-    wards = doubt.ward_names.join(", ")
-    found.push("What's left of {missing.name} {verb} {doubt.item.name}, in {wards}.")
+  for leftover in unconfirmed_fits(hospital, request, plan.wards) {
+    verb = if leftover.fit == :misfit { "doesn't fit" } else { "isn't known to fit" }
+    wards = leftover.ward_names.join(", ")
+    found.push("What's left of {missing.name} {verb} {leftover.item.name}, in {wards}.")
   }
 
-  for shortage in shortages_left(hospital, plan.wards, request.cover_days) {
-    stays = "{shortage.item.name} stays, in {shortage.ward_names.join(", ")}"
-    found.push("{stays}, but the supplier has none and it lasts only {days(shortage.days)}.")
+  for companion in companions_running_out(hospital, plan.wards, request.cover_days) {
+    stays = "{companion.item.name} stays, in {companion.ward_names.join(", ")}"
+    found.push("{stays}, but the supplier has none and it lasts only {days(companion.days)}.")
   }
 
   found

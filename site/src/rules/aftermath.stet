@@ -1,5 +1,5 @@
 // What a ward has once its joints are carried out. This file has no code. It proves that a misfit
-// with a new item in it is always a dead end, so clashes.stet need only look at what stays.
+// with a new item in it is always a dead end, so misfits.stet need only look at what stays.
 import ./fits
 import ./hospital { Hospital, Item }
 import ./knock_on {
@@ -58,7 +58,7 @@ pub proof fn a_new_misfit_is_a_dead_end(
     joint.companion.code != kept.code or joint.outcome is not :changes_to(_)
   }
 
-  require hospital.fit(new, kept) == :clashes
+  require hospital.fit(new, kept) == :misfit
   claim any joint in joints {
     joint.outcome is :dead_end
       and joint.incoming.code == new.code

@@ -11,7 +11,9 @@ pub fn fit(first: Str, second: Str) -> Record {
   Record { pair: Pair { first, second }, does_fit: true, source: "Test" }
 }
 
-pub fn clash(first: Str, second: Str) -> Record { Record { ..fit(first, second), does_fit: false } }
+pub fn misfit(first: Str, second: Str) -> Record {
+  Record { ..fit(first, second), does_fit: false }
+}
 
 // The supplier has 1,000 pieces of it, in boxes of ten that cost $5.
 pub fn item(code: Str, kind: Kind, take properties: List<(Property, Text)> = []) -> Item {

@@ -3,7 +3,7 @@
 
 pub table Fit | label: Str {
   fits        | "Fits"
-  clashes     | "Doesn't fit"
+  misfit      | "Doesn't fit"
   unknown     | "Unknown"
 }
 
@@ -42,17 +42,17 @@ pub fn fit_between(records: [Record], a: Str, b: Str) -> Fit {
     any record in records { pairs.has(record.pair) and record.does_fit }
   }
 
-  claim if result == :clashes {
+  claim if result == :misfit {
     any record in records { pairs.has(record.pair) and not record.does_fit }
   }
 
   record = latest_record(records, a, b) else return :unknown
-  if record.does_fit { :fits } else { :clashes }
+  if record.does_fit { :fits } else { :misfit }
 }
 
 // Returns the catalog's record of the check's pair, if the check says the opposite.
 pub fn overruled_by(catalog: [Record], check: Record) -> read Record? {
-  spec opposite = if check.does_fit { Fit.clashes } else { Fit.fits }
+  spec opposite = if check.does_fit { Fit.misfit } else { Fit.fits }
   claim (result is not none)
     == (fit_between(catalog, check.pair.first, check.pair.second) == opposite)
   claim every at, record in catalog {

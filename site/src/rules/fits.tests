@@ -1,9 +1,9 @@
-import ./examples { clash, fit }
+import ./examples { misfit, fit }
 
 test "a record is found from either item" {
-  records = [fit("A", "B"), clash("C", "A")]
+  records = [fit("A", "B"), misfit("C", "A")]
   expect fit_between(records, "B", "A") == :fits
-  expect fit_between(records, "A", "C") == :clashes
+  expect fit_between(records, "A", "C") == :misfit
 }
 
 test "a fit isn't carried along a chain of other fits" {
@@ -12,5 +12,5 @@ test "a fit isn't carried along a chain of other fits" {
 }
 
 test "a later record overrules an earlier one" {
-  expect fit_between([fit("A", "B"), clash("B", "A")], "A", "B") == :clashes
+  expect fit_between([fit("A", "B"), misfit("B", "A")], "A", "B") == :misfit
 }

@@ -46,7 +46,7 @@ pub fn Hospital.fit(self, a: Item, b: Item) -> Fit {
 
   claim every at, record in @records {
     if is_last_word(@records, at, a.code, b.code) {
-      result == if record.does_fit { :fits } else { :clashes }
+      result == if record.does_fit { :fits } else { :misfit }
     }
   }
 

@@ -86,7 +86,7 @@ fn settle(hospital: Hospital, supplies: [Item], incoming: Item, companion: Item)
   outcome: Outcome = match hospital.fit(incoming, companion) {
     :fits => :stays
     :unknown => :unknown
-    :clashes => match best_replacement(hospital, supplies, incoming, companion) {
+    :misfit => match best_replacement(hospital, supplies, incoming, companion) {
       some(replacement) => :changes_to(replacement)
       none => :dead_end
     }
@@ -180,10 +180,10 @@ pub spec fn is_on_record(hospital: Hospital, joint: Joint) -> Bool {
   match joint.outcome {
     :stays => fit == :fits
     :unknown => fit == :unknown
-    :changes_to(item) => fit == :clashes
+    :changes_to(item) => fit == :misfit
       and is_in_catalog(hospital, item)
       and can_replace(hospital, item, joint.incoming, joint.companion)
-    :dead_end => fit == :clashes and every item in hospital.items {
+    :dead_end => fit == :misfit and every item in hospital.items {
       not can_replace(hospital, item, joint.incoming, joint.companion)
     }
   }

@@ -1,4 +1,4 @@
-import ./examples { clash, fit }
+import ./examples { misfit, fit }
 import ./fits { Record }
 import ./kinds { Property }
 
@@ -39,29 +39,29 @@ test "an unknown companion isn't replaced, even by one that's known to fit" {
 }
 
 test "a new holder is checked against the clamp, which may have to change too" {
-  records = [clash("tube", "holder"), fit("tube", "holder 2"), fit("tube", "cap")].list()
+  records = [misfit("tube", "holder"), fit("tube", "holder 2"), fit("tube", "cap")].list()
   expect story(records) == ["holder to holder 2", "clamp unknown", "cap stays"]
-  expect story(records + [clash("holder 2", "clamp"), fit("holder 2", "clamp 2")])
+  expect story(records + [misfit("holder 2", "clamp"), fit("holder 2", "clamp 2")])
     == ["holder to holder 2", "clamp to clamp 2", "cap stays"]
 }
 
 test "the replacement that causes the least trouble is chosen, and then the best stocked" {
-  records = [clash("tube", "holder"), fit("tube", "holder 2"), fit("tube", "holder 3")].list()
+  records = [misfit("tube", "holder"), fit("tube", "holder 2"), fit("tube", "holder 3")].list()
   expect story(records)[0] == "holder to holder 3"
   expect story(records + [fit("holder 2", "clamp")])[0] == "holder to holder 2"
-  expect story(records + [clash("holder 3", "clamp")])[0] == "holder to holder 2"
+  expect story(records + [misfit("holder 3", "clamp")])[0] == "holder to holder 2"
 }
 
 test "a replacement that's untried, sold out or clinically different is no way out" {
   expect story([
-    clash("tube", "holder"), fit("tube", "sold-out holder"), clash("tube", "cap"),
+    misfit("tube", "holder"), fit("tube", "sold-out holder"), misfit("tube", "cap"),
     fit("tube", "plain cap"),
   ]) == ["holder dead end", "cap dead end"]
 }
 
 test "a mark holds further down a chain, and an unrecorded value doesn't meet it" {
   records = [
-    clash("tube", "holder"), fit("tube", "holder 2"), clash("holder 2", "clamp"),
+    misfit("tube", "holder"), fit("tube", "holder 2"), misfit("holder 2", "clamp"),
     fit("holder 2", "clamp 2"),
   ].list()
   expect story(records, marks: Map.of_pairs([("clamp", [:material])]))[1] == "clamp dead end"

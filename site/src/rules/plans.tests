@@ -11,7 +11,7 @@ test "a switch waits for its slowest delivery, but not for what's on the shelf a
     item: examples.item("tube", :tubing),
     wards: [],
     order,
-    clashes: [],
+    misfits: [],
   }.delivery_days() == 6
 }
 
@@ -28,7 +28,7 @@ fn clamp_meets(ward_name: Str, holder: Str, outcome: Outcome) -> WardPlan {
 }
 
 fn plan_on(take wards: List<WardPlan>) -> Plan {
-  Plan { item: tube, wards, order: [], clashes: [] }
+  Plan { item: tube, wards, order: [], misfits: [] }
 }
 
 test "a change counts once whatever caused it, but each unknown pair is its own question" {

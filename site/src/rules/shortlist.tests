@@ -44,7 +44,7 @@ fn holders_by(priority: Priority) -> List<Text> {
     supplier_packs = if code.contains("scarce") { 1 } else { 5 }
     hospital.items.push(Item { ..missing, code, supplier_packs })
     hospital.records += [examples.fit(code, "clamp"), examples.fit(code, "clamp 2")]
-    if code.contains("awkward") { hospital.records.push(examples.clash(code, "clamp")) }
+    if code.contains("awkward") { hospital.records.push(examples.misfit(code, "clamp")) }
   }
 
   request = Request { missing, required: [], cover_days: 30, priority }
@@ -97,7 +97,7 @@ test "of replacements that are as easy as each other, none would have lasted lon
   var hospital = Hospital {
     items: [missing, tube, examples.item("old cap", :cap)],
     wards: [examples.ward("A", [("old tube", 1), ("old cap", 1 + rng.below(40))])],
-    records: [examples.clash("tube", "old cap")],
+    records: [examples.misfit("tube", "old cap")],
   }
 
   for code in ["cap 1", "cap 2", "cap 3", "cap 4"] {

@@ -1,11 +1,11 @@
 // Finds the best way to split the wards between two stand-ins, by trying every one.
 import ./aftermath { settles_every_ward }
-import ./clashes { clashes_left }
+import ./cautions/misfits { misfits_that_stay }
 import ./demand { orders_the_right_amounts, orders_the_right_items, spares_present_use, uses_up }
 import ./hospital { Hospital, Item, Ward }
 import ./matching { stand_ins }
 import ./plans {
-  Plan, WardPlan, has_nothing_extra, has_the_right_clashes, is_thorough, order_on, plan_ward,
+  Plan, WardPlan, has_nothing_extra, has_the_right_misfits, is_thorough, order_on, plan_ward,
 }
 import ./sharing {
   has_one_order, has_two_stand_ins, is_a_split, may_get, serves, serves_each_ward, uses_just,
@@ -36,7 +36,7 @@ pub fn best_split(hospital: Hospital, request: Request, fixed: Fixed) -> Plan? {
       and keeps_every_mark(plan, hospital)
   }
 
-  claim if result is some(plan) { has_the_right_clashes(plan, hospital, request.missing) }
+  claim if result is some(plan) { has_the_right_misfits(plan, hospital, request.missing) }
   claim if result is some(plan) {
     orders_the_right_items(plan.order, plan.wards)
       and orders_the_right_amounts(
@@ -49,7 +49,7 @@ pub fn best_split(hospital: Hospital, request: Request, fixed: Fixed) -> Plan? {
   // Of several that tie, `min_by` takes the first.
   splits = all_splits(hospital, request, fixed).sorted_by(plan => places(hospital, plan))
   best = try splits.min_by(plan => (rank(plan, request.priority), plan.cost()))
-  plan = Plan { ..best, clashes: clashes_left(hospital, request.missing, best.wards) }
+  plan = Plan { ..best, misfits: misfits_that_stay(hospital, request.missing, best.wards) }
   proof sharing.a_split_has_sound_chains(plan, hospital, request, fixed)
   proof sharing.a_split_has_the_right_order(plan, hospital, request)
   prove every other in splits { has_one_order(other, hospital, request) }
@@ -96,7 +96,7 @@ fn places(hospital: Hospital, plan: Plan) -> List<Int> {
   plan.wards.filter_map(on_ward => hospital.items.find_where(item => on_ward.gets(item)))
 }
 
-// These have no clashes yet, which are slow to find and don't count toward a rank.
+// These have no misfits yet, which are slow to find and don't count toward a rank.
 fn all_splits(hospital: Hospital, request: Request, fixed: Fixed) -> List<Plan> {
   claim every plan in result {
     is_a_split(plan, hospital, request, fixed) and names_its_stand_ins(plan)
@@ -161,7 +161,7 @@ fn splits_between(
 
   ways_between(item, second_item, options).map(wards => {
     order = order_on(hospital, request.missing, wards, request.cover_days, request.leftover())
-    Plan { item, second_item, wards, order, clashes: [] }
+    Plan { item, second_item, wards, order, misfits: [] }
   })
 }
 

@@ -84,8 +84,8 @@ fn check_card(tab: BrowserTab, plan: Plan) {
     dead_ends(plan).size.with_noun("dead end", "dead ends"),
   ].filter(tag => not tag.starts_with("0 "))
   if tags.is_empty() { tags.push("No knock-on changes") }
-  if plan.clashes.size > 0 {
-    tags.push(plan.clashes.size.with_noun("misfit stays", "misfits stay"))
+  if plan.misfits.size > 0 {
+    tags.push(plan.misfits.size.with_noun("misfit stays", "misfits stay"))
   }
 
   expect tab.texts(css(".open .tag")) == tags

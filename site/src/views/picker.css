@@ -23,7 +23,7 @@
 .option { --pictogram-size: 1.4rem; display: flex; flex: 1; gap: 0.6rem; align-items: center }
 .option .code { margin-inline-start: auto }
 
-.shortages {
+.out-of-stock {
   display: flex;
   flex-wrap: wrap;
   gap: 0.4rem;
@@ -31,7 +31,7 @@
   font-size: 0.8125rem;
 }
 
-.shortages a {
+.out-of-stock a {
   padding: 0.2rem 0.65rem;
   border: 1px solid var(--border);
   border-radius: 1rem;
@@ -40,9 +40,9 @@
   text-decoration: none;
 }
 
-.shortages a:hover { border-color: var(--ring) }
+.out-of-stock a:hover { border-color: var(--ring) }
 
-.shortages a[aria-current] {
+.out-of-stock a[aria-current] {
   border-color: var(--ring);
   background: var(--selected);
   color: var(--primary-text);

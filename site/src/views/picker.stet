@@ -22,7 +22,7 @@ pub view Picker() {
         </p>
       </div>
     </div>
-    <div class="others"><Search/><Shortages/></div>
+    <div class="others"><Search/><OutOfStock/></div>
   </div>
 }
 
@@ -62,8 +62,8 @@ fn is_found(item: Item, typed: Str) -> Bool {
   typed.words().list().all(word => text_search.contains(description, word))
 }
 
-view Shortages() {
-  <p class="shortages">
+view OutOfStock() {
+  <p class="out-of-stock">
     <span class="muted">"Out of stock:"</span>
     for item in desk.hospital.items if item.supplier_packs == 0 {
       <a href="?item={item.code}" aria-current={if item.code == desk.missing.code { "true" }}>

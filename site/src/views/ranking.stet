@@ -69,7 +69,7 @@ view SplitFacts(plan: Plan) {
     <Differences item={share.item}/>
   }
   <p class="group eyebrow">{plan.standing().label}</p>
-  <TallyTags tally={plan.tally()} clash_count={plan.clashes.size}/>
+  <TallyTags tally={plan.tally()} misfit_count={plan.misfits.size}/>
   <SupplyBar plan={plan}/>
 }
 
@@ -81,7 +81,7 @@ view Candidate(place: Int, plan: Plan, is_open: Bool, on.open) {
         {plan.item.name}
       </button>
       <Differences item={plan.item}/>
-      <TallyTags tally={plan.tally()} clash_count={plan.clashes.size}/>
+      <TallyTags tally={plan.tally()} misfit_count={plan.misfits.size}/>
       <SupplyBar plan={plan}/>
     </div>
   </article>

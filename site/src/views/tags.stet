@@ -16,7 +16,7 @@ pub view Tag(tone: Tone, children: view()) {
   <span class="tag tone-{tone.name}"><Sign tone={tone}/>children()</span>
 }
 
-pub view TallyTags(tally: Tally, clash_count: Size) {
+pub view TallyTags(tally: Tally, misfit_count: Size) {
   <span class="tags">
     if tally.changes + tally.unknowns + tally.dead_ends == 0 {
       <Tag tone={:fits}>"No knock-on changes"</Tag>
@@ -30,8 +30,8 @@ pub view TallyTags(tally: Tally, clash_count: Size) {
     if tally.dead_ends > 0 {
       <Tag tone={:blocked}>{tally.dead_ends.with_noun("dead end", "dead ends")}</Tag>
     }
-    if clash_count > 0 {
-      <Tag tone={:blocked}>{clash_count.with_noun("misfit stays", "misfits stay")}</Tag>
+    if misfit_count > 0 {
+      <Tag tone={:blocked}>{misfit_count.with_noun("misfit stays", "misfits stay")}</Tag>
     }
   </span>
 }

@@ -161,8 +161,8 @@ test "each missing item has its own tick, and starting over clears them all" {
   tab.click("IV tubing")
   expect tab.is_checked(tick)
   for target in ["Catalog", "Start over", "Erase", "Finder"] { tab.click(target) }
-  for shortage in ["IV tubing", "ECG electrode"] {
-    tab.click(shortage)
+  for missing in ["IV tubing", "ECG electrode"] {
+    tab.click(missing)
     expect not tab.is_checked(tick)
   }
 }

@@ -1,5 +1,5 @@
-import ./examples { clash, fit }
-import ./hospital { Hospital }
+import ../examples { misfit, fit }
+import ../hospital { Hospital }
 
 fn holder(code: Str, slots: Int?) -> Item {
   count = slots else return examples.item(code, :holder)
@@ -19,7 +19,7 @@ fn losses(first: Int?, second: Int?, new: Int?) -> List<Text> {
       examples.ward("D", [("first", 100)]),
       examples.ward("E", [("old tube", 90), ("new", 100)]),
     ],
-    records: [clash("tube", "first"), clash("tube", "second"), fit("tube", "new")],
+    records: [misfit("tube", "first"), misfit("tube", "second"), fit("tube", "new")],
   }
 
   slot_losses(plans.plan_switch(hospital, missing, tube, 30), missing).map(loss => {

@@ -1,50 +1,54 @@
 // Finds the fits that using up what's left would count on. The missing item is then still on the
 // wards after the switch, so it has to fit what they'll have by then.
-import ./clashes { keeps }
-import ./fits { Fit, Pair }
-import ./hospital { Hospital, Item }
-import ./plans { WardPlan }
-import ./shortlist { Request }
+import ./misfits { keeps }
+import ../fits { Fit, Pair }
+import ../hospital { Hospital, Item }
+import ../plans { WardPlan }
+import ../shortlist { Request }
 
 // A supply that would join the missing item on these wards, and isn't recorded to fit it.
-pub data Doubt { item: Item, fit: Fit, ward_names: List<Text> }
+pub data LeftoverFit { item: Item, fit: Fit, ward_names: List<Text> }
 
 // These are in the catalog's order.
-pub fn doubts_left(hospital: Hospital, request: Request, wards: [WardPlan]) -> List<Doubt> {
+pub fn unconfirmed_fits(
+  hospital: Hospital,
+  request: Request,
+  wards: [WardPlan],
+) -> List<LeftoverFit> {
   // No ward is left to use up what's left on a fit that isn't on record, without being named.
   claim every item in hospital.items {
     hospital.fit(request.missing, item) == :fits or every on_ward in wards {
       if meets_what_is_left(item, request, on_ward) {
-        any doubt in result {
-          identical(doubt.item, item) and doubt.ward_names.has(on_ward.ward.name)
+        any found in result {
+          identical(found.item, item) and found.ward_names.has(on_ward.ward.name)
         }
       }
     }
   }
 
-  claim every doubt in result {
-    doubt.fit == hospital.fit(request.missing, doubt.item)
-      and doubt.fit != :fits
-      and not doubt.ward_names.is_empty()
-      and every name in doubt.ward_names {
+  claim every found in result {
+    found.fit == hospital.fit(request.missing, found.item)
+      and found.fit != :fits
+      and not found.ward_names.is_empty()
+      and every name in found.ward_names {
         any on_ward in wards {
-          on_ward.ward.name == name and meets_what_is_left(doubt.item, request, on_ward)
+          on_ward.ward.name == name and meets_what_is_left(found.item, request, on_ward)
         }
       }
   }
 
-  var doubts = List<Doubt>()
+  var unconfirmed = List<LeftoverFit>()
   for item in hospital.items {
     ward_names = wards_joining(item, request, wards)
     if ward_names.is_empty() { continue }
     fit = hospital.fit(request.missing, item)
-    if fit != :fits { doubts.push(Doubt { item, fit, ward_names }) }
+    if fit != :fits { unconfirmed.push(LeftoverFit { item, fit, ward_names }) }
   }
 
-  doubts
+  unconfirmed
 }
 
-// The pairs whose fit went into the doubts, which takes in those that were found to fit.
+// The pairs whose fit was looked up, which takes in those that were found to fit.
 pub fn pairs_behind(hospital: Hospital, request: Request, wards: [WardPlan]) -> List<Pair> {
   joined = hospital.items.filter(item => not wards_joining(item, request, wards).is_empty())
   joined.map(item => Pair { first: request.missing.code, second: item.code })

@@ -1,41 +1,41 @@
 // Finds the companions that a switch would keep, and that are about to run out themselves.
-import ./demand { use_on }
-import ./hospital { Hospital, Item }
-import ./orders { CoverDays }
-import ./plans { WardPlan }
+import ../demand { use_on }
+import ../hospital { Hospital, Item }
+import ../orders { CoverDays }
+import ../plans { WardPlan }
 
 // `days` is how many whole days the item's shelf lasts, at the hospital's present use.
-pub data Shortage { item: Item, days: Size, ward_names: List<Text> }
+pub data RunningOut { item: Item, days: Size, ward_names: List<Text> }
 
 // These are in the catalog's order.
-pub fn shortages_left(
+pub fn companions_running_out(
   hospital: Hospital,
   wards: [WardPlan],
   cover_days: CoverDays,
-) -> List<Shortage> {
+) -> List<RunningOut> {
   claim every item in hospital.items {
     every on_ward in wards {
       if is_kept_companion(item, on_ward) and runs_out_within(item, hospital, cover_days) {
-        any shortage in result {
-          identical(shortage.item, item) and shortage.ward_names.has(on_ward.ward.name)
+        any companion in result {
+          identical(companion.item, item) and companion.ward_names.has(on_ward.ward.name)
         }
       }
     }
   }
 
-  claim every shortage in result {
-    runs_out_within(shortage.item, hospital, cover_days)
-      and not runs_out_within(shortage.item, hospital, shortage.days)
-      and runs_out_within(shortage.item, hospital, shortage.days + 1)
-      and not shortage.ward_names.is_empty()
-      and every name in shortage.ward_names {
+  claim every companion in result {
+    runs_out_within(companion.item, hospital, cover_days)
+      and not runs_out_within(companion.item, hospital, companion.days)
+      and runs_out_within(companion.item, hospital, companion.days + 1)
+      and not companion.ward_names.is_empty()
+      and every name in companion.ward_names {
         any on_ward in wards {
-          on_ward.ward.name == name and is_kept_companion(shortage.item, on_ward)
+          on_ward.ward.name == name and is_kept_companion(companion.item, on_ward)
         }
       }
   }
 
-  var shortages = List<Shortage>()
+  var companions = List<RunningOut>()
   for item in hospital.items {
     if item.supplier_packs > 0 { continue }
     days = hospital.days_on_shelf(item) else continue
@@ -44,10 +44,14 @@ pub fn shortages_left(
     }))
 
     if days >= cover_days or keeping.is_empty() { continue }
-    shortages.push(Shortage { item, days, ward_names: keeping.map(on_ward => on_ward.ward.name) })
+    companions.push(RunningOut {
+      item,
+      days,
+      ward_names: keeping.map(on_ward => on_ward.ward.name),
+    })
   }
 
-  shortages
+  companions
 }
 
 spec fn is_kept_companion(item: Item, on_ward: WardPlan) -> Bool {

@@ -1,27 +1,31 @@
 // Finds the supplies that don't fit each other, and that a switch would leave as they are.
-import ./hospital { Hospital, Item }
-import ./plans { WardPlan }
+import ../hospital { Hospital, Item }
+import ../plans { WardPlan }
 
 // The two items are in the catalog's order.
-pub data Clash { first: Item, second: Item, ward_names: List<Text> }
+pub data Misfit { first: Item, second: Item, ward_names: List<Text> }
 
-pub fn clashes_left(hospital: Hospital, missing: Item, wards: [WardPlan]) -> List<Clash> {
-  claim lists_every_clash(result, hospital, missing, wards)
-  claim every clash in result { clash.is_true_of(hospital, missing, wards) }
+pub fn misfits_that_stay(hospital: Hospital, missing: Item, wards: [WardPlan]) -> List<Misfit> {
+  claim lists_every_misfit(result, hospital, missing, wards)
+  claim every misfit in result { misfit.is_true_of(hospital, missing, wards) }
 
-  var clashes = List<Clash>()
+  var misfits = List<Misfit>()
   for at, first in hospital.items {
     if first.kind.family != missing.kind.family { continue }
     for second in hospital.items[at + 1..] {
       if second.kind.family != missing.kind.family { continue }
       with_both =
         wards.filter(on_ward => keeps(on_ward, missing, first) and keeps(on_ward, missing, second))
-      if with_both.is_empty() or hospital.fit(first, second) != :clashes { continue }
-      clashes.push(Clash { first, second, ward_names: with_both.map(on_ward => on_ward.ward.name) })
+      if with_both.is_empty() or hospital.fit(first, second) != :misfit { continue }
+      misfits.push(Misfit {
+        first,
+        second,
+        ward_names: with_both.map(on_ward => on_ward.ward.name),
+      })
     }
   }
 
-  clashes
+  misfits
 }
 
 pub fn keeps(on_ward: WardPlan, missing: Item, item: Item) -> Bool {
@@ -43,20 +47,20 @@ spec fn stays_in_chain(item: Item, missing: Item, on_ward: WardPlan) -> Bool {
     }
 }
 
-pub spec fn lists_every_clash(
-  clashes: [Clash],
+pub spec fn lists_every_misfit(
+  misfits: [Misfit],
   hospital: Hospital,
   missing: Item,
   wards: [WardPlan],
 ) -> Bool {
   every at, first in hospital.items {
     every second in hospital.items[at + 1..] {
-      hospital.fit(first, second) != :clashes or every on_ward in wards {
+      hospital.fit(first, second) != :misfit or every on_ward in wards {
         if stays_in_chain(first, missing, on_ward) and stays_in_chain(second, missing, on_ward) {
-          any clash in clashes {
-            clash.first.code == first.code
-              and clash.second.code == second.code
-              and clash.ward_names.has(on_ward.ward.name)
+          any misfit in misfits {
+            misfit.first.code == first.code
+              and misfit.second.code == second.code
+              and misfit.ward_names.has(on_ward.ward.name)
           }
         }
       }
@@ -64,8 +68,8 @@ pub spec fn lists_every_clash(
   }
 }
 
-pub spec fn Clash.is_true_of(self, hospital: Hospital, missing: Item, wards: [WardPlan]) -> Bool {
-  hospital.fit(@first, @second) == :clashes
+pub spec fn Misfit.is_true_of(self, hospital: Hospital, missing: Item, wards: [WardPlan]) -> Bool {
+  hospital.fit(@first, @second) == :misfit
     and not @ward_names.is_empty()
     and every name in @ward_names {
       any on_ward in wards {

@@ -1,6 +1,6 @@
 // Holders are replaced one for one, since each serves one pole. So a switch can lose slots.
-import ./hospital { Item }
-import ./plans { Plan }
+import ../hospital { Item }
+import ../plans { Plan }
 
 // The slots are totals over the wards that make this change.
 pub data SlotLoss { new_holder: Item, old_slots: Int, new_slots: Int, ward_names: List<Text> }
