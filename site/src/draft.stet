@@ -1,5 +1,6 @@
 // Writes the comparison for clinical staff. The page and the plain text are both made from it.
 import fields
+import ./rules/cautions/cautions { cautions_for }
 import ./rules/cautions/leftover_fits
 import ./rules/fits { Record }
 import ./rules/hospital { Hospital, Item }
@@ -274,7 +275,8 @@ fn supply_topics(hospital: Hospital, request: Request, plans: [Plan]) -> List<To
       [Line { text: wording.money(plan.cost()) + caveat }]
     }),
     topic("Cautions", plans, plan => {
-      wording.cautions(hospital, request, plan).map(text => Line { text })
+      found = cautions_for(hospital, request, plan)
+      found.map(caution => Line { text: wording.caution(caution, request.missing) })
     }),
   ]
 }

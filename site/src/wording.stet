@@ -1,12 +1,9 @@
 // Phrases that several parts of the page share.
-import ./rules/cautions/leftover_fits { unconfirmed_fits }
+import ./rules/cautions/cautions { Caution }
 import ./rules/fits { Record, overruled_by }
 import ./rules/hospital { Hospital, Item, Usd }
 import ./rules/kinds { Property }
 import ./rules/plans { Plan }
-import ./rules/cautions/running_out { companions_running_out }
-import ./rules/shortlist { Request }
-import ./rules/cautions/slots { slot_losses }
 
 pub const split_title = "Split by ward"
 pub const no_split = "No split of two stand-ins keeps these choices"
@@ -55,40 +52,31 @@ pub fn money(amount: Usd) -> Text {
   "${(amount.units / 100).with_commas()}.{(amount.units % 100).zero_pad(2)}"
 }
 
-// The ways in which a switch could leave the wards short, or with supplies that don't fit.
-pub fn cautions(hospital: Hospital, request: Request, plan: Plan) -> List<Text> {
-  missing = request.missing
-  var found = plan.order.filter(line => line.is_short()).map(line => {
-    wanted = line.item.packing.sold_by.describe(line.packs)
-    "The supplier has only {line.item.supplier_packs} of the {wanted} of {line.item.name}."
-  })
-
-  if hospital.days_on_shelf(missing) is some(left) and left < plan.delivery_days() {
-    found.push(
-      "Delivery takes {days(plan.delivery_days())}, but {missing.name} lasts only {days(left)}."
-    )
+pub fn caution(about: Caution, missing: Item) -> Text {
+  match about {
+    :short_order(line) => {
+      wanted = line.item.packing.sold_by.describe(line.packs)
+      "The supplier has only {line.item.supplier_packs} of the {wanted} of {line.item.name}."
+    }
+    :late_delivery(delivery_days, days_left) =>
+      "Delivery takes {days(delivery_days)}, but {missing.name} lasts only {days(days_left)}."
+    :misfit(misfit) => {
+      wards = misfit.ward_names.join(", ")
+      "{misfit.first.name} doesn't fit {misfit.second.name}, and both stay, in {wards}."
+    }
+    :lost_slots(loss) => {
+      (after, before) = (loss.new_slots.with_noun("slot", "slots"), loss.old_slots.with_commas())
+      wards = loss.ward_names.join(", ")
+      "{loss.new_holder.name} gives {after} in place of {before}, in {wards}."
+    }
+    :leftover_fit(found) => {
+      verb = if found.fit == :misfit { "doesn't fit" } else { "isn't known to fit" }
+      wards = found.ward_names.join(", ")
+      "What's left of {missing.name} {verb} {found.item.name}, in {wards}."
+    }
+    :running_out(companion) => {
+      stays = "{companion.item.name} stays, in {companion.ward_names.join(", ")}"
+      "{stays}, but the supplier has none and it lasts only {days(companion.days)}."
+    }
   }
-
-  for misfit in plan.misfits {
-    wards = misfit.ward_names.join(", ")
-    found.push("{misfit.first.name} doesn't fit {misfit.second.name}, and both stay, in {wards}.")
-  }
-
-  for loss in slot_losses(plan, missing) {
-    slots = "{loss.new_slots.with_noun("slot", "slots")} in place of {loss.old_slots.with_commas()}"
-    found.push("{loss.new_holder.name} gives {slots}, in {loss.ward_names.join(", ")}.")
-  }
-
-  for leftover in unconfirmed_fits(hospital, request, plan.wards) {
-    verb = if leftover.fit == :misfit { "doesn't fit" } else { "isn't known to fit" }
-    wards = leftover.ward_names.join(", ")
-    found.push("What's left of {missing.name} {verb} {leftover.item.name}, in {wards}.")
-  }
-
-  for companion in companions_running_out(hospital, plan.wards, request.cover_days) {
-    stays = "{companion.item.name} stays, in {companion.ward_names.join(", ")}"
-    found.push("{stays}, but the supplier has none and it lasts only {days(companion.days)}.")
-  }
-
-  found
 }

@@ -1,5 +1,6 @@
 // All that would follow from choosing one stand-in, or the split.
 import ../desk
+import ../rules/cautions/cautions { cautions_for }
 import ../rules/plans { Plan }
 import ../screens
 import ../wording
@@ -61,8 +62,8 @@ view Effects(plan: Plan) {
     <h3>"Order for {wording.days(desk.request.cover_days)}, in whole packs"</h3>
     <b class="total">{wording.money(plan.cost())}</b>
   </div>
-  for caution in wording.cautions(desk.hospital, desk.request, plan) {
-    <p class="alert warning">{caution}</p>
+  for i, caution in cautions_for(desk.hospital, desk.request, plan) key i {
+    <p class="alert warning">{wording.caution(caution, desk.missing)}</p>
   }
   <OrderTable order={plan.order} missing={desk.missing}/>
   if plan.standing() != :confirmed {

@@ -1,10 +1,10 @@
 // Finds the fits that using up what's left would count on. The missing item is then still on the
 // wards after the switch, so it has to fit what they'll have by then.
-import ./misfits { keeps }
 import ../fits { Fit, Pair }
 import ../hospital { Hospital, Item }
 import ../plans { WardPlan }
 import ../shortlist { Request }
+import ./staying { stays_on_ward }
 
 // A supply that would join the missing item on these wards, and isn't recorded to fit it.
 pub data LeftoverFit { item: Item, fit: Fit, ward_names: List<Text> }
@@ -56,7 +56,8 @@ pub fn pairs_behind(hospital: Hospital, request: Request, wards: [WardPlan]) -> 
 
 fn wards_joining(item: Item, request: Request, wards: [WardPlan]) -> List<Text> {
   if request.leftover() == 0 or not item.kind.joins(request.missing.kind) { return [] }
-  with_item = wards.filter(on_ward => keeps(on_ward, request.missing, item) or gains(on_ward, item))
+  with_item =
+    wards.filter(on_ward => stays_on_ward(item, request.missing, on_ward) or gains(on_ward, item))
   with_item.map(on_ward => on_ward.ward.name)
 }
 

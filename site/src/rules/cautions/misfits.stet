@@ -1,6 +1,7 @@
 // Finds the supplies that don't fit each other, and that a switch would leave as they are.
 import ../hospital { Hospital, Item }
 import ../plans { WardPlan }
+import ./staying { stays_on_ward }
 
 // The two items are in the catalog's order.
 pub data Misfit { first: Item, second: Item, ward_names: List<Text> }
@@ -14,8 +15,10 @@ pub fn misfits_that_stay(hospital: Hospital, missing: Item, wards: [WardPlan]) -
     if first.kind.family != missing.kind.family { continue }
     for second in hospital.items[at + 1..] {
       if second.kind.family != missing.kind.family { continue }
-      with_both =
-        wards.filter(on_ward => keeps(on_ward, missing, first) and keeps(on_ward, missing, second))
+      with_both = wards.filter(on_ward => {
+        stays_on_ward(first, missing, on_ward) and stays_on_ward(second, missing, on_ward)
+      })
+
       if with_both.is_empty() or hospital.fit(first, second) != :misfit { continue }
       misfits.push(Misfit {
         first,
@@ -28,17 +31,9 @@ pub fn misfits_that_stay(hospital: Hospital, missing: Item, wards: [WardPlan]) -
   misfits
 }
 
-pub fn keeps(on_ward: WardPlan, missing: Item, item: Item) -> Bool {
-  on_ward.ward.uses.has(item.code)
-    and item.code != missing.code
-    and not on_ward.joints.any(joint => {
-      joint.companion.code == item.code and joint.outcome is :changes_to(_)
-    })
-}
-
-// The item is in the missing one's chain, and is still on the ward after the switch. So is one
+// The item is in the missing one's family, and is still on the ward after the switch. So is one
 // whose fit is unknown, or that's a dead end.
-spec fn stays_in_chain(item: Item, missing: Item, on_ward: WardPlan) -> Bool {
+spec fn stays_in_family(item: Item, missing: Item, on_ward: WardPlan) -> Bool {
   item.kind.family == missing.kind.family
     and on_ward.ward.uses.has(item.code)
     and item.code != missing.code
@@ -56,7 +51,7 @@ pub spec fn lists_every_misfit(
   every at, first in hospital.items {
     every second in hospital.items[at + 1..] {
       hospital.fit(first, second) != :misfit or every on_ward in wards {
-        if stays_in_chain(first, missing, on_ward) and stays_in_chain(second, missing, on_ward) {
+        if stays_in_family(first, missing, on_ward) and stays_in_family(second, missing, on_ward) {
           any misfit in misfits {
             misfit.first.code == first.code
               and misfit.second.code == second.code
@@ -74,8 +69,8 @@ pub spec fn Misfit.is_true_of(self, hospital: Hospital, missing: Item, wards: [W
     and every name in @ward_names {
       any on_ward in wards {
         on_ward.ward.name == name
-          and stays_in_chain(@first, missing, on_ward)
-          and stays_in_chain(@second, missing, on_ward)
+          and stays_in_family(@first, missing, on_ward)
+          and stays_in_family(@second, missing, on_ward)
       }
     }
 }

@@ -3,6 +3,7 @@ import ../demand { use_on }
 import ../hospital { Hospital, Item }
 import ../orders { CoverDays }
 import ../plans { WardPlan }
+import ./staying { is_checked_and_kept }
 
 // `days` is how many whole days the item's shelf lasts, at the hospital's present use.
 pub data RunningOut { item: Item, days: Size, ward_names: List<Text> }
@@ -39,10 +40,7 @@ pub fn companions_running_out(
   for item in hospital.items {
     if item.supplier_packs > 0 { continue }
     days = hospital.days_on_shelf(item) else continue
-    keeping = wards.filter(on_ward => on_ward.joints.any(joint => {
-      joint.companion.code == item.code and joint.outcome is not :changes_to(_)
-    }))
-
+    keeping = wards.filter(on_ward => is_checked_and_kept(item, on_ward))
     if days >= cover_days or keeping.is_empty() { continue }
     companions.push(RunningOut {
       item,
