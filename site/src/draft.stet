@@ -254,7 +254,8 @@ fn checks_used(
   checks: [Record],
   catalog: [Record],
 ) -> List<Line> {
-  pairs = plan.pairs_behind(hospital) + leftover_fits.pairs_behind(hospital, request, plan.wards)
+  pairs = plan.pairs_behind(hospital, request.missing)
+    + leftover_fits.pairs_behind(hospital, request, plan.wards)
   used = checks.filter(record => pairs.any(pair => record.pair.is_of(pair.first, pair.second)))
   used.filter_map(record => {
     (first, second) = (try hospital.item(record.pair.first), try hospital.item(record.pair.second))

@@ -1,5 +1,6 @@
 import random
 import ./data/sample { larkfield }
+import ./rules/cautions/misfits { misfits_that_stay }
 import ./rules/examples { misfit, fit, random_records, request_for }
 import ./rules/hospital { Item }
 import ./rules/plans { Plan, WardPlan, plan_switch }
@@ -128,6 +129,8 @@ test "an option would be just the same without the checks that its draft leaves 
     text = draft_of(hospital, request, [plan], checks).plain_text("")
     named = checks.filter(check => text.contains(check.source))
     expect replanned(plan, request, named) == plan
+    expect misfits_that_stay(larkfield_with(named), request.missing, plan)
+      == misfits_that_stay(hospital, request.missing, plan)
   }
 }
 

@@ -1,6 +1,6 @@
 // All that would follow from switching the wards to one stand-in, or splitting them between two.
 import ./aftermath { settles_every_ward }
-import ./cautions/misfits { Misfit, misfits_that_stay, lists_every_misfit }
+import ./cautions/misfits { misfits_that_stay }
 import ./demand {
   brings_in, given_up, orders_the_right_amounts, orders_the_right_items, spares_present_use,
   taken_up, uses_up,
@@ -25,13 +25,11 @@ pub data WardPlan { ward: Ward, stand_in: Item, joints: List<Joint> }
 
 pub fn WardPlan.gets(self, item: Item) -> Bool { @stand_in.code == item.code }
 
-// The switch didn't cause its misfits, so they count toward neither its standing nor its rank.
 pub data Plan {
   item: Item,
   second_item: Item? = none,  // Only a split has one, and it's later in the catalog than `item`.
   wards: List<WardPlan>,
   order: List<OrderLine>,
-  misfits: List<Misfit>,
 }
 
 pub fn Plan.is_split(self) -> Bool { @second_item is not none }
@@ -49,7 +47,6 @@ pub fn plan_switch(
   claim is_thorough(result, hospital, missing)
   claim has_nothing_extra(result, hospital, missing)
   claim settles_every_ward(result, hospital)
-  claim has_the_right_misfits(result, hospital, missing)
   claim orders_the_right_items(result.order, result.wards)
   claim orders_the_right_amounts(result.order, result.wards, hospital, missing, cover_days)
   claim uses_up(result.order, result.wards, missing, cover_days, leftover)
@@ -57,7 +54,7 @@ pub fn plan_switch(
 
   wards = hospital.wards_using(missing).map(ward => plan_ward(hospital, ward, item))
   order = order_on(hospital, missing, wards, cover_days, leftover)
-  Plan { item, wards, order, misfits: misfits_that_stay(hospital, missing, wards) }
+  Plan { item, wards, order }
 }
 
 pub fn plan_ward(hospital: Hospital, ward: Ward, stand_in: Item) -> WardPlan {
@@ -88,11 +85,6 @@ pub fn order_on(
   }
 
   order
-}
-
-pub spec fn has_the_right_misfits(plan: Plan, hospital: Hospital, missing: Item) -> Bool {
-  lists_every_misfit(plan.misfits, hospital, missing, plan.wards)
-    and every misfit in plan.misfits { misfit.is_true_of(hospital, missing, plan.wards) }
 }
 
 // Every ward that uses the missing item has been checked in full, and only against the records.
@@ -332,8 +324,11 @@ spec fn all_come_from(findings: Map<Matter, Finding>, wards: [WardPlan]) -> Bool
 }
 
 // The pairs whose fit went into the plan. One may be listed several times.
-pub fn Plan.pairs_behind(self, hospital: Hospital) -> List<Pair> {
-  staying = @misfits.map(misfit => Pair { first: misfit.first.code, second: misfit.second.code })
+pub fn Plan.pairs_behind(self, hospital: Hospital, missing: Item) -> List<Pair> {
+  staying = misfits_that_stay(hospital, missing, self).map(misfit => {
+    Pair { first: misfit.first.code, second: misfit.second.code }
+  })
+
   staying + @wards.flat_map(on_ward => {
     knock_on.pairs_behind(hospital, hospital.supplies_on(on_ward.ward), on_ward.joints)
   })

@@ -7,12 +7,7 @@ fn line(delivery_days: Size, shelf_pieces: Size) -> OrderLine {
 
 test "a switch waits for its slowest delivery, but not for what's on the shelf already" {
   order = [line(2, 0), line(6, 29), line(9, 30)].list()
-  expect Plan {
-    item: examples.item("tube", :tubing),
-    wards: [],
-    order,
-    misfits: [],
-  }.delivery_days() == 6
+  expect Plan { item: examples.item("tube", :tubing), wards: [], order }.delivery_days() == 6
 }
 
 const tube = examples.item("tube", :tubing)
@@ -27,9 +22,7 @@ fn clamp_meets(ward_name: Str, holder: Str, outcome: Outcome) -> WardPlan {
   }
 }
 
-fn plan_on(take wards: List<WardPlan>) -> Plan {
-  Plan { item: tube, wards, order: [], misfits: [] }
-}
+fn plan_on(take wards: List<WardPlan>) -> Plan { Plan { item: tube, wards, order: [] } }
 
 test "a change counts once whatever caused it, but each unknown pair is its own question" {
   change = Outcome.changes_to(examples.item("clamp 2", :clamp))

@@ -4,7 +4,7 @@ import ./hospital { Hospital, Item }
 import ./kinds { Property }
 import ./matching { agree, is_in_catalog, may_stand_in, stand_ins }
 import ./orders { CoverDays }
-import ./plans { Plan, has_nothing_extra, has_the_right_misfits, is_thorough, plan_switch }
+import ./plans { Plan, has_nothing_extra, is_thorough, plan_switch }
 import ./sharing { has_one_order }
 
 pub table Priority | label: Str {
@@ -55,7 +55,6 @@ pub fn shortlist(hospital: Hospital, request: Request) -> List<Plan> {
 
   claim every plan in result { is_thorough(plan, hospital, request.missing) }
   claim every plan in result { has_nothing_extra(plan, hospital, request.missing) }
-  claim every plan in result { has_the_right_misfits(plan, hospital, request.missing) }
   claim every plan in result { orders_the_right_items(plan.order, plan.wards) }
   claim every plan in result {
     orders_the_right_amounts(plan.order, plan.wards, hospital, request.missing, request.cover_days)

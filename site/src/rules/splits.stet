@@ -1,12 +1,9 @@
 // Finds the best way to split the wards between two stand-ins, by trying every one.
 import ./aftermath { settles_every_ward }
-import ./cautions/misfits { misfits_that_stay }
 import ./demand { orders_the_right_amounts, orders_the_right_items, spares_present_use, uses_up }
 import ./hospital { Hospital, Item, Ward }
 import ./matching { stand_ins }
-import ./plans {
-  Plan, WardPlan, has_nothing_extra, has_the_right_misfits, is_thorough, order_on, plan_ward,
-}
+import ./plans { Plan, WardPlan, has_nothing_extra, is_thorough, order_on, plan_ward }
 import ./sharing {
   has_one_order, has_two_stand_ins, is_a_split, may_get, serves, serves_each_ward, uses_just,
 }
@@ -28,7 +25,7 @@ pub fn best_split(hospital: Hospital, request: Request, fixed: Fixed) -> Plan? {
     }
   }
 
-  // All that holds of a single stand-in's chains, misfits and order holds across the split's wards.
+  // All that holds of a single stand-in's chains and order holds across the split's wards.
   claim if result is some(plan) {
     is_thorough(plan, hospital, request.missing)
       and has_nothing_extra(plan, hospital, request.missing)
@@ -36,7 +33,6 @@ pub fn best_split(hospital: Hospital, request: Request, fixed: Fixed) -> Plan? {
       and keeps_every_mark(plan, hospital)
   }
 
-  claim if result is some(plan) { has_the_right_misfits(plan, hospital, request.missing) }
   claim if result is some(plan) {
     orders_the_right_items(plan.order, plan.wards)
       and orders_the_right_amounts(
@@ -48,18 +44,17 @@ pub fn best_split(hospital: Hospital, request: Request, fixed: Fixed) -> Plan? {
 
   // Of several that tie, `min_by` takes the first.
   splits = all_splits(hospital, request, fixed).sorted_by(plan => places(hospital, plan))
-  best = try splits.min_by(plan => (rank(plan, request.priority), plan.cost()))
-  plan = Plan { ..best, misfits: misfits_that_stay(hospital, request.missing, best.wards) }
+  plan = try splits.min_by(plan => (rank(plan, request.priority), plan.cost()))
   proof sharing.a_split_has_sound_chains(plan, hospital, request, fixed)
   proof sharing.a_split_has_the_right_order(plan, hospital, request)
   prove every other in splits { has_one_order(other, hospital, request) }
-  prove every other in splits { is_as_good(best, other, request.priority) }
+  prove every other in splits { is_as_good(plan, other, request.priority) }
   prove every rival: Plan {
     if is_a_split(rival, hospital, request, fixed) { is_as_good(plan, rival, request.priority) }
   } by {
     prove has_plan_for(splits, rival.wards)
     if splits.first_where(it => identical(it.wards, rival.wards)) is some(tried) {
-      the_wards_decide(best, plan, tried, rival, hospital, request)
+      the_wards_decide(plan, tried, rival, hospital, request)
     }
   }
 
@@ -68,17 +63,15 @@ pub fn best_split(hospital: Hospital, request: Request, fixed: Fixed) -> Plan? {
 
 // A split's wards decide its rank and its cost, so one that was tried stands for any like it.
 proof fn the_wards_decide(
-  best: Plan,
   plan: Plan,
   tried: Plan,
   rival: Plan,
   hospital: Hospital,
   request: Request,
 ) {
-  require identical(best.wards, plan.wards) and identical(best.order, plan.order)
   require identical(tried.wards, rival.wards)
   require has_one_order(tried, hospital, request) and has_one_order(rival, hospital, request)
-  require is_as_good(best, tried, request.priority)
+  require is_as_good(plan, tried, request.priority)
   claim is_as_good(plan, rival, request.priority)
 }
 
@@ -96,7 +89,6 @@ fn places(hospital: Hospital, plan: Plan) -> List<Int> {
   plan.wards.filter_map(on_ward => hospital.items.find_where(item => on_ward.gets(item)))
 }
 
-// These have no misfits yet, which are slow to find and don't count toward a rank.
 fn all_splits(hospital: Hospital, request: Request, fixed: Fixed) -> List<Plan> {
   claim every plan in result {
     is_a_split(plan, hospital, request, fixed) and names_its_stand_ins(plan)
@@ -161,7 +153,7 @@ fn splits_between(
 
   ways_between(item, second_item, options).map(wards => {
     order = order_on(hospital, request.missing, wards, request.cover_days, request.leftover())
-    Plan { item, second_item, wards, order, misfits: [] }
+    Plan { item, second_item, wards, order }
   })
 }
 

@@ -4,7 +4,9 @@ import json
 import random
 import test_tabs { BrowserTab, css, open_tab }
 import ../data/sample { larkfield }
+import ../rules/cautions/misfits { misfits_that_stay }
 import ../rules/examples { random_records, request_for }
+import ../rules/hospital { Hospital }
 import ../rules/knock_on { Joint }
 import ../rules/plans { Plan }
 import ../rules/shortlist { Request }
@@ -15,7 +17,7 @@ import ./steps { cell }
 with test_tabs
 
 // Opens the page with checks on a third of the infusion pairs, and every option in the draft.
-fn open_with_checks(code: Str, seed: u64) -> (BrowserTab, List<Plan>) {
+fn open_with_checks(code: Str, seed: u64) -> (BrowserTab, Hospital, List<Plan>) {
   var rng = random.new(seed)
   var saved = Saved { checks: random_records(edit rng, :infusion) }
   request = Request { ..request_for(code), required: [] }
@@ -26,7 +28,7 @@ fn open_with_checks(code: Str, seed: u64) -> (BrowserTab, List<Plan>) {
   saved.choices[code] = Choices { required: [], compared, is_split_compared: true }
   tab = open_tab("/?item={code}")
   tab.store(:unsent, "storeroom", json.encode(saved))
-  (tab, [split] + plans)
+  (tab, hospital, [split] + plans)
 }
 
 // Goes from the words for each joint that has some to the wards that it's on.
@@ -77,15 +79,15 @@ fn offered_pairs(tab: BrowserTab, plan: Plan) -> List<Text> {
   pairs
 }
 
-fn check_card(tab: BrowserTab, plan: Plan) {
+fn check_card(tab: BrowserTab, plan: Plan, misfit_count: Int) {
   var tags = [
     changes(plan).size.with_noun("knock-on change", "knock-on changes"),
     unknown_fits(plan).size.with_noun("unknown fit", "unknown fits"),
     dead_ends(plan).size.with_noun("dead end", "dead ends"),
   ].filter(tag => not tag.starts_with("0 "))
   if tags.is_empty() { tags.push("No knock-on changes") }
-  if plan.misfits.size > 0 {
-    tags.push(plan.misfits.size.with_noun("misfit stays", "misfits stay"))
+  if misfit_count > 0 {
+    tags.push(misfit_count.with_noun("misfit stays", "misfits stay"))
   }
 
   expect tab.texts(css(".open .tag")) == tags
@@ -149,11 +151,11 @@ test "the card, the drawing and the draft show every joint that matters, on ever
   set_time_limit(5m)
   var seen = List<Plan>(), most_offers = 0
   for seed, code in ["TUB-100", "TUB-100", "HLD-10", "CLP-20", "CAP-10", "EXT-10"] {
-    (tab, plans) = open_with_checks(code, u64(seed))
+    (tab, hospital, plans) = open_with_checks(code, u64(seed))
     var offers = List<List<Text>>()
     for plan in plans {
       tab.click(if plan.is_split() { "Split by ward" } else { plan.item.name })
-      check_card(tab, plan)
+      check_card(tab, plan, misfits_that_stay(hospital, request_for(code).missing, plan).size)
       check_drawing(tab, plan)
       offers.push(offered_pairs(tab, plan))
     }

@@ -1,6 +1,7 @@
 // The best split, the shortlist in order, and then the candidates that didn't make it.
 import icons { Icon }
 import ../desk
+import ../rules/cautions/misfits { misfits_that_stay }
 import ../rules/hospital { Item }
 import ../rules/matching
 import ../rules/plans { Plan }
@@ -69,7 +70,7 @@ view SplitFacts(plan: Plan) {
     <Differences item={share.item}/>
   }
   <p class="group eyebrow">{plan.standing().label}</p>
-  <TallyTags tally={plan.tally()} misfit_count={plan.misfits.size}/>
+  <PlanTags plan={plan}/>
   <SupplyBar plan={plan}/>
 }
 
@@ -81,10 +82,16 @@ view Candidate(place: Int, plan: Plan, is_open: Bool, on.open) {
         {plan.item.name}
       </button>
       <Differences item={plan.item}/>
-      <TallyTags tally={plan.tally()} misfit_count={plan.misfits.size}/>
+      <PlanTags plan={plan}/>
       <SupplyBar plan={plan}/>
     </div>
   </article>
+}
+
+view PlanTags(plan: Plan) {
+  misfits = misfits_that_stay(desk.hospital, desk.missing, plan)
+
+  <TallyTags tally={plan.tally()} misfit_count={misfits.size}/>
 }
 
 view Differences(item: Item) {

@@ -5,7 +5,7 @@ import ../orders { OrderLine }
 import ../plans { Plan }
 import ../shortlist { Request }
 import ./leftover_fits { LeftoverFit, unconfirmed_fits }
-import ./misfits { Misfit }
+import ./misfits { Misfit, misfits_that_stay }
 import ./running_out { RunningOut, companions_running_out }
 import ./slots { SlotLoss, slot_losses }
 
@@ -29,7 +29,7 @@ pub fn cautions_for(hospital: Hospital, request: Request, plan: Plan) -> List<Ca
     found.push(:late_delivery(plan.delivery_days(), left))
   }
 
-  for misfit in plan.misfits { found.push(:misfit(misfit)) }
+  for misfit in misfits_that_stay(hospital, missing, plan) { found.push(:misfit(misfit)) }
   for loss in slot_losses(plan, missing) { found.push(:lost_slots(loss)) }
   for fit in unconfirmed_fits(hospital, request, plan.wards) { found.push(:leftover_fit(fit)) }
   for companion in companions_running_out(hospital, plan.wards, request.cover_days) {
