@@ -60,7 +60,9 @@ live compared_split: List<Plan> = if @is_split_compared and @split is some(plan)
 
 // These are drawn from the shortlist, so a ticked candidate drops out once it's ruled out.
 pub live compared = @compared_split + @plans.filter(plan => @compared_codes.has(plan.item.code))
-pub live memo = Draft(@hospital, @request, @compared, @store.value.checks, sample.larkfield.records)
+
+pub live memo = Draft(@hospital, @request, @compared)
+
 pub live note = @choices.note
 
 live packed = @missing.packing.to_count(@missing.shelf_pieces)
@@ -90,10 +92,6 @@ pub fn set_shelf_count(unit: Unit, amount: Counted) {
 pub fn set_using_up(is_using_up: Bool) {
   code = @missing.code
   @store.change(it => it.choices_for(code).is_using_up = is_using_up)
-}
-
-pub fn has_check(pair: Pair) -> Bool {
-  @store.value.checks.any(record => record.pair.is_of(pair.first, pair.second))
 }
 
 pub fn add_check(record: Record) { @store.change(it => it.add_check(record)) }

@@ -1,8 +1,7 @@
 // Writes the comparison for clinical staff. The page and the plain text are both made from it.
 import fields
 import ./rules/cautions/cautions { cautions_for }
-import ./rules/cautions/leftover_fits
-import ./rules/fits { Record }
+import ./rules/evidence { checks_used }
 import ./rules/hospital { Hospital, Item }
 import ./rules/kinds { Property }
 import ./rules/knock_on
@@ -22,15 +21,7 @@ pub Topic is fields.Fields
 
 pub data Draft { title: Text, situation: Text, options: List<Text>, topics: List<Topic> }
 
-// `checks` are the buyer's own records, which the readers are told about wherever a plan uses one.
-// `catalog` has the records as they were without those.
-pub fn Draft.new(
-  hospital: Hospital,
-  request: Request,
-  plans: [Plan],
-  checks: [Record],
-  catalog: [Record],
-) -> Draft {
+pub fn Draft.new(hospital: Hospital, request: Request, plans: [Plan]) -> Draft {
   claim result.options.size == plans.size
   claim every column, plan in plans {
     says_who_gets_what(result.options[column], plan)
@@ -43,7 +34,7 @@ pub fn Draft.new(
     situation: situation(hospital, request),
     options: plans.map(heading),
     topics: properties.map(property => property_topic(request, plans, property))
-      + fit_topics(hospital, request, plans, checks, catalog)
+      + fit_topics(hospital, request, plans)
       + supply_topics(hospital, request, plans),
   }
 }
@@ -173,13 +164,7 @@ fn property_line(missing: Item, item: Item, property: Property) -> Line {
   if is_same { Line { text } } else { Line { text: "{text} (differs)", tone: :changes } }
 }
 
-fn fit_topics(
-  hospital: Hospital,
-  request: Request,
-  plans: [Plan],
-  checks: [Record],
-  catalog: [Record],
-) -> List<Topic> {
+fn fit_topics(hospital: Hospital, request: Request, plans: [Plan]) -> List<Topic> {
   claim every column, plan in plans { reports_every_finding(hospital, result, column, plan) }
 
   [
@@ -190,11 +175,7 @@ fn fit_topics(
     topic("Unknown fits", plans, plan => findings(hospital, plan, :unknown)),
     topic("Dead ends", plans, plan => findings(hospital, plan, :blocked)),
     topic("Worth a bench check", plans, plan => pairs_to_try(hospital, plan)),
-    topic(
-      "Bench checks used",
-      plans,
-      plan => checks_used(hospital, request, plan, checks, catalog),
-    ),
+    topic("Bench checks used", plans, plan => check_lines(hospital, request, plan)),
   ]
 }
 
@@ -247,20 +228,11 @@ fn pairs_to_try(hospital: Hospital, plan: Plan) -> List<Line> {
   lines
 }
 
-fn checks_used(
-  hospital: Hospital,
-  request: Request,
-  plan: Plan,
-  checks: [Record],
-  catalog: [Record],
-) -> List<Line> {
-  pairs = plan.pairs_behind(hospital, request.missing)
-    + leftover_fits.pairs_behind(hospital, request, plan.wards)
-  used = checks.filter(record => pairs.any(pair => record.pair.is_of(pair.first, pair.second)))
-  used.filter_map(record => {
+fn check_lines(hospital: Hospital, request: Request, plan: Plan) -> List<Line> {
+  checks_used(hospital, request, plan).filter_map(record => {
     (first, second) = (try hospital.item(record.pair.first), try hospital.item(record.pair.second))
     verb = if record.does_fit { "fits" } else { "doesn't fit" }
-    Line { text: "{first.name} {verb} {second.name}. {wording.source(catalog, record)}" }
+    Line { text: "{first.name} {verb} {second.name}. {wording.source(hospital, record)}" }
   })
 }
 

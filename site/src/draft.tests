@@ -2,23 +2,18 @@ import random
 import ./data/sample { larkfield }
 import ./rules/cautions/misfits { misfits_that_stay }
 import ./rules/examples { misfit, fit, random_records, request_for }
+import ./rules/fits { Record }
 import ./rules/hospital { Item }
 import ./rules/plans { Plan, WardPlan, plan_switch }
 import ./rules/splits { Fixed, best_split }
 
-fn larkfield_with(checks: List<Record>) -> Hospital {
-  Hospital { ..larkfield, records: larkfield.records + checks }
-}
-
-fn draft_of(hospital: Hospital, request: Request, plans: [Plan], checks: [Record]) -> Draft {
-  Draft(hospital, request, plans, checks, larkfield.records)
-}
+fn larkfield_with(checks: List<Record>) -> Hospital { Hospital { ..larkfield, checks } }
 
 fn text_for(code: Str, take checks: List<Record> = []) -> Text {
   hospital = larkfield_with(checks)
   request = Request { ..request_for("TUB-100"), required: [:drop_factor] }
   chosen = shortlist.shortlist(hospital, request).filter(plan => plan.item.code == code)
-  draft_of(hospital, request, chosen, checks).plain_text(" By Friday, please. ")
+  Draft(hospital, request, chosen).plain_text(" By Friday, please. ")
 }
 
 test "a draft sets out an option in full" {
@@ -126,7 +121,7 @@ test "an option would be just the same without the checks that its draft leaves 
   (request, checks) = random_case(seed)
   hospital = larkfield_with(checks)
   for plan in options_in(hospital, request) {
-    text = draft_of(hospital, request, [plan], checks).plain_text("")
+    text = Draft(hospital, request, [plan]).plain_text("")
     named = checks.filter(check => text.contains(check.source))
     expect replanned(plan, request, named) == plan
     expect misfits_that_stay(larkfield_with(named), request.missing, plan)
@@ -156,7 +151,7 @@ test "a figure that an open question could change is never given as final" (seed
   (request, checks) = random_case(seed)
   hospital = larkfield_with(checks)
   for plan in options_in(hospital, request) {
-    text = draft_of(hospital, request, [plan], checks).plain_text("")
+    text = Draft(hospital, request, [plan]).plain_text("")
     settled = replanned(plan, request, checks + answers_to(plan))
     expect settled.days_of_supply() == plan.days_of_supply() or text.contains("and may shrink")
     expect settled.cost() == plan.cost() or text.contains("and may grow")
@@ -185,7 +180,7 @@ test "a draft owns up to every misfit that its plan leaves in the chain, and no 
   checks = own_checks + random_case(~seed).1
   hospital = larkfield_with(checks)
   for plan in options_in(hospital, request) {
-    draft = draft_of(hospital, request, [plan], checks)
+    draft = Draft(hospital, request, [plan])
     var staying = Map<Text, List<Text>>()
     for on_ward in plan.wards {
       ward = on_ward.ward
@@ -229,11 +224,11 @@ test "a draft that counts on what's left owns up to each fit that it would need"
       expected.push("What's left of {missing.name} {verb} {item.name}, in {wards.join(", ")}.")
     }
 
-    draft = draft_of(hospital, request, [plan], checks)
+    draft = Draft(hospital, request, [plan])
     expect row(draft, "Cautions").filter(line => line.starts_with("What's left")) == expected
 
     // The tick adds the checks on those pairs, passed or failed, and no others.
-    without = draft_of(hospital, unticked, [plan], checks).plain_text("")
+    without = Draft(hospital, unticked, [plan]).plain_text("")
     expect not without.contains("What's left")
     for check in checks {
       is_used = beside.any(item => check.pair.is_of(missing.code, item.code))
@@ -275,7 +270,7 @@ test "a draft warns of each companion that it keeps and that can't last, and no 
       )
     }
 
-    cautions = row(draft_of(hospital, request, [plan], checks), "Cautions")
+    cautions = row(Draft(hospital, request, [plan]), "Cautions")
     expect cautions.filter(line => line.contains(" stays, ")) == expected
   }
 }
@@ -285,11 +280,12 @@ test "a draft says which record a check contradicts, and adds nothing to any oth
   request = Request { ..usual, is_using_up: seed % 2 == 0 }
   hospital = larkfield_with(checks)
   for plan in options_in(hospital, request) {
-    for line in row(draft_of(hospital, request, [plan], checks), "Bench checks used") {
+    for line in row(Draft(hospital, request, [plan]), "Bench checks used") {
       if line == "None" { continue }
       check = checks.first_where(it => line.contains(it.source)) else panic("it names a check")
-      record =
-        larkfield.records.first_where(it => it.pair.is_of(check.pair.first, check.pair.second))
+      record = larkfield.catalog_records.first_where(
+        it => it.pair.is_of(check.pair.first, check.pair.second)
+      )
       if record is some(found) and found.does_fit != check.does_fit {
         expect line.ends_with("{check.source}. Overrules: {found.source}")
       } else {
@@ -306,7 +302,7 @@ fn split_draft(first: Str, second: Str, take checks: List<Record> = []) -> Draft
   var fixed: Fixed = Map.of(larkfield.wards, ward => (ward.name, "{first}"))
   fixed["Emergency"] = second
   split = best_split(hospital, request, fixed) else panic("there's a split")
-  draft_of(hospital, request, [split], checks)
+  Draft(hospital, request, [split])
 }
 
 test "a split's property has a line for each stand-in only where they differ from each other" {

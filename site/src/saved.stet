@@ -74,18 +74,14 @@ pub fn Saved.add_check(edit self, record: Record) {
   @checks.push(record)
 }
 
-// Returns the hospital as the buyer knows it. Bench checks go last, so they overrule the catalog.
+// Returns the hospital as the buyer knows it.
 pub fn Saved.applied_to(self, take hospital: Hospital) -> Hospital {
   // Whatever a data sheet says, a pair that was tried on the bench is as it was found there.
-  claim every a: Text {
-    every b: Text {
-      on_the_bench = fit_between(@checks, a, b)
-      fit_between(result.records, a, b)
-        == if on_the_bench == :unknown {
-          fit_between(old hospital.records, a, b)
-        } else {
-          on_the_bench
-        }
+  claim every a: Item {
+    every b: Item {
+      on_the_bench = fit_between(@checks, a.code, b.code)
+      in_the_catalog = fit_between(old hospital.catalog_records, a.code, b.code)
+      result.fit(a, b) == if on_the_bench == :unknown { in_the_catalog } else { on_the_bench }
     }
   }
 
@@ -110,7 +106,7 @@ pub fn Saved.applied_to(self, take hospital: Hospital) -> Hospital {
     result.marks_on(item) == (@choices.get(item.code)?.required else [])
   }
 
-  hospital.records += @checks
+  hospital.checks = @checks
   hospital.marks = Map()
   for code, choices in @choices { hospital.marks[code] = choices.required else [] }
   for edit item in hospital.items {

@@ -3,7 +3,7 @@ import ./rules/hospital { Item }
 
 const tube = examples.item("tube", :tubing)
 const cap = examples.item("cap", :cap)
-const catalog = Hospital { items: [tube, cap], wards: [], records: [fit("tube", "cap")] }
+const catalog = Hospital { items: [tube, cap], wards: [], catalog_records: [fit("tube", "cap")] }
 
 test "a check overrules a data sheet until it's removed, whichever way round each names the pair" {
   var saved = Saved {}

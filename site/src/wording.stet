@@ -25,8 +25,8 @@ pub fn marks(hospital: Hospital, companion: Item) -> Text? {
 }
 
 // A bench check that contradicts the catalog mustn't hide the record that it overrules.
-pub fn source(catalog: [Record], record: Record) -> Text {
-  overruled = overruled_by(catalog, record) else return record.source
+pub fn source(hospital: Hospital, record: Record) -> Text {
+  overruled = overruled_by(hospital.catalog_records, record) else return record.source
   "{record.source}. Overrules: {overruled.source}"
 }
 

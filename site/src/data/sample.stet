@@ -15,7 +15,7 @@ pub const name = "Larkfield General"
 pub const larkfield = Hospital {
   items: read_items(catalog_csv),
   wards: read_wards(wards_csv),
-  records: read_records(fits_csv),
+  catalog_records: read_records(fits_csv),
 }
 
 data ItemRow {

@@ -26,11 +26,11 @@ test "a ward uses only items from the catalog, and at most one of each kind" {
 }
 
 test "each record is of two items that join, and no pair is recorded twice" {
-  for record in larkfield.records {
+  for record in larkfield.catalog_records {
     first = larkfield.item(record.pair.first) else panic("it's in the catalog")
     second = larkfield.item(record.pair.second) else panic("it's in the catalog")
     expect first.kind.joins(second.kind)
-    expect larkfield.records.count(other => other.pair.is_of(first.code, second.code)) == 1
+    expect larkfield.catalog_records.count(other => other.pair.is_of(first.code, second.code)) == 1
   }
 }
 

@@ -103,7 +103,8 @@ pub proof fn new_items_fit(
   // Each kind changes only once, so one of the two was chosen to fit the other.
   if any joint in joints { brings(joint, new) and joint.incoming.kind == companion.kind } {
     prove hospital.fit(replacement, new) == :fits
-    fits.fit_is_the_same_both_ways(hospital.records, new.code, replacement.code)
+    fits.fit_is_the_same_both_ways(hospital.catalog_records, new.code, replacement.code)
+    fits.fit_is_the_same_both_ways(hospital.checks, new.code, replacement.code)
   } else {
     prove any joint in joints {
       joint.incoming.code == new.code and joint.companion.code == companion.code

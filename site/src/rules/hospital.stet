@@ -1,5 +1,5 @@
 // The catalog's items, the wards that use them, and the records of which fit together.
-import ./fits { Fit, Record, fit_between, is_last_word }
+import ./fits { Fit, Pair, Record, fit_between, is_last_word, latest_record }
 import ./kinds { Kind, Property }
 import ./packing { Packing, Positive }
 
@@ -31,26 +31,48 @@ pub fn Ward.use_of(self, item: Item) -> Size { @uses.get(item.code) else 0 }
 pub data Hospital {
   items: List<Item>,
   wards: List<Ward>,
-  records: List<Record>,
+  catalog_records: List<Record>,
+  checks: List<Record> = [],                 // The buyer's bench checks, in the order of recording.
   marks: Map<Text, List<Property>> = Map(),  // The buyer's own must-match ticks, by an item's code.
 }
 
 pub fn Hospital.marks_on(self, item: Item) -> List<Property> { @marks.get(item.code) else [] }
 
+// A bench check overrules the catalog. The claims about plans all go through this function, so it
+// mustn't add guesses of its own.
 pub fn Hospital.fit(self, a: Item, b: Item) -> Fit {
-  // The claims about plans all go through this function, so it mustn't add guesses of its own.
-  claim (result == :unknown) == every record in @records { not record.pair.is_of(a.code, b.code) }
-  claim result == :unknown or any record in @records {
+  spec records = @catalog_records + @checks
+  claim (result == :unknown) == every record in records { not record.pair.is_of(a.code, b.code) }
+  claim result == :unknown or any record in records {
     record.pair.is_of(a.code, b.code) and record.does_fit == (result == :fits)
   }
 
-  claim every at, record in @records {
-    if is_last_word(@records, at, a.code, b.code) {
+  claim every at, record in records {
+    if is_last_word(records, at, a.code, b.code) {
       result == if record.does_fit { :fits } else { :misfit }
     }
   }
 
-  fit_between(@records, a.code, b.code)
+  on_the_bench = fit_between(@checks, a.code, b.code)
+  if on_the_bench == :unknown {
+    fit_between(@catalog_records, a.code, b.code)
+  } else {
+    on_the_bench
+  }
+}
+
+// The record that `fit` goes by.
+pub fn Hospital.record_of(self, a: Item, b: Item) -> Record? {
+  claim @fit(a, b) == match result {
+    some(record) => if record.does_fit { Fit.fits } else { Fit.misfit }
+    none => Fit.unknown
+  }
+
+  latest_record(@checks, a.code, b.code) else latest_record(@catalog_records, a.code, b.code)
+}
+
+pub fn Hospital.has_check(self, pair: Pair) -> Bool {
+  @checks.any(record => record.pair.is_of(pair.first, pair.second))
 }
 
 pub fn Hospital.item(self, code: Str) -> Item? { @items.first_where(item => item.code == code) }

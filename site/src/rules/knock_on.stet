@@ -157,7 +157,7 @@ pub fn worth_trying(hospital: Hospital, joint: Joint) -> List<Item> {
 
 // The pairs whose fit went into these joints. Where a companion doesn't fit, that takes in the
 // replacements that were passed over, since their records decided the matter too.
-pub fn pairs_behind(hospital: Hospital, supplies: [Item], joints: [Joint]) -> List<Pair> {
+pub fn pairs_weighed(hospital: Hospital, supplies: [Item], joints: [Joint]) -> List<Pair> {
   var pairs = List<Pair>()
   for joint in joints {
     incoming = joint.incoming
@@ -167,7 +167,7 @@ pub fn pairs_behind(hospital: Hospital, supplies: [Item], joints: [Joint]) -> Li
       pairs.push(Pair { first: incoming.code, second: item.code })
       if hospital.fit(incoming, item) != :fits { continue }
       further = follow(hospital, supplies, item, cause: incoming.kind)
-      pairs += pairs_behind(hospital, supplies, further)
+      pairs += pairs_weighed(hospital, supplies, further)
     }
   }
 

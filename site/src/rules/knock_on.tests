@@ -21,7 +21,13 @@ const spares = [
 ]
 
 fn story(take records: List<Record>, take marks: Map<Text, List<Property>> = Map()) -> List<Text> {
-  hospital = Hospital { items: on_ward.list() + spares.list(), wards: [], records, marks }
+  hospital = Hospital {
+    items: on_ward.list() + spares.list(),
+    wards: [],
+    catalog_records: records,
+    marks,
+  }
+
   follow(hospital, on_ward, tube).map(joint => match joint.outcome {
     :stays => "{joint.companion.code} stays"
     :unknown => "{joint.companion.code} unknown"

@@ -7,7 +7,12 @@ const missing = examples.item("old", :tubing)
 // Returns what comes off x and y, in an order for 10 days.
 fn shares_of(leftover: Size, in_use: Str = "neither") -> List<Size> {
   (a, b) = (examples.ward("A", [("old", 1)]), examples.ward("B", [("old", 2)]))
-  hospital = Hospital { items: [], wards: [a, b, examples.ward("C", [(in_use, 5)])], records: [] }
+  hospital = Hospital {
+    items: [],
+    wards: [a, b, examples.ward("C", [(in_use, 5)])],
+    catalog_records: [],
+  }
+
   wards = [
     WardPlan { ward: a, stand_in: examples.item("x", :tubing), joints: [] },
     WardPlan { ward: b, stand_in: examples.item("y", :tubing), joints: [] },

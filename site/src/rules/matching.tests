@@ -13,7 +13,7 @@ const others = [
 ]
 
 fn found(required: [Property]) -> List<Text> {
-  hospital = Hospital { items: [missing] + others.list(), wards: [], records: [] }
+  hospital = Hospital { items: [missing] + others.list(), wards: [], catalog_records: [] }
   stand_ins(hospital, missing, required).map(item => item.code)
 }
 

@@ -51,7 +51,7 @@ fn random_hospital(seed: u64, alike: Bool = false) -> Hospital {
     }
   }
 
-  Hospital { items, wards, records }
+  Hospital { items, wards, catalog_records: records }
 }
 
 // Makes up the ticks for most items. Any property may be ticked, and a critical one may not be.
@@ -88,7 +88,7 @@ fn with_and_without_the_tick(requests: [Request]) -> List<Request> {
 
 fn do_fit(hospital: Hospital, a: Item, b: Item) -> Bool? {
   var answer: Bool? = none
-  for record in hospital.records {
+  for record in hospital.catalog_records {
     (first, second) = (record.pair.first, record.pair.second)
     if first == a.code and second == b.code { answer = record.does_fit }
     if first == b.code and second == a.code { answer = record.does_fit }

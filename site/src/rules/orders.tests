@@ -31,7 +31,7 @@ test "the wards' needs are added up before rounding, with those that use the ite
     Move { from: examples.item("old holder", :holder), to: holder, amount: 4 },
     Move { from: old_cap, to: cap, amount: 1 },
   ]
-  order = order_for(Hospital { items: [], wards, records: [] }, moves, 7)
+  order = order_for(Hospital { items: [], wards, catalog_records: [] }, moves, 7)
   expect order.map(line => "{line.item.code} {line.demand} {line.packs}")
     == ["cap 6 2", "holder 4 1"]
 }
@@ -39,6 +39,6 @@ test "the wards' needs are added up before rounding, with those that use the ite
 test "a ward that gives an item up no longer counts toward its demand" {
   wards = [examples.ward("A", [("cap", 2)]), examples.ward("B", [("old cap", 5)])].list()
   moves = [Move { from: old_cap, to: cap, amount: 5 }, Move { from: cap, to: old_cap, amount: 2 }]
-  order = order_for(Hospital { items: [], wards, records: [] }, moves, 7)
+  order = order_for(Hospital { items: [], wards, catalog_records: [] }, moves, 7)
   expect order.map(line => line.demand) == [5, 2]
 }

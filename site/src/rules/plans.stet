@@ -1,11 +1,9 @@
 // All that would follow from switching the wards to one stand-in, or splitting them between two.
 import ./aftermath { settles_every_ward }
-import ./cautions/misfits { misfits_that_stay }
 import ./demand {
   brings_in, given_up, orders_the_right_amounts, orders_the_right_items, spares_present_use,
   taken_up, uses_up,
 }
-import ./fits { Pair }
 import ./hospital { Hospital, Item, Usd, Ward }
 import ./knock_on {
   Joint, Tally, all_follow_from, covers_companions, covers_replacements, has_one_of_each_kind,
@@ -321,17 +319,6 @@ spec fn all_come_from(findings: Map<Matter, Finding>, wards: [WardPlan]) -> Bool
   every matter, finding in findings {
     matter_of(finding.joint) == matter and finding.is_true_of(wards)
   }
-}
-
-// The pairs whose fit went into the plan. One may be listed several times.
-pub fn Plan.pairs_behind(self, hospital: Hospital, missing: Item) -> List<Pair> {
-  staying = misfits_that_stay(hospital, missing, self).map(misfit => {
-    Pair { first: misfit.first.code, second: misfit.second.code }
-  })
-
-  staying + @wards.flat_map(on_ward => {
-    knock_on.pairs_behind(hospital, hospital.supplies_on(on_ward.ward), on_ward.joints)
-  })
 }
 
 pub fn Plan.tally(self) -> Tally {

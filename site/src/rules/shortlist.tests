@@ -25,8 +25,8 @@ test "putting supply first doesn't lift a candidate that has open questions" {
 }
 
 test "having no records doesn't make a candidate look easier" {
-  records = larkfield.records.filter(record => record.pair.first != "TUB-200")
-  ranked = shortlist(Hospital { ..larkfield, records }, request_for("TUB-100"))
+  records = larkfield.catalog_records.filter(record => record.pair.first != "TUB-200")
+  ranked = shortlist(Hospital { ..larkfield, catalog_records: records }, request_for("TUB-100"))
   expect ranked[2..4].map(summary) == ["TUB-400 0/2/0 45d", "TUB-200 0/7/0 65d"]
 }
 
@@ -37,14 +37,16 @@ fn holders_by(priority: Priority) -> List<Text> {
   var hospital = Hospital {
     items: [missing, examples.item("clamp", :clamp), examples.item("clamp 2", :clamp)],
     wards: [examples.ward("A", [("holder", 50), ("clamp", 50)])],
-    records: [],
+    catalog_records: [],
   }
 
   for code in ["scarce, awkward", "scarce", "awkward", "easy"] {
     supplier_packs = if code.contains("scarce") { 1 } else { 5 }
     hospital.items.push(Item { ..missing, code, supplier_packs })
-    hospital.records += [examples.fit(code, "clamp"), examples.fit(code, "clamp 2")]
-    if code.contains("awkward") { hospital.records.push(examples.misfit(code, "clamp")) }
+    hospital.catalog_records += [examples.fit(code, "clamp"), examples.fit(code, "clamp 2")]
+    if code.contains("awkward") {
+      hospital.catalog_records.push(examples.misfit(code, "clamp"))
+    }
   }
 
   request = Request { missing, required: [], cover_days: 30, priority }
@@ -77,7 +79,7 @@ fn carried_out(plan: Plan, on_ward: WardPlan) -> (List<Item>, List<Item>) {
 test "a plan is confirmed just when everything fits once it's carried out" (seed: u64) {
   var rng = random.new(seed)
   records = random_records(edit rng, :infusion, recorded: (7, 8), fitting: (2, 3))
-  hospital = Hospital { ..larkfield, records }
+  hospital = Hospital { ..larkfield, catalog_records: records }
   code = ["TUB-100", "HLD-10", "CLP-20", "CAP-10"][Int(seed % 4)]
   for plan in shortlist(hospital, request_for(code)) {
     all_fit = plan.wards.all(on_ward => {
@@ -97,13 +99,13 @@ test "of replacements that are as easy as each other, none would have lasted lon
   var hospital = Hospital {
     items: [missing, tube, examples.item("old cap", :cap)],
     wards: [examples.ward("A", [("old tube", 1), ("old cap", 1 + rng.below(40))])],
-    records: [examples.misfit("tube", "old cap")],
+    catalog_records: [examples.misfit("tube", "old cap")],
   }
 
   for code in ["cap 1", "cap 2", "cap 3", "cap 4"] {
     (shelf_pieces, supplier_packs) = (1 + rng.below(400), rng.below(40))
     caps.push(Item { ..examples.item(code, :cap), shelf_pieces, supplier_packs })
-    hospital.records.push(examples.fit("tube", code))
+    hospital.catalog_records.push(examples.fit("tube", code))
     if rng.below(2) == 0 {
       hospital.wards.push(examples.ward(code, [(code, 1 + rng.below(40))]))
     }

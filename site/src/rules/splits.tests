@@ -28,7 +28,7 @@ fn among_equals(take candidates: List<Text>, take fixed: List<(Text, Text)> = []
   hospital = Hospital {
     items: [missing] + candidates.map(code => examples.item(code, :tubing)),
     wards: ["A", "B", "C"].map(name => examples.ward(name, [("old", 1)])),
-    records: [],
+    catalog_records: [],
   }
 
   request = Request { missing, required: [], cover_days: 30, priority: :fewest_changes }

@@ -3,7 +3,6 @@ import locale
 import unicode
 import widgets/dialog { Dialog }
 import widgets/toasts
-import ../data/sample
 import ../desk
 import ../rules/fits { Pair, Record }
 import ../rules/hospital { Item }
@@ -24,7 +23,7 @@ fn close() { @shown = none }
 pub view FitDialog() {
   (first, second) = @shown else return
   fit = desk.hospital.fit(first, second)
-  record = fits.latest_record(desk.hospital.records, first.code, second.code)
+  record = desk.hospital.record_of(first, second)
 
   <Dialog aria-labelledby="fit-title" on.close={close()}>
     <h2 id="fit-title">"Do these fit together?"</h2>
@@ -35,7 +34,7 @@ pub view FitDialog() {
     </div>
     <p class="source muted">
       if record is some(found) {
-        "Source: {wording.source(sample.larkfield.records, found)}"
+        "Source: {wording.source(desk.hospital, found)}"
       } else {
         "Nobody has recorded it."
       }
@@ -82,7 +81,7 @@ view CheckForm(pair: Pair) {
     </fieldset>
     <label>"Checked by" <input maxlength="60" autocomplete="name" value={edit @checker}/></label>
     <footer>
-      if desk.has_check(pair) {
+      if desk.hospital.has_check(pair) {
         <button type="button" class="danger" on.click={desk.remove_check(pair)}>
           "Remove check"
         </button>

@@ -112,8 +112,9 @@ test "every pair's dialog names the catalog's record just when a check contradic
     checks = pairs.map(((a, b)) => Record { ..examples.fit(b.code, a.code), does_fit })
     tab.store(:unsent, "storeroom", json.encode(Saved { checks }))
     for (a, b) in pairs {
-      against =
-        larkfield.records.filter(it => it.pair.is_of(a.code, b.code) and it.does_fit != does_fit)
+      against = larkfield.catalog_records.filter(
+        it => it.pair.is_of(a.code, b.code) and it.does_fit != does_fit
+      )
       expect source_of(tab, css("[aria-label^='{a.name} with {b.name}:']"))
         == "Source: Test" + against.map(it => ". Overrules: {it.source}").join("")
     }

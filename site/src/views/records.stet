@@ -69,7 +69,7 @@ view Grid(down: Kind, across: Kind) {
 
 view FitButton(first: Item, second: Item) {
   fit = desk.hospital.fit(first, second)
-  is_checked = desk.has_check(Pair { first: first.code, second: second.code })
+  is_checked = desk.hospital.has_check(Pair { first: first.code, second: second.code })
 
   <button
     class="fit tone-{tone_of_fit(fit).name}"

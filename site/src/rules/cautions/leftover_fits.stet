@@ -1,6 +1,6 @@
 // Finds the fits that using up what's left would count on. The missing item is then still on the
 // wards after the switch, so it has to fit what they'll have by then.
-import ../fits { Fit, Pair }
+import ../fits { Fit }
 import ../hospital { Hospital, Item }
 import ../plans { WardPlan }
 import ../shortlist { Request }
@@ -48,10 +48,9 @@ pub fn unconfirmed_fits(
   unconfirmed
 }
 
-// The pairs whose fit was looked up, which takes in those that were found to fit.
-pub fn pairs_behind(hospital: Hospital, request: Request, wards: [WardPlan]) -> List<Pair> {
-  joined = hospital.items.filter(item => not wards_joining(item, request, wards).is_empty())
-  joined.map(item => Pair { first: request.missing.code, second: item.code })
+// All the supplies that what's left would join, including those that are recorded to fit it.
+pub fn supplies_joining(hospital: Hospital, request: Request, wards: [WardPlan]) -> List<Item> {
+  hospital.items.filter(item => not wards_joining(item, request, wards).is_empty())
 }
 
 fn wards_joining(item: Item, request: Request, wards: [WardPlan]) -> List<Text> {

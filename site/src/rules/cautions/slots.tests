@@ -19,7 +19,7 @@ fn losses(first: Int?, second: Int?, new: Int?) -> List<Text> {
       examples.ward("D", [("first", 100)]),
       examples.ward("E", [("old tube", 90), ("new", 100)]),
     ],
-    records: [misfit("tube", "first"), misfit("tube", "second"), fit("tube", "new")],
+    catalog_records: [misfit("tube", "first"), misfit("tube", "second"), fit("tube", "new")],
   }
 
   slot_losses(plans.plan_switch(hospital, missing, tube, 30), missing).map(loss => {
