@@ -2,13 +2,15 @@
 import fields
 import ./rules/cautions/cautions { cautions_for }
 import ./rules/evidence { checks_used }
+import ./rules/findings { Finding, findings_of }
 import ./rules/hospital { Hospital, Item }
 import ./rules/kinds { Property }
 import ./rules/knock_on
 import ./rules/matching
 import ./rules/packing { Unit }
-import ./rules/plans { Finding, Plan, Share }
+import ./rules/plans { Plan }
 import ./rules/shortlist { Request }
+import ./rules/ward_groups { Share, shares_of }
 import ./tone { Tone, tone_of, tone_of_standing }
 import ./wording
 
@@ -60,7 +62,7 @@ pub spec fn reports_every_finding(
   column: Int,
   plan: Plan,
 ) -> Bool {
-  every finding in plan.findings() {
+  every finding in findings_of(plan) {
     match finding.joint.outcome {
       :stays => true
       :changes_to(_) => is_reported(hospital, topics, "Known changes", column, finding)
@@ -105,7 +107,7 @@ spec fn tells_of(hospital: Hospital, text: Str, finding: Finding) -> Bool {
 }
 
 fn heading(plan: Plan) -> Text {
-  [first, second] = plan.shares() else return "{plan.item.name} ({plan.item.code})"
+  [first, second] = shares_of(plan) else return "{plan.item.name} ({plan.item.code})"
   "{share_heading(first)}; {share_heading(second)}"
 }
 
@@ -140,7 +142,7 @@ fn topic(label: Str, plans: [Plan], lines_for: fn(Plan) -> List<Line>) -> Topic 
 
 fn property_topic(request: Request, plans: [Plan], property: Property) -> Topic {
   values = topic(property.label, plans, plan => {
-    shares = plan.shares()
+    shares = shares_of(plan)
     if shares.all(
       share => share.item.properties.get(property) == plan.item.properties.get(property)
     ) {
@@ -180,11 +182,11 @@ fn fit_topics(hospital: Hospital, request: Request, plans: [Plan]) -> List<Topic
 }
 
 fn findings(hospital: Hospital, plan: Plan, tone: Tone) -> List<Line> {
-  claim every finding in plan.findings() {
+  claim every finding in findings_of(plan) {
     if tone_of(finding.joint.outcome) == tone { has_line_on(hospital, result, finding) }
   }
 
-  found = plan.findings().filter(finding => tone_of(finding.joint.outcome) == tone)
+  found = findings_of(plan).filter(finding => tone_of(finding.joint.outcome) == tone)
   found.map(finding => Line { text: describe(hospital, finding), tone })
 }
 
@@ -218,7 +220,7 @@ fn marks_after(hospital: Hospital, finding: Finding) -> Text {
 // Dead ends at two different companions can offer the same pair.
 fn pairs_to_try(hospital: Hospital, plan: Plan) -> List<Line> {
   var lines = List<Line>()
-  for finding in plan.findings() {
+  for finding in findings_of(plan) {
     for item in knock_on.worth_trying(hospital, finding.joint) {
       line = Line { text: "{item.name} with {finding.joint.incoming.name}", tone: :unknown }
       if not lines.has(line) { lines.push(line) }

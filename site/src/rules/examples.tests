@@ -4,7 +4,9 @@ import ../data/sample { larkfield }
 import ./fits { Pair, Record }
 import ./hospital { Item, Ward }
 import ./kinds { Family, Kind, Property }
+import ./knock_on { Joint, Outcome }
 import ./packing { Packing, Positive }
+import ./plans { Plan, WardPlan }
 import ./shortlist { Request }
 
 pub fn fit(first: Str, second: Str) -> Record {
@@ -64,3 +66,17 @@ pub fn random_records(
 
   records
 }
+
+const tube = item("tube", :tubing)
+
+// A ward on which a new holder meets the clamp.
+pub fn clamp_meets(ward_name: Str, holder: Str, outcome: Outcome) -> WardPlan {
+  (incoming, companion) = (item(holder, :holder), item("clamp", :clamp))
+  WardPlan {
+    ward: ward(ward_name, []),
+    stand_in: tube,
+    joints: [Joint { incoming, companion, outcome }],
+  }
+}
+
+pub fn plan_on(take wards: List<WardPlan>) -> Plan { Plan { item: tube, wards, order: [] } }

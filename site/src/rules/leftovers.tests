@@ -1,5 +1,6 @@
 import ./examples
 import ./hospital { Hospital }
+import ./moves
 
 const missing = examples.item("old", :tubing)
 
@@ -17,7 +18,7 @@ fn shares_of(leftover: Size, in_use: Str = "neither") -> List<Size> {
     WardPlan { ward: a, stand_in: examples.item("x", :tubing), joints: [] },
     WardPlan { ward: b, stand_in: examples.item("y", :tubing), joints: [] },
   ]
-  plans.order_on(hospital, missing, wards, 10, leftover).map(line => line.taken_off)
+  moves.order_on(hospital, missing, wards, 10, leftover).map(line => line.taken_off)
 }
 
 test "two stand-ins share what's left by their wards' use, and the second has the odd piece" {

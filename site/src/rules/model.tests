@@ -4,6 +4,7 @@ import random
 import ../data/sample { larkfield }
 import ../saved { Saved }
 import ./examples
+import ./findings { findings_of }
 import ./fits { Record }
 import ./hospital { Hospital, Item, Ward }
 import ./kinds { Family, Kind, Property }
@@ -358,7 +359,7 @@ test "the split is the one that a plain search finds best, and has that one's or
     (some(plan), some(endings)) = (split, best) else continue
     expect plan.wards.map(on_ward => (on_ward.ward.name, on_ward.stand_in.code))
       == endings.map((name, ending) => (name, ending.new_items[0].code))
-    expect plan.findings().size == Set.of(endings.values().flat_map(it => it.matters)).size
+    expect findings_of(plan).size == Set.of(endings.values().flat_map(it => it.matters)).size
     check_order(plan, purchases(hospital, request, endings))
   }
 }
@@ -378,8 +379,8 @@ test "using up what's left raises no cost, and changes no rank or days of supply
     ticked_split = splits.best_split(hospital, ticked, Map()) else panic("there's still a split")
     expect ticked_split.cost() <= split.cost()
     expect ticked_split.days_of_supply() == split.days_of_supply()
-    expect (ticked_split.standing(), ticked_split.findings().size)
-      == (split.standing(), split.findings().size)
+    expect (ticked_split.standing(), findings_of(ticked_split).size)
+      == (split.standing(), findings_of(split).size)
   }
 }
 

@@ -4,7 +4,8 @@ import ./aftermath { settles_every_ward }
 import ./demand { orders_the_right_amounts, orders_the_right_items, spares_present_use, uses_up }
 import ./hospital { Hospital, Item, Ward }
 import ./matching { is_in_catalog, may_stand_in }
-import ./plans { Plan, WardPlan, has_nothing_extra, is_thorough, order_on, plan_ward }
+import ./moves { order_on }
+import ./plans { Plan, WardPlan, has_nothing_extra, is_thorough, plan_ward }
 import ./shortlist { Request, keeps_every_mark }
 import ./splits { Fixed }
 

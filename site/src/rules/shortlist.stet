@@ -1,5 +1,6 @@
 // Ranks the stand-ins for a missing item.
 import ./demand { orders_the_right_amounts, orders_the_right_items, spares_present_use, uses_up }
+import ./findings { findings_of, tally_of }
 import ./hospital { Hospital, Item }
 import ./kinds { Property }
 import ./matching { agree, is_in_catalog, may_stand_in, stand_ins }
@@ -112,9 +113,9 @@ pub spec fn keeps_every_mark(plan: Plan, hospital: Hospital) -> Bool {
 // The order that the buyer is promised. This must never call `rank`, since it's the check on it.
 pub spec fn may_rank_above(a: Plan, b: Plan, priority: Priority) -> Bool {
   if group_of(a) != group_of(b) { return group_of(a) < group_of(b) }
-  has_no_more_changes = a.findings().size <= b.findings().size
+  has_no_more_changes = findings_of(a).size <= findings_of(b).size
   match priority {
-    :fewest_changes => if a.findings().size != b.findings().size {
+    :fewest_changes => if findings_of(a).size != findings_of(b).size {
       has_no_more_changes
     } else {
       lasts_as_long(a, b)
@@ -145,7 +146,7 @@ pub fn is_ahead(plan: Plan, other: Plan, priority: Priority) -> Bool {
 
 pub fn rank(plan: Plan, priority: Priority) -> (Int, Int, Int) {
   // If unknown fits cost nothing, the candidate with the fewest records would look the easiest.
-  tally = plan.tally()
+  tally = tally_of(plan)
   knock_ons = tally.changes + tally.unknowns + tally.dead_ends
   days: Int = plan.days_of_supply() else Int.max_value()
   match priority {

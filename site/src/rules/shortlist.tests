@@ -1,10 +1,11 @@
 import random
 import ../data/sample { larkfield }
 import ./examples { random_records, request_for }
+import ./findings { tally_of }
 import ./plans { WardPlan }
 
 fn summary(plan: Plan) -> Text {
-  tally = plan.tally()
+  tally = tally_of(plan)
   "{plan.item.code} {tally.changes}/{tally.unknowns}/{tally.dead_ends} {plan.days_of_supply() else -1}d"
 }
 

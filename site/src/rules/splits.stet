@@ -3,7 +3,8 @@ import ./aftermath { settles_every_ward }
 import ./demand { orders_the_right_amounts, orders_the_right_items, spares_present_use, uses_up }
 import ./hospital { Hospital, Item, Ward }
 import ./matching { stand_ins }
-import ./plans { Plan, WardPlan, has_nothing_extra, is_thorough, order_on, plan_ward }
+import ./moves { order_on }
+import ./plans { Plan, WardPlan, has_nothing_extra, is_thorough, plan_ward }
 import ./sharing {
   has_one_order, has_two_stand_ins, is_a_split, may_get, serves, serves_each_ward, uses_just,
 }

@@ -1,5 +1,6 @@
 import ../data/sample { larkfield }
 import ./examples { request_for }
+import ./findings { findings_of }
 
 fn codes(split: Plan?) -> Text {
   plan = split else return "no split"
@@ -10,7 +11,7 @@ test "two kinds of tubing replace nothing, and outlast either alone" {
   plan = best_split(larkfield, request_for("TUB-100"), Map()) else panic("there's a split")
   expect codes(plan) == "TUB-500 TUB-500 TUB-500 TUB-110 TUB-110"
   expect (plan.item.code, plan.second_item?.code) == ("TUB-110", some("TUB-500"))
-  expect plan.findings().is_empty() and plan.days_of_supply() == 114 and plan.cost() == 8189.00
+  expect findings_of(plan).is_empty() and plan.days_of_supply() == 114 and plan.cost() == 8189.00
 }
 
 test "what both halves need has one line, with the shelf counted once" {

@@ -4,7 +4,7 @@ import ../desk
 import ../rules/hospital { Item }
 import ../rules/knock_on { Joint }
 import ../rules/matching
-import ../rules/plans { Setup }
+import ../rules/ward_groups { Setup }
 import ../tone { tone_of }
 import ../wording
 import ./fit_dialog

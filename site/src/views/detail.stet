@@ -2,6 +2,7 @@
 import ../desk
 import ../rules/cautions/cautions { cautions_for }
 import ../rules/plans { Plan }
+import ../rules/ward_groups { setups_of }
 import ../screens
 import ../wording
 import ./chain { Chain }
@@ -54,7 +55,7 @@ view DraftLink(on.follow) {
 
 view Effects(plan: Plan) {
   <div class="chains">
-    for setup in plan.setups() key setup.ward_names[0] {
+    for setup in setups_of(plan) key setup.ward_names[0] {
       <Chain setup={setup} names_stand_in={plan.is_split()}/>
     }
   </div>

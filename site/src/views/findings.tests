@@ -11,6 +11,7 @@ import ../rules/knock_on { Joint }
 import ../rules/plans { Plan }
 import ../rules/shortlist { Request }
 import ../rules/splits { best_split }
+import ../rules/ward_groups { setups_of }
 import ../saved { Choices, Saved }
 import ./steps { cell }
 
@@ -67,7 +68,7 @@ fn dead_ends(plan: Plan) -> Map<Text, List<Text>> {
 // The pairs that the drawing offers to try, once each.
 fn offered_pairs(tab: BrowserTab, plan: Plan) -> List<Text> {
   var pairs = List<Text>()
-  for at, setup in plan.setups() {
+  for at, setup in setups_of(plan) {
     for label in tab.texts(css(".chain:nth-child({at + 1}) .link")) {
       item = larkfield.items.first_where(it => label == "Try {it.name}") else panic("no such item")
       joint = setup.joints.first_where(it => it.companion.kind == item.kind) else panic("no joint")

@@ -2,10 +2,12 @@
 import icons { Icon }
 import ../desk
 import ../rules/cautions/misfits { misfits_that_stay }
+import ../rules/findings { tally_of }
 import ../rules/hospital { Item }
 import ../rules/matching
 import ../rules/plans { Plan }
 import ../rules/shortlist { Priority }
+import ../rules/ward_groups { shares_of }
 import ../wording
 import ./tags { TallyTags }
 
@@ -65,7 +67,7 @@ view SplitFacts(plan: Plan) {
   if desk.plans.first() is some(first) and shortlist.is_ahead(plan, first, desk.request.priority) {
     <p class="better">"Better than any single stand-in"</p>
   }
-  for share in plan.shares() key share.item.code {
+  for share in shares_of(plan) key share.item.code {
     <p class="share"><b>{share.item.name}</b>" in {share.ward_names.join(", ")}"</p>
     <Differences item={share.item}/>
   }
@@ -91,7 +93,7 @@ view Candidate(place: Int, plan: Plan, is_open: Bool, on.open) {
 view PlanTags(plan: Plan) {
   misfits = misfits_that_stay(desk.hospital, desk.missing, plan)
 
-  <TallyTags tally={plan.tally()} misfit_count={misfits.size}/>
+  <TallyTags tally={tally_of(plan)} misfit_count={misfits.size}/>
 }
 
 view Differences(item: Item) {

@@ -1,5 +1,6 @@
 // Holders are replaced one for one, since each serves one pole. So a switch can lose slots.
 import ../hospital { Item }
+import ../moves { moves_on_ward }
 import ../plans { Plan }
 
 // The slots are totals over the wards that make this change.
@@ -9,7 +10,7 @@ pub data SlotLoss { new_holder: Item, old_slots: Int, new_slots: Int, ward_names
 pub fn slot_losses(plan: Plan, missing: Item) -> List<SlotLoss> {
   var losses = Map<(Text, Text), SlotLoss>()
   for on_ward in plan.wards {
-    for move in on_ward.moves(missing) {
+    for move in moves_on_ward(on_ward, missing) {
       (some(before), some(after)) = (slots_of(move.from), slots_of(move.to)) else continue
       if after >= before { continue }
       edit loss = losses.get_or_insert((move.from.code, move.to.code), SlotLoss {
