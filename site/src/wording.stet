@@ -4,6 +4,7 @@ import ./rules/fits { Record, overruled_by }
 import ./rules/hospital { Hospital, Item, Usd }
 import ./rules/kinds { Property }
 import ./rules/plans { Plan }
+import ./rules/scarcity { limiting_item }
 
 pub const split_title = "Split by ward"
 pub const no_split = "No split of two stand-ins keeps these choices"
@@ -41,11 +42,8 @@ pub fn supply(plan: Plan) -> Text {
 }
 
 pub fn limit(hospital: Hospital, plan: Plan) -> Text {
-  if plan.is_split() {
-    return plan.scarcest(hospital).map(item => ", limited by {item.name}") else ""
-  }
-
-  plan.bottleneck().map(item => ", limited by the {item.kind.noun}") else ""
+  item = limiting_item(plan, hospital) else return ""
+  if plan.is_split() { ", limited by {item.name}" } else { ", limited by the {item.kind.noun}" }
 }
 
 pub fn money(amount: Usd) -> Text {

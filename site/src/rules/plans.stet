@@ -126,39 +126,6 @@ pub fn Plan.days_of_supply(self) -> Size? {
   orders.days_of_supply(@order)
 }
 
-// The companion that runs out before a single stand-in does, if there is one.
-pub fn Plan.bottleneck(self) -> Item? {
-  days = try @days_of_supply()
-  line = try @order.first_where(it => it.days_of_supply() == days)
-  if line.item.code == @item.code { none } else { line.item }
-}
-
-// The item that runs out first, or of several, the first in the catalog.
-pub fn Plan.scarcest(self, hospital: Hospital) -> Item? {
-  claim (result is none) == every item in hospital.items { not @runs_out_of(item) }
-  claim if result is some(named) {
-    any at, item in hospital.items {
-      identical(item, named)
-        and @runs_out_of(item)
-        and every earlier in hospital.items[..at] { not @runs_out_of(earlier) }
-    }
-  }
-
-  days = try @days_of_supply()
-  hospital.items.first_where(item => {
-    @order.any(line => line.item.code == item.code and line.days_of_supply() == days)
-  })
-}
-
-// The item does run out, and nothing else in the order runs out sooner.
-spec fn Plan.runs_out_of(self, item: Item) -> Bool {
-  any line in @order {
-    line.item.code == item.code and line.days_of_supply() is some(days) and every other in @order {
-      if other.days_of_supply() is some(other_days) { days <= other_days }
-    }
-  }
-}
-
 pub fn Plan.cost(self) -> Usd { @order.sum(line => line.cost()) }
 
 // The days until the last part of the order arrives.

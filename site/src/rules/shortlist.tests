@@ -59,12 +59,6 @@ test "a lasting supply is the longest, and each priority breaks the other's ties
   expect holders_by(:longest_supply) == ["easy", "awkward", "scarce", "scarce, awkward"]
 }
 
-test "a plan names the companion that runs out first" {
-  ranked = shortlist(larkfield, request_for("TUB-100"))
-  expect ranked[0].bottleneck() is none
-  expect ranked[1].bottleneck()?.code == "CAP-30"
-}
-
 // Carries out a ward's plan, and returns the items that are new to it, and all that it then has.
 fn carried_out(plan: Plan, on_ward: WardPlan) -> (List<Item>, List<Item>) {
   var incoming: List<Item> = [plan.item]
