@@ -41,14 +41,14 @@ pub live request = Request {
 }
 
 // If no ward uses the item, there's nothing to check against, and every candidate would pass.
-pub live plans = if @wards.is_empty() { [] } else { shortlist.shortlist(@hospital, @request) }
+pub live candidates = if @wards.is_empty() { [] } else { shortlist.shortlist(@hospital, @request) }
 
-pub live can_split = @wards.size >= 2 and @plans.size >= 2
+pub live can_split = @wards.size >= 2 and @candidates.size >= 2
 pub live fixed = @choices.fixed
 pub live split = splits.best_split(@hospital, @request, @fixed)
 
 pub live compared_codes =
-  @choices.compared else @plans.first_items(usually_compared).map(plan => plan.item.code)
+  @choices.compared else @candidates.first_items(usually_compared).map(it => it.item.code)
 
 pub live is_split_compared = @choices.is_split_compared
 
@@ -59,7 +59,8 @@ live compared_split: List<Plan> = if @is_split_compared and @split is some(plan)
 }
 
 // These are drawn from the shortlist, so a ticked candidate drops out once it's ruled out.
-pub live compared = @compared_split + @plans.filter(plan => @compared_codes.has(plan.item.code))
+pub live compared =
+  @compared_split + @candidates.filter(it => @compared_codes.has(it.item.code)).map(it => it.plan)
 
 pub live memo = Draft(@hospital, @request, @compared)
 

@@ -42,10 +42,11 @@ pub fn Draft.new(hospital: Hospital, request: Request, plans: [Plan]) -> Draft {
 }
 
 spec fn says_who_gets_what(text: Str, plan: Plan) -> Bool {
-  first = "{plan.item.name} ({plan.item.code})"
-  second = plan.second_item else return text == first
-  text
-    == "{first} in {wards_with(plan, plan.item)}; {second.name} ({second.code}) in {wards_with(plan, second)}"
+  match plan.stand_ins {
+    :single(item) => text == "{item.name} ({item.code})"
+    :split(a, b) => text
+      == "{a.name} ({a.code}) in {wards_with(plan, a)}; {b.name} ({b.code}) in {wards_with(plan, b)}"
+  }
 }
 
 spec fn wards_with(plan: Plan, item: Item) -> Str {
@@ -107,8 +108,8 @@ spec fn tells_of(hospital: Hospital, text: Str, finding: Finding) -> Bool {
 }
 
 fn heading(plan: Plan) -> Text {
-  [first, second] = shares_of(plan) else return "{plan.item.name} ({plan.item.code})"
-  "{share_heading(first)}; {share_heading(second)}"
+  if plan.stand_ins is :single(item) { return "{item.name} ({item.code})" }
+  shares_of(plan).map(share_heading).join("; ")
 }
 
 fn share_heading(share: Share) -> Text {
@@ -143,10 +144,9 @@ fn topic(label: Str, plans: [Plan], lines_for: fn(Plan) -> List<Line>) -> Topic 
 fn property_topic(request: Request, plans: [Plan], property: Property) -> Topic {
   values = topic(property.label, plans, plan => {
     shares = shares_of(plan)
-    if shares.all(
-      share => share.item.properties.get(property) == plan.item.properties.get(property)
-    ) {
-      return [property_line(request.missing, plan.item, property)]
+    first = shares[0].item
+    if shares.all(share => share.item.properties.get(property) == first.properties.get(property)) {
+      return [property_line(request.missing, first, property)]
     }
 
     shares.map(share => {

@@ -12,8 +12,8 @@ fn larkfield_with(checks: List<Record>) -> Hospital { Hospital { ..larkfield, ch
 fn text_for(code: Str, take checks: List<Record> = []) -> Text {
   hospital = larkfield_with(checks)
   request = Request { ..request_for("TUB-100"), required: [:drop_factor] }
-  chosen = shortlist.shortlist(hospital, request).filter(plan => plan.item.code == code)
-  Draft(hospital, request, chosen).plain_text(" By Friday, please. ")
+  chosen = shortlist.shortlist(hospital, request).filter(it => it.item.code == code)
+  Draft(hospital, request, chosen.map(it => it.plan)).plain_text(" By Friday, please. ")
 }
 
 test "a draft sets out an option in full" {
@@ -104,7 +104,7 @@ fn random_case(seed: u64) -> (Request, List<Record>) {
 
 // Every candidate, and then the best split if there is one.
 fn options_in(hospital: Hospital, request: Request) -> List<Plan> {
-  var plans = shortlist.shortlist(hospital, request)
+  var plans = shortlist.shortlist(hospital, request).map(it => it.plan)
   if best_split(hospital, request, Map()) is some(split) { plans.push(split) }
   plans
 }
@@ -112,7 +112,7 @@ fn options_in(hospital: Hospital, request: Request) -> List<Plan> {
 // Gives each ward the same stand-in as the plan does, under other checks.
 fn replanned(plan: Plan, request: Request, checks: List<Record>) -> Plan {
   hospital = larkfield_with(checks)
-  if not plan.is_split() { return plan_switch(hospital, request.missing, plan.item, 30) }
+  if plan.stand_ins is :single(item) { return plan_switch(hospital, request.missing, item, 30) }
   fixed = Map.of(plan.wards, on_ward => (on_ward.ward.name, on_ward.stand_in.code))
   best_split(hospital, request, fixed) else panic("it's still a split")
 }
@@ -184,7 +184,7 @@ test "a draft owns up to every misfit that its plan leaves in the chain, and no 
     var staying = Map<Text, List<Text>>()
     for on_ward in plan.wards {
       ward = on_ward.ward
-      chain = supplies_after(on_ward).filter(it => it.kind.family == plan.item.kind.family)
+      chain = supplies_after(on_ward).filter(it => it.kind.family == request.missing.kind.family)
       for at, b in chain {
         for a in chain[..at].filter(it => hospital.fit(it, b) == :misfit) {
           if ward.uses.has(a.code) and ward.uses.has(b.code) {

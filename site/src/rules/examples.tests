@@ -79,4 +79,6 @@ pub fn clamp_meets(ward_name: Str, holder: Str, outcome: Outcome) -> WardPlan {
   }
 }
 
-pub fn plan_on(take wards: List<WardPlan>) -> Plan { Plan { item: tube, wards, order: [] } }
+pub fn plan_on(take wards: List<WardPlan>) -> Plan {
+  Plan { stand_ins: :single(tube), wards, order: [] }
+}

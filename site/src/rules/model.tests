@@ -176,9 +176,9 @@ fn change(
 test "each ward gets the replacements that a plain search finds best" (seed: u64) {
   hospital = random_marked_hospital(seed)
   for request in requests_in(hospital) {
-    for plan in shortlist.shortlist(hospital, request) {
-      for on_ward in plan.wards {
-        ending = bring_in(hospital, on_ward.ward, plan.item, [])
+    for candidate in shortlist.shortlist(hospital, request) {
+      for on_ward in candidate.plan.wards {
+        ending = bring_in(hospital, on_ward.ward, candidate.item, [])
         tally = knock_on.tally(on_ward.joints)
         expect (tally.dead_ends, tally.unknowns, tally.changes) == ending.trouble
         for item in ending.new_items[1..] {
@@ -284,12 +284,12 @@ fn users_of(hospital: Hospital, missing: Item) -> List<Ward> {
 test "an order is what the wards would use once the switch was made" (seed: u64) {
   hospital = random_marked_hospital(seed)
   for request in with_and_without_the_tick(requests_in(hospital)) {
-    for plan in shortlist.shortlist(hospital, request) {
+    for candidate in shortlist.shortlist(hospital, request) {
       endings = Map.of(
         users_of(hospital, request.missing),
-        ward => (ward.name, bring_in(hospital, ward, plan.item, [])),
+        ward => (ward.name, bring_in(hospital, ward, candidate.item, [])),
       )
-      check_order(plan, purchases(hospital, request, endings))
+      check_order(candidate.plan, purchases(hospital, request, endings))
     }
   }
 }
@@ -371,9 +371,9 @@ test "using up what's left raises no cost, and changes no rank or days of supply
     ticked = Request { ..request, is_using_up: true }
     (before, after) =
       (shortlist.shortlist(hospital, request), shortlist.shortlist(hospital, ticked))
-    expect after.map(plan => (plan.item.code, plan.days_of_supply()))
-      == before.map(plan => (plan.item.code, plan.days_of_supply()))
-    for at, plan in after { expect plan.cost() <= before[at].cost() }
+    expect after.map(it => (it.item.code, it.plan.days_of_supply()))
+      == before.map(it => (it.item.code, it.plan.days_of_supply()))
+    for at, candidate in after { expect candidate.plan.cost() <= before[at].plan.cost() }
 
     split = splits.best_split(hospital, request, Map()) else continue
     ticked_split = splits.best_split(hospital, ticked, Map()) else panic("there's still a split")
@@ -389,7 +389,7 @@ test "the wards that don't use the missing item always have enough for the days"
   for usual in requests_in(hospital) {
     request = Request { ..usual, cover_days: 1 + Int(seed % 5), is_using_up: true }
     others = hospital.wards.filter(ward => not ward.uses.has(request.missing.code))
-    var plans = shortlist.shortlist(hospital, request)
+    var plans = shortlist.shortlist(hospital, request).map(it => it.plan)
     if splits.best_split(hospital, request, Map()) is some(split) { plans.push(split) }
     for line in plans.flat_map(plan => plan.order) {
       if line.item.kind.is_reusable { continue }
@@ -403,8 +403,9 @@ test "no replacement differs on anything that's ticked for the item that it repl
   catalog = random_hospital(seed)
   saved = random_ticks(catalog, seed)
   hospital = saved.applied_to(catalog)
-  for plan in requests_in(hospital).flat_map(request => shortlist.shortlist(hospital, request)) {
-    for joint in plan.wards.flat_map(on_ward => on_ward.joints) {
+  candidates = requests_in(hospital).flat_map(request => shortlist.shortlist(hospital, request))
+  for candidate in candidates {
+    for joint in candidate.plan.wards.flat_map(on_ward => on_ward.joints) {
       :changes_to(item) = joint.outcome else continue
       ticked = saved.choices.get(joint.companion.code)?.required else continue
       for property in ticked {

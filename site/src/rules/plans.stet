@@ -20,14 +20,12 @@ pub data WardPlan { ward: Ward, stand_in: Item, joints: List<Joint> }
 
 pub fn WardPlan.gets(self, item: Item) -> Bool { @stand_in.code == item.code }
 
-pub data Plan {
-  item: Item,
-  second_item: Item? = none,  // Only a split has one, and it's later in the catalog than `item`.
-  wards: List<WardPlan>,
-  order: List<OrderLine>,
-}
+// A split's two are in the catalog's order.
+pub type StandIns = single(Item) | split(first: Item, second: Item)
 
-pub fn Plan.is_split(self) -> Bool { @second_item is not none }
+pub data Plan { stand_ins: StandIns, wards: List<WardPlan>, order: List<OrderLine> }
+
+pub fn Plan.is_split(self) -> Bool { @stand_ins is :split(_, _) }
 
 // `leftover` is how many pieces of the missing item the wards will use up first.
 pub fn plan_switch(
@@ -37,7 +35,7 @@ pub fn plan_switch(
   cover_days: CoverDays,
   leftover: Size = 0,
 ) -> Plan {
-  claim identical(result.item, item) and result.second_item is none
+  claim result.stand_ins is :single(named) and identical(named, item)
   claim every on_ward in result.wards { identical(on_ward.stand_in, item) }
   claim is_thorough(result, hospital, missing)
   claim has_nothing_extra(result, hospital, missing)
@@ -49,7 +47,7 @@ pub fn plan_switch(
 
   wards = hospital.wards_using(missing).map(ward => plan_ward(hospital, ward, item))
   order = order_on(hospital, missing, wards, cover_days, leftover)
-  Plan { item, wards, order }
+  Plan { stand_ins: :single(item), wards, order }
 }
 
 pub fn plan_ward(hospital: Hospital, ward: Ward, stand_in: Item) -> WardPlan {

@@ -9,9 +9,9 @@ import ./plans { Plan }
 pub fn limiting_item(plan: Plan, hospital: Hospital) -> Item? {
   claim if plan.is_split() { is_the_scarcest(result, plan.order, hospital.items) }
 
-  if plan.is_split() { return scarcest(plan.order, hospital.items) }
+  :single(stand_in) = plan.stand_ins else return scarcest(plan.order, hospital.items)
   item = try scarcest(plan.order, plan.order.map(line => line.item))
-  if item.code == plan.item.code { none } else { item }
+  if item.code == stand_in.code { none } else { item }
 }
 
 // The item that runs out soonest, or of several, the first in `tie_order`.

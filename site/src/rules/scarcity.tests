@@ -6,14 +6,18 @@ import ./shortlist
 fn limits(take order: List<OrderLine>, take items: List<Item>) -> (Item?, Item?) {
   hospital = Hospital { items, wards: [], catalog_records: [] }
   single = Plan { ..plan_on([]), order }
-  split = Plan { ..single, second_item: examples.item("tube 2", :tubing) }
+  split = Plan {
+    ..single,
+    stand_ins: :split(examples.item("x", :tubing), examples.item("y", :tubing)),
+  }
+
   (limiting_item(single, hospital), limiting_item(split, hospital))
 }
 
 test "a plan names the companion that runs out first" {
   ranked = shortlist.shortlist(larkfield, request_for("TUB-100"))
-  expect limiting_item(ranked[0], larkfield) is none
-  expect limiting_item(ranked[1], larkfield)?.code == "CAP-30"
+  expect limiting_item(ranked[0].plan, larkfield) is none
+  expect limiting_item(ranked[1].plan, larkfield)?.code == "CAP-30"
 }
 
 test "of equally scarce items, a single stand-in goes by its order, and a split by the catalog" {

@@ -29,74 +29,94 @@ pub fn Request.leftover(self) -> Size {
   if @is_using_up and not @missing.kind.is_reusable { @missing.shelf_pieces } else { 0 }
 }
 
-pub fn shortlist(hospital: Hospital, request: Request) -> List<Plan> {
+// A place on the shortlist, with the plan for switching every ward to that item.
+pub data Candidate { item: Item, plan: Plan }
+
+pub fn shortlist(hospital: Hospital, request: Request) -> List<Candidate> {
   // A candidate that differs on a required property is never shortlisted.
-  claim every plan in result {
+  claim every candidate in result {
     every property in request.required {
-      plan.item.properties.get(property) is some(value)
+      candidate.item.properties.get(property) is some(value)
         and request.missing.properties.get(property) == value
     }
   }
 
   // Nor is a replacement proposed that differs on a mark of the companion that it replaces.
-  claim every plan in result { keeps_every_mark(plan, hospital) }
+  claim every candidate in result { keeps_every_mark(candidate.plan, hospital) }
 
-  claim every plan in result { may_stand_in(plan.item, request.missing, request.required) }
-  claim every plan in result { is_in_catalog(hospital, plan.item) }
+  claim every candidate in result {
+    may_stand_in(candidate.item, request.missing, request.required)
+  }
+
+  claim every candidate in result { is_in_catalog(hospital, candidate.item) }
   claim every item in hospital.items {
     if may_stand_in(item, request.missing, request.required) {
-      any plan in result { plan.item.code == item.code }
+      any candidate in result { candidate.item.code == item.code }
     }
   }
 
-  claim every plan in result {
-    plan.second_item is none
-      and every on_ward in plan.wards { identical(on_ward.stand_in, plan.item) }
+  claim every candidate in result {
+    candidate.plan.stand_ins is :single(named)
+      and identical(named, candidate.item)
+      and every on_ward in candidate.plan.wards { identical(on_ward.stand_in, candidate.item) }
   }
 
-  claim every plan in result { is_thorough(plan, hospital, request.missing) }
-  claim every plan in result { has_nothing_extra(plan, hospital, request.missing) }
-  claim every plan in result { orders_the_right_items(plan.order, plan.wards) }
-  claim every plan in result {
-    orders_the_right_amounts(plan.order, plan.wards, hospital, request.missing, request.cover_days)
+  claim every candidate in result { is_thorough(candidate.plan, hospital, request.missing) }
+  claim every candidate in result { has_nothing_extra(candidate.plan, hospital, request.missing) }
+  claim every candidate in result {
+    orders_the_right_items(candidate.plan.order, candidate.plan.wards)
   }
 
-  claim every plan in result {
-    uses_up(plan.order, plan.wards, request.missing, request.cover_days, request.leftover())
+  claim every candidate in result {
+    orders_the_right_amounts(
+      candidate.plan.order, candidate.plan.wards, hospital, request.missing, request.cover_days,
+    )
   }
 
-  claim every plan in result {
-    spares_present_use(plan.order, plan.wards, hospital, request.missing, request.cover_days)
+  claim every candidate in result {
+    uses_up(
+      candidate.plan.order,
+      candidate.plan.wards,
+      request.missing,
+      request.cover_days,
+      request.leftover(),
+    )
+  }
+
+  claim every candidate in result {
+    spares_present_use(
+      candidate.plan.order, candidate.plan.wards, hospital, request.missing, request.cover_days,
+    )
   }
 
   // A candidate's chains owe nothing to the tick, and its order is the one that savings.stet is
   // about.
-  claim every plan in result {
-    has_one_order(plan, hospital, request) and every on_ward in plan.wards {
-      identical(on_ward, plans.plan_ward(hospital, on_ward.ward, plan.item))
+  claim every candidate in result {
+    has_one_order(candidate.plan, hospital, request) and every on_ward in candidate.plan.wards {
+      identical(on_ward, plans.plan_ward(hospital, on_ward.ward, candidate.item))
     }
   }
 
-  claim every later, plan in result {
-    every earlier in 0..later { may_rank_above(result[earlier], plan, request.priority) }
+  claim every later, candidate in result {
+    every earlier in 0..later {
+      may_rank_above(result[earlier].plan, candidate.plan, request.priority)
+    }
   }
 
   // A gap in the records never lifts a candidate above one that's known to work.
   claim every i in 1..result.size {
-    if result[i].standing() == :confirmed { result[i - 1].standing() == :confirmed }
+    if result[i].plan.standing() == :confirmed { result[i - 1].plan.standing() == :confirmed }
   }
 
-  items = stand_ins(hospital, request.missing, request.required)
-  unranked = items.map(
-    item => plan_switch(
-      hospital,
-      request.missing,
+  (missing, days) = (request.missing, request.cover_days)
+  unranked = stand_ins(hospital, missing, request.required).map(item => {
+    Candidate {
       item,
-      request.cover_days,
-      leftover: request.leftover(),
-    )
-  )
-  unranked.sorted_by(plan => rank(plan, request.priority))
+      plan: plan_switch(hospital, missing, item, days, leftover: request.leftover()),
+    }
+  })
+
+  unranked.sorted_by(candidate => rank(candidate.plan, request.priority))
 }
 
 pub spec fn keeps_every_mark(plan: Plan, hospital: Hospital) -> Bool {

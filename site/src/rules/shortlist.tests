@@ -4,9 +4,9 @@ import ./examples { random_records, request_for }
 import ./findings { tally_of }
 import ./plans { WardPlan }
 
-fn summary(plan: Plan) -> Text {
-  tally = tally_of(plan)
-  "{plan.item.code} {tally.changes}/{tally.unknowns}/{tally.dead_ends} {plan.days_of_supply() else -1}d"
+fn summary(candidate: Candidate) -> Text {
+  (tally, days) = (tally_of(candidate.plan), candidate.plan.days_of_supply() else -1)
+  "{candidate.item.code} {tally.changes}/{tally.unknowns}/{tally.dead_ends} {days}d"
 }
 
 test "tubing is ranked by standing, then by changes, then by days of supply" {
@@ -21,8 +21,7 @@ test "tubing is ranked by standing, then by changes, then by days of supply" {
 
 test "putting supply first doesn't lift a candidate that has open questions" {
   ranked = shortlist(larkfield, Request { ..request_for("TUB-100"), priority: :longest_supply })
-  expect ranked.map(plan => plan.item.code)
-    == ["TUB-200", "TUB-110", "TUB-300", "TUB-400", "TUB-500"]
+  expect ranked.map(it => it.item.code) == ["TUB-200", "TUB-110", "TUB-300", "TUB-400", "TUB-500"]
 }
 
 test "having no records doesn't make a candidate look easier" {
@@ -51,7 +50,7 @@ fn holders_by(priority: Priority) -> List<Text> {
   }
 
   request = Request { missing, required: [], cover_days: 30, priority }
-  shortlist(hospital, request).map(plan => plan.item.code)
+  shortlist(hospital, request).map(it => it.item.code)
 }
 
 test "a lasting supply is the longest, and each priority breaks the other's ties" {
@@ -60,8 +59,8 @@ test "a lasting supply is the longest, and each priority breaks the other's ties
 }
 
 // Carries out a ward's plan, and returns the items that are new to it, and all that it then has.
-fn carried_out(plan: Plan, on_ward: WardPlan) -> (List<Item>, List<Item>) {
-  var incoming: List<Item> = [plan.item]
+fn carried_out(stand_in: Item, on_ward: WardPlan) -> (List<Item>, List<Item>) {
+  var incoming: List<Item> = [stand_in]
   for joint in on_ward.joints {
     if joint.outcome is :changes_to(item) { incoming.push(item) }
   }
@@ -76,14 +75,14 @@ test "a plan is confirmed just when everything fits once it's carried out" (seed
   records = random_records(edit rng, :infusion, recorded: (7, 8), fitting: (2, 3))
   hospital = Hospital { ..larkfield, catalog_records: records }
   code = ["TUB-100", "HLD-10", "CLP-20", "CAP-10"][Int(seed % 4)]
-  for plan in shortlist(hospital, request_for(code)) {
-    all_fit = plan.wards.all(on_ward => {
-      (incoming, supplies) = carried_out(plan, on_ward)
+  for candidate in shortlist(hospital, request_for(code)) {
+    all_fit = candidate.plan.wards.all(on_ward => {
+      (incoming, supplies) = carried_out(candidate.item, on_ward)
       expect supplies.size == on_ward.ward.uses.size
       incoming.all(a => supplies.all(b => not a.kind.joins(b.kind) or hospital.fit(a, b) == :fits))
     })
 
-    expect (plan.standing() == :confirmed) == all_fit
+    expect (candidate.plan.standing() == :confirmed) == all_fit
   }
 }
 

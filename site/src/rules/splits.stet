@@ -82,7 +82,7 @@ spec fn is_as_good(plan: Plan, rival: Plan, priority: Priority) -> Bool {
 }
 
 spec fn names_its_stand_ins(plan: Plan) -> Bool {
-  plan.second_item is some(second) and uses_just(plan.wards, plan.item, second)
+  plan.stand_ins is :split(first, second) and uses_just(plan.wards, first, second)
 }
 
 // Where each ward's stand-in comes in the catalog.
@@ -133,8 +133,8 @@ spec fn has_plan_for(plans: [Plan], wards: [WardPlan]) -> Bool {
 }
 
 fn splits_between(
-  item: Item,
-  second_item: Item,
+  first: Item,
+  second: Item,
   options: [List<WardPlan>],
   hospital: Hospital,
   request: Request,
@@ -147,14 +147,14 @@ fn splits_between(
   }
 
   claim every wards: List<WardPlan> {
-    if takes_one_of_each(wards, options) and uses_just(wards, item, second_item) {
+    if takes_one_of_each(wards, options) and uses_just(wards, first, second) {
       has_plan_for(result, wards)
     }
   }
 
-  ways_between(item, second_item, options).map(wards => {
+  ways_between(first, second, options).map(wards => {
     order = order_on(hospital, request.missing, wards, request.cover_days, request.leftover())
-    Plan { item, second_item, wards, order }
+    Plan { stand_ins: :split(first, second), wards, order }
   })
 }
 

@@ -10,7 +10,8 @@ fn codes(split: Plan?) -> Text {
 test "two kinds of tubing replace nothing, and outlast either alone" {
   plan = best_split(larkfield, request_for("TUB-100"), Map()) else panic("there's a split")
   expect codes(plan) == "TUB-500 TUB-500 TUB-500 TUB-110 TUB-110"
-  expect (plan.item.code, plan.second_item?.code) == ("TUB-110", some("TUB-500"))
+  :split(first, second) = plan.stand_ins else panic("it has two stand-ins")
+  expect (first.code, second.code) == ("TUB-110", "TUB-500")
   expect findings_of(plan).is_empty() and plan.days_of_supply() == 114 and plan.cost() == 8189.00
 }
 

@@ -8,10 +8,9 @@ pub data Share { item: Item, ward_names: List<Text> }
 
 // Who gets what, in the catalog's order.
 pub fn shares_of(plan: Plan) -> List<Share> {
-  items: List<Item> = if plan.second_item is some(second) {
-    [plan.item, second]
-  } else {
-    [plan.item]
+  items: List<Item> = match plan.stand_ins {
+    :single(item) => [item]
+    :split(first, second) => [first, second]
   }
 
   items.map(item => Share {

@@ -7,7 +7,7 @@ import ../wording
 import ./memo { Memo }
 
 pub view Comparison() {
-  if desk.plans.is_empty() {
+  if desk.candidates.is_empty() {
     <div class="empty">
       <p>
         "There's nothing on the shortlist for {desk.missing.name}, so there's nothing to compare."
@@ -40,14 +40,14 @@ view Controls() {
           {wording.split_title}
         </label>
       }
-      for plan in desk.plans key plan.item.code {
+      for candidate in desk.candidates key candidate.item.code {
         <label>
           <input
             type="checkbox"
-            checked={desk.compared_codes.has(plan.item.code)}
-            on.change={desk.set_compared(plan.item.code, checked)}
+            checked={desk.compared_codes.has(candidate.item.code)}
+            on.change={desk.set_compared(candidate.item.code, checked)}
           />
-          {plan.item.name}
+          {candidate.item.name}
         </label>
       }
     </fieldset>

@@ -2,6 +2,7 @@
 import ../desk
 import ../rules/cautions/cautions { cautions_for }
 import ../rules/plans { Plan }
+import ../rules/shortlist { Candidate }
 import ../rules/ward_groups { setups_of }
 import ../screens
 import ../wording
@@ -9,10 +10,11 @@ import ./chain { Chain }
 import ./order_table { OrderTable }
 import ./ward_choices { WardChoices }
 
-pub view Detail(plan: Plan) {
+pub view Detail(candidate: Candidate) {
   // Someone who starts the draft from here expects to find this candidate in it.
   fn include() {
-    if not desk.compared_codes.has(plan.item.code) { desk.set_compared(plan.item.code, true) }
+    code = candidate.item.code
+    if not desk.compared_codes.has(code) { desk.set_compared(code, true) }
   }
 
   <article class="detail card" aria-labelledby="detail-title">
@@ -20,12 +22,12 @@ pub view Detail(plan: Plan) {
       <div>
         <p class="eyebrow">"What changes on the wards with"</p>
         <h2 id="detail-title" tabindex="-1">
-          "{plan.item.name} " <span class="code">{plan.item.code}</span>
+          "{candidate.item.name} " <span class="code">{candidate.item.code}</span>
         </h2>
       </div>
       <DraftLink on.follow={include()}/>
     </div>
-    <Effects plan={plan}/>
+    <Effects plan={candidate.plan}/>
   </article>
 }
 

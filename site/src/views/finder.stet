@@ -20,15 +20,15 @@ pub view Finder() {
 }
 
 view Results() {
-  var chosen = Card.candidate(desk.plans.first()?.item.code else "")
+  var chosen = Card.candidate(desk.candidates.first()?.item.code else "")
 
   live is_split_open = @chosen is :split and desk.can_split
-  live open_plan =
-    desk.plans.first_where(plan => @chosen == :candidate(plan.item.code)) else desk.plans.first()
+  live open_candidate = desk.candidates.first_where(it => @chosen == :candidate(it.item.code))
+    else desk.candidates.first()
   live open_card: Card = if @is_split_open {
     :split
   } else {
-    :candidate(@open_plan?.item.code else "")
+    :candidate(@open_candidate?.item.code else "")
   }
 
   fn open(card: Card) {
@@ -42,8 +42,8 @@ view Results() {
     <Ranking open_card={@open_card} on.open={open(value)}/>
     if @is_split_open {
       <SplitDetail/>
-    } else if @open_plan is some(plan) {
-      <Detail plan={plan}/>
+    } else if @open_candidate is some(candidate) {
+      <Detail candidate={candidate}/>
     }
   </div>
 }

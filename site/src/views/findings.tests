@@ -11,7 +11,7 @@ import ../rules/knock_on { Joint }
 import ../rules/plans { Plan }
 import ../rules/shortlist { Request }
 import ../rules/splits { best_split }
-import ../rules/ward_groups { setups_of }
+import ../rules/ward_groups { setups_of, shares_of }
 import ../saved { Choices, Saved }
 import ./steps { cell }
 
@@ -23,13 +23,13 @@ fn open_with_checks(code: Str, seed: u64) -> (BrowserTab, Hospital, List<Plan>) 
   var saved = Saved { checks: random_records(edit rng, :infusion) }
   request = Request { ..request_for(code), required: [] }
   hospital = saved.applied_to(larkfield)
-  plans = shortlist.shortlist(hospital, request)
+  candidates = shortlist.shortlist(hospital, request)
   split = best_split(hospital, request, Map()) else panic("each of these items can be split")
-  compared = plans.map(plan => plan.item.code)
+  compared = candidates.map(it => it.item.code)
   saved.choices[code] = Choices { required: [], compared, is_split_compared: true }
   tab = open_tab("/?item={code}")
   tab.store(:unsent, "storeroom", json.encode(saved))
-  (tab, hospital, [split] + plans)
+  (tab, hospital, [split] + candidates.map(it => it.plan))
 }
 
 // Goes from the words for each joint that has some to the wards that it's on.
@@ -125,7 +125,7 @@ fn without_aside(line: Str) -> Text {
 fn check_draft(tab: BrowserTab, plan: Plan, option: Int) {
   copied = tab.copied() else ""
   paragraph = copied.split_text("\n\n").list()[option + 2]
-  expect paragraph.starts_with("Option {option + 1}: {plan.item.name}")
+  expect paragraph.starts_with("Option {option + 1}: {shares_of(plan)[0].item.name}")
   for (label, found) in [
     ("Known changes", changes(plan)),
     ("Unknown fits", unknown_fits(plan)),
@@ -155,7 +155,7 @@ test "the card, the drawing and the draft show every joint that matters, on ever
     (tab, hospital, plans) = open_with_checks(code, u64(seed))
     var offers = List<List<Text>>()
     for plan in plans {
-      tab.click(if plan.is_split() { "Split by ward" } else { plan.item.name })
+      tab.click(if plan.stand_ins is :single(item) { item.name } else { "Split by ward" })
       check_card(tab, plan, misfits_that_stay(hospital, request_for(code).missing, plan).size)
       check_drawing(tab, plan)
       offers.push(offered_pairs(tab, plan))
@@ -179,6 +179,6 @@ test "the card, the drawing and the draft show every joint that matters, on ever
   // The seeds have to reach the places where an unknown fit is easiest to lose.
   expect seen.any(plan => unknown_fits(plan).size > 0 and dead_ends(plan).size > 0)
   expect seen.any(plan => plan.wards.any(on_ward => on_ward.joints.any(joint => {
-    joint.outcome is :unknown and joint.incoming.code != plan.item.code
+    joint.outcome is :unknown and joint.incoming.code != on_ward.stand_in.code
   })))
 }

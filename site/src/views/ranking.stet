@@ -6,7 +6,7 @@ import ../rules/findings { tally_of }
 import ../rules/hospital { Item }
 import ../rules/matching
 import ../rules/plans { Plan }
-import ../rules/shortlist { Priority }
+import ../rules/shortlist { Candidate, Priority }
 import ../rules/ward_groups { shares_of }
 import ../wording
 import ./tags { TallyTags }
@@ -33,18 +33,19 @@ pub view Ranking(open_card: Card, on.open: Card) {
         }
       </div>
     </div>
-    if desk.plans.is_empty() {
+    if desk.candidates.is_empty() {
       <p class="empty">"Nothing in the catalog qualifies. The reasons are below."</p>
     }
-    for place, plan in desk.plans key plan.item.code {
-      if desk.plans.get(place - 1)?.standing() != plan.standing() {
-        <h3 class="eyebrow">{plan.standing().label}</h3>
+    for place, candidate in desk.candidates key candidate.item.code {
+      standing = candidate.plan.standing()
+      if desk.candidates.get(place - 1)?.plan.standing() != standing {
+        <h3 class="eyebrow">{standing.label}</h3>
       }
-      <Candidate
+      <CandidateCard
         place={place + 1}
-        plan={plan}
-        is_open={open_card == :candidate(plan.item.code)}
-        on.open={on.open(:candidate(plan.item.code))}
+        candidate={candidate}
+        is_open={open_card == :candidate(candidate.item.code)}
+        on.open={on.open(:candidate(candidate.item.code))}
       />
     }
     <RuledOut/>
@@ -64,7 +65,8 @@ view SplitCard(is_open: Bool, on.open) {
 }
 
 view SplitFacts(plan: Plan) {
-  if desk.plans.first() is some(first) and shortlist.is_ahead(plan, first, desk.request.priority) {
+  if desk.candidates.first() is some(first)
+      and shortlist.is_ahead(plan, first.plan, desk.request.priority) {
     <p class="better">"Better than any single stand-in"</p>
   }
   for share in shares_of(plan) key share.item.code {
@@ -76,16 +78,16 @@ view SplitFacts(plan: Plan) {
   <SupplyBar plan={plan}/>
 }
 
-view Candidate(place: Int, plan: Plan, is_open: Bool, on.open) {
+view CandidateCard(place: Int, candidate: Candidate, is_open: Bool, on.open) {
   <article class="candidate" class.open={is_open}>
     <span class="place">"{place}"</span>
     <div class="facts">
       <button class="name plain" aria-current={if is_open { "true" }} on.click={on.open()}>
-        {plan.item.name}
+        {candidate.item.name}
       </button>
-      <Differences item={plan.item}/>
-      <PlanTags plan={plan}/>
-      <SupplyBar plan={plan}/>
+      <Differences item={candidate.item}/>
+      <PlanTags plan={candidate.plan}/>
+      <SupplyBar plan={candidate.plan}/>
     </div>
   </article>
 }
@@ -111,7 +113,7 @@ view Differences(item: Item) {
 // All the bars share one scale, and have a tick at the number of days that the order is for.
 view SupplyBar(plan: Plan) {
   wanted = desk.request.cover_days
-  longest = desk.plans.filter_map(other => other.days_of_supply()).max() else 0
+  longest = desk.candidates.filter_map(other => other.plan.days_of_supply()).max() else 0
   scale = max(wanted, max(longest, desk.split?.days_of_supply() else 0))
   days = plan.days_of_supply() else scale
 

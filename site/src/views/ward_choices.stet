@@ -37,11 +37,11 @@ view WardChoice(ward_name: Str) {
     {ward_name}
     <select aria-label={ward_name} value={held} on.change={desk.set_fixed(ward_name, value)}>
       <option value="">"Best for the split"</option>
-      for plan in desk.plans key plan.item.code {
-        <option value={plan.item.code}>{plan.item.name}</option>
+      for candidate in desk.candidates key candidate.item.code {
+        <option value={candidate.item.code}>{candidate.item.name}</option>
       }
     </select>
   </label>
 }
 
-fn is_shortlisted(code: Str) -> Bool { desk.plans.any(plan => plan.item.code == code) }
+fn is_shortlisted(code: Str) -> Bool { desk.candidates.any(it => it.item.code == code) }
