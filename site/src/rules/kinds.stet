@@ -38,7 +38,7 @@ pub table attaches_to(kind: Kind) -> Kind? {
 }
 
 // Each kind attaches to an earlier one, so the joints make no loop. A change can then reach a
-// companion by only one path, as paths.stet proves.
+// companion by only one path, as kind_paths.stet proves.
 claim every kind: Kind {
   if attaches_to(kind) is some(other) { Int(other) < Int(kind) }
 }

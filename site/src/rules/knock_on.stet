@@ -4,7 +4,7 @@ import ./fits { Pair }
 import ./hospital { Hospital, Item }
 import ./kinds { Kind }
 import ./matching { agree, is_in_catalog, may_stand_in, stand_ins }
-import ./paths { lies_beyond }
+import ./proof_only/kind_paths { lies_beyond }
 
 // At a dead end, the companion doesn't fit, and nothing that could replace it is known to.
 pub type Outcome = stays | unknown | changes_to(Item) | dead_end

@@ -1,5 +1,5 @@
 // Takes what's left of the missing item off the need for its stand-ins.
-import ./demand { is_cut_down, usable_for, uses_up }
+import ./proof_only/right_order { is_cut_down, usable_for, uses_up }
 import ./hospital { Item }
 import ./orders { CoverDays, OrderLine }
 import ./plans { WardPlan }

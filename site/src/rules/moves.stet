@@ -1,5 +1,5 @@
 // Turns the wards' plans into moves from one item to another, and those into one order.
-import ./demand {
+import ./proof_only/right_order {
   brings_in, given_up, orders_the_right_amounts, orders_the_right_items, spares_present_use,
   taken_up, uses_up,
 }
@@ -27,7 +27,7 @@ pub fn order_on(
   prove every line in order {
     line.taken_off <= wards.sum(on_ward => taken_up(on_ward, missing, line.item)) * cover_days
   } by {
-    demand.what_is_usable_is_taken_up(line.item, wards, missing, cover_days)
+    right_order.what_is_usable_is_taken_up(line.item, wards, missing, cover_days)
   }
 
   order

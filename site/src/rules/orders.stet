@@ -1,5 +1,5 @@
 // Works out what a switch needs ordered, and how long the supply of it would last.
-import ./demand { use_on }
+import ./proof_only/right_order { use_on }
 import ./hospital { Hospital, Item, Usd }
 
 pub const min_cover_days = 1

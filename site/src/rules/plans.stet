@@ -1,6 +1,8 @@
 // All that would follow from switching the wards to one stand-in, or splitting them between two.
-import ./aftermath { settles_every_ward }
-import ./demand { orders_the_right_amounts, orders_the_right_items, spares_present_use, uses_up }
+import ./proof_only/settled_wards { settles_every_ward }
+import ./proof_only/right_order {
+  orders_the_right_amounts, orders_the_right_items, spares_present_use, uses_up,
+}
 import ./hospital { Hospital, Item, Usd, Ward }
 import ./knock_on {
   Joint, all_follow_from, covers_companions, covers_replacements, has_one_of_each_kind,

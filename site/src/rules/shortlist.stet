@@ -1,12 +1,14 @@
 // Ranks the stand-ins for a missing item.
-import ./demand { orders_the_right_amounts, orders_the_right_items, spares_present_use, uses_up }
+import ./proof_only/right_order {
+  orders_the_right_amounts, orders_the_right_items, spares_present_use, uses_up,
+}
 import ./findings { findings_of, tally_of }
 import ./hospital { Hospital, Item }
 import ./kinds { Property }
 import ./matching { agree, is_in_catalog, may_stand_in, stand_ins }
 import ./orders { CoverDays }
 import ./plans { Plan, has_nothing_extra, is_thorough, plan_switch }
-import ./sharing { has_one_order }
+import ./proof_only/valid_split { has_one_order }
 
 pub table Priority | label: Str {
   fewest_changes   | "Fewest changes"
@@ -89,8 +91,8 @@ pub fn shortlist(hospital: Hospital, request: Request) -> List<Candidate> {
     )
   }
 
-  // A candidate's chains owe nothing to the tick, and its order is the one that savings.stet is
-  // about.
+  // A candidate's chains owe nothing to the tick, and its order is the one that using_up_costs.stet
+  // is about.
   claim every candidate in result {
     has_one_order(candidate.plan, hospital, request) and every on_ward in candidate.plan.wards {
       identical(on_ward, plans.plan_ward(hospital, on_ward.ward, candidate.item))

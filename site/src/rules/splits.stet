@@ -1,11 +1,13 @@
 // Finds the best way to split the wards between two stand-ins, by trying every one.
-import ./aftermath { settles_every_ward }
-import ./demand { orders_the_right_amounts, orders_the_right_items, spares_present_use, uses_up }
+import ./proof_only/settled_wards { settles_every_ward }
+import ./proof_only/right_order {
+  orders_the_right_amounts, orders_the_right_items, spares_present_use, uses_up,
+}
 import ./hospital { Hospital, Item, Ward }
 import ./matching { stand_ins }
 import ./moves { order_on }
 import ./plans { Plan, WardPlan, has_nothing_extra, is_thorough, plan_ward }
-import ./sharing {
+import ./proof_only/valid_split {
   has_one_order, has_two_stand_ins, is_a_split, may_get, serves, serves_each_ward, uses_just,
 }
 import ./shortlist { Priority, Request, keeps_every_mark, may_rank_above, rank }
@@ -46,8 +48,8 @@ pub fn best_split(hospital: Hospital, request: Request, fixed: Fixed) -> Plan? {
   // Of several that tie, `min_by` takes the first.
   splits = all_splits(hospital, request, fixed).sorted_by(plan => places(hospital, plan))
   plan = try splits.min_by(plan => (rank(plan, request.priority), plan.cost()))
-  proof sharing.a_split_has_sound_chains(plan, hospital, request, fixed)
-  proof sharing.a_split_has_the_right_order(plan, hospital, request)
+  proof valid_split.a_split_has_sound_chains(plan, hospital, request, fixed)
+  proof valid_split.a_split_has_the_right_order(plan, hospital, request)
   prove every other in splits { has_one_order(other, hospital, request) }
   prove every other in splits { is_as_good(plan, other, request.priority) }
   prove every rival: Plan {

@@ -1,5 +1,5 @@
 // Finds the companions that a switch would keep, and that are about to run out themselves.
-import ../demand { use_on }
+import ../proof_only/right_order { use_on }
 import ../hospital { Hospital, Item }
 import ../orders { CoverDays }
 import ../plans { WardPlan }

@@ -1,8 +1,8 @@
 // What a plan's order has to hold, worked out from its wards alone. This file has no code. It's the
 // check on the moves and the order lines, so it must never call the functions that make those.
-import ./hospital { Hospital, Item, Ward }
-import ./orders { CoverDays, OrderLine, has_line_for, lists_each_item_once }
-import ./plans { WardPlan }
+import ../hospital { Hospital, Item, Ward }
+import ../orders { CoverDays, OrderLine, has_line_for, lists_each_item_once }
+import ../plans { WardPlan }
 
 // The order has one line for each item that the plan brings to a ward, and no other line.
 pub spec fn orders_the_right_items(order: [OrderLine], wards: [WardPlan]) -> Bool {

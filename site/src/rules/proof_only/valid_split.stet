@@ -1,13 +1,15 @@
 // What counts as a split. This file has no code. It's the check on the search in splits.stet, so it
 // must never call the functions there.
-import ./aftermath { settles_every_ward }
-import ./demand { orders_the_right_amounts, orders_the_right_items, spares_present_use, uses_up }
-import ./hospital { Hospital, Item, Ward }
-import ./matching { is_in_catalog, may_stand_in }
-import ./moves { order_on }
-import ./plans { Plan, WardPlan, has_nothing_extra, is_thorough, plan_ward }
-import ./shortlist { Request, keeps_every_mark }
-import ./splits { Fixed }
+import ./settled_wards { settles_every_ward }
+import ./right_order {
+  orders_the_right_amounts, orders_the_right_items, spares_present_use, uses_up,
+}
+import ../hospital { Hospital, Item, Ward }
+import ../matching { is_in_catalog, may_stand_in }
+import ../moves { order_on }
+import ../plans { Plan, WardPlan, has_nothing_extra, is_thorough, plan_ward }
+import ../shortlist { Request, keeps_every_mark }
+import ../splits { Fixed }
 
 // Each ward that uses the missing item comes up once, there are exactly two stand-ins between them,
 // and they have one order.

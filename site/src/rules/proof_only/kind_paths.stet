@@ -1,6 +1,6 @@
 // The kinds that join form trees, so there's only one path between two of them. This file has no
 // code. The proofs in knock_on.stet use it to show that a change reaches no companion twice.
-import ./kinds { Kind, attaches_to }
+import ../kinds { Kind, attaches_to }
 
 // Whether the path from `start` to `end` begins with a step to `next`.
 pub spec fn lies_beyond(start: Kind, next: Kind, end: Kind) -> Bool {

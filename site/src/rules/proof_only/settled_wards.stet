@@ -1,12 +1,12 @@
 // What a ward has once its joints are carried out. This file has no code. It proves that a misfit
 // with a new item in it is always a dead end, so misfits.stet need only look at what stays.
-import ./fits
-import ./hospital { Hospital, Item }
-import ./knock_on {
+import ../fits
+import ../hospital { Hospital, Item }
+import ../knock_on {
   Joint, all_follow_from, covers_companions, covers_replacements, has_one_of_each_kind,
   is_on_record, is_on_ward, meets_each_kind_once,
 }
-import ./plans { Plan }
+import ../plans { Plan }
 
 spec fn are_distinct(supplies: [Item]) -> Bool {
   has_one_of_each_kind(supplies) and every a in supplies {
