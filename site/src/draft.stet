@@ -109,7 +109,8 @@ spec fn tells_of(hospital: Hospital, text: Str, finding: Finding) -> Bool {
 
 fn heading(plan: Plan) -> Text {
   if plan.stand_ins is :single(item) { return "{item.name} ({item.code})" }
-  shares_of(plan).map(share_heading).join("; ")
+  [first, second] = shares_of(plan) else panic("a split has two shares")
+  "{share_heading(first)}; {share_heading(second)}"
 }
 
 fn share_heading(share: Share) -> Text {

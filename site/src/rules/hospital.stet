@@ -42,6 +42,8 @@ pub fn Hospital.marks_on(self, item: Item) -> List<Property> { @marks.get(item.c
 // mustn't add guesses of its own.
 pub fn Hospital.fit(self, a: Item, b: Item) -> Fit {
   spec records = @catalog_records + @checks
+
+  // The brief's rule: an unrecorded fit is unknown, and never assumed.
   claim (result == :unknown) == every record in records { not record.pair.is_of(a.code, b.code) }
   claim result == :unknown or any record in records {
     record.pair.is_of(a.code, b.code) and record.does_fit == (result == :fits)

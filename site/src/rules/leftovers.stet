@@ -1,8 +1,8 @@
 // Takes what's left of the missing item off the need for its stand-ins.
-import ./proof_only/right_order { is_cut_down, usable_for, uses_up }
 import ./hospital { Item }
 import ./orders { CoverDays, OrderLine }
 import ./plans { WardPlan }
+import ./proof_only/right_order { is_cut_down, usable_for, uses_up }
 
 // The wards all draw on the one shelf, so a split's stand-ins share it by their wards' daily use.
 pub fn use_up(

@@ -1,12 +1,9 @@
 // Turns the wards' plans into moves from one item to another, and those into one order.
-import ./proof_only/right_order {
-  brings_in, given_up, orders_the_right_amounts, orders_the_right_items, spares_present_use,
-  taken_up, uses_up,
-}
 import ./hospital { Hospital, Item }
 import ./leftovers
 import ./orders { CoverDays, Move, OrderLine, moved_from, moved_to }
 import ./plans { WardPlan }
+import ./proof_only/right_order { brings_in, given_up, is_the_right_order, taken_up }
 
 // One order for all the wards together, in which the stand-ins come before any companion.
 pub fn order_on(
@@ -16,14 +13,12 @@ pub fn order_on(
   cover_days: CoverDays,
   leftover: Size,
 ) -> List<OrderLine> {
-  claim orders_the_right_items(result, wards)
-  claim orders_the_right_amounts(result, wards, hospital, missing, cover_days)
-  claim uses_up(result, wards, missing, cover_days, leftover)
-  claim spares_present_use(result, wards, hospital, missing, cover_days)
+  claim is_the_right_order(result, wards, hospital, missing, cover_days, leftover)
 
   moves = moves_on(wards, missing).sorted_by(move => move.from.code != missing.code)
   var order = orders.order_for(hospital, moves, cover_days)
   leftovers.use_up(edit order, wards, missing, cover_days, leftover)
+  prove right_order.orders_the_right_items(order, wards)
   prove every line in order {
     line.taken_off <= wards.sum(on_ward => taken_up(on_ward, missing, line.item)) * cover_days
   } by {

@@ -1,6 +1,6 @@
 // Works out what a switch needs ordered, and how long the supply of it would last.
-import ./proof_only/right_order { use_on }
 import ./hospital { Hospital, Item, Usd }
+import ./proof_only/right_order { use_on }
 
 pub const min_cover_days = 1
 pub const max_cover_days = 365

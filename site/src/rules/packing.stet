@@ -1,4 +1,5 @@
-// Converts between pieces, boxes and cases. Everything is a whole number, so nothing is lost.
+// The brief's rule: quantities convert exactly between pieces, boxes and cases, and orders round up
+// to whole packs. Everything is a whole number, so nothing is lost.
 
 pub table Unit | plural: Str {
   piece        | "pieces"

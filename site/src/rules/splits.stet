@@ -1,16 +1,14 @@
 // Finds the best way to split the wards between two stand-ins, by trying every one.
-import ./proof_only/settled_wards { settles_every_ward }
-import ./proof_only/right_order {
-  orders_the_right_amounts, orders_the_right_items, spares_present_use, uses_up,
-}
 import ./hospital { Hospital, Item, Ward }
 import ./matching { stand_ins }
 import ./moves { order_on }
-import ./plans { Plan, WardPlan, has_nothing_extra, is_thorough, plan_ward }
+import ./plans { Plan, WardPlan, plan_ward }
+import ./proof_only/rank_order { may_rank_above }
+import ./proof_only/sound_plan { has_one_order, is_sound }
 import ./proof_only/valid_split {
-  has_one_order, has_two_stand_ins, is_a_split, may_get, serves, serves_each_ward, uses_just,
+  has_two_stand_ins, is_a_split, may_get, serves, serves_each_ward, uses_just,
 }
-import ./shortlist { Priority, Request, keeps_every_mark, may_rank_above, rank }
+import ./shortlist { Priority, Request, rank }
 
 // Goes from a ward's name to the code of the stand-in that the buyer has chosen for it.
 pub type Fixed = Map<Text, Text>
@@ -28,28 +26,12 @@ pub fn best_split(hospital: Hospital, request: Request, fixed: Fixed) -> Plan? {
     }
   }
 
-  // All that holds of a single stand-in's chains and order holds across the split's wards.
-  claim if result is some(plan) {
-    is_thorough(plan, hospital, request.missing)
-      and has_nothing_extra(plan, hospital, request.missing)
-      and settles_every_ward(plan, hospital)
-      and keeps_every_mark(plan, hospital)
-  }
-
-  claim if result is some(plan) {
-    orders_the_right_items(plan.order, plan.wards)
-      and orders_the_right_amounts(
-        plan.order, plan.wards, hospital, request.missing, request.cover_days,
-      )
-      and uses_up(plan.order, plan.wards, request.missing, request.cover_days, request.leftover())
-      and spares_present_use(plan.order, plan.wards, hospital, request.missing, request.cover_days)
-  }
+  claim if result is some(plan) { is_sound(plan, hospital, request) }
 
   // Of several that tie, `min_by` takes the first.
   splits = all_splits(hospital, request, fixed).sorted_by(plan => places(hospital, plan))
   plan = try splits.min_by(plan => (rank(plan, request.priority), plan.cost()))
-  proof valid_split.a_split_has_sound_chains(plan, hospital, request, fixed)
-  proof valid_split.a_split_has_the_right_order(plan, hospital, request)
+  proof valid_split.a_split_is_sound(plan, hospital, request, fixed)
   prove every other in splits { has_one_order(other, hospital, request) }
   prove every other in splits { is_as_good(plan, other, request.priority) }
   prove every rival: Plan {

@@ -10,27 +10,45 @@ pub fn misfits_that_stay(hospital: Hospital, missing: Item, plan: Plan) -> List<
   claim lists_every_misfit(result, hospital, missing, plan.wards)
   claim every misfit in result { misfit.is_true_of(hospital, missing, plan.wards) }
 
-  staying = hospital.items.filter(item => {
-    item.kind.family == missing.kind.family
-      and plan.wards.any(on_ward => stays_on_ward(item, missing, on_ward))
-  })
-
   var misfits = List<Misfit>()
-  for at, first in staying {
-    for second in staying[at + 1..] {
-      ward_names = wards_keeping_both(first, second, missing, plan)
-      if ward_names.is_empty() or hospital.fit(first, second) != :misfit { continue }
-      misfits.push(Misfit { first, second, ward_names })
+  for at, first in hospital.items {
+    invariant every misfit in misfits { misfit.is_true_of(hospital, missing, plan.wards) }
+    invariant every done, item in hospital.items[..at] {
+      lists_each_with(item, hospital.items[done + 1..], misfits, hospital, missing, plan.wards)
     }
+
+    misfits += misfits_with(first, hospital.items[at + 1..], hospital, missing, plan.wards)
   }
 
   misfits
 }
 
-fn wards_keeping_both(first: Item, second: Item, missing: Item, plan: Plan) -> List<Text> {
-  plan.wards.filter_map(on_ward => {
-    keeps_both = stays_on_ward(first, missing, on_ward) and stays_on_ward(second, missing, on_ward)
-    if keeps_both { on_ward.ward.name } else { none }
+fn misfits_with(
+  first: Item,
+  others: [Item],
+  hospital: Hospital,
+  missing: Item,
+  wards: [WardPlan],
+) -> List<Misfit> {
+  claim lists_each_with(first, others, result, hospital, missing, wards)
+  claim every misfit in result { misfit.is_true_of(hospital, missing, wards) }
+
+  if first.kind.family != missing.kind.family { return [] }
+  with_first = wards.filter(on_ward => stays_on_ward(first, missing, on_ward))
+  if with_first.is_empty() { return [] }
+  others.filter_map(second => {
+    if second.kind.family != missing.kind.family { return none }
+    with_both = with_first.filter(on_ward => stays_on_ward(second, missing, on_ward))
+    if with_both.is_empty() or hospital.fit(first, second) != :misfit { return none }
+    prove every kept in with_both {
+      any on_ward in wards {
+        on_ward.ward.name == kept.ward.name
+          and stays_in_family(first, missing, on_ward)
+          and stays_in_family(second, missing, on_ward)
+      }
+    }
+
+    Misfit { first, second, ward_names: with_both.map(on_ward => on_ward.ward.name) }
   })
 }
 
@@ -52,14 +70,25 @@ spec fn lists_every_misfit(
   wards: [WardPlan],
 ) -> Bool {
   every at, first in hospital.items {
-    every second in hospital.items[at + 1..] {
-      hospital.fit(first, second) != :misfit or every on_ward in wards {
-        if stays_in_family(first, missing, on_ward) and stays_in_family(second, missing, on_ward) {
-          any misfit in misfits {
-            misfit.first.code == first.code
-              and misfit.second.code == second.code
-              and misfit.ward_names.has(on_ward.ward.name)
-          }
+    lists_each_with(first, hospital.items[at + 1..], misfits, hospital, missing, wards)
+  }
+}
+
+spec fn lists_each_with(
+  first: Item,
+  others: [Item],
+  misfits: [Misfit],
+  hospital: Hospital,
+  missing: Item,
+  wards: [WardPlan],
+) -> Bool {
+  every second in others {
+    hospital.fit(first, second) != :misfit or every on_ward in wards {
+      if stays_in_family(first, missing, on_ward) and stays_in_family(second, missing, on_ward) {
+        any misfit in misfits {
+          misfit.first.code == first.code
+            and misfit.second.code == second.code
+            and misfit.ward_names.has(on_ward.ward.name)
         }
       }
     }

@@ -1,8 +1,8 @@
 // Finds the companions that a switch would keep, and that are about to run out themselves.
-import ../proof_only/right_order { use_on }
 import ../hospital { Hospital, Item }
 import ../orders { CoverDays }
 import ../plans { WardPlan }
+import ../proof_only/right_order { use_on }
 import ./staying { is_checked_and_kept }
 
 // `days` is how many whole days the item's shelf lasts, at the hospital's present use.

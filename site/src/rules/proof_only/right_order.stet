@@ -4,6 +4,21 @@ import ../hospital { Hospital, Item, Ward }
 import ../orders { CoverDays, OrderLine, has_line_for, lists_each_item_once }
 import ../plans { WardPlan }
 
+// Every rule on orders. A new one goes here, and is then claimed of candidates and splits alike.
+pub spec fn is_the_right_order(
+  order: [OrderLine],
+  wards: [WardPlan],
+  hospital: Hospital,
+  missing: Item,
+  cover_days: CoverDays,
+  leftover: Int,
+) -> Bool {
+  orders_the_right_items(order, wards)
+    and orders_the_right_amounts(order, wards, hospital, missing, cover_days)
+    and uses_up(order, wards, missing, cover_days, leftover)
+    and spares_present_use(order, wards, hospital, missing, cover_days)
+}
+
 // The order has one line for each item that the plan brings to a ward, and no other line.
 pub spec fn orders_the_right_items(order: [OrderLine], wards: [WardPlan]) -> Bool {
   has_them_all = every on_ward in wards {
@@ -26,7 +41,7 @@ pub spec fn brings_in(on_ward: WardPlan, item: Item) -> Bool {
 // A reusable item is needed once for each one that it replaces. Any other is needed for the days
 // asked for, at the rate at which the whole hospital will use it after the switch. That's before
 // anything is taken off, which `uses_up` accounts for.
-pub spec fn orders_the_right_amounts(
+spec fn orders_the_right_amounts(
   order: [OrderLine],
   wards: [WardPlan],
   hospital: Hospital,
@@ -86,7 +101,7 @@ pub proof fn what_is_usable_is_taken_up(
 
 // Only a ward that switches can use what's left. So whatever comes off, an item is still needed for
 // all that the wards use of it today and won't give up.
-pub spec fn spares_present_use(
+spec fn spares_present_use(
   order: [OrderLine],
   wards: [WardPlan],
   hospital: Hospital,

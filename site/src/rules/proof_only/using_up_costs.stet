@@ -1,9 +1,9 @@
 // Compares a plan with and without using up what's left. This file has no code.
-import ./right_order { is_cut_down }
 import ../hospital { Hospital }
 import ../plans { Plan }
-import ./valid_split { has_one_order }
 import ../shortlist { Request, rank }
+import ./right_order { is_cut_down }
+import ./sound_plan { has_one_order }
 
 // The two plans give the wards the same stand-ins, and `full` is the one without the tick.
 pub proof fn the_tick_raises_no_cost_and_changes_no_rank(

@@ -1,15 +1,11 @@
 // What counts as a split. This file has no code. It's the check on the search in splits.stet, so it
 // must never call the functions there.
-import ./settled_wards { settles_every_ward }
-import ./right_order {
-  orders_the_right_amounts, orders_the_right_items, spares_present_use, uses_up,
-}
 import ../hospital { Hospital, Item, Ward }
 import ../matching { is_in_catalog, may_stand_in }
-import ../moves { order_on }
-import ../plans { Plan, WardPlan, has_nothing_extra, is_thorough, plan_ward }
-import ../shortlist { Request, keeps_every_mark }
+import ../plans { Plan, WardPlan, plan_ward }
+import ../shortlist { Request }
 import ../splits { Fixed }
+import ./sound_plan { has_one_order, has_sound_chains, is_sound }
 
 // Each ward that uses the missing item comes up once, there are exactly two stand-ins between them,
 // and they have one order.
@@ -17,14 +13,6 @@ pub spec fn is_a_split(plan: Plan, hospital: Hospital, request: Request, fixed: 
   serves_each_ward(plan.wards, hospital, request, fixed)
     and has_two_stand_ins(plan.wards)
     and has_one_order(plan, hospital, request)
-}
-
-pub spec fn has_one_order(plan: Plan, hospital: Hospital, request: Request) -> Bool {
-  order_on(hospital, request.missing, plan.wards, request.cover_days, request.leftover()) returns _
-    and identical(
-      plan.order,
-      order_on(hospital, request.missing, plan.wards, request.cover_days, request.leftover()),
-    )
 }
 
 pub spec fn serves_each_ward(
@@ -84,17 +72,16 @@ pub spec fn uses_just(wards: [WardPlan], first: Item, second: Item) -> Bool {
     }
 }
 
-pub proof fn a_split_has_sound_chains(
-  plan: Plan,
-  hospital: Hospital,
-  request: Request,
-  fixed: Fixed,
-) {
+pub proof fn a_split_is_sound(plan: Plan, hospital: Hospital, request: Request, fixed: Fixed) {
+  require is_a_split(plan, hospital, request, fixed)
+  claim is_sound(plan, hospital, request)
+
+  a_split_has_sound_chains(plan, hospital, request, fixed)
+}
+
+proof fn a_split_has_sound_chains(plan: Plan, hospital: Hospital, request: Request, fixed: Fixed) {
   require serves_each_ward(plan.wards, hospital, request, fixed)
-  claim is_thorough(plan, hospital, request.missing)
-  claim has_nothing_extra(plan, hospital, request.missing)
-  claim settles_every_ward(plan, hospital)
-  claim keeps_every_mark(plan, hospital)
+  claim has_sound_chains(plan, hospital, request.missing)
 
   spec users = hospital.wards.filter(ward => ward.uses.has(request.missing.code))
   prove every at, on_ward in plan.wards { identical(on_ward.ward, users[at]) }
@@ -103,14 +90,8 @@ pub proof fn a_split_has_sound_chains(
   prove every ward in users {
     any on_ward in plan.wards { identical(on_ward.ward, ward) }
   }
-}
 
-pub proof fn a_split_has_the_right_order(plan: Plan, hospital: Hospital, request: Request) {
-  require has_one_order(plan, hospital, request)
-  claim orders_the_right_items(plan.order, plan.wards)
-  claim orders_the_right_amounts(
-    plan.order, plan.wards, hospital, request.missing, request.cover_days,
-  )
-  claim uses_up(plan.order, plan.wards, request.missing, request.cover_days, request.leftover())
-  claim spares_present_use(plan.order, plan.wards, hospital, request.missing, request.cover_days)
+  prove sound_plan.is_thorough(plan, hospital, request.missing)
+  prove sound_plan.has_nothing_extra(plan, hospital, request.missing)
+  prove sound_plan.keeps_every_mark(plan, hospital)
 }
