@@ -39,6 +39,8 @@ pub fn plan_switch(
   wards = hospital.wards_using(missing).map(ward => plan_ward(hospital, ward, item))
   order = order_on(hospital, missing, wards, cover_days, leftover)
   plan = Plan { stand_ins: :single(item), wards, order }
+
+  // The prover is much quicker with these one at a time.
   prove sound_plan.is_thorough(plan, hospital, missing)
   prove sound_plan.has_nothing_extra(plan, hospital, missing)
   prove sound_plan.keeps_every_mark(plan, hospital)

@@ -37,6 +37,7 @@ pub fn best_split(hospital: Hospital, request: Request, fixed: Fixed) -> Plan? {
   prove every rival: Plan {
     if is_a_split(rival, hospital, request, fixed) { is_as_good(plan, rival, request.priority) }
   } by {
+    // The search tried a split with the same wards as this rival.
     prove has_plan_for(splits, rival.wards)
     if splits.first_where(it => identical(it.wards, rival.wards)) is some(tried) {
       the_wards_decide(plan, tried, rival, hospital, request)
@@ -106,6 +107,8 @@ fn all_splits(hospital: Hospital, request: Request, fixed: Fixed) -> List<Plan> 
     }
   } by {
     a_pair_has_both_stand_ins(wards, pairs, hospital, request, fixed)
+
+    // So the loop met these wards when it came to that pair.
     prove takes_one_of_each(wards, options)
   }
 
@@ -182,6 +185,7 @@ proof fn a_pair_has_both_stand_ins(
     any item in candidates { item.code == on_ward.stand_in.code }
   }
 
+  // Any two different candidates are among the pairs, one way round or the other.
   prove every a in candidates {
     every b in candidates {
       not uses_just(wards, a, b) or any pair in pairs { uses_just(wards, pair.0, pair.1) }

@@ -12,7 +12,6 @@ pub fn misfits_that_stay(hospital: Hospital, missing: Item, plan: Plan) -> List<
 
   var misfits = List<Misfit>()
   for at, first in hospital.items {
-    invariant every misfit in misfits { misfit.is_true_of(hospital, missing, plan.wards) }
     invariant every done, item in hospital.items[..at] {
       lists_each_with(item, hospital.items[done + 1..], misfits, hospital, missing, plan.wards)
     }

@@ -90,6 +90,8 @@ pub proof fn new_items_fit(
   claim hospital.fit(new, replacement) == :fits
 
   spec companion = joints[at].companion
+
+  // Only this joint is about that kind, so the kind has only this replacement.
   prove every i, joint in joints {
     if joint.companion.kind == companion.kind { i == at }
   }
