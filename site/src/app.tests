@@ -1,7 +1,34 @@
 import test_tabs { css, open_tab }
 import ./data/sample { larkfield }
+import ./views/steps { headings }
 
 with test_tabs
+
+test "the worked example in README.md is just what the page shows" {
+  tab = open_tab("/")
+  expect tab.texts(css("h1, .left b")) == ["Aldery Flowline 20", "735 pieces, or 5 days"]
+  expect tab.texts(css(".property:has(:checked) small")) == ["Drop factor", "Latex", "DEHP"]
+  expect tab.count(css(".candidate")) == 5
+  expect tab.texts(css(".open :is(.place, .name, .tag, .supply p), .total"))
+    == ["1", "Aldery Flowline Slim", "2 knock-on changes", "34 days of supply", "$9,192.25"]
+  expect tab.texts(css(".chain:first-child :is(h4, .words p)"))[..3] == [
+    "Intensive care, Emergency",
+    "Aldery Snap Holder changes to Corvane Wide-Jaw Holder",
+    "Aldery Dovetail Clamp changes to Brack Screw Clamp",
+  ]
+  for target in ["Draft the comparison", "Copy as text"] { tab.click(target) }
+  expect headings(tab).size == 3 and tab.is_visible("The draft is copied.")
+  expect (tab.copied() else "").contains("""
+    - Supply: 34 days
+    - Order for 30 days: 28 cases of Aldery Flowline Slim
+        5 boxes of Corvane Wide-Jaw Holder
+        37 pieces of Brack Screw Clamp
+    - Cost: $9,192.25
+    - Cautions: None
+
+    Option 2:
+    """)
+}
 
 test "the finder and the draft can be drawn for every item in use" {
   set_time_limit(5m)
